@@ -1,0 +1,3 @@
+# cite
+
+Builds the footnotes and the bibliography of a legislative memo, in a full-screen terminal program.
