@@ -1,0 +1,189 @@
+// The language of a house style. A pattern looks like the citation that it makes:
+//
+//     {authors}, “{title},” *{journal}* {volume}, no. {issue} ({year}): {pages}.
+//
+// Reading one sorts its punctuation into separators and paired marks. So no punctuation is fixed
+// text, and none has to be written when the field beside it is omitted.
+import unicode
+import ./source { Field }
+
+pub type Placeholder =
+  | field(Field)
+  | surnames
+  | authors_inverted
+  | pages  // The pages that a footnote cites.
+
+pub fn Placeholder.word(self) -> Str {
+  match self {
+    :field(field) => field.name
+    :surnames => "surnames"
+    :authors_inverted => "authors_inverted"
+    :pages => "pages"
+  }
+}
+
+pub table Marks | opener: Char | closer: Char | is_printed: Bool {
+  parentheses   | '('          | ')'          | true
+  brackets      | '['          | ']'          | true
+  double_quotes | '“'          | '”'          | true
+  single_quotes | '‘'          | '’'          | true
+  guillemets    | '«'          | '»'          | true
+  italics       | '*'          | '*'          | false
+  invisible     | '<'          | '>'          | false
+}
+
+// Straight quotes are easier to type, so they stand for curly ones.
+fn Marks.is_typed_as(self, char: Char) -> Bool {
+  (self, char) is (:double_quotes, '"') | (:single_quotes, '\'')
+}
+
+pub type Piece = words(Text) | placeholder(Placeholder) | group(Group)
+
+// `separator` is the punctuation and the space before the piece.
+pub data Item { separator: Text, piece: Piece }
+
+// A group `tucks` if it was written like “{title},” with punctuation before its closing mark. The
+// comma or period that comes next then goes inside that mark.
+pub data Group { marks: Marks, items: List<Item>, tucks: Bool = false }
+
+pub data Pattern { items: List<Item>, ending: Text }
+
+pub type Mistake = unknown_field(Text) | unclosed(Char) | unexpected(Char) | too_deep
+
+pub fn Mistake.message(self) -> Text {
+  match self {
+    :unknown_field(name) => "There's no \{{name}} in this kind of citation."
+    :unclosed(char) => "A {char} is never closed."
+    :unexpected(char) => "The {char} has nothing to pair with."
+    :too_deep => "Marks can be nested only {max_depth} deep."
+  }
+}
+
+// This keeps a damaged file or a stray paste from exhausting the stack.
+const max_depth = 100
+
+pub fn parse(text: Str, allowed: [Placeholder]) -> Pattern {
+  var reader = Reader { chars: unicode.words(text).join(" ").char_list(), allowed }
+  (items, ending) = reader.read_items(none, 0)
+
+  // The period of a final abbreviation also ends the citation, even when that word is left out.
+  ends_in_abbreviation = ending.is_empty() and reader.chars.last() == '.'
+  Pattern { items, ending: if ends_in_abbreviation { "." } else { ending } }
+}
+
+pub fn Pattern.mentions(self, wanted: Placeholder) -> Bool {
+  @items.any(item => item.mentions(wanted))
+}
+
+pub fn Item.mentions(self, wanted: Placeholder) -> Bool {
+  match @piece {
+    :words(_) => false
+    :placeholder(placeholder) => placeholder == wanted
+    :group(group) => group.items.any(item => item.mentions(wanted))
+  }
+}
+
+type Reader { chars: List<Char>, allowed: [Placeholder], at: Size = 0 }
+
+// Reads to the end of the group that's open, or of the pattern if none is. Returns the items, and
+// the punctuation after the last of them.
+fn Reader.read_items(edit self, open: Marks?, depth: Size) -> (List<Item>, Text) fails Mistake {
+  if depth > max_depth { fail Mistake.too_deep }
+  var items = List<Item>(), separator = ""
+  while @chars.get(@at) is some(char) {
+    @at += 1
+    if open is some(marks) and (char == marks.closer or marks.is_typed_as(char)) {
+      return (bind_words(items), separator.trim())
+    }
+
+    if Marks.all.first_where(marks => char == marks.opener or marks.is_typed_as(char))
+        is some(marks) {
+      (inner, trailing) = @read_items(marks, depth + 1)
+      if not marks.is_printed and inner.first() is some(first) { separator += first.separator }
+      group = Group { marks, items: inner, tucks: not trailing.is_empty() }
+      items.push(Item { separator: replace(edit separator, trailing), piece: :group(group) })
+    } else if char == '{' {
+      items.push(Item { separator: replace(edit separator, ""), piece: @read_placeholder() })
+    } else if is_word_char(char) {
+      items.push(Item { separator: replace(edit separator, ""), piece: @read_word(char) })
+    } else if is_paired_mark(char) {
+      fail Mistake.unexpected(char)
+    } else {
+      separator.push_char(char)
+    }
+  }
+
+  if open is some(marks) { fail Mistake.unclosed(marks.opener) }
+  (bind_words(items), separator)
+}
+
+fn Reader.read_placeholder(edit self) -> Piece {
+  var name = ""
+  loop {
+    char = @chars.get(@at) else fail Mistake.unclosed('{')
+    @at += 1
+    if char == '}' { break }
+    name.push_char(char)
+  }
+
+  :placeholder(
+    @allowed.first_where(known => known.word() == name) else fail Mistake.unknown_field(name)
+  )
+}
+
+// A word keeps its periods and inner apostrophes, as in "no." and "Gov't".
+fn Reader.read_word(edit self, first: Char) -> Piece {
+  var word = "{first}"
+  while @chars.get(@at) is some(char) {
+    is_apostrophe = char is '\'' | '’' and @chars.get(@at + 1) is some(next) and is_word_char(next)
+    if not (is_word_char(char) or char == '.' or is_apostrophe) { break }
+    word.push_char(char)
+    @at += 1
+  }
+
+  :words(word)
+}
+
+fn is_word_char(char: Char) -> Bool {
+  char is '§' | '¶' | '#' or not (char == ' ' or unicode.is_punctuation_or_symbol(char))
+}
+
+// Whether Unicode counts this as a bracket or a quotation mark.
+fn is_paired_mark(char: Char) -> Bool { unicode.category(char).label is "Ps" | "Pe" | "Pi" | "Pf" }
+
+// Groups fixed words with the field that they label, so that they're omitted with it. That's the
+// next one in their clause, as in "no. {issue}", or else the one before, as in "{session} Sess.".
+fn bind_words(take items: List<Item>) -> List<Item> {
+  var bound = List<Item>(), words = List<Item>(), clause_has_field = false
+  for item in take items {
+    if item.separator.chars.any(char => char is ',' | '.' | ';') {
+      end_clause(edit bound, replace(edit words, []), clause_has_field)
+      clause_has_field = false
+    }
+
+    if item.piece is :words(_) {
+      words.push(item)
+    } else {
+      bound.push(as_one_item(replace(edit words, []) + [item]))
+      clause_has_field = true
+    }
+  }
+
+  end_clause(edit bound, words, clause_has_field)
+  bound
+}
+
+fn end_clause(edit bound: List<Item>, take last_words: List<Item>, clause_has_field: Bool) {
+  if clause_has_field and bound.pop() is some(labeled) {
+    bound.push(as_one_item([labeled] + last_words))
+  } else {
+    bound.append(last_words)
+  }
+}
+
+fn as_one_item(take items: List<Item>) -> Item {
+  require items.size > 0
+
+  if items.size == 1 { return items[0] }
+  Item { separator: items[0].separator, piece: :group(Group { marks: :invisible, items }) }
+}

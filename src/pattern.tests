@@ -1,0 +1,55 @@
+const allowed: List<Placeholder> = [:field(:title), :field(:issue), :pages]
+
+// Shows how a pattern was read, with each separator between bars and a ^ for a group that tucks.
+fn outline(text: Str) -> Text {
+  pattern = parse(text, allowed)
+  "{outline_items(pattern.items)} ends |{pattern.ending}|"
+}
+
+fn outline_items(items: [Item]) -> Text {
+  var shown = ""
+  for index, item in items {
+    if index > 0 { shown += "|{item.separator}|" }
+    match item.piece {
+      :words(words) => shown += words
+      :placeholder(placeholder) => shown += placeholder.word().upper_ascii()
+      :group(group) => {
+        tuck = if group.tucks { "^" } else { "" }
+        shown += "{group.marks.opener}{outline_items(group.items)}{tuck}{group.marks.closer}"
+      }
+    }
+  }
+
+  shown
+}
+
+test "punctuation is read as separators, paired marks and an ending" {
+  expect outline(`*{title}* ({issue}): {pages}.`) == "*TITLE*| |(ISSUE)|: |PAGES ends |.|"
+  expect outline("") == " ends ||"
+}
+
+test "punctuation before a closing quote is the separator that follows it" {
+  expect outline(`"{title}," {pages}`) == "“TITLE^”|, |PAGES ends ||"
+  expect outline(`'{title}', {pages}`) == "‘TITLE’|, |PAGES ends ||"
+}
+
+test "words go with the next field of their clause, or else with the one before" {
+  expect outline(`{title}, Gov't no. {issue}`) == "TITLE|, |<Gov't| |no.| |ISSUE> ends ||"
+  expect outline(`{title}, {issue} ed.`) == "TITLE|, |<ISSUE| |ed.> ends |.|"
+  expect outline(`Ibid., § {pages}.`) == "Ibid.|, |<§| |PAGES> ends |.|"
+  expect outline(`<Id.> at {pages}.`) == "<Id.>| |<at| |PAGES> ends |.|"
+  expect outline(`{title}<, {pages}>.`) == "TITLE|, |<PAGES> ends |.|"
+}
+
+test "mistakes are named" {
+  expect outline(`{witness}`) fails Mistake.unknown_field("witness")
+  expect outline(`{title`) fails Mistake.unclosed('{')
+  expect outline(`({title}`) fails Mistake.unclosed('(')
+  expect outline(`({title}]`) fails Mistake.unexpected(']')
+  expect outline(`「{title}」`) fails Mistake.unexpected('「')
+  expect outline("(".repeat(100_000)) fails Mistake.too_deep
+}
+
+test "any text is either read or refused" (text: Text) {
+  _ = parse(text, allowed) catch _ { return }
+}
