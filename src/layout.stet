@@ -1,0 +1,97 @@
+// Fills a pattern in, and decides which of its punctuation is still needed.
+import ./pattern { Group, Item, Marks, Piece, Placeholder }
+
+// A placeholder is omitted if it has no entry, or an empty one.
+pub type Values = Map<Placeholder, Text>
+
+pub type Token = text(Text) | separator(Text) | open(Marks) | close(marks: Marks, tucks: Bool)
+
+spec fn starts_content(token: Token) -> Bool { token is :text(_) | :open(_) }
+spec fn ends_content(token: Token) -> Bool { token is :text(_) | :close(_, _) }
+
+// Every separator has something on both sides, and every pair of marks has something inside.
+spec fn has_no_stray_punctuation(tokens: [Token]) -> Bool {
+  if tokens.size == 0 { return true }
+  starts_content(tokens[0])
+    and ends_content(tokens[tokens.size - 1])
+    and (every at in 1..tokens.size { ends_content(tokens[at - 1]) or starts_content(tokens[at]) })
+    and every token in tokens {
+      if token is :text(text) { text.size > 0 }
+    }
+}
+
+pub fn fill(items: [Item], values: Values) -> List<Token> {
+  claim has_no_stray_punctuation(result)
+
+  var tokens = List<Token>(), unused = ""
+  for item in items {
+    invariant has_no_stray_punctuation(tokens)
+
+    filled = fill_piece(item.piece, values)
+    if filled.is_empty() {
+      if strength(item.separator) >= strength(unused) { unused = item.separator }
+      continue
+    }
+
+    if not tokens.is_empty() { tokens.push(:separator(separator_before(item, unused))) }
+    tokens.append(filled)
+    unused = ""
+  }
+
+  tokens
+}
+
+fn fill_piece(piece: Piece, values: Values) -> List<Token> {
+  claim has_no_stray_punctuation(result)
+
+  match piece {
+    :words(words) => text_unless_empty(words)
+    :placeholder(placeholder) => text_unless_empty(values.get(placeholder) else "")
+    :group(group) => {
+      if presence(piece, values) is :omitted { return [] }
+      inner = fill(group.items, values)
+      if inner.is_empty() { [] } else { enclose(inner, group) }
+    }
+  }
+}
+
+fn text_unless_empty(text: Str) -> List<Token> {
+  if text.is_empty() { [] } else { [:text(text)] }
+}
+
+fn enclose(take inner: List<Token>, group: Group) -> List<Token> {
+  var tokens: List<Token> = [:open(group.marks)]
+  tokens.append(inner)
+  tokens.push(:close(group.marks, group.tucks))
+  tokens
+}
+
+type Presence = only_words | omitted | given
+
+// A group is omitted, words and all, when every field in it is.
+fn presence(piece: Piece, values: Values) -> Presence {
+  match piece {
+    :words(_) => :only_words
+    :placeholder(placeholder) => if (values.get(placeholder) else "") == "" {
+      :omitted
+    } else {
+      :given
+    }
+    :group(group) => {
+      inner = group.items.map(item => presence(item.piece, values))
+      if inner.has(:given) { :given } else if inner.has(:omitted) { :omitted } else { :only_words }
+    }
+  }
+}
+
+// An item inherits a stronger separator from the omitted items before it. So without a volume,
+// "{title}, {volume} {journal}" keeps its comma. A parenthesis sets itself apart, and needs none.
+fn separator_before(item: Item, unused: Str) -> Text {
+  if strength(item.separator) >= strength(unused) { return item.separator }
+  if item.piece is :group(group) and group.marks is :parentheses | :brackets { " " } else { unused }
+}
+
+// A tight separator such as ":" binds closest, then a space, and then a break such as ", ".
+fn strength(separator: Str) -> Int {
+  if not separator.has(' ') { 0 } else if separator.is_blank() { 1 } else { 2 }
+}

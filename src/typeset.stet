@@ -1,0 +1,76 @@
+// Turns a filled pattern into the text that a reader sees.
+import unicode
+import ./layout { Values }
+import ./pattern { Marks, Pattern }
+
+pub data Span { text: Text, is_italic: Bool }
+
+// A finished citation.
+pub data Line { spans: List<Span> }
+
+pub fn Line.plain(self) -> Text { @spans.map(span => span.text[..]).join("") }
+
+pub fn render(pattern: Pattern, values: Values) -> Line {
+  var writer = Writer {}
+  for token in layout.fill(pattern.items, values) {
+    match token {
+      :text(text) => writer.write(text)
+      :separator(separator) => writer.punctuate(separator)
+      :open(marks) => writer.open(marks)
+      :close(marks, tucks) => {
+        writer.waiting_to_close.push(marks)
+        if not tucks { writer.close_waiting() }
+      }
+    }
+  }
+
+  if not writer.spans.is_empty() { writer.punctuate(pattern.ending) }
+  Line { spans: writer.spans }
+}
+
+type Writer {
+  spans: List<Span> = [],
+  // Italics within italics are upright, so each mark flips this.
+  is_italic: Bool = false,
+  // Closing marks that are held back, in case a comma or a period has to go inside them.
+  waiting_to_close: List<Marks> = [],
+}
+
+fn Writer.write(edit self, text: Str) {
+  if text.is_empty() { return }
+  if edit @spans.last() is some(span) and span.is_italic == @is_italic {
+    span.text += text
+  } else {
+    @spans.push(Span { text, is_italic: @is_italic })
+  }
+}
+
+fn Writer.open(edit self, marks: Marks) {
+  if marks is :italics { @is_italic = not @is_italic }
+  if marks.is_printed { @write("{marks.opener}") }
+}
+
+fn Writer.close_waiting(edit self) {
+  for marks in replace(edit @waiting_to_close, []) {
+    if marks is :italics { @is_italic = not @is_italic }
+    if marks.is_printed { @write("{marks.closer}") }
+  }
+}
+
+fn Writer.punctuate(edit self, separator: Str) {
+  (first, rest) = unicode.split_prefix_where(separator, char => char is ',' | '.')
+  @write(if @ends_sentence() { first.trim_prefix(".") } else { first })
+  @close_waiting()
+  @write(rest)
+}
+
+// Whether another period would be one too many, as after "Cong." or “Who Pays?”.
+fn Writer.ends_sentence(self) -> Bool {
+  for span in reverse @spans {
+    (unquoted, _) =
+      unicode.split_suffix_where(span.text, char => char is '”' | '’' | '"' | '\'' | '»')
+    if unquoted.bytes.last() is some(last) { return last is '.' | '?' | '!' }
+  }
+
+  false
+}
