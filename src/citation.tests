@@ -1,0 +1,74 @@
+import ./samples
+import ./source { Kind, is_required }
+
+fn forms_of(source: Source, pages: Str) -> List<Text> {
+  Form.all.map(form => write(Style.standard(), source, form, pages).plain())
+}
+
+test "a bill" {
+  expect forms_of(samples.complete(:bill), "§ 2") == [
+    "Rural Water Security Act, H.R. 1234, 118th Cong., 1st Sess. (as introduced, 2023), § 2, https://example.org/hr1234.",
+    "Rural Water Act, H.R. 1234, § 2.",
+    "Rural Water Security Act. H.R. 1234, 118th Cong., 1st Sess. (as introduced, 2023). https://example.org/hr1234.",
+  ]
+  expect forms_of(samples.minimal(:bill), "") == [
+    "H.R. 1234, 118th Cong. (as introduced, 2023).",
+    "H.R. 1234.",
+    "H.R. 1234, 118th Cong. (as introduced, 2023).",
+  ]
+}
+
+test "a hearing" {
+  expect forms_of(samples.complete(:hearing), "14") == [
+    "Drought in the West: The Federal Response: Hearing before the Senate Committee on Energy, 118th Cong., S. Hrg. 118-27 (March 8, 2023), 14 (statement of Ana Ruiz), https://example.org/drought.",
+    "Drought (hearing), 14.",
+    "Senate Committee on Energy. Drought in the West: The Federal Response. Hearing, 118th Cong., S. Hrg. 118-27, March 8, 2023. Statement of Ana Ruiz. https://example.org/drought.",
+  ]
+}
+
+test "a report" {
+  expect forms_of(samples.minimal(:report), "14") == [
+    "Budget Office, The Cost of Small Water Systems (2022), 14.",
+    "Budget Office, Cost of Small Water Systems, 14.",
+    "Budget Office. The Cost of Small Water Systems. 2022.",
+  ]
+}
+
+test "an article" {
+  expect forms_of(samples.complete(:article), "114") == [
+    "Jane Smith and Min Lee, “Water Rights after the Compact,” Journal of Legislation 61, no. 2 (June 1, 2021): 114, https://example.org/rights.",
+    "Smith and Lee, “Water Rights,” 114.",
+    "Smith, Jane, and Min Lee. “Water Rights after the Compact.” Journal of Legislation 61, no. 2 (June 1, 2021): 101–148. https://example.org/rights.",
+  ]
+  expect forms_of(samples.minimal(:article), "") == [
+    "“Water Rights after the Compact,” Journal of Legislation (2021).",
+    "“Water Rights after the Compact.”",
+    "“Water Rights after the Compact.” Journal of Legislation (2021).",
+  ]
+}
+
+const strays = [
+  "  ", " ,", " .", " :", ",,", "..", ",.", ":.", ":,", "()", "(,", "( ", " )", ",)", ", (", "“”",
+  ",”.", "no. (", "of)", "of.",
+]
+
+test "no choice of optional fields leaves stray punctuation in the standard style" {
+  kind = each(Kind.all)
+  optional = kind.fields().filter(field => not is_required(kind, field))
+  for omitted in 0..1 << optional.size {
+    var sample = samples.complete(kind)
+    for bit, field in optional {
+      if ((omitted >> bit) & 1) == 1 { sample.set(field, "") }
+    }
+
+    for text in forms_of(sample, "") + forms_of(sample, "14") {
+      expect strays.filter(stray => " {text}".contains(stray)) == []
+      expect text.ends_with(".") or text.ends_with(".”")
+    }
+  }
+}
+
+test "a repeated citation" {
+  expect write_repeated(Style.standard(), "").plain() == "Ibid."
+  expect write_repeated(Style.standard(), "14").plain() == "Ibid., 14."
+}

@@ -1,0 +1,99 @@
+// The house style: a pattern for each way of citing each type of source.
+import ./pattern { Pattern, Placeholder }
+import ./source { Kind }
+
+// The ways of writing a source out. A repeated citation isn't one, since it doesn't name its
+// source.
+pub table Form | label: Str {
+  full         | "Full"
+  short        | "Short"
+  bibliography | "Bibliography"
+}
+
+pub type Slot = named(Kind, Form) | repeated
+
+pub const slots: List<Slot> =
+  Kind.all.flat_map(kind => Form.all.map(form => Slot.named(kind, form))) + [:repeated]
+
+pub fn Slot.label(self) -> Text {
+  match self {
+    :named(kind, form) => "{kind.label}, {form.name}"
+    :repeated => "Any source, repeated"
+  }
+}
+
+pub table standard_text(slot: Slot) -> Str {
+  :named(:bill, :full)            => `{title}, {number}, {legislature}, {session} ({version}, {year}), {pages}, {url}.`
+  :named(:bill, :short)           => `{short_title}, {number}, {pages}.`
+  :named(:bill, :bibliography)    => `{title}. {number}, {legislature}, {session} ({version}, {year}). {url}.`
+  :named(:hearing, :full)         => `*{title}: Hearing before the {committee}*, {legislature}, {number} ({date}, {year}), {pages} (statement of {witness}), {url}.`
+  :named(:hearing, :short)        => `*{short_title}* (hearing), {pages}.`
+  :named(:hearing, :bibliography) => `{committee}. *{title}*. Hearing, {legislature}, {number}, {date}, {year}. Statement of {witness}. {url}.`
+  :named(:report, :full)          => `{authors}, {body}, *{title}*, {number} ({year}), {pages}, {url}.`
+  :named(:report, :short)         => `{surnames}, {body}, *{short_title}*, {pages}.`
+  :named(:report, :bibliography)  => `{authors_inverted}. {body}. *{title}*. {number}. {year}. {url}.`
+  :named(:article, :full)         => `{authors}, "{title}," *{journal}* {volume}, no. {issue} ({date}, {year}): {pages}, {url}.`
+  :named(:article, :short)        => `{surnames}, "{short_title}," {pages}.`
+  :named(:article, :bibliography) => `{authors_inverted}. "{title}." *{journal}* {volume}, no. {issue} ({date}, {year}): {page_range}. {url}.`
+  :repeated                       => `Ibid., {pages}.`
+}
+
+fn Slot.is_for_notes(self) -> Bool { self is not :named(_, :bibliography) }
+
+pub fn Slot.placeholders(self) -> List<Placeholder> {
+  var allowed = List<Placeholder>()
+  if self is :named(kind, _) {
+    for field in kind.fields() {
+      allowed.push(:field(field))
+      if field is :authors { allowed.append([:authors_inverted, :surnames]) }
+    }
+  }
+
+  if @is_for_notes() { allowed.push(:pages) }
+  allowed
+}
+
+pub data BadPattern { message: Text }
+
+type Rule { text: Text, pattern: Pattern }
+
+fn Rule.new(slot: Slot, text: Str) -> Rule {
+  parsed = pattern.parse(text, slot.placeholders()) catch mistake {
+    fail BadPattern { message: mistake.message() }
+  }
+
+  // A house that doesn't use "Ibid." leaves that pattern blank.
+  if slot is :repeated and text.is_blank() { return Rule { text, pattern: parsed } }
+
+  if slot is :named(_, _)
+      and not slot.placeholders().any(each => each != :pages and parsed.mentions(each)) {
+    fail BadPattern { message: "The pattern needs at least one of the source's fields." }
+  }
+
+  if slot.is_for_notes() and not parsed.mentions(:pages) {
+    fail BadPattern { message: `The pattern needs {pages}, or the pages cited would be lost.` }
+  }
+
+  Rule { text, pattern: parsed }
+}
+
+pub type Style { rules: Map<Slot, Rule> }
+
+pub fn Style.standard() -> Style {
+  var style = Style { rules: Map() }
+  for slot in slots {
+    style.set(slot, standard_text(slot)) catch _ { panic("the standard patterns are valid") }
+  }
+
+  style
+}
+
+pub fn Style.set(edit self, slot: Slot, text: Str) { @rules[slot] = Rule(slot, text) }
+
+pub fn Style.text_of(self, slot: Slot) -> Str { @rule(slot).text }
+
+pub fn Style.pattern_of(self, slot: Slot) -> read Pattern { @rule(slot).pattern }
+
+fn Style.rule(self, slot: Slot) -> read Rule {
+  @rules.get(slot) else panic("every slot has a rule")
+}

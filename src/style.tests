@@ -1,0 +1,23 @@
+fn refusal(slot: Slot, text: Str) -> Text {
+  var style = Style.standard()
+  style.set(slot, text) catch bad {
+    expect style == Style.standard()
+    return bad.message
+  }
+
+  expect style.text_of(slot) == text
+  ""
+}
+
+test "a pattern can use only the fields of its own type" {
+  expect refusal(:named(:hearing, :short), `{witness}, {pages}`) == ""
+  expect refusal(:named(:bill, :short), `{witness}, {pages}`).contains(`no {witness}`)
+  expect refusal(:named(:bill, :bibliography), `{number}, {pages}`).contains(`no {pages}`)
+}
+
+test "a note's pattern has to name its source and give its pages" {
+  expect refusal(:named(:bill, :short), `{number}.`).contains(`needs {pages}`)
+  expect refusal(:named(:bill, :full), each("", `{pages}.`)).contains("at least one")
+  expect refusal(:repeated, "Id.").contains(`needs {pages}`)
+  expect refusal(:repeated, "") == ""
+}
