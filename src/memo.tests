@@ -1,0 +1,35 @@
+import ./helpers { memo_of, sample_with }
+import ./samples
+
+test "each version of a bill is a source of its own" {
+  memo = memo_of([samples.minimal(:bill), sample_with(:bill, [(:version, "enrolled")])])
+  expect memo.sources.map(bill => bill.get(:version)) == ["as introduced", "enrolled"]
+}
+
+test "a source that's incomplete or already entered is refused" {
+  var memo = memo_of([samples.minimal(:bill), samples.minimal(:report)])
+  expect memo.add_source(Source(:bill, [])) fails SourceRefusal.incomplete(:missing(:number))
+  expect memo.add_source(samples.minimal(:report)) fails SourceRefusal.duplicate_of(1)
+  expect memo.replace_source(1, samples.minimal(:bill)) fails SourceRefusal.duplicate_of(0)
+}
+
+test "a source that's being edited isn't a duplicate of itself" {
+  var memo = memo_of([samples.minimal(:report)])
+  memo.replace_source(0, sample_with(:report, [(:short_title, "Costs")]))
+  expect memo.sources[0].get(:short_title) == "Costs"
+}
+
+test "only an uncited source can be removed, and the footnotes keep theirs" {
+  var memo = memo_of([samples.minimal(:bill), samples.minimal(:report)], [(1, "4")])
+  expect memo.remove_source(1) fails StillCited { footnote: 0 }
+  memo.remove_source(0)
+  expect memo.sources[memo.footnotes[0].source].kind == :report
+}
+
+test "a footnote can be moved either way" {
+  var memo = memo_of([samples.minimal(:bill)], [(0, "a"), (0, "b"), (0, "c")])
+  memo.move_footnote(0, 2)
+  expect memo.footnotes.map(footnote => footnote.pages) == ["b", "c", "a"]
+  memo.move_footnote(1, 0)
+  expect memo.footnotes.map(footnote => footnote.pages) == ["c", "b", "a"]
+}
