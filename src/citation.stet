@@ -1,15 +1,36 @@
 // Writes one source in the house style.
 import ./layout { Values }
-import ./source { Source }
+import ./pattern { Group, Item, Pattern, Placeholder }
+import ./source { Field, Source, no_date }
 import ./style { Form, Style }
 import ./typeset { Line }
 import ./wording
 
+// What a source's citations have to show, to be told from a similar source's. Every form shows it,
+// so a reader can match a short citation to the full one.
+pub data Distinction {
+  details: List<Field> = [],
+  // The letter after the year, from 1 for 2020a, or 0 for none.
+  letter: Size = 0,
+}
+
 // `pages` is empty for a citation of the whole source.
-pub fn write(style: Style, source: Source, form: Form, pages: Str) -> Line {
-  var values = values_of(source)
+pub fn write(
+  style: Style,
+  source: Source,
+  form: Form,
+  pages: Str,
+  distinction: Distinction = Distinction {},
+) -> Line {
+  var pattern = copy style.pattern_of(:named(source.kind, form))
+  var values = values_of(source, distinction)
+  if not values.any((placeholder, value) => value != "" and pattern.mentions(placeholder)) {
+    add_name(edit pattern, source)
+  }
+
+  add_details(edit pattern, distinction.details)
   values[:pages] = pages
-  typeset.render(style.pattern_of(:named(source.kind, form)), values)
+  typeset.render(pattern, values)
 }
 
 // The result is empty if the house style has no such form.
@@ -17,17 +38,79 @@ pub fn write_repeated(style: Style, pages: Str) -> Line {
   typeset.render(style.pattern_of(:repeated), Map.of_pairs([(:pages, pages)]))
 }
 
-fn values_of(source: Source) -> Values {
+fn values_of(source: Source, distinction: Distinction) -> Values {
   var values: Values = Map()
   for field in source.kind.fields() { values[:field(field)] = source.get(field) }
 
   authors = source.get(:authors)
-  values[:field(:authors)] = wording.full_names(authors)
+  full_names = wording.full_names(authors)
+  values[:surnames] = if distinction.details.has(:authors) {
+    full_names
+  } else {
+    wording.surnames(authors)
+  }
+
+  values[:field(:authors)] = full_names
   values[:authors_inverted] = wording.inverted_names(authors)
-  values[:surnames] = wording.surnames(authors)
-  if not source.has(:short_title) {
+  values[:field(:year)] = lettered(source.get(:year), distinction.letter)
+  if distinction.details.has(:title) {
+    values[:field(:short_title)] = source.get(:title)
+  } else if not source.has(:short_title) {
     values[:field(:short_title)] = wording.shorten_title(source.get(:title))
   }
 
   values
+}
+
+// The letters go from a to z, and then on from aa.
+fn lettered(year: Str, letter: Size) -> Text {
+  var suffix = "", rest = letter
+  while rest > 0 {
+    suffix.insert(0, "{Char(u8('a' + (rest - 1) % 26))}")
+    rest = (rest - 1) / 26
+  }
+
+  if year == no_date and letter > 0 { "{year}-{suffix}" } else { "{year}{suffix}" }
+}
+
+// A pattern may ask only for fields that this source omits, and the citation still has to name it.
+fn add_name(edit pattern: Pattern, source: Source) {
+  name: Field = if source.kind is :bill { :number } else { :short_title }
+  if edit pattern.items.first() is some(first) { first.separator = ", " }
+  pattern.items.insert(0, Item { separator: "", piece: :placeholder(:field(name)) })
+}
+
+// Puts the details that the pattern doesn't show in parentheses, ahead of the pages and the URL.
+fn add_details(edit pattern: Pattern, details: [Field]) {
+  items = details.filter(field => not shows(pattern, field)).flat_map(field => detail_items(field))
+  if items.is_empty() { return }
+
+  locator = pattern.items.find_where(item => item.mentions(:pages) or item.mentions(:field(:url)))
+  at = if locator is some(index) and index > 0 { index } else { pattern.items.size }
+  pattern.items.insert(at, Item {
+    separator: " ",
+    piece: :group(Group { marks: :parentheses, items }),
+  })
+}
+
+// A short title and surnames count, since they're written out in full when they're a detail.
+fn shows(pattern: Pattern, detail: Field) -> Bool {
+  pattern.mentions(:field(detail))
+    or (detail is :title and pattern.mentions(:field(:short_title)))
+    or (detail is :authors and (pattern.mentions(:surnames) or pattern.mentions(:authors_inverted)))
+}
+
+table detail_label(field: Field) -> Str {
+  :volume     => "vol."
+  :issue      => "no."
+  :page_range => "pp."
+  :witness    => "statement of"
+  else        => ""
+}
+
+fn detail_items(field: Field) -> List<Item> {
+  [
+    Item { separator: ", ", piece: :words(detail_label(field)) },
+    Item { separator: " ", piece: :placeholder(:field(field)) },
+  ]
 }

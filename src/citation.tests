@@ -72,3 +72,26 @@ test "a repeated citation" {
   expect write_repeated(Style.standard(), "").plain() == "Ibid."
   expect write_repeated(Style.standard(), "14").plain() == "Ibid., 14."
 }
+
+test "a distinction appears once in every form, whatever the style shows" {
+  var house = Style.standard()
+  house.set(:named(:bill, :full), `{number} [{year}] at {pages}.`)
+  distinction = Distinction { details: [:version, :year], letter: 2 }
+  expect Form.all.map(form => write(house, samples.minimal(:bill), form, "4", distinction).plain())
+    == [
+      "H.R. 1234 [2023b] (as introduced) at 4.",
+      "H.R. 1234 (as introduced, 2023b), 4.",
+      "H.R. 1234, 118th Cong. (as introduced, 2023b).",
+    ]
+}
+
+test "a source is named even if it omits every field that the pattern asks for" {
+  var house = Style.standard()
+  house.set(:named(:bill, :short), `{short_title}, {pages}.`)
+  expect write(house, samples.minimal(:bill), :short, "4").plain() == "H.R. 1234, 4."
+}
+
+expect [0, 1, 26, 27].map(letter => lettered("2020", letter))
+  == ["2020", "2020a", "2020z", "2020aa"]
+
+expect lettered("n.d.", 1) == "n.d.-a"
