@@ -1,0 +1,211 @@
+// Tells similar sources apart. `propose` looks for the details that a reader needs, and `write_all`
+// then makes sure that no citation is shared, whatever was proposed.
+import text_search
+import unicode
+import ./citation { Distinction }
+import ./memo { Memo }
+import ./source { Field, Source }
+import ./style { Form, Style }
+import ./typeset { Line }
+
+// One way in which a memo may cite a source.
+pub data Use { form: Form, pages: Text = "" }
+
+// Every citation of one source that the memo can need, in any order of its footnotes.
+pub data Citations { distinction: Distinction, lines: Map<Use, Line> }
+
+fn Citations.new(
+  style: Style,
+  source: Source,
+  needed: [Use],
+  take distinction: Distinction,
+) -> Citations {
+  var lines = Map<Use, Line>()
+  for use in needed {
+    lines[use] = citation.write(style, source, use.form, use.pages, distinction)
+  }
+
+  Citations { distinction, lines }
+}
+
+pub spec fn share_nothing(one: Citations, other: Citations) -> Bool {
+  every _, mine in one.lines {
+    every _, theirs in other.lines { mine.plain() != theirs.plain() }
+  }
+}
+
+// Returns the citations of each source, in the order of the memo's sources. They're compared with
+// their pages, since "Budget" at page 2024 would read like the whole of "Budget, 2024".
+pub fn write_all(memo: Memo) -> List<Citations> {
+  claim result.size == memo.sources.size
+
+  // Two different sources never share a citation.
+  claim every later in 0..result.size {
+    every earlier in 0..later { share_nothing(result[earlier], result[later]) }
+  }
+
+  var settled = List<Citations>(), taken = Set<Text>()
+  for index, proposal in propose(memo) {
+    invariant every earlier in settled {
+      every _, line in earlier.lines { taken.has(reading(line.plain())) }
+    }
+
+    var citations = proposal
+    while citations.lines.any((_, line) => taken.has(reading(line.plain()))) {
+      next = with_letter(citations.distinction, citations.distinction.letter + 1)
+      citations = Citations(memo.style, memo.sources[index], citations.lines.keys(), next)
+    }
+
+    for _, line in citations.lines { taken.add(reading(line.plain())) }
+    settled.push(citations)
+  }
+
+  settled
+}
+
+fn with_letter(take distinction: Distinction, letter: Size) -> Distinction {
+  distinction.details.push_unique(:year)
+  Distinction { ..distinction, letter }
+}
+
+fn uses_by_source(memo: Memo) -> List<Set<Use>> {
+  var needed = List.filled(memo.sources.size, Set.of(Form.all.map(form => Use { form })))
+  for footnote in memo.footnotes {
+    needed[footnote.source].add(Use { form: :full, pages: footnote.pages })
+    needed[footnote.source].add(Use { form: :short, pages: footnote.pages })
+  }
+
+  needed
+}
+
+// Each round gives every group of similar sources one more detail, or letters if none would help.
+fn propose(memo: Memo) -> List<Citations> {
+  claim result.size == memo.sources.size
+
+  needed = uses_by_source(memo)
+  var drafts = List.filled_by(memo.sources.size, index => {
+    Draft(memo.style, memo.sources[index], needed[index].keys(), Distinction {})
+  })
+
+  loop {
+    changes = next_distinctions(memo.sources, drafts)
+    if changes.is_empty() { return drafts.map(draft => draft.citations) }
+    for index, distinction in changes {
+      drafts[index] = Draft(memo.style, memo.sources[index], needed[index].keys(), distinction)
+    }
+  }
+}
+
+// Two sources are similar if they have one of their `readings` in common.
+type Draft { citations: Citations, readings: Set<Text> }
+
+fn Draft.new(style: Style, source: Source, needed: [Use], distinction: Distinction) -> Draft {
+  citations = Citations(style, source, needed, distinction)
+  var readings = Set.of(citations.lines.map((_, line) => reading(line.plain())))
+  readings.add(likeness(source, distinction))
+  Draft { citations, readings }
+}
+
+// What a reader takes from a text, who can't be expected to notice case, accents or punctuation.
+fn reading(text: Str) -> Text {
+  var kept = "", follows_digit = false, follows_gap = false
+  for char in text_search.fold(text).chars {
+    is_digit = unicode.is_digit(char)
+    if not is_digit and not unicode.is_letter(char) {
+      follows_gap = true
+      continue
+    }
+
+    // "H.R. 1, 2" isn't "H.R. 12".
+    if is_digit and follows_digit and follows_gap { kept.push(' ') }
+    kept.push_char(char)
+    (follows_digit, follows_gap) = (is_digit, false)
+  }
+
+  kept
+}
+
+// Some sources can be confused even when their citations differ. "H.R. 1" and "Water Act, H.R. 1"
+// don't say which version each is.
+fn likeness(source: Source, distinction: Distinction) -> Text {
+  names: List<Field> = if source.kind is :bill { [:number] } else { [:authors, :body, :title] }
+  parts = (names + distinction.details).map(field => reading(source.get(field)))
+  "{source.kind.name}/{parts.join("/")}/{distinction.letter}"
+}
+
+// Returns the positions of the sources in each group that share a reading.
+fn similar_groups(drafts: [Draft]) -> List<List<Size>> {
+  var readers = Map<Text, List<Size>>()
+  for index, draft in drafts {
+    for text in draft.readings { readers.get_or_insert(text, []).push(index) }
+  }
+
+  readers.values().filter(group => group.size > 1)
+}
+
+// A distinction only gains details, and gets a letter once, so the rounds come to an end.
+fn next_distinctions(sources: [Source], drafts: [Draft]) -> Map<Size, Distinction> {
+  var changes = Map<Size, Distinction>(), waiting = Set<Size>()
+
+  // Groups can overlap. The largest goes first, so that all its members get the same detail,
+  // and any other group that they're in waits for the next round.
+  for group in similar_groups(drafts).sorted_by(members => -members.size) {
+    if group.any(index => waiting.has(index)) { continue }
+
+    current = group.map(index => drafts[index].citations.distinction)
+    detail = telling_detail(group.map(index => sources[index]), current)
+    for position, index in group {
+      var next = current[position]
+      if detail is some(field) {
+        if sources[index].has(field) { next.details.push_unique(field) }
+      } else if next.letter == 0 {
+        next = with_letter(next, position + 1)
+      }
+
+      if next != current[position] { changes[index] = next }
+    }
+
+    if group.any(index => changes.has(index)) { waiting.extend(group) }
+  }
+
+  changes
+}
+
+// These are in the order that they're tried. A bill's number is reused by each legislature, so the
+// version alone would make two different bills look like one.
+const bill_details: List<Field> = [:number, :legislature, :version, :year, :session, :title]
+
+const other_details: List<Field> = [
+  :title,
+  :year,
+  :authors,
+  :body,
+  :number,
+  :committee,
+  :witness,
+  :journal,
+  :date,
+  :legislature,
+  :volume,
+  :issue,
+  :page_range,
+]
+
+// Returns a field that these sources differ in and don't yet show, if possible one that all have.
+fn telling_detail(similar: [Source], shown: [Distinction]) -> Field? {
+  fields = if similar.all(source => source.kind is :bill) { bill_details } else { other_details }
+  var partial: Field? = none
+  for field in fields {
+    var readings = Set<Text>(), is_new = false
+    for position, source in similar {
+      readings.add(reading(source.get(field)))
+      if source.has(field) and not shown[position].details.has(field) { is_new = true }
+    }
+
+    if readings.size == 1 or not is_new { continue }
+    if similar.all(source => source.has(field)) { return field }
+    partial = partial else field
+  }
+
+  partial
+}

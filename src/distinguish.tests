@@ -1,0 +1,102 @@
+import ./helpers { memo_of, sample_with }
+import ./source { Kind }
+
+fn texts(memo: Memo, form: Form) -> List<Text> {
+  write_all(memo).map(citations => citations.lines[Use { form }].plain())
+}
+
+fn shorts(kind: Kind, changes: [List<(Field, Str)>]) -> List<Text> {
+  texts(memo_of(changes.map(details => sample_with(kind, details))), :short)
+}
+
+test "sources that can't be confused get nothing extra" {
+  expect shorts(:bill, [[(:number, "H.R. 1")], [(:number, "S. 1")]]) == ["H.R. 1.", "S. 1."]
+}
+
+test "bills with one number are told apart by legislature, and then by version" {
+  expect shorts(:bill, [[], [(:version, "enrolled")], [(:legislature, "117th Cong.")]]) == [
+    "H.R. 1234 (118th Cong., as introduced).",
+    "H.R. 1234 (118th Cong., enrolled).",
+    "H.R. 1234 (117th Cong.).",
+  ]
+}
+
+test "versions are named even if their numbers were typed differently, or only one has a title" {
+  expect shorts(:bill, [[], [(:version, "enrolled"), (:number, "HR1234"), (:title, "Water Act")]])
+    == ["H.R. 1234 (as introduced).", "Water Act, HR1234 (enrolled)."]
+}
+
+test "one title in two years is told apart by the year" {
+  expect shorts(:report, [[(:title, "Outlook")], [(:title, "OUTLOOK"), (:year, "n.d.")]])
+    == ["Budget Office, Outlook (2022).", "Budget Office, OUTLOOK (n.d.)."]
+}
+
+test "titles that shorten to the same words are written out" {
+  expect shorts(:article, [[(:title, "Water: Law")], [(:title, "Water: Policy")]])
+    == ["“Water: Law.”", "“Water: Policy.”"]
+}
+
+test "authors with one surname get their first names" {
+  expect shorts(:article, [
+    [(:title, "Water"), (:authors, "Lee, Min")],
+    [(:title, "Water"), (:authors, "Lee, Jo")],
+  ]) == ["Min Lee, “Water.”", "Jo Lee, “Water.”"]
+}
+
+test "statements at one hearing are told apart by their witnesses" {
+  expect shorts(:hearing, [[(:witness, "Ana Ruiz")], []])
+    == ["Drought in the West (hearing) (statement of Ana Ruiz).", "Drought in the West (hearing)."]
+}
+
+test "if nothing else differs, letters follow the year in every form" {
+  memo =
+    memo_of(["a.gov", "b.gov"].map(url => sample_with(:report, [(:title, "Outlook"), (:url, url)])))
+  expect texts(memo, :short)
+    == ["Budget Office, Outlook (2022a).", "Budget Office, Outlook (2022b)."]
+  expect texts(memo, :full)[1] == "Budget Office, Outlook (2022b), b.gov."
+  expect texts(memo, :bibliography)[1] == "Budget Office. Outlook. 2022b. b.gov."
+}
+
+test "a page can't make one source read like another" {
+  reports = ["Budget", "Budget, 2024"].map(title => sample_with(:report, [(:title, title)]))
+  written = write_all(memo_of(reports, [(0, "2024")]))
+  expect written[0].lines[Use { form: :short, pages: "2024" }].plain()
+    == "Budget Office, Budget (2022a), 2024."
+  expect written[1].lines[Use { form: :short }].plain() == "Budget Office, Budget, 2024 (2022b)."
+}
+
+test "letters run through the whole of a group, even if some of it is more alike than the rest" {
+  expect shorts(:report, [
+    [(:url, "a.gov")],
+    [(:number, "R1")],
+    [(:url, "a.gov/")],
+    [(:body, "Budget-Office")],
+    [],
+  ]).map(text => "{text.cut('(').1 else ""}")
+    == ["2022a).", "R1).", "2022b).", "2022c).", "2022d)."]
+}
+
+type Choice = Int where 0 <= it < 4
+const close_values = ["Water", "water!", "Wáter: Law", "Water (2020)"]
+
+test "short citations never read alike, even in a style that shows very little" (
+  entries: List<(Kind, List<(Field, Choice)>)>,
+) {
+  var memo = Memo.new()
+  for kind in Kind.all {
+    memo.style.set(:named(kind, :short), `{short_title}, {pages}.`)
+  }
+
+  for (kind, changes) in entries {
+    var entered = sample_with(kind, [(:title, "Water"), (:year, "2020")])
+    for (field, choice) in changes {
+      if kind.fields().has(field) {
+        entered.set(field, if field is :year { "202{choice}" } else { close_values[choice] })
+      }
+    }
+
+    memo.add_source(entered) catch :duplicate_of(_) {}
+  }
+
+  expect Set.of(texts(memo, :short).map(text => reading(text))).size == memo.sources.size
+}
