@@ -33,7 +33,9 @@ pub fn write(
   typeset.render(pattern, values)
 }
 
-// The result is empty if the house style has no such form.
+// Whether the house style has a word such as "Ibid.", which stands even when no pages follow it.
+pub fn can_repeat(style: Style) -> Bool { not write_repeated(style, "").spans.is_empty() }
+
 pub fn write_repeated(style: Style, pages: Str) -> Line {
   typeset.render(style.pattern_of(:repeated), Map.of_pairs([(:pages, pages)]))
 }

@@ -20,6 +20,10 @@ fn Citations.new(
   needed: [Use],
   take distinction: Distinction,
 ) -> Citations {
+  claim every use, line in result.lines {
+    line == citation.write(style, source, use.form, use.pages, result.distinction)
+  }
+
   var lines = Map<Use, Line>()
   for use in needed {
     lines[use] = citation.write(style, source, use.form, use.pages, distinction)
@@ -44,16 +48,31 @@ pub fn write_all(memo: Memo) -> List<Citations> {
     every earlier in 0..later { share_nothing(result[earlier], result[later]) }
   }
 
+  // Each one is what the house style makes of its source.
+  claim every index, citations in result {
+    every use, line in citations.lines {
+      line == citation.write(
+        memo.style,
+        memo.sources[index],
+        use.form,
+        use.pages,
+        citations.distinction,
+      )
+    }
+  }
+
+  needed = uses_by_source(memo)
   var settled = List<Citations>(), taken = Set<Text>()
-  for index, proposal in propose(memo) {
+  for index, proposal in propose(memo, needed) {
     invariant every earlier in settled {
       every _, line in earlier.lines { taken.has(reading(line.plain())) }
     }
 
-    var citations = proposal
+    source = memo.sources[index]
+    var citations = Citations(memo.style, source, needed[index], proposal)
     while citations.lines.any((_, line) => taken.has(reading(line.plain()))) {
       next = with_letter(citations.distinction, citations.distinction.letter + 1)
-      citations = Citations(memo.style, memo.sources[index], citations.lines.keys(), next)
+      citations = Citations(memo.style, source, needed[index], next)
     }
 
     for _, line in citations.lines { taken.add(reading(line.plain())) }
@@ -68,42 +87,41 @@ fn with_letter(take distinction: Distinction, letter: Size) -> Distinction {
   Distinction { ..distinction, letter }
 }
 
-fn uses_by_source(memo: Memo) -> List<Set<Use>> {
+fn uses_by_source(memo: Memo) -> List<List<Use>> {
   var needed = List.filled(memo.sources.size, Set.of(Form.all.map(form => Use { form })))
   for footnote in memo.footnotes {
     needed[footnote.source].add(Use { form: :full, pages: footnote.pages })
     needed[footnote.source].add(Use { form: :short, pages: footnote.pages })
   }
 
-  needed
+  needed.map(distinct_uses => distinct_uses.keys())
 }
 
 // Each round gives every group of similar sources one more detail, or letters if none would help.
-fn propose(memo: Memo) -> List<Citations> {
+fn propose(memo: Memo, needed: [List<Use>]) -> List<Distinction> {
   claim result.size == memo.sources.size
 
-  needed = uses_by_source(memo)
   var drafts = List.filled_by(memo.sources.size, index => {
-    Draft(memo.style, memo.sources[index], needed[index].keys(), Distinction {})
+    Draft(memo.style, memo.sources[index], needed[index], Distinction {})
   })
 
   loop {
     changes = next_distinctions(memo.sources, drafts)
-    if changes.is_empty() { return drafts.map(draft => draft.citations) }
+    if changes.is_empty() { return drafts.map(draft => draft.distinction) }
     for index, distinction in changes {
-      drafts[index] = Draft(memo.style, memo.sources[index], needed[index].keys(), distinction)
+      drafts[index] = Draft(memo.style, memo.sources[index], needed[index], distinction)
     }
   }
 }
 
 // Two sources are similar if they have one of their `readings` in common.
-type Draft { citations: Citations, readings: Set<Text> }
+type Draft { distinction: Distinction, readings: Set<Text> }
 
 fn Draft.new(style: Style, source: Source, needed: [Use], distinction: Distinction) -> Draft {
   citations = Citations(style, source, needed, distinction)
   var readings = Set.of(citations.lines.map((_, line) => reading(line.plain())))
   readings.add(likeness(source, distinction))
-  Draft { citations, readings }
+  Draft { distinction, readings }
 }
 
 // What a reader takes from a text, who can't be expected to notice case, accents or punctuation.
@@ -152,7 +170,7 @@ fn next_distinctions(sources: [Source], drafts: [Draft]) -> Map<Size, Distinctio
   for group in similar_groups(drafts).sorted_by(members => -members.size) {
     if group.any(index => waiting.has(index)) { continue }
 
-    current = group.map(index => drafts[index].citations.distinction)
+    current = group.map(index => drafts[index].distinction)
     detail = telling_detail(group.map(index => sources[index]), current)
     for position, index in group {
       var next = current[position]

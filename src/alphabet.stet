@@ -1,0 +1,48 @@
+// The order of a bibliography.
+import text_search
+import unicode
+import ./wording
+
+// Returns a text that sorts entries word by word, ignoring case, accents, punctuation and an
+// opening "The", "A" or "An". Numbers sort by their value, so H.R. 9 comes before H.R. 10.
+pub fn key(entry: Str) -> Text {
+  folded = text_search.fold(entry)
+  (_, unquoted) = unicode.split_prefix_where(folded, char => not is_alphanumeric(char))
+
+  var words = List<Text>()
+  for word in unicode.split_where(wording.without_article(unquoted), char => breaks_word(char)) {
+    words.push(word_key(word))
+  }
+
+  words.filter(word => not word.is_empty()).join(" ")
+}
+
+fn is_alphanumeric(char: Char) -> Bool { unicode.is_letter(char) or unicode.is_digit(char) }
+
+// "H.R." and "O'Neil" are one word each.
+fn breaks_word(char: Char) -> Bool { not (is_alphanumeric(char) or char is '.' | '\'' | '’') }
+
+fn word_key(word: Str) -> Text {
+  var result = ""
+  for run in word.char_list().chunks_by(char => char.is_digit()) {
+    text = run.filter(char => is_alphanumeric(char)).map(char => "{char}").join("")
+    result += if run[0].is_digit() { number_key(text) } else { text }
+  }
+
+  result
+}
+
+// A longer number is a larger one, so its length comes first, as a row of 1s that ends in a 0.
+fn number_key(digits: Str) -> Text {
+  (_, significant) = unicode.split_prefix_where(digits, char => char == '0')
+  "{"1".repeat(significant.size)}0{significant}"
+}
+
+test "entries sort as a librarian would file them" {
+  filed = [
+    "9/11 Report", "Abbott", "Álvarez", "an, Li", "“The Budget.”", "de la Cruz", "H.R. 9", "HR 10",
+    "H.R. 011", "New York", "Newark", "Olsen", "O’Neil", "Outlook. 2022.", "Outlook. 2022a.",
+    "Zhang",
+  ]
+  for at in 1..filed.size { expect key(filed[at - 1]) < key(filed[at]) }
+}

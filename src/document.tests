@@ -1,0 +1,81 @@
+import ./helpers { memo_of, sample_with }
+import ./samples
+
+fn bill_and_report(footnotes: [(Size, Str)]) -> Memo {
+  memo_of([samples.minimal(:bill), sample_with(:report, [(:title, "Outlook")])], footnotes)
+}
+
+fn note_texts(memo: Memo) -> List<Text> { write(memo).notes.map(note => note.line.plain()) }
+
+test "notes are full, then repeated or short" {
+  expect note_texts(bill_and_report([(1, "4"), (1, "4"), (1, "9"), (0, "§ 2"), (1, "9")])) == [
+    "Budget Office, Outlook (2022), 4.",
+    "Ibid.",
+    "Ibid., 9.",
+    "H.R. 1234, 118th Cong. (as introduced, 2023), § 2.",
+    "Budget Office, Outlook, 9.",
+  ]
+}
+
+test "Ibid. isn't used for a whole source, where it would mean the page before" {
+  expect note_texts(bill_and_report([(1, "4"), (1, ""), (1, "")]))[1..]
+    == ["Budget Office, Outlook.", "Ibid."]
+}
+
+test "a house style can do without Ibid., and a note is never blank" {
+  var memo = bill_and_report([(1, "4"), (1, "4")])
+  memo.style.set(:repeated, each("", `at {pages}.`))
+  expect note_texts(memo)[1] == "Budget Office, Outlook, 4."
+}
+
+test "the full citation goes to whichever mention is moved to the front" {
+  var memo = bill_and_report([(1, "4"), (0, ""), (1, "9")])
+  memo.move_footnote(2, 0)
+  expect note_texts(memo)[..2] == ["Budget Office, Outlook (2022), 9.", "Ibid., 4."]
+  memo.remove_footnote(0)
+  expect note_texts(memo)[0] == "Budget Office, Outlook (2022), 4."
+}
+
+test "another version of a bill gets its own full citation and its own entry" {
+  bills = [samples.minimal(:bill), sample_with(:bill, [(:version, "enrolled")])]
+  memo = memo_of(bills, [(0, ""), (1, ""), (0, "")])
+  expect note_texts(memo) == [
+    "H.R. 1234, 118th Cong. (as introduced, 2023).",
+    "H.R. 1234, 118th Cong. (enrolled, 2023).",
+    "H.R. 1234 (as introduced).",
+  ]
+  expect write(memo).bibliography.size == 2
+}
+
+test "the bibliography is sorted, and has each cited source once" {
+  expect write(bill_and_report([(0, ""), (1, "4"), (0, "2")])).bibliography
+      .map(entry => entry.line.plain())
+    == ["Budget Office. Outlook. 2022.", "H.R. 1234, 118th Cong. (as introduced, 2023)."]
+  expect write(bill_and_report([(1, "")])).bibliography.map(entry => entry.source) == [1]
+  expect write(Memo.new()).bibliography.is_empty()
+}
+
+type Choice = Int where 0 <= it < 3
+const versions = ["introduced", "reported", "enrolled"]
+const sections = ["", "§ 7", "§ 9"]
+
+test "a reader can work out each note's version and section from the text alone" (
+  choices: List<(Choice, Choice)>,
+) {
+  bills = versions.map(version => sample_with(:bill, [(:version, version)]))
+  memo = memo_of(bills, choices.map(((bill, section)) => (Size(bill), sections[section])))
+  var bill: Int? = none, section = 0, met = Set<Int?>()
+  for at, text in note_texts(memo) {
+    if not text.starts_with("Ibid.") {
+      bill = versions.find_where(version => text.contains(version))
+    }
+
+    if text != "Ibid." {
+      section = sections.find_last_where(pages => text.contains(pages)) else 0
+    }
+
+    expect bill == choices[at].0 and section == choices[at].1
+    expect text.contains("118th Cong.") == not met.has(bill)
+    met.add(bill)
+  }
+}
