@@ -1,5 +1,8 @@
-// The state of the interface.
+// The state of the whole interface.
+import ./memo { Memo }
+import ./screens/sources
+import ./workspace { Workspace }
 
-pub data App { selected_kind: Size = 0 }
+pub data App { work: Workspace, sources: sources.Screen = sources.Screen.new() }
 
-pub fn App.new() -> App { App {} }
+pub fn App.new(take memo: Memo) -> App { App { work: Workspace(memo) } }

@@ -1,0 +1,50 @@
+import /src/helpers { memo_of }
+import /src/samples
+import ./driver { Driver, clear_line, down, escape, save, up }
+
+test "each type opens its own fields" {
+  var user = Driver()
+  bill = user.screen_after("ab")
+  expect bill.contains("Version *") and not bill.contains("Witness")
+  user.press(escape)
+  hearing = user.screen_after("ah")
+  expect hearing.contains("Witness") and not hearing.contains("Version")
+}
+
+test "the citation takes shape as a source is typed, and Enter in the last field saves it" {
+  var user = Driver()
+  expect user.screen_after("abS. 5").contains("S. 5, ‹Legislature› (‹Version›, ‹Year›).")
+  expect user.screen_after("\r\t{down}118th Cong.\r\renrolled\r2024")
+    .contains("S. 5, 118th Cong. (enrolled, 2024).")
+  expect user.app.work.memo.sources.is_empty()
+  expect user.screen_after("\r\r").contains("1 Bill    S. 5.")
+}
+
+test "saving too early goes to the field that's missing" {
+  var user = Driver()
+  expect user.screen_after("abS. 5{up}{save}").contains("“Legislature” is required.")
+  expect user.session.focused_name() == "legislature"
+}
+
+test "a new version of a bill is told from the old one, even in the preview" {
+  var user = Driver(memo_of([samples.minimal(:bill)]))
+  expect user.screen_after("c{save}as introduced{save}").contains("already entered, as source 1")
+  expect user.screen_after("{clear_line}enrolled").contains("H.R. 1234 (enrolled).")
+  screen = user.screen_after(save)
+  expect screen.contains("H.R. 1234 (as introduced).") and screen.contains("H.R. 1234 (enrolled).")
+}
+
+test "an edit counts only once it's saved" {
+  var user = Driver(memo_of([samples.minimal(:bill)]))
+  expect user.screen_after("\r5{escape}").contains("1 Bill    H.R. 1234.")
+  expect user.screen_after("\r5{save}").contains("1 Bill    H.R. 12345.")
+}
+
+test "deleting asks first, and is refused for a source that's cited" {
+  var user = Driver(memo_of([samples.minimal(:bill), samples.minimal(:report)], [(0, "")]))
+  expect user.screen_after("dy").contains("Footnote 1 cites it.")
+  user.press("\r{down}dn")
+  expect user.app.work.memo.sources.size == 2
+  user.press("dy")
+  expect user.app.work.memo.sources == [samples.minimal(:bill)]
+}

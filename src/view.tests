@@ -1,14 +1,0 @@
-// A Session runs the view with no terminal.
-
-// Returns the text on the screen after these keys are typed.
-fn screen_after(keys: Str) -> Text {
-  var app = App.new(), session = ui.Session.new((80, 24))
-  session.send_keys(keys)
-  frame = session.render((edit provider) => with ui.View = edit provider { show(edit app) })
-  frame.text()
-}
-
-test "each type shows its own fields" {
-  expect screen_after("").contains("Version") and not screen_after("").contains("Witness")
-  expect screen_after("\x1b[B").contains("Witness")
-}

@@ -1,0 +1,19 @@
+// The memo that's open, with the document that's written from it.
+import ./document { Document }
+import ./memo { Memo }
+
+// Both are frozen because the interface's state is copied at every key.
+pub type Workspace { pub readonly memo: Frozen<Memo>, pub readonly written: Frozen<Document> }
+  // What's shown is never out of date.
+  claim @written.value == document.write(@memo.value)
+
+pub fn Workspace.new(take memo: Memo) -> Workspace {
+  Workspace { written: Frozen.of(document.write(memo)), memo: Frozen.of(memo) }
+}
+
+// If `action` fails, nothing is changed.
+pub fn Workspace.change<E>(edit self, action: fn(edit Memo) fails E) {
+  var changed = copy @memo.value
+  action(edit changed)
+  self = Workspace(changed)
+}
