@@ -1,9 +1,39 @@
 // The frame around the screens, and the keys that they share.
 import extra/term_ui as ui
-import ./app { App }
+import ./app { App, Tab }
+import ./screens/widgets
 
 pub fn show(edit app: App) {
-  app.sources.show(edit app.work)
-  if not app.sources.is_editing() and ui.is_pressed(:char('q'), help: "quit") { ui.quit() }
+  show_tabs(app)
+  match app.tab {
+    :sources => app.sources.show(edit app.work)
+    :footnotes => app.footnotes.show(edit app.work)
+  }
+
+  // A form refers to the memo by position, so no other screen may change it while one is open.
+  if not app.has_open_form() {
+    for tab in Tab.all {
+      if ui.is_pressed(:char(tab.key)) { app.tab = tab }
+    }
+
+    if ui.is_pressed(:char('q'), help: "quit") { ui.quit() }
+  }
+
   ui.key_help()
+}
+
+fn show_tabs(app: App) {
+  ui.row(gap: 1, () => {
+    for tab in Tab.all {
+      ui.label(
+        " {tab.key} {tab.label} ",
+        style: if tab == app.tab { widgets.current_tab } else { widgets.plain },
+      )
+    }
+
+    ui.spacer()
+    sources = app.work.memo.sources.size.with_noun("source", "sources")
+    notes = app.work.memo.footnotes.size.with_noun("note", "notes")
+    ui.label("{sources}, {notes} ", style: widgets.muted)
+  })
 }

@@ -7,7 +7,7 @@ import /src/source { Source, is_required }
 import /src/style { Form }
 import /src/typeset { Line }
 import /src/workspace { Workspace }
-import ./widgets
+import ./widgets { Outcome }
 
 pub type SourceForm {
   // The position of the source that's being edited, or none for a new one.
@@ -49,8 +49,6 @@ fn with_gaps_marked(take draft: Source) -> Source {
 
   draft
 }
-
-pub type Outcome = editing | canceled | saved(Size)
 
 pub fn SourceForm.show(edit self, edit work: Workspace) -> Outcome {
   var wants_to_save = false

@@ -6,6 +6,10 @@ import /src/typeset { Line }
 pub const plain = Style {}
 pub const muted = Style { dim: true }
 pub const warning = Style { color: :red, bold: true }
+pub const current_tab = Style { color: :cyan, bold: true, reverse: true }
+
+// Where a form stands after a key. `saved` has the position of what was saved.
+pub type Outcome = editing | canceled | saved(Size)
 
 pub fn runs(line: Line) -> List<Run> {
   line.spans.map(span => Run { text: span.text, style: Style { italic: span.is_italic } })

@@ -1,0 +1,58 @@
+import /src/helpers { memo_of, sample_with }
+import /src/samples
+import ./driver { Driver, clear_line, down, escape, save }
+
+const full_bill = "H.R. 1234, 118th Cong. (as introduced, 2023)."
+
+fn user_with(footnotes: [(Size, Str)]) -> Driver {
+  var user = Driver(
+    memo_of([samples.minimal(:bill), sample_with(:report, [(:title, "Outlook")])], footnotes)
+  )
+  user.press("2")
+  user
+}
+
+fn notes_after(edit user: Driver, keys: Str) -> List<Text> {
+  user.press(keys)
+  user.app.work.written.notes.map(note => note.line.plain())
+}
+
+test "a footnote's source is found by searching or by the arrows, and its note is previewed" {
+  var user = user_with([])
+  expect user.screen_after("a2022 OUTL\r4").contains("Budget Office, Outlook (2022), 4.")
+  expect user.screen_after("\ra\r9").contains("repeated Ibid., 9.")
+  expect notes_after(edit user, "\ribill\r\ra{down}{save}") == [
+    "Budget Office, Outlook (2022), 4.",
+    full_bill,
+    "Budget Office, Outlook, 9.",
+    "Budget Office, Outlook.",
+  ]
+}
+
+test "a footnote can't be saved without a source" {
+  var user = user_with([])
+  expect user.screen_after("anothing\r\r{save}").contains("No source matches.")
+  expect notes_after(edit user, escape) == []
+
+  var newcomer = Driver()
+  expect newcomer.screen_after("2a").contains("add a source first")
+}
+
+test "editing a footnote starts from its source and its pages" {
+  var user = user_with([(1, "4")])
+  expect notes_after(edit user, "\r\r2\r") == ["Budget Office, Outlook (2022), 42."]
+}
+
+test "moving a footnote rewrites the notes" {
+  var user = user_with([(1, "4"), (0, ""), (1, "9")])
+  expect notes_after(edit user, "KJJJ")
+    == [full_bill, "Budget Office, Outlook (2022), 9.", "Ibid., 4."]
+  expect user.screen_after("m4\r").contains("no such footnote")
+  expect notes_after(edit user, "{clear_line}1\r")
+    == ["Budget Office, Outlook (2022), 4.", full_bill, "Budget Office, Outlook, 9."]
+}
+
+test "deleting the first mention puts the next one in full" {
+  var user = user_with([(1, "4"), (1, "9")])
+  expect notes_after(edit user, "dndy") == ["Budget Office, Outlook (2022), 9."]
+}
