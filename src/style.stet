@@ -81,11 +81,12 @@ pub type Style { rules: Map<Slot, Rule> }
 
 pub fn Style.standard() -> Style {
   var style = Style { rules: Map() }
-  for slot in slots {
-    style.set(slot, standard_text(slot)) catch _ { panic("the standard patterns are valid") }
-  }
-
+  for slot in slots { style.reset(slot) }
   style
+}
+
+pub fn Style.reset(edit self, slot: Slot) {
+  @set(slot, standard_text(slot)) catch _ { panic("the standard patterns are valid") }
 }
 
 pub fn Style.set(edit self, slot: Slot, text: Str) { @rules[slot] = Rule(slot, text) }

@@ -8,6 +8,7 @@ pub fn show(edit app: App) {
   match app.tab {
     :sources => app.sources.show(edit app.work)
     :footnotes => app.footnotes.show(edit app.work)
+    :house_style => app.house_style.show(edit app.work)
   }
 
   // A form refers to the memo by position, so no other screen may change it while one is open.

@@ -1,0 +1,38 @@
+import /src/helpers { memo_of }
+import ./driver { Driver, clear_line, escape, save }
+
+fn user_editing_full_bill() -> Driver {
+  var user = Driver(memo_of([samples.minimal(:bill)], [(0, "4")]))
+  user.press("3\r{clear_line}")
+  user
+}
+
+test "the preview follows the pattern as it's typed, and the notes follow once it's saved" {
+  var user = user_editing_full_bill()
+  screen = user.screen_after(`{number} [{session}] at {pages}.`)
+  expect screen.contains("H.R. 1234 [1st Sess.] at § 2.") and screen.contains("only H.R. 1234.")
+  expect user.screen_after("\r2").contains("H.R. 1234 at 4.")
+}
+
+test "a pattern with a mistake can't be saved" {
+  var user = user_editing_full_bill()
+  user.press(`{number} ({pages}`)
+  expect user.screen_after("\r{save}").contains("A ( is never closed.")
+  user.press(escape)
+  expect user.app.work.memo.style == Style.standard()
+}
+
+test "a pattern can be reset" {
+  var user = user_editing_full_bill()
+  user.press(`{number} {pages}` + "\rrn")
+  expect user.app.work.memo.style != Style.standard()
+  user.press("ry")
+  expect user.app.work.memo.style == Style.standard()
+}
+
+test "the preview says when a pattern turns Ibid. off" {
+  var user = Driver()
+  expect user.screen_after("3\x1b[F").contains("Ibid., 114.")
+  expect user.screen_after("\r{clear_line}").contains("the short citation is used")
+  expect user.screen_after(`*Id.* at {pages}.`).contains("Id. at 114.")
+}
