@@ -17,6 +17,7 @@ pub data App {
   sources: sources.Screen = sources.Screen.new(),
   footnotes: footnotes.Screen = footnotes.Screen.new(),
   house_style: house_style.Screen = house_style.Screen.new(),
+  save_error: Text? = none,
 }
 
 pub fn App.new(take memo: Memo) -> App { App { work: Workspace(memo) } }

@@ -1,37 +1,91 @@
-// These tests run the real main on a fake terminal. Time is simulated, so waiting takes no time.
-import sockets { FakeSignals }
-import system { FakeEnv, FakeLog, FakeStdin, FakeStdout }
-import unix { FakeTerminal }
-
-with Env = FakeEnv.new(),
-  Log = FakeLog.new(),
-  Signals = FakeSignals.new(),
-  Stdin = FakeStdin { input: [], stays_open: true },
-  Stdout, Console = FakeStdout.new(),
-  Terminal = FakeTerminal.new()
-
-test "q quits, and the terminal is put back" {
-  // If the q were lost, the program would rightly keep running.
-  run_as_written()
-  Stdin.after(2s, "q")
-  expect main() == 0 and Terminal.mode is :normal
-  expect Stdout.out.contains("Sources")
+// These tests run the real main on a simulated machine.
+import tasks
+import extra/tui
+import server/scenarios {
+  HostProcess, becomes_true, main_host, read_file, run_command, start_command, write_file,
 }
 
-test "Ctrl-C isn't a success" {
-  run_as_written()
-  Stdin.after(1s, "\x03")
-  expect main() == 130
+fn start() -> HostProcess {
+  program = start_command("memo.json", has_terminal: true)
+  press(program, "", "Sources")
+  program
 }
 
-test "the terminal is put back after SIGTERM" {
-  run_as_written()  // If the signal were lost, the program would rightly keep running.
-  Signals.after(1s, :term)
-  _ = main()
-  expect Terminal.mode is :normal and Signals.exit_signal == :term
+fn screen(program: HostProcess) -> Text {
+  var pane = tui.Pane.new(80, 24, 0)
+  _ = pane.push(program.terminal_output().bytes)
+  pane.frame(0).text()
 }
 
-test "it says so if there's no terminal" {
-  Terminal.attached = false
-  expect main() == 1 and Log.lines.any(line => line.contains("can't use the terminal"))
+// Types the keys, and waits for the screen to show the text.
+fn press(program: HostProcess, keys: Str, expected: Str) {
+  program.type_text(keys)
+  expect becomes_true(2s, () => screen(program).contains(expected))
+}
+
+fn add_report(program: HostProcess, title: Str) {
+  press(program, "arCBO\t\t{title}\t\t\t2024\x13", "Report  CBO, {title}.")
+}
+
+fn is_saved(text: Str) -> Bool {
+  read_file("memo.json") is some(saved) and saved.contains(text)
+}
+
+test "the work is saved however the program is ended, and is there the next time" with scenarios {
+  way_out = each("q", "\x03", "SIGTERM")
+  scenarios.run(main, autostart: false, () => {
+    program = start()
+    add_report(program, "Outlook")
+    if way_out == "SIGTERM" { program.signal(:term) } else { program.type_text(way_out) }
+    expect program.wait_for_exit(10s) == match way_out {
+      "q" => 0
+      "\x03" => 130
+      else => 143
+    }
+
+    press(start(), "", "CBO, Outlook (2024).")
+  })
+}
+
+test "a second copy doesn't overwrite the first one's work, and prints its own" with scenarios {
+  scenarios.run(main, autostart: false, () => {
+    (first, second) = (start(), start())
+    add_report(first, "Outlook")
+    expect becomes_true(1s, () => is_saved("Outlook"))
+
+    add_report(second, "Deficit")
+    press(second, "", "Not saved")
+    second.type_text("q")
+    expect second.wait_for_exit(10s) == 1
+      and second.terminal_output().contains(`"title": "Deficit"`)
+    expect is_saved("Outlook") and not is_saved("Deficit")
+  })
+}
+
+test "a save that failed is tried again" with scenarios {
+  scenarios.run(main, autostart: false, () => {
+    program = start()
+    main_host().edit_disk(disk => disk.free_bytes = 0)
+    add_report(program, "Outlook")
+    press(program, "", "Not saved")
+
+    main_host().edit_disk(disk => disk.free_bytes = 1 << 30)
+    expect becomes_true(2s, () => is_saved("Outlook") and not screen(program).contains("Not saved"))
+  })
+}
+
+test "a file that isn't a memo is left alone" with scenarios {
+  scenarios.run(main, autostart: false, () => {
+    write_file("memo.json", "Dear Senator")
+    result = run_command("memo.json")
+    expect result.exit_code == 1 and result.stderr.contains("isn't a valid memo")
+    expect read_file("memo.json") == "Dear Senator"
+  })
+}
+
+test "it says so if there's no terminal" with scenarios {
+  scenarios.run(main, autostart: false, () => {
+    result = run_command("memo.json")
+    expect result.exit_code == 1 and result.stderr.contains("can't use the terminal")
+  })
 }

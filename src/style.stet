@@ -15,6 +15,14 @@ pub type Slot = named(Kind, Form) | repeated
 pub const slots: List<Slot> =
   Kind.all.flat_map(kind => Form.all.map(form => Slot.named(kind, form))) + [:repeated]
 
+// The slot's name in a memo's file.
+pub fn Slot.key(self) -> Text {
+  match self {
+    :named(kind, form) => "{kind.name}.{form.name}"
+    :repeated => "repeated"
+  }
+}
+
 pub fn Slot.label(self) -> Text {
   match self {
     :named(kind, form) => "{kind.label}, {form.name}"

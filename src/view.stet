@@ -20,6 +20,7 @@ pub fn show(edit app: App) {
     if ui.is_pressed(:char('q'), help: "quit") { ui.quit() }
   }
 
+  if app.save_error is some(reason) { ui.text("Not saved: {reason}", style: widgets.warning) }
   ui.key_help()
 }
 

@@ -2,8 +2,13 @@
 import ./document { Document }
 import ./memo { Memo }
 
-// Both are frozen because the interface's state is copied at every key.
-pub type Workspace { pub readonly memo: Frozen<Memo>, pub readonly written: Frozen<Document> }
+// Both are frozen because the interface's state is copied at every key. `revision` counts the
+// changes.
+pub type Workspace {
+  pub readonly memo: Frozen<Memo>,
+  pub readonly written: Frozen<Document>,
+  pub readonly revision: Int = 0,
+}
   // What's shown is never out of date.
   claim @written.value == document.write(@memo.value)
 
@@ -15,5 +20,5 @@ pub fn Workspace.new(take memo: Memo) -> Workspace {
 pub fn Workspace.change<E>(edit self, action: fn(edit Memo) fails E) {
   var changed = copy @memo.value
   action(edit changed)
-  self = Workspace(changed)
+  self = Workspace { ..Workspace(changed), revision: @revision + 1 }
 }

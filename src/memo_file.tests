@@ -1,0 +1,42 @@
+import system { FakeDisk }
+import ./helpers { memo_of, sample_with }
+import ./samples
+
+test "a memo reads back as it was saved" (title: Text, pages: Text) {
+  titled = sample_with(:bill, [(:title, title)])
+  var memo =
+    memo_of(Kind.all.map(kind => samples.complete(kind)) + [titled], [(4, tidy(pages)), (0, "")])
+  memo.style.set(:repeated, `*Id.* at {pages}.`)
+  expect decode(encode(memo)) == memo
+}
+
+fn damage(from: Str, to: Str) -> Text {
+  saved = encode(memo_of([samples.minimal(:bill)], [(0, "4")]))
+  _ = decode(saved.replace(from, to)) catch damaged { return damaged.reason }
+  ""
+}
+
+test "a file that breaks the memo's rules is refused, with the place" {
+  expect damage(`"2023"`, `"23"`).starts_with("source 1: The year")
+  expect damage(`"version"`, `"witness"`) == "source 1 has an unknown field, witness"
+  expect damage(`"source": 1`, each(`"source": 0`, `"source": 2`))
+    == "footnote 1 cites a source that isn't there"
+  expect damage("Ibid.", "(Ibid.") == "repeated: A ( is never closed."
+  expect damage("bill.full", "law.full") == "the style has an unknown pattern, law.full"
+  expect damage(`"pages"`, `"page"`).contains("footnotes[0]")
+}
+
+test "saving works again once a failing disk recovers"
+    with Fs, Disk, FileInfo, FileControl = FakeDisk.new() {
+  (opened, empty) = open("memo.json")
+  var file = opened
+  simulate(() => {
+    for version in [empty, memo_of([samples.minimal(:bill)])] {
+      file.save("memo.json", version) catch _ {}
+    }
+  })
+
+  latest = memo_of([samples.minimal(:report)])
+  file.save("memo.json", latest)
+  expect open("memo.json").1 == latest
+}
