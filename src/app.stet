@@ -2,6 +2,7 @@
 import ./memo { Memo }
 import ./screens/footnotes
 import ./screens/house_style
+import ./screens/output
 import ./screens/sources
 import ./workspace { Workspace }
 
@@ -9,6 +10,7 @@ pub table Tab | key: Char | label: Str {
   sources     | '1'       | "Sources"
   footnotes   | '2'       | "Footnotes"
   house_style | '3'       | "House style"
+  output      | '4'       | "Output"
 }
 
 pub data App {
@@ -17,6 +19,7 @@ pub data App {
   sources: sources.Screen = sources.Screen.new(),
   footnotes: footnotes.Screen = footnotes.Screen.new(),
   house_style: house_style.Screen = house_style.Screen.new(),
+  export: output.Export = :idle,
   save_error: Text? = none,
 }
 

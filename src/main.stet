@@ -8,7 +8,10 @@ import system
 import terminal
 import extra/term_ui as ui
 import ./app { App }
+import ./document { Document }
+import ./export
 import ./memo_file { MemoFile }
+import ./screens/output
 import ./view
 
 // Builds the footnotes and the bibliography of a memo, and keeps its sources in the file MEMO.
@@ -38,6 +41,31 @@ fn State.autosave(edit self, path: Path) {
   }
 }
 
+// For water.json, this writes water-notes.txt or water-notes.html in the working folder.
+fn write_export(memo_path: Path, written: Document, request: output.Request) -> output.Export {
+  // An existing file is replaced only if the user has agreed.
+  claim if not request.may_replace { io.save never called }
+
+  memo_name = memo_path.display().split('/').last() else panic("a split has at least one part")
+  name = "{memo_name.trim_suffix(".json")}-notes.{request.format.extension}"
+  contents = export.encode(written, request.format)
+  {
+    if request.may_replace {
+      io.save("./{name}", contents)
+    } else {
+      io.save_new("./{name}", contents)
+    }
+  } catch e {
+    return if e.reason is :exists {
+      :exists(request.format, name)
+    } else {
+      :failed("{e.unquoted()}")
+    }
+  }
+
+  :written(name)
+}
+
 fn run(path: Path) -> ui.Ending {
   (file, memo) = memo_file.open(path) catch e {
     match e {
@@ -57,6 +85,9 @@ fn run(path: Path) -> ui.Ending {
       (edit draft, edit provider) => with ui.View = edit provider {
         view.show(edit draft.app)
         draft.autosave(path)
+        if draft.app.export is :requested(request) {
+          draft.app.export = write_export(path, draft.app.work.written, request)
+        }
       },
     )
   }) catch e {

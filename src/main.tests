@@ -89,3 +89,18 @@ test "it says so if there's no terminal" with scenarios {
     expect result.exit_code == 1 and result.stderr.contains("can't use the terminal")
   })
 }
+
+test "the notes are written to a file, which is replaced only after asking" with scenarios {
+  scenarios.run(main, autostart: false, () => {
+    write_file("memo-notes.txt", "my own edits")
+    program = start()
+    add_report(program, "Outlook")
+    press(program, "2a\r4\r4h", "Wrote memo-notes.html.")
+    expect read_file("memo-notes.html") is some(html) and html.contains("<i>Outlook</i>")
+
+    press(program, "tnt", "memo-notes.txt already exists.")
+    expect read_file("memo-notes.txt") == "my own edits"
+    press(program, "y", "Wrote memo-notes.txt.")
+    expect read_file("memo-notes.txt") is some(text) and text.contains("1. CBO, Outlook (2024), 4.")
+  })
+}

@@ -1,6 +1,7 @@
 // The frame around the screens, and the keys that they share.
 import extra/term_ui as ui
 import ./app { App, Tab }
+import ./screens/output
 import ./screens/widgets
 
 pub fn show(edit app: App) {
@@ -9,12 +10,13 @@ pub fn show(edit app: App) {
     :sources => app.sources.show(edit app.work)
     :footnotes => app.footnotes.show(edit app.work)
     :house_style => app.house_style.show(edit app.work)
+    :output => output.show(edit app.export, app.work.written)
   }
 
   // A form refers to the memo by position, so no other screen may change it while one is open.
   if not app.has_open_form() {
     for tab in Tab.all {
-      if ui.is_pressed(:char(tab.key)) { app.tab = tab }
+      if ui.is_pressed(:char(tab.key)) { (app.tab, app.export) = (tab, :idle) }
     }
 
     if ui.is_pressed(:char('q'), help: "quit") { ui.quit() }

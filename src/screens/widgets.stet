@@ -4,6 +4,7 @@ import extra/tui { Run, Style }
 import /src/typeset { Line }
 
 pub const plain = Style {}
+pub const heading = Style { bold: true }
 pub const muted = Style { dim: true }
 pub const warning = Style { color: :red, bold: true }
 pub const current_tab = Style { color: :cyan, bold: true, reverse: true }
