@@ -3,21 +3,21 @@ import unicode
 
 pub table Field | label: Str      | hint: Str {
   authors       | "Authors"       | "Last, First; Last, First"
-  body          | "Issued by"     | "Congressional Budget Office"
+  body          | "Issued by"     | "e.g. Congressional Budget Office"
   title         | "Title"         | "in full, with any subtitle"
   short_title   | "Short title"   | "made from the title if left blank"
-  number        | "Number"        | "H.R. 1234, S. Hrg. 118-27, R47021"
-  version       | "Version"       | "as introduced, as reported, enrolled"
-  committee     | "Committee"     | "Senate Committee on Finance"
-  legislature   | "Legislature"   | "118th Cong."
-  session       | "Session"       | "1st Sess."
+  number        | "Number"        | "e.g. H.R. 1234, S. Hrg. 118-27, R47021"
+  version       | "Version"       | "e.g. as introduced, as reported, enrolled"
+  committee     | "Committee"     | "e.g. Senate Committee on Finance"
+  legislature   | "Legislature"   | "e.g. 118th Cong."
+  session       | "Session"       | "e.g. 1st Sess."
   witness       | "Witness"       | "whose statement is cited"
   journal       | "Journal"       | "or newspaper"
-  volume        | "Volume"        | "61"
-  issue         | "Issue"         | "2"
-  page_range    | "Page range"    | "101–148"
-  date          | "Month and day" | "March 8"
-  year          | "Year"          | "2023, or n.d. for no date"
+  volume        | "Volume"        | "e.g. 61"
+  issue         | "Issue"         | "e.g. 2"
+  page_range    | "Page range"    | "e.g. 101–148"
+  date          | "Month and day" | "e.g. March 8"
+  year          | "Year"          | "e.g. 2023, or n.d. for no date"
   url           | "URL"           | "https://…"
 }
 

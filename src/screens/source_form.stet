@@ -18,6 +18,8 @@ pub type SourceForm {
   // A line for each Form. It's kept because it takes a look at every other source.
   preview: List<Line>,
   error: Text = "",
+  is_changed: Bool = false,
+  is_leaving: Bool = false,
 }
 
 pub fn SourceForm.new(memo: Memo, take draft: Source, replacing: Size? = none) -> SourceForm {
@@ -70,7 +72,15 @@ pub fn SourceForm.show(edit self, edit work: Workspace) -> Outcome {
     return @save(edit work)
   }
 
-  if ui.is_pressed(:escape, help: "cancel") { :canceled } else { :editing }
+  if ui.is_pressed(:escape, help: "cancel") { @is_leaving = true }
+  if @is_leaving { @leave() } else { :editing }
+}
+
+fn SourceForm.leave(edit self) -> Outcome {
+  if not @is_changed { return :canceled }
+  @is_leaving =
+    widgets.confirm("Leave this form?", "What you typed will be lost.") else return :editing
+  if @is_leaving { :canceled } else { :editing }
 }
 
 // Returns true when Enter is pressed in the last field.
@@ -105,6 +115,7 @@ fn SourceForm.follow_inputs(edit self, memo: Memo) {
 
   @preview = preview_of(memo, entered, @replacing)
   @draft = entered
+  @is_changed = true
   @error.clear()
 }
 

@@ -36,8 +36,11 @@ test "a new version of a bill is told from the old one, even in the preview" {
 
 test "an edit counts only once it's saved" {
   var user = Driver(memo_of([samples.minimal(:bill)]))
-  expect user.screen_after("\r5{escape}").contains("1 Bill    H.R. 1234.")
-  expect user.screen_after("\r5{save}").contains("1 Bill    H.R. 12345.")
+  expect user.screen_after("\r5{escape}").contains("Leave this form?")
+  expect user.screen_after("y").contains("1 Bill    H.R. 1234.")
+
+  user.press("\r5{escape}")
+  expect user.screen_after("n{save}").contains("1 Bill    H.R. 12345.")
 }
 
 test "deleting asks first, and is refused for a source that's cited" {
