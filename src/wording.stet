@@ -48,7 +48,7 @@ const short_title_words = 4
 
 const minor_words = [
   "a", "an", "the", "and", "or", "of", "in", "on", "for", "to", "at", "by", "with", "from", "after",
-  "under", "v.", "&", "-", "–",
+  "under", "v.", "&", "-", "–", "—", "/",
 ]
 
 pub fn without_article(title: Str) -> Str {
@@ -61,10 +61,11 @@ pub fn without_article(title: Str) -> Str {
 pub fn shorten_title(title: Str) -> Text {
   words = without_article(title).split(' ').list()
   for index, word in words {
+    ends_main_title = word.bytes.last() is some(':' | '?' | '!')
     is_long_enough = index + 1 >= short_title_words and not minor_words.has(word.lower_ascii())
 
     // Dropping one last word saves little, and it's often the one that matters, such as "Act".
-    if word.ends_with(":") or (is_long_enough and index + 2 < words.size) {
+    if ends_main_title or (is_long_enough and index + 2 < words.size) {
       kept = words[..index + 1].join(" ")
       if has_balanced_marks(kept) { return tidy(kept) }
     }

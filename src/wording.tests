@@ -26,6 +26,7 @@ test "a title is shortened to its first few words" {
   expect shorten_title("The Water Wars: A History") == "Water Wars"
   expect shorten_title("Rural Water Security Funding Act") == "Rural Water Security Funding Act"
   expect shorten_title("Water Rights in the West, Then and Now") == "Water Rights in the West"
+  expect shorten_title("Who Pays? Water Rights after the Compact") == "Who Pays?"
   expect shorten_title("The") == "The" and shorten_title("") == ""
 }
 
