@@ -1,0 +1,38 @@
+import ./helpers { memo_of }
+import ./samples
+import ./screens/driver { Driver }
+import ./source { Kind }
+
+fn busy_user() -> Driver {
+  Driver(memo_of(Kind.all.map(kind => samples.minimal(kind)), [(2, "4"), (0, ""), (2, "")]))
+}
+
+test "no keys can crash the program or leave a source incomplete" (choices: [u8; 40], tab: Tab) {
+  var user = busy_user()
+  user.press("{tab.key}")
+  for choice in choices {
+    events = user.session.active_events().filter(event => event != :key(:char('q'), :plain))
+    user.session.send_event(events[choice % events.size])
+    user.press("")
+    expect user.app.work.memo.sources.all(entered => entered.problem() is none)
+  }
+}
+
+test "every screen can be drawn on a small terminal" {
+  var user = busy_user()
+  user.session.resize((1, 1))
+  user.press(each("", "aa", "2", "2a", "2m", "3", "3\r", "4"))
+  user.session.resize(each((20, 5), (40, 12)))
+  expect user.screen_after("").contains("╭")
+}
+
+test "q and the digits are only text while a form is open" {
+  var user = busy_user()
+  expect user.screen_after("abq2").contains("q2, ‹Legislature›")
+  expect user.app.tab == :sources and not user.session.has_quit()
+}
+
+test "a memo can be emptied from its end" {
+  var user = busy_user()
+  expect user.screen_after("2\x1b[Fdydydy1\x1b[Fdydydydy").contains("0 sources, 0 notes")
+}
