@@ -50,6 +50,8 @@ pub fn write(memo: Memo) -> Document {
   }
 
   claim result.citations.size == memo.sources.size
+  claim identical(result.citations, distinguish.write_all(memo))
+  claim result.bibliography == list_cited(memo.footnotes, result.citations)
 
   // Apart from "Ibid.", two notes that have the same text cite the same source.
   claim every at, note in result.notes {
@@ -129,6 +131,12 @@ fn list_cited(footnotes: [Footnote], citations: [Citations]) -> List<Entry> {
   claim every footnote in footnotes { result.any(entry => entry.source == footnote.source) }
   claim every entry in result { footnotes.any(footnote => footnote.source == entry.source) }
   claim result.all_distinct(entry => entry.source)
+
+  // Each entry is its own source's, and they're in alphabetical order.
+  claim every entry in result {
+    citations[entry.source].lines.get(Use { form: :bibliography }) == entry.line
+      and entry.key == alphabet.key(entry.line.plain())
+  }
 
   claim every at in 1..result.size { result[at - 1].key <= result[at].key }
 

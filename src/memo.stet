@@ -38,6 +38,11 @@ pub fn Memo.add_source(edit self, take entered: Source) {
   claim @sources == if succeeds { old @sources + [entered] } else { old @sources }
   claim @footnotes == old @footnotes
 
+  // A complete source is refused only if that very document is already here.
+  claim succeeds
+    == (entered.problem() is none
+      and not (old @sources).any(other => other.is_same_document(entered)))
+
   @check_source(entered, replacing: none)
   @sources.push(entered)
 }
