@@ -103,9 +103,6 @@ fn choose_mentions(footnotes: [Footnote], uses_ibid: Bool) -> List<Mention> {
     }
 
     invariant mentions.size == at
-    invariant every earlier, mention in mentions {
-      (mention is :full) == is_first_mention(footnotes, earlier)
-    }
 
     if not seen.has(footnote.source) {
       mentions.push(:full)

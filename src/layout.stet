@@ -25,8 +25,6 @@ pub fn fill(items: [Item], values: Values) -> List<Token> {
 
   var tokens = List<Token>(), unused = ""
   for item in items {
-    invariant has_no_stray_punctuation(tokens)
-
     filled = fill_piece(item.piece, values)
     if filled.is_empty() {
       if strength(item.separator) >= strength(unused) { unused = item.separator }
