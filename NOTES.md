@@ -14,3 +14,26 @@
 5. "Ibid." never sends the reader to the wrong source or the wrong page.
 6. The bibliography is sorted, and lists each cited source once.
 7. A footnote keeps its source and its pages when anything else is moved or deleted.
+
+## Other rules
+- A year is four digits, or "n.d.".
+- A source is refused as a duplicate if its type and every field but its short title match another's,
+  ignoring case.
+- Extra spaces, and commas, colons or semicolons at either end, are dropped from what's typed.
+- Pages are free text, and are printed as they're typed.
+- Authors are typed as "Last, First; Last, First". Three or more are shortened with "et al.".
+- A blank short title is made from about the first four words of the main title.
+- Sources are similar if a citation of each reads the same, ignoring case, accents and punctuation.
+  So are bills with one number, and other sources with the same type, authors, issuer and title.
+- Similar bills are told apart by legislature and then by version. Other sources are told apart by
+  full title, then by year, and then by their other details. The last resort is a letter, as in 2022a,
+  in the order that they were entered.
+- Sources are told apart whether or not they're cited, and even if the house style omits the detail.
+- If a source has none of the fields in a pattern, its number or its short title is put in front.
+- A note's pattern is refused without {pages}, and so are marks nested more than 100 deep.
+- The bibliography is sorted word by word, ignoring case, accents, punctuation and an opening "The",
+  "A" or "An". Numbers sort by value, so H.R. 9 comes before H.R. 10.
+- Deleting, resetting a pattern, leaving a changed source and replacing an exported file all ask first.
+- A memo's file isn't overwritten if it's damaged, or if somebody else has saved it since it was
+  opened. A save that fails is shown and tried again. If it still fails at the end, the memo is
+  printed, and the exit code is 1.
