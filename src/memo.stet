@@ -50,6 +50,11 @@ pub fn Memo.add_source(edit self, take entered: Source) {
 pub fn Memo.replace_source(edit self, index: Size, take entered: Source) {
   require index < @sources.size
 
+  // Editing a source changes that one alone, and a refused edit changes none.
+  claim @sources
+    == if succeeds { (old @sources).with_item_at(index, entered) } else { old @sources }
+  claim @footnotes == old @footnotes
+
   @check_source(entered, replacing: index)
   @sources[index] = entered
 }
@@ -64,7 +69,7 @@ pub fn Memo.remove_source(edit self, index: Size) {
   require index < @sources.size
 
   claim fails == (old @footnotes).any(footnote => footnote.source == index)
-  claim if succeeds { @sources == (old @sources).without(index) }
+  claim @sources == if succeeds { (old @sources).without(index) } else { old @sources }
 
   // Each footnote still cites the same pages of the same document.
   claim @footnotes.size == old @footnotes.size
@@ -88,11 +93,18 @@ pub fn Memo.remove_source(edit self, index: Size) {
 pub fn Memo.insert_footnote(edit self, at: Size, take footnote: Footnote) {
   require at <= @footnotes.size, footnote.source < @sources.size
 
+  // The other footnotes keep their sources, their pages and their order.
+  claim @footnotes == (old @footnotes)[..at] + [footnote] + (old @footnotes)[at..]
+  claim @sources == old @sources
+
   @footnotes.insert(at, footnote)
 }
 
 pub fn Memo.replace_footnote(edit self, at: Size, take footnote: Footnote) {
   require at < @footnotes.size, footnote.source < @sources.size
+
+  // Editing a footnote changes that one alone.
+  claim @footnotes == (old @footnotes).with_item_at(at, footnote) and @sources == old @sources
 
   @footnotes[at] = footnote
 }

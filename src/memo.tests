@@ -19,6 +19,21 @@ test "a source that's being edited isn't a duplicate of itself" {
   expect memo.sources[0].get(:short_title) == "Costs"
 }
 
+test "editing a source leaves the others alone" {
+  (bill, article) = (samples.minimal(:bill), samples.minimal(:article))
+  var memo = memo_of([bill, samples.minimal(:report), article], [(1, "4")])
+  memo.replace_source(1, samples.complete(:report))
+  expect memo == memo_of([bill, samples.complete(:report), article], [(1, "4")])
+}
+
+test "editing or inserting a footnote leaves the others alone" {
+  sources = [samples.minimal(:bill), samples.minimal(:report)]
+  var memo = memo_of(sources, [(0, "a"), (0, "b"), (0, "c")])
+  memo.replace_footnote(1, Footnote { source: 1, pages: "x" })
+  memo.insert_footnote(2, Footnote { source: 1, pages: "y" })
+  expect memo == memo_of(sources, [(0, "a"), (1, "x"), (1, "y"), (0, "c")])
+}
+
 test "only an uncited source can be removed, and the footnotes keep theirs" {
   var memo = memo_of([samples.minimal(:bill), samples.minimal(:report)], [(1, "4")])
   expect memo.remove_source(1) fails StillCited { footnote: 0 }
