@@ -1,5 +1,5 @@
 // All that the researcher has entered: the sources, the footnotes in order, and the house style.
-import ./source { Source }
+import ./source { Source, are_different, is_complete }
 import ./style { Style }
 
 // `source` is a position in the memo's sources. `pages` is empty if the whole source is cited.
@@ -12,6 +12,12 @@ pub type Memo {
 }
   // Every footnote cites a source that's in the memo.
   claim every footnote in @footnotes { footnote.source < @sources.size }
+
+  // Every source is complete, and no document is entered twice.
+  claim every entered in @sources { is_complete(entered) }
+  claim every later in 0..@sources.size {
+    every earlier in 0..later { are_different(@sources[earlier], @sources[later]) }
+  }
 
 pub fn Memo.new() -> Memo { Memo { sources: [], footnotes: [], style: Style.standard() } }
 
@@ -40,8 +46,7 @@ pub fn Memo.add_source(edit self, take entered: Source) {
 
   // A complete source is refused only if that very document is already here.
   claim succeeds
-    == (entered.problem() is none
-      and not (old @sources).any(other => other.is_same_document(entered)))
+    == (is_complete(entered) and every other in old @sources { are_different(other, entered) })
 
   @check_source(entered, replacing: none)
   @sources.push(entered)
@@ -54,6 +59,11 @@ pub fn Memo.replace_source(edit self, index: Size, take entered: Source) {
   claim @sources
     == if succeeds { (old @sources).with_item_at(index, entered) } else { old @sources }
   claim @footnotes == old @footnotes
+
+  // An edit is refused only if it leaves the source incomplete, or makes it the same as another.
+  claim succeeds
+    == (is_complete(entered)
+      and every at, other in old @sources { at == index or are_different(other, entered) })
 
   @check_source(entered, replacing: index)
   @sources[index] = entered

@@ -1,9 +1,28 @@
 import ./helpers { memo_of, sample_with }
 import ./samples
+import ./source { Kind }
 
 test "each version of a bill is a source of its own" {
   memo = memo_of([samples.minimal(:bill), sample_with(:bill, [(:version, "enrolled")])])
   expect memo.sources.map(bill => bill.get(:version)) == ["as introduced", "enrolled"]
+}
+
+test "two bills that differ only in their session are both accepted" {
+  bills = ["1st Sess.", "2nd Sess."].map(session => sample_with(:bill, [(:session, session)]))
+  expect memo_of(bills).sources == bills
+}
+
+test "any one detail makes another source, except the short title" {
+  kind = each(Kind.all)
+  for field in kind.fields() {
+    var memo = memo_of([samples.complete(kind)]), changed = samples.complete(kind)
+    changed.set(field, "1999")
+    if field is :short_title {
+      expect memo.add_source(changed) fails SourceRefusal.duplicate_of(0)
+    } else {
+      expect memo.add_source(changed) succeeds
+    }
+  }
 }
 
 test "a source that's incomplete or already entered is refused" {

@@ -85,6 +85,13 @@ pub fn Source.get(self, field: Field) -> Str { @values.get(field) else "" }
 pub fn Source.has(self, field: Field) -> Bool { @values.has(field) }
 
 pub fn Source.set(edit self, field: Field, typed: Str) {
+  // A field holds what was typed for it, and for no other.
+  claim @get(field) == tidy(typed) and @has(field) == (tidy(typed) != "")
+  claim every other: Field {
+    other == field
+      or (@get(other) == (old self).get(other) and @has(other) == (old self).has(other))
+  }
+
   value = tidy(typed)
   if value.is_empty() { _ = @values.swap_remove(field) } else { @values[field] = value }
 }
@@ -121,8 +128,17 @@ pub fn Problem.message(self) -> Text {
   }
 }
 
+// A complete source has each field that its type requires, and a year of four digits or "n.d.".
+pub spec fn is_complete(source: Source) -> Bool {
+  year = source.get(:year)
+  (every field: Field { source.has(field) or not is_required(source.kind, field) })
+    and (year == "n.d." or (year.size == 4 and every byte in year.bytes { '0' <= byte <= '9' }))
+}
+
 // Returns the first reason why this source can't be cited yet.
 pub fn Source.problem(self) -> Problem? {
+  claim (result is none) == is_complete(self)
+
   for field in @kind.fields() {
     if is_required(@kind, field) and not @has(field) { return :missing(field) }
   }
@@ -132,9 +148,18 @@ pub fn Source.problem(self) -> Problem? {
   if is_year or year == no_date { none } else { :bad_year }
 }
 
-// Whether the two are one document that was entered twice. A short title is only the researcher's
-// name for a document, so it doesn't count.
+// Whether the two differ in their type or in any detail, by more than case. A short title is only
+// the researcher's name for a document, so it doesn't count.
+pub spec fn are_different(one: Source, other: Source) -> Bool {
+  one.kind != other.kind or any field: Field {
+    field != :short_title and unicode.name_key(one.get(field)) != unicode.name_key(other.get(field))
+  }
+}
+
+// Whether the two are one document that was entered twice.
 pub fn Source.is_same_document(self, other: Source) -> Bool {
+  claim result == not are_different(self, other)
+
   // Different versions of a bill are different sources.
   claim if result {
     unicode.name_key(@get(:version)) == unicode.name_key(other.get(:version))

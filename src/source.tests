@@ -17,6 +17,15 @@ test "a source can be cited with all of its optional fields or with none" {
   expect samples.complete(kind).problem() is none and samples.minimal(kind).problem() is none
 }
 
+test "each type requires what's needed to find the document" {
+  expect Kind.all.map(kind => kind.fields().filter(field => is_required(kind, field))) == [
+    [:number, :legislature, :version, :year],
+    [:title, :committee, :year],
+    [:body, :title, :year],
+    [:title, :journal, :year],
+  ]
+}
+
 test "a bill needs its version" {
   expect sample_with(:bill, [(:version, " ")]).problem() == :missing(:version)
 }
