@@ -16,8 +16,10 @@ pub fn Workspace.new(take memo: Memo) -> Workspace {
   Workspace { written: Frozen.of(document.write(memo)), memo: Frozen.of(memo) }
 }
 
-// If `action` fails, nothing is changed.
 pub fn Workspace.change<E>(edit self, action: fn(edit Memo) fails E) {
+  // A change that fails leaves nothing behind. Any other is counted, which is what gets it saved.
+  claim if fails { identical(self, old self) } else { @revision == old @revision + 1 }
+
   var changed = copy @memo.value
   action(edit changed)
   self = Workspace { ..Workspace(changed), revision: @revision + 1 }
