@@ -17,10 +17,7 @@ pub fn render(pattern: Pattern, values: Values) -> Line {
       :text(text) => writer.write(text)
       :separator(separator) => writer.punctuate(separator)
       :open(marks) => writer.open(marks)
-      :close(marks, tucks) => {
-        writer.waiting_to_close.push(marks)
-        if not tucks { writer.close_waiting() }
-      }
+      :close(marks, tucks) => writer.close(marks, tucks)
     }
   }
 
@@ -48,6 +45,13 @@ fn Writer.write(edit self, text: Str) {
 fn Writer.open(edit self, marks: Marks) {
   if marks is :italics { @is_italic = not @is_italic }
   if marks.is_printed { @write("{marks.opener}") }
+}
+
+fn Writer.close(edit self, marks: Marks, tucks: Bool) {
+  // A mark that isn't printed doesn't come between a quote and the comma that goes inside it.
+  waits = tucks or not (marks.is_printed or @waiting_to_close.is_empty())
+  @waiting_to_close.push(marks)
+  if not waits { @close_waiting() }
 }
 
 fn Writer.close_waiting(edit self) {

@@ -42,6 +42,11 @@ test "a comma stays outside the quotes or the italics if the pattern has it ther
     == [Span { text: "Water", is_italic: true }, Span { text: ", 14.", is_italic: false }]
 }
 
+test "a comma or a period stays inside quotes that have a label, or that are in a group" {
+  expect filled(`in "{title}," {pages}.`, ["Water", "", "", "14"]) == "in “Water,” 14."
+  expect filled(`*"{title}," {volume}*.`, ["Water", "", "", ""]) == "“Water.”"
+}
+
 test "a value is never read as a pattern" {
   expect filled(`{title}.`, [`*{pages}* (<a>`, "", "", "14"]) == `*{pages}* (<a>.`
 }
@@ -69,4 +74,115 @@ test "no pattern leaves stray punctuation, or loses a value" (parts: [Part; 4], 
   }
 
   expect rest == if parts.any(part => part.is_given) { "x." } else { "" }
+}
+
+// A field in its marks. The marks `tuck` if the punctuation that follows is typed inside them.
+data Drawn { separator: Choice, marks: Choice, tucks: Bool, has_label: Bool, value: Choice? }
+
+// How each pair of marks is typed, and how it's printed.
+table DrawnMarks | opener: Str | closer: Str | printed_opener: Str | printed_closer: Str {
+  bare           | ""          | ""          | ""                  | ""
+  invisible      | "<"         | ">"         | ""                  | ""
+  italics        | "*"         | "*"         | ""                  | ""
+  double_quotes  | "\""        | "\""        | "“"                 | "”"
+  single_quotes  | "'"         | "'"         | "‘"                 | "’"
+  parentheses    | "("         | ")"         | "("                 | ")"
+}
+
+const drawn_values = ["x", "x.", "x?", "x!", "“x?”", "x (x.)"]
+const sentences = ["x.", "x?", "x!", "“x?”"]
+
+// The separator after a field, which is the pattern's ending for the last.
+fn following(parts: [Drawn], at: Int, ending: Str) -> Str {
+  if at + 1 < parts.size { separators[parts[at + 1].separator] } else { ending }
+}
+
+// Returns the part of that separator that's typed inside the field's marks, and then the rest.
+fn split_following(parts: [Drawn], at: Int, ending: Str) -> (Str, Str) {
+  separator = following(parts, at, ending)
+  can_tuck = parts[at].tucks and DrawnMarks.all[parts[at].marks] != :parentheses
+  size = if can_tuck { separator.cut(' ').0.size } else { 0 }
+  (separator[..size], separator[size..])
+}
+
+fn typed_pattern(parts: [Drawn], ending: Str) -> Text {
+  var text = ""
+  for at, part in parts {
+    marks = DrawnMarks.all[part.marks]
+    (inside, outside) = split_following(parts, at, ending)
+    if part.has_label { text += "in " }
+    text += "{marks.opener}\{{placeholders[at].word()}}{inside}{marks.closer}{outside}"
+  }
+
+  text
+}
+
+// Of the separators between two fields that are given, the last with punctuation is kept, but
+// there's only a space before a parenthesis.
+fn kept_separator(parts: [Drawn], at: Int, next: Int) -> Str {
+  own = separators[parts[next].separator]
+  if DrawnMarks.all[parts[next].marks] is :parentheses and not parts[next].has_label { return own }
+  last = parts[at + 1..next + 1].last_where(part => separators[part.separator] != " ")
+  if last is some(part) { separators[part.separator] } else { own }
+}
+
+// What README.md says that the pattern prints, worked out a field at a time.
+fn expected_text(parts: [Drawn], typed_ending: Str, ending: Str) -> Text {
+  var text = ""
+  for at, part in parts {
+    value = drawn_values[part.value else continue]
+    marks = DrawnMarks.all[part.marks]
+    next = parts[at + 1..].find_where(later => later.value is not none)
+    separator = if next is some(skipped) {
+      kept_separator(parts, at, at + 1 + skipped)
+    } else {
+      ending
+    }
+
+    is_inside =
+      split_following(parts, at, typed_ending).0 != "" and separator.get(0) is some(',' | '.')
+    is_doubled =
+      separator.starts_with(".") and sentences.has(value) and (is_inside or marks != :parentheses)
+    if part.has_label { text += "in " }
+    text += "{marks.printed_opener}{value}"
+    if not is_inside { text += marks.printed_closer }
+    if not is_doubled { text += separator.first_bytes(1) }
+    if is_inside { text += marks.printed_closer }
+    text += separator[separator.first_bytes(1).size..]
+  }
+
+  text
+}
+
+fn check_drawn(parts: [Drawn]) {
+  var values = ["", "", "", ""]
+  for at, part in parts {
+    if part.value is some(choice) { values[at] = drawn_values[choice] }
+  }
+
+  expect filled(typed_pattern(parts, "."), values) == expected_text(parts, ".", ".")
+
+  // Marks that aren't printed make no difference, and parentheses hold all but the final period.
+  unended = typed_pattern(parts, "")
+  expect filled("<{unended}>.", values) == expected_text(parts, "", ".")
+  inner = expected_text(parts, "", "")
+  expect filled("({unended}).", values) == if inner == "" { "" } else { "({inner})." }
+}
+
+test "a drawn pattern prints just as it should, whatever its values end in" (parts: [Drawn; 4]) {
+  check_drawn(parts)
+}
+
+test "so does any one field, whichever separator an omitted field leaves after it" {
+  (marks, tucks, has_label) = (each(0..6), each(false, true), each(false, true))
+  for value in 0..6 {
+    for own in 0..6 {
+      first = Drawn { separator: 0, marks, tucks, has_label, value }
+      omitted = Drawn { separator: own, marks: 0, tucks: false, has_label: false, value: none }
+      check_drawn([first, omitted])
+      for inherited in 0..6 {
+        check_drawn([first, omitted, Drawn { ..omitted, separator: inherited, value: 0 }])
+      }
+    }
+  }
 }
