@@ -43,7 +43,7 @@ pub type Piece = words(Text) | placeholder(Placeholder) | group(Group)
 pub data Item { separator: Text, piece: Piece }
 
 // A group `tucks` if it was written like “{title},” with punctuation before its closing mark. The
-// comma or period that comes next then goes inside that mark.
+// period that comes next then goes inside that mark, and so does a comma unless it's a bracket.
 pub data Group { marks: Marks, items: List<Item>, tucks: Bool = false }
 
 pub data Pattern { items: List<Item>, ending: Text }

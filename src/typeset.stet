@@ -62,10 +62,20 @@ fn Writer.close_waiting(edit self) {
 }
 
 fn Writer.punctuate(edit self, separator: Str) {
-  (first, rest) = unicode.split_prefix_where(separator, char => char is ',' | '.')
-  @write(if @ends_sentence() { first.trim_prefix(".") } else { first })
+  var is_first = true
+  for char in separator.chars {
+    if not @goes_inside(char) { @close_waiting() }
+    if not (is_first and char == '.' and @ends_sentence()) { @write("{char}") }
+    is_first = false
+  }
+
   @close_waiting()
-  @write(rest)
+}
+
+// A comma can end a quotation, but it would be stray before a closing parenthesis.
+fn Writer.goes_inside(self, char: Char) -> Bool {
+  char == '.'
+    or (char == ',' and not @waiting_to_close.any(marks => marks is :parentheses | :brackets))
 }
 
 // Whether another period would be one too many, as after "Cong." or “Who Pays?”.

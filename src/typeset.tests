@@ -47,6 +47,12 @@ test "a comma or a period stays inside quotes that have a label, or that are in 
   expect filled(`*"{title}," {volume}*.`, ["Water", "", "", ""]) == "“Water.”"
 }
 
+test "an omitted field never leaves a comma inside parentheses or brackets" {
+  expect filled(`({title}.) {volume}, {pages}.`, ["Water", "61", "", "14"]) == "(Water.) 61, 14."
+  expect filled(`({title}.) {volume}, {pages}.`, ["Water", "", "", "14"]) == "(Water), 14."
+  expect filled(`["{title}."] {volume}, {pages}.`, ["Water", "", "", "14"]) == "[“Water”], 14."
+}
+
 test "a value is never read as a pattern" {
   expect filled(`{title}.`, [`*{pages}* (<a>`, "", "", "14"]) == `*{pages}* (<a>.`
 }
@@ -100,8 +106,7 @@ fn following(parts: [Drawn], at: Int, ending: Str) -> Str {
 // Returns the part of that separator that's typed inside the field's marks, and then the rest.
 fn split_following(parts: [Drawn], at: Int, ending: Str) -> (Str, Str) {
   separator = following(parts, at, ending)
-  can_tuck = parts[at].tucks and DrawnMarks.all[parts[at].marks] != :parentheses
-  size = if can_tuck { separator.cut(' ').0.size } else { 0 }
+  size = if parts[at].tucks { separator.cut(' ').0.size } else { 0 }
   (separator[..size], separator[size..])
 }
 
@@ -139,8 +144,8 @@ fn expected_text(parts: [Drawn], typed_ending: Str, ending: Str) -> Text {
       ending
     }
 
-    is_inside =
-      split_following(parts, at, typed_ending).0 != "" and separator.get(0) is some(',' | '.')
+    is_inside = split_following(parts, at, typed_ending).0 != ""
+      and (separator.starts_with(".") or (separator.starts_with(",") and marks != :parentheses))
     is_doubled =
       separator.starts_with(".") and sentences.has(value) and (is_inside or marks != :parentheses)
     if part.has_label { text += "in " }
