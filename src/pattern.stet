@@ -144,8 +144,9 @@ fn Reader.read_word(edit self, first: Char) -> Piece {
   :words(word)
 }
 
+// These signs only ever label a field. Any other, such as / or +, may stand between two.
 fn is_word_char(char: Char) -> Bool {
-  char is '§' | '¶' | '#' or not (char == ' ' or unicode.is_punctuation_or_symbol(char))
+  char is '§' | '¶' | '#' | '№' | '©' or not (char == ' ' or unicode.is_punctuation_or_symbol(char))
 }
 
 // Whether Unicode counts this as a bracket or a quotation mark.

@@ -22,6 +22,14 @@ test "an omitted field takes its punctuation, its marks and its label with it" {
   expect filled(text, ["", "", "", ""]) == ""
 }
 
+test "a sign that labels a field is omitted with it" {
+  sign = each("§", "¶", "#", "№", "©")
+  text = "\{title}, {sign}\{issue} \{pages}."
+  expect filled(text, ["Water", "", "2", "14"]) == "Water, {sign}2 14."
+  expect filled(text, ["Water", "", "", "14"]) == "Water, 14."
+  expect filled(text, ["", "", "2", ""]) == "{sign}2."
+}
+
 test "the fields that remain stay apart" {
   expect filled(`{title}, {volume} {issue}`, ["Water", "", "2", ""]) == "Water, 2"
   expect filled(`{title} {volume}:{issue}`, ["Water", "", "2", ""]) == "Water 2"
