@@ -51,9 +51,11 @@ const minor_words = [
   "under", "v.", "&", "-", "–", "—", "/",
 ]
 
+// In "A : A Novel", as a catalog writes it, the first word is the whole of the main title.
 pub fn without_article(title: Str) -> Str {
-  (first, rest) = title.cut(' ')
-  if first.lower_ascii() is "a" | "an" | "the" { rest else title } else { title }
+  (first, some(rest)) = title.cut(' ') else return title
+  stands_alone = rest.get(0) is some(',' | ';' | ':')
+  if first.lower_ascii() is "a" | "an" | "the" and not stands_alone { rest } else { title }
 }
 
 // Drops the subtitle and an opening article, and keeps the first few words of what's left. It never

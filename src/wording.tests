@@ -36,3 +36,20 @@ test "a title isn't cut inside a quotation or a parenthesis" {
   expect shorten_title("Water (Part One: Rivers) Rules Explained Again")
     == "Water (Part One: Rivers)"
 }
+
+test "an opening article stays if only punctuation follows it" {
+  expect shorten_title("A : A Novel") == "A"
+  expect shorten_title("The , and Other Marks") == "The , and Other Marks"
+}
+
+type Word = Int where 0 <= it < 12
+const odd_words = ["The", "a", "of", "Water", "Law:", "Pays?", ":", ",", ";", "(", ")", "“"]
+
+test "a short title is never blank, and has no loose punctuation at either end" (
+  choices: List<Word>,
+) {
+  title = tidy(choices.map(choice => odd_words[choice]).join(" "))
+  short = shorten_title(title)
+  expect short.is_empty() == title.is_empty()
+  expect short == tidy(short) and title.contains(short)
+}
