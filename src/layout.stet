@@ -1,5 +1,5 @@
 // Fills a pattern in, and decides which of its punctuation is still needed.
-import ./pattern { Group, Item, Marks, Piece, Placeholder }
+import ./pattern { Group, Item, Marks, Piece, Placeholder, is_in_items, is_in_piece }
 
 // A placeholder is omitted if it has no entry, or an empty one.
 pub type Values = Map<Placeholder, Text>
@@ -9,19 +9,32 @@ pub type Token = text(Text) | separator(Text) | open(Marks) | close(marks: Marks
 spec fn starts_content(token: Token) -> Bool { token is :text(_) | :open(_) }
 spec fn ends_content(token: Token) -> Bool { token is :text(_) | :close(_, _) }
 
-// Every separator has something on both sides, and every pair of marks has something inside.
+// Every separator has something on both sides, every pair of marks has something inside, and any
+// two things have one separator between them.
 spec fn has_no_stray_punctuation(tokens: [Token]) -> Bool {
   if tokens.size == 0 { return true }
   starts_content(tokens[0])
     and ends_content(tokens[tokens.size - 1])
-    and (every at in 1..tokens.size { ends_content(tokens[at - 1]) or starts_content(tokens[at]) })
+    and (every at in 1..tokens.size { ends_content(tokens[at - 1]) != starts_content(tokens[at]) })
     and every token in tokens {
       if token is :text(text) { text.size > 0 }
     }
 }
 
+spec fn closes_every_mark(tokens: [Token]) -> Bool {
+  every marks: Marks {
+    tokens.count(token => token is :open(opened) and opened == marks)
+      == tokens.count(token => token is :close(closed, _) and closed == marks)
+  }
+}
+
 pub fn fill(items: [Item], values: Values) -> List<Token> {
-  claim has_no_stray_punctuation(result)
+  claim has_no_stray_punctuation(result) and closes_every_mark(result)
+
+  // No field that was given is lost with those that weren't.
+  claim every wanted, value in values {
+    if value.size > 0 and is_in_items(items, wanted) { result.has(:text(value)) }
+  }
 
   var tokens = List<Token>(), unused = ""
   for item in items {
@@ -40,7 +53,10 @@ pub fn fill(items: [Item], values: Values) -> List<Token> {
 }
 
 fn fill_piece(piece: Piece, values: Values) -> List<Token> {
-  claim has_no_stray_punctuation(result)
+  claim has_no_stray_punctuation(result) and closes_every_mark(result)
+  claim every wanted, value in values {
+    if value.size > 0 and is_in_piece(piece, wanted) { result.has(:text(value)) }
+  }
 
   match piece {
     :words(words) => text_unless_empty(words)
@@ -68,6 +84,10 @@ type Presence = only_words | omitted | given
 
 // A group is omitted, words and all, when every field in it is.
 fn presence(piece: Piece, values: Values) -> Presence {
+  claim every wanted, value in values {
+    if value.size > 0 and is_in_piece(piece, wanted) { result is :given }
+  }
+
   match piece {
     :words(_) => :only_words
     :placeholder(placeholder) => if (values.get(placeholder) else "") == "" {

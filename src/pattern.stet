@@ -71,11 +71,27 @@ pub fn parse(text: Str, allowed: [Placeholder]) -> Pattern {
   Pattern { items, ending: if ends_in_abbreviation { "." } else { ending } }
 }
 
+pub spec fn is_in_piece(piece: Piece, wanted: Placeholder) -> Bool {
+  match piece {
+    :words(_) => false
+    :placeholder(placeholder) => placeholder == wanted
+    :group(group) => any item in group.items { is_in_piece(item.piece, wanted) }
+  }
+}
+
+pub spec fn is_in_items(items: [Item], wanted: Placeholder) -> Bool {
+  any item in items { is_in_piece(item.piece, wanted) }
+}
+
 pub fn Pattern.mentions(self, wanted: Placeholder) -> Bool {
+  claim result == is_in_items(@items, wanted)
+
   @items.any(item => item.mentions(wanted))
 }
 
 pub fn Item.mentions(self, wanted: Placeholder) -> Bool {
+  claim result == is_in_piece(@piece, wanted)
+
   match @piece {
     :words(_) => false
     :placeholder(placeholder) => placeholder == wanted
