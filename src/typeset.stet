@@ -1,18 +1,69 @@
 // Turns a filled pattern into the text that a reader sees.
-import unicode
-import ./layout { Values }
-import ./pattern { Marks, Pattern }
+import ./layout { Token, Values }
+import ./pattern { Marks, Pattern, is_in_items }
 
 pub data Span { text: Text, is_italic: Bool }
+
+spec fn text_of(spans: [Span]) -> [u8] {
+  claim is_utf8(result)
+
+  spans.map(span => span.text[..]).join("")
+}
 
 // A finished citation.
 pub data Line { spans: List<Span> }
 
-pub fn Line.plain(self) -> Text { @spans.map(span => span.text[..]).join("") }
+pub fn Line.plain(self) -> Text {
+  claim result.bytes == text_of(@spans)
+
+  @spans.map(span => span.text[..]).join("")
+}
+
+spec fn printed(marks: Marks, mark: Char) -> List<Int> {
+  if marks.is_printed { [Int(mark)] } else { [] }
+}
+
+spec fn spelling(token: Token) -> List<Int> {
+  match token {
+    :text(text) | :separator(text) => utf8_chars(text)
+    :open(marks) => printed(marks, marks.opener)
+    :close(marks, _) => printed(marks, marks.closer)
+  }
+}
+
+spec fn spelled(tokens: [Token]) -> List<Int> { tokens.flat_map(token => spelling(token)) }
+
+spec fn without_stops(chars: [Int]) -> List<Int> {
+  chars.filter(char => char != ',' and char != '.')
+}
 
 pub fn render(pattern: Pattern, values: Values) -> Line {
+  // Each field that's given is printed just as it is.
+  claim every wanted, value in values {
+    if is_in_items(pattern.items, wanted) { result.plain().contains(value) }
+  }
+
+  // Commas and periods apart, the text is just what the layout kept, in order, and then the ending.
+  claim if layout.fill(pattern.items, values) returns kept {
+    if kept.is_empty() {
+      result.spans.is_empty()
+    } else {
+      without_stops(utf8_chars(result.plain()))
+        == without_stops(spelled(kept) + utf8_chars(pattern.ending))
+    }
+  }
+
+  tokens = layout.fill(pattern.items, values)
   var writer = Writer {}
-  for token in layout.fill(pattern.items, values) {
+  for at, token in tokens {
+    invariant every earlier in tokens[..at] {
+      if earlier is :text(text) { text_of(writer.spans).contains(text) }
+    }
+
+    invariant writer.so_far() == without_stops(spelled(tokens[..at]))
+    invariant writer.waiting_to_close.is_empty() or (at > 0 and tokens[at - 1] is :close(_, _))
+
+    prove spelled(tokens[..at + 1]) == spelled(tokens[..at]) + spelling(token)
     match token {
       :text(text) => writer.write(text)
       :separator(separator) => writer.punctuate(separator)
@@ -21,7 +72,7 @@ pub fn render(pattern: Pattern, values: Values) -> Line {
     }
   }
 
-  if not writer.spans.is_empty() { writer.punctuate(pattern.ending) }
+  if not tokens.is_empty() { writer.punctuate(pattern.ending) }
   Line { spans: writer.spans }
 }
 
@@ -31,23 +82,52 @@ type Writer {
   is_italic: Bool = false,
   // Closing marks that are held back, in case a comma or a period has to go inside them.
   waiting_to_close: List<Marks> = [],
+  // Whether another period would be one too many, as after "Cong." or “Who Pays?”.
+  ends_sentence: Bool = false,
+}
+  // What's written is never taken back.
+  claim every method { text_of(old @spans).is_prefix_of(text_of(@spans)) }
+
+spec fn closers(waiting: [Marks]) -> List<Int> {
+  waiting.flat_map(marks => printed(marks, marks.closer))
 }
 
+spec fn Writer.chars(self) -> List<Int> { utf8_chars(text_of(@spans)) }
+
+// What's been written or is waiting, less the commas and periods, which may overtake a mark.
+spec fn Writer.so_far(self) -> List<Int> { without_stops(@chars()) + closers(@waiting_to_close) }
+
 fn Writer.write(edit self, text: Str) {
-  if text.is_empty() { return }
+  claim text_of(@spans) == text_of(old @spans) + text.bytes
+  claim @chars() == (old self).chars() + utf8_chars(text)
+
   if edit @spans.last() is some(span) and span.is_italic == @is_italic {
     span.text += text
   } else {
     @spans.push(Span { text, is_italic: @is_italic })
   }
+
+  for char in text.chars {
+    if char is not '”' | '’' | '"' | '\'' | '»' { @ends_sentence = char is '.' | '?' | '!' }
+  }
+}
+
+fn Writer.put(edit self, char: Char) {
+  claim @chars() == (old self).chars() + [Int(char)]
+
+  @write("{char}")
 }
 
 fn Writer.open(edit self, marks: Marks) {
+  claim @chars() == (old self).chars() + printed(marks, marks.opener)
+
   if marks is :italics { @is_italic = not @is_italic }
-  if marks.is_printed { @write("{marks.opener}") }
+  if marks.is_printed { @put(marks.opener) }
 }
 
 fn Writer.close(edit self, marks: Marks, tucks: Bool) {
+  claim @so_far() == (old self).so_far() + printed(marks, marks.closer)
+
   // A mark that isn't printed doesn't come between a quote and the comma that goes inside it.
   waits = tucks or not (marks.is_printed or @waiting_to_close.is_empty())
   @waiting_to_close.push(marks)
@@ -55,17 +135,28 @@ fn Writer.close(edit self, marks: Marks, tucks: Bool) {
 }
 
 fn Writer.close_waiting(edit self) {
-  for marks in replace(edit @waiting_to_close, []) {
+  claim @waiting_to_close.is_empty() and @so_far() == (old self).so_far()
+
+  waiting = replace(edit @waiting_to_close, [])
+  for at, marks in waiting {
+    invariant without_stops(@chars()) == without_stops((old self).chars()) + closers(waiting[..at])
+
     if marks is :italics { @is_italic = not @is_italic }
-    if marks.is_printed { @write("{marks.closer}") }
+    if marks.is_printed { @put(marks.closer) }
   }
 }
 
 fn Writer.punctuate(edit self, separator: Str) {
+  claim @waiting_to_close.is_empty()
+  claim @so_far() == (old self).so_far() + without_stops(utf8_chars(separator))
+
   var is_first = true
   for char in separator.chars {
+    invariant @so_far() + without_stops(utf8_chars(_rest))
+      == (old self).so_far() + without_stops(utf8_chars(separator))
+
     if not @goes_inside(char) { @close_waiting() }
-    if not (is_first and char == '.' and @ends_sentence()) { @write("{char}") }
+    if not (is_first and char == '.' and @ends_sentence) { @put(char) }
     is_first = false
   }
 
@@ -76,15 +167,4 @@ fn Writer.punctuate(edit self, separator: Str) {
 fn Writer.goes_inside(self, char: Char) -> Bool {
   char == '.'
     or (char == ',' and not @waiting_to_close.any(marks => marks is :parentheses | :brackets))
-}
-
-// Whether another period would be one too many, as after "Cong." or “Who Pays?”.
-fn Writer.ends_sentence(self) -> Bool {
-  for span in reverse @spans {
-    (unquoted, _) =
-      unicode.split_suffix_where(span.text, char => char is '”' | '’' | '"' | '\'' | '»')
-    if unquoted.bytes.last() is some(last) { return last is '.' | '?' | '!' }
-  }
-
-  false
 }
