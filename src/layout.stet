@@ -1,5 +1,6 @@
 // Fills a pattern in, and decides which of its punctuation is still needed.
 import ./pattern { Group, Item, Marks, Piece, Placeholder, is_in_items, is_in_piece }
+import ./proofreading { can_follow_word, is_clean }
 
 // A placeholder is omitted if it has no entry, or an empty one.
 pub type Values = Map<Placeholder, Text>
@@ -28,8 +29,40 @@ spec fn closes_every_mark(tokens: [Token]) -> Bool {
   }
 }
 
+// Whether the words and the separators, taken one by one, have no stray punctuation of their own.
+pub spec fn has_clean_parts(items: [Item]) -> Bool {
+  every item in items {
+    can_follow_word(item.separator) and is_clean_piece(item.piece)
+  }
+}
+
+spec fn is_clean_piece(piece: Piece) -> Bool {
+  match piece {
+    :words(words) => words.size == 0 or is_clean(words)
+    :placeholder(_) => true
+    :group(group) => every item in group.items {
+      can_follow_word(item.separator) and is_clean_piece(item.piece)
+    }
+  }
+}
+
+pub spec fn has_clean_values(values: Values) -> Bool {
+  every _, value in values { value.size == 0 or is_clean(value) }
+}
+
+pub spec fn has_clean_tokens(tokens: [Token]) -> Bool {
+  every token in tokens {
+    match token {
+      :text(text) => is_clean(text)
+      :separator(separator) => can_follow_word(separator)
+      :open(_) | :close(_, _) => true
+    }
+  }
+}
+
 pub fn fill(items: [Item], values: Values) -> List<Token> {
   claim has_no_stray_punctuation(result) and closes_every_mark(result)
+  claim if has_clean_parts(items) and has_clean_values(values) { has_clean_tokens(result) }
 
   // No field that was given is lost with those that weren't.
   claim every wanted, value in values {
@@ -38,6 +71,10 @@ pub fn fill(items: [Item], values: Values) -> List<Token> {
 
   var tokens = List<Token>(), unused = ""
   for item in items {
+    invariant if has_clean_parts(items) and has_clean_values(values) {
+      has_clean_tokens(tokens) and can_follow_word(unused)
+    }
+
     filled = fill_piece(item.piece, values)
     if filled.is_empty() {
       if strength(item.separator) >= strength(unused) { unused = item.separator }
@@ -54,6 +91,7 @@ pub fn fill(items: [Item], values: Values) -> List<Token> {
 
 fn fill_piece(piece: Piece, values: Values) -> List<Token> {
   claim has_no_stray_punctuation(result) and closes_every_mark(result)
+  claim if is_clean_piece(piece) and has_clean_values(values) { has_clean_tokens(result) }
   claim every wanted, value in values {
     if value.size > 0 and is_in_piece(piece, wanted) { result.has(:text(value)) }
   }

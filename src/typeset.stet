@@ -1,6 +1,9 @@
 // Turns a filled pattern into the text that a reader sees.
 import ./layout { Token, Values }
 import ./pattern { Marks, Pattern, is_in_items }
+import ./proofreading {
+  Place, after, allows_as_much, can_end_text, can_follow_word, ends_word, is_clean,
+}
 
 pub data Span { text: Text, is_italic: Bool }
 
@@ -38,6 +41,13 @@ spec fn without_stops(chars: [Int]) -> List<Int> {
 }
 
 pub fn render(pattern: Pattern, values: Values) -> Line {
+  // Whichever fields are omitted, the text has no stray punctuation unless some was typed into a
+  // value or into the pattern.
+  spec starts_clean = layout.has_clean_parts(pattern.items)
+    and can_end_text(pattern.ending)
+    and layout.has_clean_values(values)
+  claim if starts_clean { result.spans.is_empty() or is_clean(result.plain()) }
+
   // Each field that's given is printed just as it is.
   claim every wanted, value in values {
     if is_in_items(pattern.items, wanted) { result.plain().contains(value) }
@@ -63,6 +73,14 @@ pub fn render(pattern: Pattern, values: Values) -> Line {
     invariant writer.so_far() == without_stops(spelled(tokens[..at]))
     invariant writer.waiting_to_close.is_empty() or (at > 0 and tokens[at - 1] is :close(_, _))
 
+    invariant if starts_clean {
+      if at > 0 and tokens[at - 1] is :text(_) | :close(_, _) {
+        ends_word(writer.place())
+      } else {
+        writer.place() is not :stray
+      }
+    }
+
     prove spelled(tokens[..at + 1]) == spelled(tokens[..at]) + spelling(token)
     match token {
       :text(text) => writer.write(text)
@@ -85,6 +103,9 @@ type Writer {
   // Whether another period would be one too many, as after "Cong." or “Who Pays?”.
   ends_sentence: Bool = false,
 }
+  claim after(:gap, utf8_chars(text_of(@spans))) is :stray
+    or @ends_sentence == (after(:gap, utf8_chars(text_of(@spans))) is :full_stop)
+
   // What's written is never taken back.
   claim every method { text_of(old @spans).is_prefix_of(text_of(@spans)) }
 
@@ -93,6 +114,15 @@ spec fn closers(waiting: [Marks]) -> List<Int> {
 }
 
 spec fn Writer.chars(self) -> List<Int> { utf8_chars(text_of(@spans)) }
+spec fn Writer.place(self) -> Place { after(:gap, @chars()) }
+
+// Whether the marks that are waiting can be closed here.
+spec fn Writer.can_close(self) -> Bool {
+  @waiting_to_close.is_empty()
+    or ends_word(@place())
+    or (@place() is :pause
+      and every marks in @waiting_to_close { marks is not :parentheses | :brackets })
+}
 
 // What's been written or is waiting, less the commas and periods, which may overtake a mark.
 spec fn Writer.so_far(self) -> List<Int> { without_stops(@chars()) + closers(@waiting_to_close) }
@@ -100,6 +130,16 @@ spec fn Writer.so_far(self) -> List<Int> { without_stops(@chars()) + closers(@wa
 fn Writer.write(edit self, text: Str) {
   claim text_of(@spans) == text_of(old @spans) + text.bytes
   claim @chars() == (old self).chars() + utf8_chars(text)
+  claim @place() == after((old self).place(), utf8_chars(text))
+  claim if is_clean(text) and (old self).place() is not :stray { ends_word(@place()) }
+
+  spec start = @place()
+  proof proofreading.reads_on(:gap, @chars(), utf8_chars(text))
+  prove if start is not :stray {
+    allows_as_much(after(start, utf8_chars(text)), after(:gap, utf8_chars(text)))
+  } by {
+    proofreading.reads_as_well(start, :gap, utf8_chars(text))
+  }
 
   if edit @spans.last() is some(span) and span.is_italic == @is_italic {
     span.text += text
@@ -107,19 +147,30 @@ fn Writer.write(edit self, text: Str) {
     @spans.push(Span { text, is_italic: @is_italic })
   }
 
+  prove text_of(@spans) == text_of(old @spans) + text.bytes
+  prove utf8_chars(text_of(@spans)) == (old self).chars() + utf8_chars(text)
+  prove after(:gap, utf8_chars(text_of(@spans))) == after(start, utf8_chars(text))
+
+  spec var done = List<Int>()
   for char in text.chars {
+    invariant done + utf8_chars(_rest) == utf8_chars(text)
+    invariant after(start, done) is :stray or @ends_sentence == (after(start, done) is :full_stop)
+
+    spec done += [Int(char)]
     if char is not '”' | '’' | '"' | '\'' | '»' { @ends_sentence = char is '.' | '?' | '!' }
   }
 }
 
 fn Writer.put(edit self, char: Char) {
   claim @chars() == (old self).chars() + [Int(char)]
+  claim @place() == proofreading.after_char((old self).place(), Int(char))
 
   @write("{char}")
 }
 
 fn Writer.open(edit self, marks: Marks) {
   claim @chars() == (old self).chars() + printed(marks, marks.opener)
+  claim if (old self).place() is not :stray { @place() is not :stray }
 
   if marks is :italics { @is_italic = not @is_italic }
   if marks.is_printed { @put(marks.opener) }
@@ -127,6 +178,7 @@ fn Writer.open(edit self, marks: Marks) {
 
 fn Writer.close(edit self, marks: Marks, tucks: Bool) {
   claim @so_far() == (old self).so_far() + printed(marks, marks.closer)
+  claim if ends_word((old self).place()) { ends_word(@place()) }
 
   // A mark that isn't printed doesn't come between a quote and the comma that goes inside it.
   waits = tucks or not (marks.is_printed or @waiting_to_close.is_empty())
@@ -136,10 +188,16 @@ fn Writer.close(edit self, marks: Marks, tucks: Bool) {
 
 fn Writer.close_waiting(edit self) {
   claim @waiting_to_close.is_empty() and @so_far() == (old self).so_far()
+  claim if (old self).can_close() {
+    @place() == (old self).place() or (ends_word((old self).place()) and @place() is :word)
+  }
 
   waiting = replace(edit @waiting_to_close, [])
   for at, marks in waiting {
     invariant without_stops(@chars()) == without_stops((old self).chars()) + closers(waiting[..at])
+    invariant if (old self).can_close() {
+      @place() == (old self).place() or (ends_word((old self).place()) and @place() is :word)
+    }
 
     if marks is :italics { @is_italic = not @is_italic }
     if marks.is_printed { @put(marks.closer) }
@@ -149,12 +207,28 @@ fn Writer.close_waiting(edit self) {
 fn Writer.punctuate(edit self, separator: Str) {
   claim @waiting_to_close.is_empty()
   claim @so_far() == (old self).so_far() + without_stops(utf8_chars(separator))
+  spec fits = ends_word((old self).place()) and can_follow_word(separator)
+  claim if fits { @place() is not :stray }
+  claim if fits and can_end_text(separator) { ends_word(@place()) }
 
+  spec var done = List<Int>()
   var is_first = true
   for char in separator.chars {
     invariant @so_far() + without_stops(utf8_chars(_rest))
       == (old self).so_far() + without_stops(utf8_chars(separator))
 
+    invariant done + utf8_chars(_rest) == utf8_chars(separator) and is_first == done.is_empty()
+    invariant if fits {
+      @can_close()
+        and if is_first {
+          ends_word(@place())
+        } else {
+          allows_as_much(@place(), after(:word, done))
+        }
+    }
+
+    spec done += [Int(char)]
+    proof proofreading.never_recovers(:word, done, utf8_chars(separator))
     if not @goes_inside(char) { @close_waiting() }
     if not (is_first and char == '.' and @ends_sentence) { @put(char) }
     is_first = false
