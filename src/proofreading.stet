@@ -77,9 +77,15 @@ pub proof fn never_recovers(place: Place, start: [Int], whole: [Int]) {
   }
 }
 
-pub proof fn reads_as_well(place: Place, other: Place, chars: [Int]) {
+proof fn reads_as_well(place: Place, other: Place, chars: [Int]) {
   require allows_as_much(place, other)
   claim allows_as_much(after(place, chars), after(other, chars))
+}
+
+pub proof fn can_stand_anywhere(place: Place, text: [u8]) {
+  claim if is_clean(text) and place is not :stray { ends_word(after(place, utf8_chars(text))) }
+
+  if place is not :stray { reads_as_well(place, :gap, utf8_chars(text)) }
 }
 
 // The definitions accept what a citation needs, and refuse what an omitted field could leave.

@@ -103,18 +103,19 @@ type Writer {
   // Whether another period would be one too many, as after "Cong." or “Who Pays?”.
   ends_sentence: Bool = false,
 }
-  claim after(:gap, utf8_chars(text_of(@spans))) is :stray
-    or @ends_sentence == (after(:gap, utf8_chars(text_of(@spans))) is :full_stop)
+  claim place_after(@spans) is :stray or @ends_sentence == (place_after(@spans) is :full_stop)
 
   // What's written is never taken back.
   claim every method { text_of(old @spans).is_prefix_of(text_of(@spans)) }
+
+spec fn place_after(spans: [Span]) -> Place { after(:gap, utf8_chars(text_of(spans))) }
 
 spec fn closers(waiting: [Marks]) -> List<Int> {
   waiting.flat_map(marks => printed(marks, marks.closer))
 }
 
 spec fn Writer.chars(self) -> List<Int> { utf8_chars(text_of(@spans)) }
-spec fn Writer.place(self) -> Place { after(:gap, @chars()) }
+spec fn Writer.place(self) -> Place { place_after(@spans) }
 
 // Whether the marks that are waiting can be closed here.
 spec fn Writer.can_close(self) -> Bool {
@@ -135,11 +136,7 @@ fn Writer.write(edit self, text: Str) {
 
   spec start = @place()
   proof proofreading.reads_on(:gap, @chars(), utf8_chars(text))
-  prove if start is not :stray {
-    allows_as_much(after(start, utf8_chars(text)), after(:gap, utf8_chars(text)))
-  } by {
-    proofreading.reads_as_well(start, :gap, utf8_chars(text))
-  }
+  proof proofreading.can_stand_anywhere(start, text)
 
   if edit @spans.last() is some(span) and span.is_italic == @is_italic {
     span.text += text
@@ -149,7 +146,7 @@ fn Writer.write(edit self, text: Str) {
 
   prove text_of(@spans) == text_of(old @spans) + text.bytes
   prove utf8_chars(text_of(@spans)) == (old self).chars() + utf8_chars(text)
-  prove after(:gap, utf8_chars(text_of(@spans))) == after(start, utf8_chars(text))
+  prove place_after(@spans) == after(start, utf8_chars(text))
 
   spec var done = List<Int>()
   for char in text.chars {
@@ -195,9 +192,6 @@ fn Writer.close_waiting(edit self) {
   waiting = replace(edit @waiting_to_close, [])
   for at, marks in waiting {
     invariant without_stops(@chars()) == without_stops((old self).chars()) + closers(waiting[..at])
-    invariant if (old self).can_close() {
-      @place() == (old self).place() or (ends_word((old self).place()) and @place() is :word)
-    }
 
     if marks is :italics { @is_italic = not @is_italic }
     if marks.is_printed { @put(marks.closer) }
