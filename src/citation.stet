@@ -1,6 +1,6 @@
 // Writes one source in the house style.
 import ./layout { Values }
-import ./pattern { Group, Item, Pattern, Placeholder }
+import ./pattern { Group, Item, Pattern, Placeholder, is_in_items }
 import ./source { Field, Source, no_date }
 import ./style { Form, Style }
 import ./typeset { Line }
@@ -22,6 +22,8 @@ pub fn write(
   pages: Str,
   distinction: Distinction = Distinction {},
 ) -> Line {
+  claim form is :bibliography or result.prints(pages)
+
   var pattern = copy style.pattern_of(:named(source.kind, form))
   var values = values_of(source, distinction)
   if not values.any((placeholder, value) => value != "" and pattern.mentions(placeholder)) {
@@ -34,9 +36,19 @@ pub fn write(
 }
 
 // Whether the house style has a word such as "Ibid.", which stands even when no pages follow it.
-pub fn can_repeat(style: Style) -> Bool { not write_repeated(style, "").spans.is_empty() }
+pub fn can_repeat(style: Style) -> Bool {
+  claim if result { not style.pattern_of(:repeated).items.is_empty() }
+
+  not write_repeated(style, "").spans.is_empty()
+}
 
 pub fn write_repeated(style: Style, pages: Str) -> Line {
+  claim if style.pattern_of(:repeated).items.is_empty() {
+    result.spans.is_empty()
+  } else {
+    result.prints(pages)
+  }
+
   typeset.render(style.pattern_of(:repeated), Map.of_pairs([(:pages, pages)]))
 }
 
@@ -75,8 +87,16 @@ fn lettered(year: Str, letter: Size) -> Text {
   if year == no_date and letter > 0 { "{year}-{suffix}" } else { "{year}{suffix}" }
 }
 
+spec fn keeps_fields(before: Pattern, after: Pattern) -> Bool {
+  every wanted: Placeholder {
+    if is_in_items(before.items, wanted) { is_in_items(after.items, wanted) }
+  }
+}
+
 // A pattern may ask only for fields that this source omits, and the citation still has to name it.
 fn add_name(edit pattern: Pattern, source: Source) {
+  claim keeps_fields(old pattern, pattern)
+
   name: Field = if source.kind is :bill { :number } else { :short_title }
   if edit pattern.items.first() is some(first) { first.separator = ", " }
   pattern.items.insert(0, Item { separator: "", piece: :placeholder(:field(name)) })
@@ -84,6 +104,8 @@ fn add_name(edit pattern: Pattern, source: Source) {
 
 // Puts the details that the pattern doesn't show in parentheses, ahead of the pages and the URL.
 fn add_details(edit pattern: Pattern, details: [Field]) {
+  claim keeps_fields(old pattern, pattern)
+
   items = details.filter(field => not shows(pattern, field)).flat_map(field => detail_items(field))
   if items.is_empty() { return }
 

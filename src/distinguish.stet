@@ -24,12 +24,18 @@ fn Citations.new(
     line == citation.write(style, source, use.form, use.pages, result.distinction)
   }
 
+  claim print_their_pages(result)
+
   var lines = Map<Use, Line>()
   for use in needed {
     lines[use] = citation.write(style, source, use.form, use.pages, distinction)
   }
 
   Citations { distinction, lines }
+}
+
+pub spec fn print_their_pages(citations: Citations) -> Bool {
+  every use, line in citations.lines { use.form is :bibliography or line.prints(use.pages) }
 }
 
 pub spec fn share_nothing(one: Citations, other: Citations) -> Bool {
@@ -60,6 +66,8 @@ pub fn write_all(memo: Memo) -> List<Citations> {
       )
     }
   }
+
+  claim every citations in result { print_their_pages(citations) }
 
   needed = uses_by_source(memo)
   var settled = List<Citations>(), taken = Set<Text>()

@@ -33,6 +33,16 @@ spec fn has_its_citation(note: Note, footnote: Footnote, citations: [Citations])
   footnote.source < citations.size and citations[footnote.source].lines.get(wanted) == note.line
 }
 
+// A note prints the pages that it cites, unless it's a bare "Ibid." for the same pages as before.
+spec fn gives_its_pages(note: Note, footnotes: [Footnote], at: Int, bare_ibid: Line) -> Bool {
+  pages = footnotes[at].pages
+  if note.mention is :repeated and at > 0 and footnotes[at - 1].pages == pages {
+    note.line == bare_ibid
+  } else {
+    note.line.prints(pages)
+  }
+}
+
 pub fn write(memo: Memo) -> Document {
   claim result.notes.size == memo.footnotes.size
 
@@ -47,6 +57,10 @@ pub fn write(memo: Memo) -> Document {
 
   claim every at, note in result.notes {
     has_its_citation(note, memo.footnotes[at], result.citations)
+  }
+
+  claim every at, note in result.notes {
+    gives_its_pages(note, memo.footnotes, at, citation.write_repeated(memo.style, ""))
   }
 
   claim result.citations.size == memo.sources.size
@@ -68,6 +82,13 @@ pub fn write(memo: Memo) -> Document {
   var notes = List<Note>()
   for at, mention in choose_mentions(memo.footnotes, uses_ibid: citation.can_repeat(memo.style)) {
     invariant notes.size == at
+    invariant every earlier, note in notes {
+      has_its_citation(note, memo.footnotes[earlier], citations)
+    }
+
+    invariant every earlier, note in notes {
+      gives_its_pages(note, memo.footnotes, earlier, citation.write_repeated(memo.style, ""))
+    }
 
     footnote = memo.footnotes[at]
     line = match mention {

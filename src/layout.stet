@@ -62,6 +62,7 @@ pub spec fn has_clean_tokens(tokens: [Token]) -> Bool {
 
 pub fn fill(items: [Item], values: Values) -> List<Token> {
   claim has_no_stray_punctuation(result) and closes_every_mark(result)
+  claim if items.is_empty() { result.is_empty() }
   claim if has_clean_parts(items) and has_clean_values(values) { has_clean_tokens(result) }
 
   // No field that was given is lost with those that weren't.

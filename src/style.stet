@@ -1,5 +1,5 @@
 // The house style: a pattern for each way of citing each type of source.
-import ./pattern { Pattern, Placeholder }
+import ./pattern { Pattern, Placeholder, is_in_items }
 import ./source { Kind }
 
 // The ways of writing a source out. A repeated citation isn't one, since it doesn't name its
@@ -63,15 +63,26 @@ pub fn Slot.placeholders(self) -> List<Placeholder> {
 
 pub data BadPattern { message: Text }
 
+// A note's pattern shows the pages, unless it's the blank one of a house that doesn't use "Ibid.".
+pub spec fn keeps_pages(slot: Slot, parsed: Pattern) -> Bool {
+  slot is :named(_, :bibliography)
+    or is_in_items(parsed.items, :pages)
+    or (slot is :repeated and parsed.items.is_empty())
+}
+
 type Rule { text: Text, pattern: Pattern }
 
 fn Rule.new(slot: Slot, text: Str) -> Rule {
+  claim if succeeds { keeps_pages(slot, result.pattern) }
+
+  // A house that doesn't use "Ibid." leaves that pattern blank.
+  if slot is :repeated and text.is_blank() {
+    return Rule { text, pattern: Pattern { items: [], ending: "" } }
+  }
+
   parsed = pattern.parse(text, slot.placeholders()) catch mistake {
     fail BadPattern { message: mistake.message() }
   }
-
-  // A house that doesn't use "Ibid." leaves that pattern blank.
-  if slot is :repeated and text.is_blank() { return Rule { text, pattern: parsed } }
 
   if slot is :named(_, _)
       and not slot.placeholders().any(each => each != :pages and parsed.mentions(each)) {
@@ -86,6 +97,7 @@ fn Rule.new(slot: Slot, text: Str) -> Rule {
 }
 
 pub type Style { rules: Map<Slot, Rule> }
+  claim every slot, rule in @rules { keeps_pages(slot, rule.pattern) }
 
 pub fn Style.standard() -> Style {
   var style = Style { rules: Map() }
@@ -101,7 +113,11 @@ pub fn Style.set(edit self, slot: Slot, text: Str) { @rules[slot] = Rule(slot, t
 
 pub fn Style.text_of(self, slot: Slot) -> Str { @rule(slot).text }
 
-pub fn Style.pattern_of(self, slot: Slot) -> read Pattern { @rule(slot).pattern }
+pub fn Style.pattern_of(self, slot: Slot) -> read Pattern {
+  claim keeps_pages(slot, result)
+
+  @rule(slot).pattern
+}
 
 fn Style.rule(self, slot: Slot) -> read Rule {
   @rules.get(slot) else panic("every slot has a rule")

@@ -22,6 +22,9 @@ pub fn Line.plain(self) -> Text {
   @spans.map(span => span.text[..]).join("")
 }
 
+// Whether the line has this text in it, just as it is.
+pub spec fn Line.prints(self, text: Str) -> Bool { text_of(@spans).contains(text) }
+
 spec fn printed(marks: Marks, mark: Char) -> List<Int> {
   if marks.is_printed { [Int(mark)] } else { [] }
 }
@@ -50,8 +53,10 @@ pub fn render(pattern: Pattern, values: Values) -> Line {
 
   // Each field that's given is printed just as it is.
   claim every wanted, value in values {
-    if is_in_items(pattern.items, wanted) { result.plain().contains(value) }
+    if is_in_items(pattern.items, wanted) { result.prints(value) }
   }
+
+  claim if pattern.items.is_empty() { result.spans.is_empty() }
 
   // Commas and periods apart, the text is just what the layout kept, in order, and then the ending.
   claim if layout.fill(pattern.items, values) returns kept {
@@ -66,10 +71,7 @@ pub fn render(pattern: Pattern, values: Values) -> Line {
   tokens = layout.fill(pattern.items, values)
   var writer = Writer {}
   for at, token in tokens {
-    invariant every earlier in tokens[..at] {
-      if earlier is :text(text) { text_of(writer.spans).contains(text) }
-    }
-
+    invariant has_every_text(text_of(writer.spans), tokens[..at])
     invariant writer.so_far() == without_stops(spelled(tokens[..at]))
     invariant writer.waiting_to_close.is_empty() or (at > 0 and tokens[at - 1] is :close(_, _))
 
@@ -82,16 +84,33 @@ pub fn render(pattern: Pattern, values: Values) -> Line {
     }
 
     prove spelled(tokens[..at + 1]) == spelled(tokens[..at]) + spelling(token)
+    spec before = text_of(writer.spans)
     match token {
       :text(text) => writer.write(text)
       :separator(separator) => writer.punctuate(separator)
       :open(marks) => writer.open(marks)
       :close(marks, tucks) => writer.close(marks, tucks)
     }
+
+    proof loses_no_text(before, text_of(writer.spans), tokens[..at])
   }
 
+  spec unended = text_of(writer.spans)
   if not tokens.is_empty() { writer.punctuate(pattern.ending) }
+  proof loses_no_text(unended, text_of(writer.spans), tokens)
   Line { spans: writer.spans }
+}
+
+spec fn has_every_text(written: [u8], tokens: [Token]) -> Bool {
+  every token in tokens {
+    if token is :text(text) { written.contains(text) }
+  }
+}
+
+// Without this lemma, the proof that `render` prints each field needs a long search.
+proof fn loses_no_text(written: [u8], longer: [u8], tokens: [Token]) {
+  require written.is_prefix_of(longer), has_every_text(written, tokens)
+  claim has_every_text(longer, tokens)
 }
 
 type Writer {
@@ -129,7 +148,7 @@ spec fn Writer.can_close(self) -> Bool {
 spec fn Writer.so_far(self) -> List<Int> { without_stops(@chars()) + closers(@waiting_to_close) }
 
 fn Writer.write(edit self, text: Str) {
-  claim text_of(@spans) == text_of(old @spans) + text.bytes
+  claim text_of(@spans) == text_of(old @spans) + text.bytes and text_of(@spans).contains(text)
   claim @chars() == (old self).chars() + utf8_chars(text)
   claim @place() == after((old self).place(), utf8_chars(text))
   claim if is_clean(text) and (old self).place() is not :stray { ends_word(@place()) }
@@ -145,6 +164,7 @@ fn Writer.write(edit self, text: Str) {
   }
 
   prove text_of(@spans) == text_of(old @spans) + text.bytes
+  prove appears_at(text_of(@spans), text, text_of(old @spans).size)
   prove utf8_chars(text_of(@spans)) == (old self).chars() + utf8_chars(text)
   prove place_after(@spans) == after(start, utf8_chars(text))
 
