@@ -1,6 +1,7 @@
 // Writes one source in the house style.
-import ./layout { Values }
+import ./layout { Values, has_clean_values, is_clean_pattern }
 import ./pattern { Group, Item, Pattern, Placeholder, is_in_items }
+import ./proofreading { is_clean }
 import ./source { Field, Source, no_date }
 import ./style { Form, Style }
 import ./typeset { Line }
@@ -14,6 +15,8 @@ pub data Distinction {
   letter: Size = 0,
 }
 
+spec fn is_reworded(field: Field) -> Bool { field is :authors | :short_title | :year }
+
 // `pages` is empty for a citation of the whole source.
 pub fn write(
   style: Style,
@@ -22,7 +25,23 @@ pub fn write(
   pages: Str,
   distinction: Distinction = Distinction {},
 ) -> Line {
+  spec chosen = style.pattern_of(:named(source.kind, form))
   claim form is :bibliography or result.prints(pages)
+
+  // A field is printed as it was entered if the pattern asks for it, or if it tells sources apart.
+  claim every field in source.kind.fields() {
+    if not is_reworded(field)
+        and (is_in_items(chosen.items, :field(field)) or distinction.details.has(field)) {
+      result.prints(source.get(field))
+    }
+  }
+
+  // Neither an omitted field nor an added one leaves stray punctuation.
+  claim if is_clean_pattern(chosen)
+      and has_clean_values(values_of(source, distinction))
+      and (pages == "" or is_clean(pages)) {
+    result.is_clean()
+  }
 
   var pattern = copy style.pattern_of(:named(source.kind, form))
   var values = values_of(source, distinction)
@@ -49,10 +68,22 @@ pub fn write_repeated(style: Style, pages: Str) -> Line {
     result.prints(pages)
   }
 
+  claim if is_clean_pattern(style.pattern_of(:repeated)) and (pages == "" or is_clean(pages)) {
+    result.is_clean()
+  }
+
   typeset.render(style.pattern_of(:repeated), Map.of_pairs([(:pages, pages)]))
 }
 
 fn values_of(source: Source, distinction: Distinction) -> Values {
+  claim every field in source.kind.fields() {
+    is_reworded(field) or result.get(:field(field)) == source.get(field)
+  }
+
+  claim if distinction.details.has(:title) {
+    result.get(:field(:short_title)) == source.get(:title)
+  }
+
   var values: Values = Map()
   for field in source.kind.fields() { values[:field(field)] = source.get(field) }
 
@@ -96,6 +127,7 @@ spec fn keeps_fields(before: Pattern, after: Pattern) -> Bool {
 // A pattern may ask only for fields that this source omits, and the citation still has to name it.
 fn add_name(edit pattern: Pattern, source: Source) {
   claim keeps_fields(old pattern, pattern)
+  claim if is_clean_pattern(old pattern) { is_clean_pattern(pattern) }
 
   name: Field = if source.kind is :bill { :number } else { :short_title }
   if edit pattern.items.first() is some(first) { first.separator = ", " }
@@ -105,9 +137,16 @@ fn add_name(edit pattern: Pattern, source: Source) {
 // Puts the details that the pattern doesn't show in parentheses, ahead of the pages and the URL.
 fn add_details(edit pattern: Pattern, details: [Field]) {
   claim keeps_fields(old pattern, pattern)
+  claim if is_clean_pattern(old pattern) { is_clean_pattern(pattern) }
+  claim every field in details {
+    is_reworded(field)
+      or is_in_items(pattern.items, :field(field))
+      or (field is :title and is_in_items(pattern.items, :field(:short_title)))
+  }
 
   items = details.filter(field => not shows(pattern, field)).flat_map(field => detail_items(field))
   if items.is_empty() { return }
+  prove layout.has_clean_parts(items)
 
   locator = pattern.items.find_where(item => item.mentions(:pages) or item.mentions(:field(:url)))
   at = if locator is some(index) and index > 0 { index } else { pattern.items.size }
@@ -133,6 +172,8 @@ table detail_label(field: Field) -> Str {
 }
 
 fn detail_items(field: Field) -> List<Item> {
+  claim layout.has_clean_parts(result)
+
   [
     Item { separator: ", ", piece: :words(detail_label(field)) },
     Item { separator: " ", piece: :placeholder(:field(field)) },

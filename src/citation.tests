@@ -1,5 +1,5 @@
 import ./samples
-import ./source { Kind, is_required }
+import ./source { Kind, is_required, tidy }
 
 fn forms_of(source: Source, pages: Str) -> List<Text> {
   Form.all.map(form => write(Style.standard(), source, form, pages).plain())
@@ -68,6 +68,49 @@ test "no choice of optional fields leaves stray punctuation in the standard styl
   }
 }
 
+type Typed = Int where 0 <= it < 10
+
+const typed_values = [
+  "",
+  " ,; ",
+  "Water",
+  ", Water :",
+  "Acme Inc.",
+  "Who Pays?",
+  "The “Act.”",
+  "Lee,; ; Roy, Dev, Jr.;",
+  "Lee, M.; Roy, D.; Kim",
+  "The Law of Rivers, Lakes and Wetlands (1999)",
+]
+
+test "nothing that's tidied, reworded or added leaves stray punctuation" (
+  kind: Kind,
+  choices: [Typed; 11],
+  is_detail: [Bool; 10],
+  is_dated: Bool,
+  is_lettered: Bool,
+) {
+  var entered = samples.minimal(kind), distinction = Distinction { letter: Int(is_lettered) }
+  for at, field in kind.fields() {
+    typed = typed_values[choices[at]]
+    is_for_names = typed.contains("Roy")
+    if field is :year {
+      entered.set(field, if is_dated { "2020" } else { no_date })
+    } else if (field is :authors or not is_for_names) and tidy(typed) != "" {
+      entered.set(field, typed)
+    }
+
+    if is_detail[at] and entered.has(field) { distinction.details.push(field) }
+  }
+
+  house = Style.standard()
+  for form in Form.all {
+    text = write(house, entered, form, ["", "4", "4 ff."][choices[10] % 3], distinction).plain()
+    claim is_clean(text)
+    expect text.trim_suffix("”").bytes.last() is some('.' | '?')
+  }
+}
+
 test "a repeated citation" {
   expect write_repeated(Style.standard(), "").plain() == "Ibid."
   expect write_repeated(Style.standard(), "14").plain() == "Ibid., 14."
@@ -89,6 +132,9 @@ test "a source is named even if it omits every field that the pattern asks for" 
   var house = Style.standard()
   house.set(:named(:bill, :short), `{short_title}, {pages}.`)
   expect write(house, samples.minimal(:bill), :short, "4").plain() == "H.R. 1234, 4."
+  house.set(:named(:report, :short), `{surnames}, {pages}.`)
+  expect write(house, samples.minimal(:report), :short, "4").plain()
+    == "Cost of Small Water Systems, 4."
 }
 
 expect [0, 1, 26, 27].map(letter => lettered("2020", letter))

@@ -1,6 +1,6 @@
 // Fills a pattern in, and decides which of its punctuation is still needed.
-import ./pattern { Group, Item, Marks, Piece, Placeholder, is_in_items, is_in_piece }
-import ./proofreading { can_follow_word, is_clean }
+import ./pattern { Group, Item, Marks, Pattern, Piece, Placeholder, is_in_items, is_in_piece }
+import ./proofreading { can_end_text, can_follow_word, is_clean }
 
 // A placeholder is omitted if it has no entry, or an empty one.
 pub type Values = Map<Placeholder, Text>
@@ -44,6 +44,10 @@ spec fn is_clean_piece(piece: Piece) -> Bool {
       can_follow_word(item.separator) and is_clean_piece(item.piece)
     }
   }
+}
+
+pub spec fn is_clean_pattern(pattern: Pattern) -> Bool {
+  has_clean_parts(pattern.items) and can_end_text(pattern.ending)
 }
 
 pub spec fn has_clean_values(values: Values) -> Bool {

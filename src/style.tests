@@ -1,3 +1,5 @@
+import ./layout
+
 fn refusal(slot: Slot, text: Str) -> Text {
   var style = Style.standard()
   style.set(slot, text) catch bad {
@@ -20,4 +22,9 @@ test "a note's pattern has to name its source and give its pages" {
   expect refusal(:named(:bill, :full), each("", `{pages}.`)).contains("at least one")
   expect refusal(:repeated, "Id.").contains(`needs {pages}`)
   expect refusal(:repeated, "") == ""
+}
+
+test "the standard patterns are ones that the proof about stray punctuation covers" {
+  parsed = Style.standard().pattern_of(each(slots))
+  claim layout.is_clean_pattern(parsed)
 }

@@ -25,6 +25,8 @@ pub fn Line.plain(self) -> Text {
 // Whether the line has this text in it, just as it is.
 pub spec fn Line.prints(self, text: Str) -> Bool { text_of(@spans).contains(text) }
 
+pub spec fn Line.is_clean(self) -> Bool { @spans.is_empty() or is_clean(text_of(@spans)) }
+
 spec fn printed(marks: Marks, mark: Char) -> List<Int> {
   if marks.is_printed { [Int(mark)] } else { [] }
 }
@@ -46,10 +48,8 @@ spec fn without_stops(chars: [Int]) -> List<Int> {
 pub fn render(pattern: Pattern, values: Values) -> Line {
   // Whichever fields are omitted, the text has no stray punctuation unless some was typed into a
   // value or into the pattern.
-  spec starts_clean = layout.has_clean_parts(pattern.items)
-    and can_end_text(pattern.ending)
-    and layout.has_clean_values(values)
-  claim if starts_clean { result.spans.is_empty() or is_clean(result.plain()) }
+  spec starts_clean = layout.is_clean_pattern(pattern) and layout.has_clean_values(values)
+  claim if starts_clean { result.is_clean() }
 
   // Each field that's given is printed just as it is.
   claim every wanted, value in values {
