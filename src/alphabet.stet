@@ -46,3 +46,12 @@ test "entries sort as a librarian would file them" {
   ]
   for at in 1..filed.size { expect key(filed[at - 1]) < key(filed[at]) }
 }
+
+test "numbers sort by their value" (one: u32, other: u32) {
+  expect (key("H.R. {one}, 118th Cong.") < key("H.R. {other}, 118th Cong.")) == (one < other)
+}
+
+test "an opening article is ignored, and so are case, accents and punctuation" {
+  expect key(each("The Élan", "A elan.", "“An ELAN,”", "(elan)")) == key("Elan")
+  expect key("Theory") > key("Tax") and key("Answer") < key("Budget")
+}

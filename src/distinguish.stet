@@ -122,14 +122,15 @@ fn propose(memo: Memo, needed: [List<Use>]) -> List<Distinction> {
   }
 }
 
-// Two sources are similar if they have one of their `readings` in common.
-type Draft { distinction: Distinction, readings: Set<Text> }
+// Two sources are similar if they have one of their `readings` in common. `likeness` is among them.
+type Draft { distinction: Distinction, likeness: Text, readings: Set<Text> }
 
 fn Draft.new(style: Style, source: Source, needed: [Use], distinction: Distinction) -> Draft {
   citations = Citations(style, source, needed, distinction)
   var readings = Set.of(citations.lines.map((_, line) => reading(line.plain())))
-  readings.add(likeness(source, distinction))
-  Draft { distinction, readings }
+  own_likeness = likeness(source, distinction)
+  readings.add(own_likeness)
+  Draft { distinction, likeness: own_likeness, readings }
 }
 
 // What a reader takes from a text, who can't be expected to notice case, accents or punctuation.
@@ -159,14 +160,19 @@ fn likeness(source: Source, distinction: Distinction) -> Text {
   "{source.kind.name}/{parts.join("/")}/{distinction.letter}"
 }
 
-// Returns the positions of the sources in each group that share a reading.
+// Returns the positions of the sources in each group that share a reading. A source brings along
+// all that have its likeness. If it alone gained a detail, its likeness would no longer match
+// theirs, though that detail may not tell them apart.
 fn similar_groups(drafts: [Draft]) -> List<List<Size>> {
   var readers = Map<Text, List<Size>>()
   for index, draft in drafts {
     for text in draft.readings { readers.get_or_insert(text, []).push(index) }
   }
 
-  readers.values().filter(group => group.size > 1)
+  readers.values().filter(group => group.size > 1).map(group => {
+    likenesses = Set.of(group.map(index => drafts[index].likeness)).keys()
+    likenesses.flat_map(shared => readers[shared]).sorted()
+  })
 }
 
 // A distinction only gains details, and gets a letter once, so the rounds come to an end.

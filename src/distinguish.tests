@@ -100,3 +100,84 @@ test "short citations never read alike, even in a style that shows very little" 
 
   expect Set.of(texts(memo, :short).map(text => reading(text))).size == memo.sources.size
 }
+
+// The test above relies on this function, so it has examples of its own.
+test reading {
+  "Wáter: LAW!" => "waterlaw"
+  "H.R. 1, 2"   => "hr1 2"
+  "H. R. 12"    => "hr12"
+}
+
+const numbers = ["H.R. 1", "HR1", "H.R. 2", "S. 1"]
+const legislatures = ["117th Cong.", "118th Cong."]
+const versions = ["introduced", "reported", "engrossed", "enrolled"]
+const titles = ["", "Water Act", "Water Act: Repeal", "Rivers Act"]
+
+data Bill { number: Choice, is_recent: Bool, version: Choice, title: Choice }
+
+test "every citation of a bill names its version if the memo has another" (
+  bills: [Bill; 5],
+  has_bare_style: Bool,
+) {
+  var memo = Memo.new(), entered = List<Bill>()
+  if has_bare_style {
+    for form in [Form.full, :short] { memo.style.set(:named(:bill, form), `{title}, {pages}.`) }
+    memo.style.set(:named(:bill, :bibliography), `{title}.`)
+  }
+
+  for bill in bills {
+    memo.add_source(sample_with(:bill, [
+      (:number, numbers[bill.number]),
+      (:legislature, legislatures[Int(bill.is_recent)]),
+      (:version, versions[bill.version]),
+      (:title, titles[bill.title]),
+    ])) catch :duplicate_of(_) {
+      continue
+    }
+
+    entered.push(bill)
+  }
+
+  for index, citations in write_all(memo) {
+    bill = entered[index]
+    has_other_version = entered.any(other => {
+      // The first two numbers are one, typed in two ways.
+      max(other.number, 1) == max(bill.number, 1)
+        and other.is_recent == bill.is_recent
+        and other.version != bill.version
+    })
+
+    for _, line in citations.lines {
+      expect line.plain().contains(versions[bill.version]) or not has_other_version
+    }
+  }
+}
+
+test "a detail that tells a bill from another bill doesn't stand in for its version" {
+  var memo = memo_of([
+    sample_with(:bill, [(:number, "S. 1"), (:title, "Water Act")]),
+    sample_with(:bill, [(:title, "Water Act")]),
+    sample_with(:bill, [(:version, "enrolled")]),
+  ])
+  memo.style.set(:named(:bill, :short), `{title}, {pages}.`)
+  expect texts(memo, :short)
+    == ["Water Act (S. 1).", "Water Act (H.R. 1234, as introduced).", "H.R. 1234 (enrolled)."]
+}
+
+test "one title in two years gets the year, even if one of them also reads like a third source" {
+  expect shorts(:report, [
+    [(:title, "Water: Policy")],
+    [(:title, "Water: Law"), (:year, "2020")],
+    [(:title, "Water: Law"), (:short_title, "Law")],
+  ])
+    == [
+      "Budget Office, Water: Policy.",
+      "Budget Office, Water: Law (2020).",
+      "Budget Office, Water: Law (2022).",
+    ]
+}
+
+test "sources that differ only in punctuation still get citations that a reader can tell apart" {
+  expect shorts(:bill, [[(:version, "draft A.B")], [(:version, "draft AB")]])
+    == ["H.R. 1234 (2023a).", "H.R. 1234 (2023b)."]
+}

@@ -79,3 +79,23 @@ test "a reader can work out each note's version and section from the text alone"
     met.add(bill)
   }
 }
+
+// These are in the order that a librarian would file them.
+const filed_titles = ["9 Rivers", "10 Rivers", "The Acequia", "álamo", "New York", "A Newark Story"]
+
+type Filed = Int where 0 <= it < 6
+
+test "the bibliography is in the same order however the sources were entered and cited" (
+  cited: List<Filed>,
+  first_entered: Filed,
+) {
+  entry_order = List.filled_by(6, at => (first_entered + at * 5) % 6)
+  articles = entry_order.map(title => sample_with(:article, [(:title, filed_titles[title])]))
+  footnotes =
+    cited.map(title => (Size(entry_order.find(title) else panic("each title is entered")), ""))
+  expect write(memo_of(articles, footnotes)).bibliography.map(entry => entry.line.plain())
+    == Set.of(cited)
+      .keys()
+      .sorted()
+      .map(title => "“{filed_titles[title]}.” Journal of Legislation (2021).")
+}
