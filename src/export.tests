@@ -1,4 +1,5 @@
 import ./helpers { memo_of, sample_with }
+import ./samples
 
 fn exported(format: Format) -> Text {
   report = sample_with(:report, [(:title, "R&D <Today>")])
@@ -23,4 +24,32 @@ test "HTML keeps the italics, and escapes what was typed" {
   html = exported(:html)
   expect html.contains("<li>Budget Office, <i>R&amp;D &lt;Today&gt;</i> (2022), 4.</li>")
   expect html.contains("<p>Budget Office. <i>R&amp;D &lt;Today&gt;</i>. 2022.</p>")
+}
+
+test "both formats have every note in order, and then every entry in order" {
+  sources = [samples.minimal(:bill), sample_with(:report, [(:title, "Outlook")])]
+  written = document.write(memo_of(sources, [(0, ""), (1, "4"), (1, "4"), (0, "§ 2")]))
+  bill = "H.R. 1234, 118th Cong. (as introduced, 2023)."
+  expect encode(written, :text).lines()[2..] == [
+    "1. {bill}",
+    "2. Budget Office, Outlook (2022), 4.",
+    "3. Ibid.",
+    "4. H.R. 1234, § 2.",
+    "",
+    "Bibliography",
+    "",
+    "Budget Office. Outlook. 2022.",
+    bill,
+  ]
+  expect encode(written, :html).contains("""
+    <ol>
+    <li>{bill}</li>
+    <li>Budget Office, <i>Outlook</i> (2022), 4.</li>
+    <li>Ibid.</li>
+    <li>H.R. 1234, § 2.</li>
+    </ol>
+    <h2>Bibliography</h2>
+    <p>Budget Office. <i>Outlook</i>. 2022.</p>
+    <p>{bill}</p>
+    """)
 }

@@ -104,3 +104,22 @@ test "the notes are written to a file, which is replaced only after asking" with
     expect read_file("memo-notes.txt") is some(text) and text.contains("1. CBO, Outlook (2024), 4.")
   })
 }
+
+test "an export that fails says so" with scenarios {
+  scenarios.run(main, autostart: false, () => {
+    program = start()
+    add_report(program, "Outlook")
+    press(program, "2a\r4\r4", "1. CBO, Outlook (2024), 4.")
+    main_host().edit_disk(disk => disk.free_bytes = 0)
+    press(program, "t", "Not written")
+    expect read_file("memo-notes.txt") is none
+  })
+}
+
+test "a memo that can't be read isn't taken for a new one" with scenarios {
+  scenarios.run(main, autostart: false, () => {
+    write_file("memo.json/notes.txt", "a folder has its name")
+    result = run_command("memo.json")
+    expect result.exit_code == 1 and result.stderr.contains("can't read the memo")
+  })
+}

@@ -1,3 +1,5 @@
+import io
+import sim
 import system { FakeDisk }
 import ./helpers { memo_of, sample_with }
 import ./samples
@@ -24,6 +26,35 @@ test "a file that breaks the memo's rules is refused, with the place" {
   expect damage("Ibid.", "(Ibid.") == "repeated: A ( is never closed."
   expect damage("bill.full", "law.full") == "the style has an unknown pattern, law.full"
   expect damage(`"pages"`, `"page"`).contains("footnotes[0]")
+}
+
+test "a file that has one document twice is refused" {
+  saved = encode(memo_of([samples.minimal(:bill), sample_with(:bill, [(:version, "enrolled")])]))
+  expect decode(saved.replace("enrolled", "As Introduced")) fails Damaged {
+    reason: "source 2: This is already entered, as source 1.",
+  }
+}
+
+test "pages from a file are tidied like those that are typed" {
+  saved = encode(memo_of([samples.minimal(:bill)], [(0, "4")]))
+  expect decode(saved.replace(`"4"`, `" 4, "`)).footnotes[0].pages == "4"
+}
+
+test "a crash or a power cut during a save leaves the old memo or the new one"
+    with Fs, Disk, FileInfo, FileControl = FakeDisk.new() {
+  (before, after) = (memo_of([samples.minimal(:bill)]), memo_of([samples.minimal(:report)]))
+  var file = open("memo.json").0
+  file.save("memo.json", before)
+  is_saved = simulate(() => sim.with_crashes(() => {
+    (opened, _) = open("memo.json") catch io.Error(_) { return false }
+    var reopened = opened
+    reopened.save("memo.json", after) catch _ { return false }
+    true
+  }))
+
+  Disk.restart(Sim.below(9))
+  found = open("memo.json").1
+  expect found == after or (found == before and not is_saved)
 }
 
 test "saving works again once a failing disk recovers"
