@@ -128,6 +128,18 @@ test "a distinction appears once in every form, whatever the style shows" {
     ]
 }
 
+test "added details are labeled, and come after the name but before the pages and the URL" {
+  var house = Style.standard()
+  house.set(:named(:article, :short), `At {pages}, {short_title}.`)
+  house.set(:named(:article, :bibliography), `{title}. {url}.`)
+  (article, distinction) =
+    (samples.complete(:article), Distinction { details: [:volume, :issue, :page_range] })
+  expect write(house, article, :short, "4", distinction).plain()
+    == "At 4, Water Rights (vol. 61, no. 2, pp. 101–148)."
+  expect write(house, article, :bibliography, "", distinction).plain()
+    == "Water Rights after the Compact (vol. 61, no. 2, pp. 101–148). https://example.org/rights."
+}
+
 test "a source is named even if it omits every field that the pattern asks for" {
   var house = Style.standard()
   house.set(:named(:bill, :short), `{short_title}, {pages}.`)

@@ -1,4 +1,5 @@
 import ./helpers { memo_of, sample_with }
+import ./samples
 import ./source { Kind }
 
 fn texts(memo: Memo, form: Form) -> List<Text> {
@@ -46,6 +47,20 @@ test "authors with one surname get their first names" {
 test "statements at one hearing are told apart by their witnesses" {
   expect shorts(:hearing, [[(:witness, "Ana Ruiz")], []])
     == ["Drought in the West (hearing) (statement of Ana Ruiz).", "Drought in the West (hearing)."]
+}
+
+test "two sources that differ in one detail both show it, unless it's the URL" {
+  kind = each(Kind.all)
+  for field in kind.fields().filter(field => field is not :short_title | :url) {
+    pair = ["1998", "1999"].map(value => {
+      var entered = samples.complete(kind)
+      entered.set(field, value)
+      entered
+    })
+
+    cited = texts(memo_of(pair), :short)
+    expect cited[0].contains("1998") and cited[1].contains("1999")
+  }
 }
 
 test "if nothing else differs, letters follow the year in every form" {

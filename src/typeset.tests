@@ -61,6 +61,24 @@ test "an omitted field never leaves a comma inside parentheses or brackets" {
   expect filled(`["{title}."] {volume}, {pages}.`, ["Water", "", "", "14"]) == "[“Water”], 14."
 }
 
+test "an omitted field's comma isn't left before a bracket" {
+  expect filled(`{title}, {volume} [{issue}]`, ["Water", "", "2", ""]) == "Water [2]"
+}
+
+test "words aren't omitted with a field in another clause" {
+  stop = each(",", ".", ";")
+  expect filled("\{title}{stop} Hearing, \{pages}", ["", "", "", ""]) == "Hearing"
+}
+
+test "an ellipsis loses only the period that would be doubled" {
+  expect filled(`{title}... {pages}`, [each("Inc", "Inc."), "", "", "14"]) == "Inc... 14"
+}
+
+test "italics within italics are upright" {
+  expect line(`*{title} (*{volume}*)*`, ["Water", "61", "", ""]).spans.map(span => span.is_italic)
+    == [true, false, true]
+}
+
 test "a value is never read as a pattern" {
   expect filled(`{title}.`, [`*{pages}* (<a>`, "", "", "14"]) == `*{pages}* (<a>.`
 }
