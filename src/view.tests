@@ -32,6 +32,16 @@ test "q and the digits are only text while a form is open" {
   expect user.app.tab == :sources and not user.session.has_quit()
 }
 
+test "no form or question can be left for another screen, which could move what it refers to" {
+  var user = busy_user()
+  user.press(each("1\r", "1d", "2\r", "2\r\t", "2m", "2d", "3\r"))
+  tab = user.app.tab
+  for key in ["1", "2", "3", "4", "q"] {
+    user.press(key)
+    expect user.app.tab == tab and not user.session.has_quit()
+  }
+}
+
 test "a memo can be emptied from its end" {
   var user = busy_user()
   expect user.screen_after("2\x1b[Fdydydy1\x1b[Fdydydydy").contains("0 sources, 0 notes")

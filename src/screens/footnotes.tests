@@ -56,3 +56,8 @@ test "deleting the first mention puts the next one in full" {
   var user = user_with([(1, "4"), (1, "9")])
   expect notes_after(edit user, "dndy") == ["Budget Office, Outlook (2022), 9."]
 }
+
+test "punctuation that's typed around the pages is dropped, even if there are no pages" {
+  var user = user_with([(1, "4")])
+  expect notes_after(edit user, "a\r 4, \ra\r, \r")[1..] == ["Ibid.", "Budget Office, Outlook."]
+}

@@ -1,5 +1,5 @@
 import /src/helpers { memo_of }
-import ./driver { Driver, clear_line, escape, save }
+import ./driver { Driver, clear_line, down, escape, save }
 
 fn user_editing_full_bill() -> Driver {
   var user = Driver(memo_of([samples.minimal(:bill)], [(0, "4")]))
@@ -35,4 +35,16 @@ test "the preview says when a pattern turns Ibid. off" {
   expect user.screen_after("3\x1b[F").contains("Ibid., 114.")
   expect user.screen_after("\r{clear_line}").contains("the short citation is used")
   expect user.screen_after(`*Id.* at {pages}.`).contains("Id. at 114.")
+}
+
+test "editing or resetting a pattern leaves the others alone" {
+  var user = user_editing_full_bill(), expected = Style.standard()
+  user.press(`{number} {pages}` + "\r{down}\r{clear_line}" + `{title} {pages}` + "\r")
+  expected.set(:named(:bill, :full), `{number} {pages}`)
+  expected.set(:named(:bill, :short), `{title} {pages}`)
+  expect user.app.work.memo.style == expected
+
+  user.press("ry")
+  expected.set(:named(:bill, :short), standard_text(:named(:bill, :short)))
+  expect user.app.work.memo.style == expected
 }

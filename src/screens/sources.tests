@@ -51,3 +51,9 @@ test "deleting asks first, and is refused for a source that's cited" {
   user.press("dy")
   expect user.app.work.memo.sources == [samples.minimal(:bill)]
 }
+
+test "the preview of an edit is of the source that's being edited" {
+  var user = Driver(memo_of([samples.minimal(:bill), samples.minimal(:report)]))
+  screen = user.screen_after("\r5")
+  expect screen.contains("H.R. 12345, 118th Cong.") and not screen.contains("Budget Office")
+}
