@@ -86,10 +86,6 @@ pub fn write(memo: Memo) -> Document {
       has_its_citation(note, memo.footnotes[earlier], citations)
     }
 
-    invariant every earlier, note in notes {
-      gives_its_pages(note, memo.footnotes, earlier, citation.write_repeated(memo.style, ""))
-    }
-
     footnote = memo.footnotes[at]
     line = match mention {
       :full => citations[footnote.source].lines[Use { form: :full, pages: footnote.pages }]

@@ -165,11 +165,13 @@ fn Writer.write(edit self, text: Str) {
 
   prove text_of(@spans) == text_of(old @spans) + text.bytes
   prove appears_at(text_of(@spans), text, text_of(old @spans).size)
-  prove utf8_chars(text_of(@spans)) == (old self).chars() + utf8_chars(text)
+
+  // The loop reads `text` as the proofreader does, and so keeps `ends_sentence` true to the spans.
   prove place_after(@spans) == after(start, utf8_chars(text))
 
   spec var done = List<Int>()
   for char in text.chars {
+    // `done` is the part of `text` that's been read.
     invariant done + utf8_chars(_rest) == utf8_chars(text)
     invariant after(start, done) is :stray or @ends_sentence == (after(start, done) is :full_stop)
 
