@@ -5,6 +5,9 @@
 - Does the bibliography list a source that no footnote cites? For now it doesn't.
 - Is the house style shared by the whole library? For now each memo keeps its own, so that a change
   of style never alters a memo that's finished.
+- Can a symbol such as / or + belong to one field, as in `{pages}+`? It may as well stand between two,
+  so for now it's a separator, and can outlast an omitted field, against rule 4. Only §, ¶, #, № and ©
+  are labels that go with their field.
 
 ## Rules that must always hold
 1. Two different sources never share a short citation.
@@ -13,7 +16,8 @@
 4. An omitted optional field leaves no stray punctuation, whatever the house style.
 5. "Ibid." never sends the reader to the wrong source or the wrong page.
 6. The bibliography is sorted, and lists each cited source once.
-7. A footnote keeps its source and its pages when anything else is moved or deleted.
+7. A footnote keeps its source and its pages when anything else is added, edited, moved or
+   deleted, and adding or editing a source never changes another.
 
 ## Other rules
 - A year is four digits, or "n.d.".
@@ -30,6 +34,9 @@
   in the order that they were entered.
 - Sources are told apart whether or not they're cited, and even if the house style omits the detail.
 - If a source has none of the fields in a pattern, its number or its short title is put in front.
+- A comma is never moved inside parentheses or brackets, even if the pattern has one there.
+- A word that has marks of its own, as in `*vol.* {volume}`, stays when the field is omitted, unless
+  both are put in angle brackets.
 - A note's pattern is refused without {pages}, and so are marks nested more than 100 deep.
 - The bibliography is sorted word by word, ignoring case, accents, punctuation and an opening "The",
   "A" or "An". Numbers sort by value, so H.R. 9 comes before H.R. 10.

@@ -43,19 +43,31 @@ the citation that it makes:
 
 ## What's proved, and what's only tested
 
-The proofs hold for every memo and every house style. They don't show that the program never crashes
-or hangs, which is tested with random keys and random sources.
+The proofs hold for every memo and every house style, except where a row says otherwise. They start
+from a pattern that has been read, and end at the text of each note and entry. They don't show that
+the program never crashes or hangs, which is tested with random keys and random sources.
 
 | Proved | Only tested |
 |-|-|
 | Two different sources never have the same text for a short citation, or for any other form. Apart from "Ibid.", notes with the same text cite the same source. | That they differ in more than case, accents or punctuation, and which detail is added. |
-| Sources whose versions differ, by more than case or spacing, are never taken for one document. A complete source is accepted unless it's a duplicate, and never replaces another. | That their citations name the version. |
-| The first mention of a source uses the full pattern, in any order of the footnotes, and no later one does. The notes are rewritten after every change. | The wording of each pattern, and of names and short titles. |
-| When a pattern is filled in, every separator that's kept has text on both sides, and no quotes or brackets are empty. | Reading the pattern, keeping every field that was given, and the last step, which places the final period and moves commas inside quotes. |
-| "Ibid." only follows a note on the same source, and never stands for a whole source after a note that gave pages. | The pages that it shows. |
+| A source is accepted, whether it's new or edited, exactly when it's complete and differs from every other in its type or in a detail, such as its version or its session. Case and the short title don't count. | Which fields each type requires, how typed text is tidied, and that the citations of a bill's versions name them. |
+| Adding, editing or deleting a source changes no other, and one that's refused changes nothing. A cited source can't be deleted. | That the screens act on the source that's selected. |
+| Inserting, editing, moving or deleting a footnote leaves every other footnote with its source and its pages, and so does deleting a source. | That the screens act on the footnote that's selected. |
+| The first mention of a source uses the full pattern, in any order of the footnotes, and no later one does. The notes are rewritten after every change. | The wording of the standard patterns. |
+| A citation prints each field that its pattern asks for, just as it's stored, apart from the three on the right. | The authors, the short title and the year, which are reworded or given a letter. |
+| Whichever fields are omitted, every separator that's kept has text on both sides, and every quote or bracket is closed and has text inside. The finished text has just those parts, in order, and the pattern's ending, though a comma or a period may differ. | Reading the pattern, which separator is kept, and which words are omitted with a field. |
+| If no value, word or separator has stray punctuation of its own, the finished text has none, as defined below. | That the standard patterns and the tidied and reworded values have none. That a comma or a period is there when it should be, and on the right side of a quote. |
+| "Ibid." only follows a note on the same source, and never stands for a whole source after a note that gave pages. It's bare if the pages are the same. Every other note prints the pages that it cites. | Where in the note the pages go. |
 | The bibliography lists each cited source once, and no other, in the order of the entries' sort keys. | That those keys are alphabetical. |
-| Moving or deleting a footnote, or deleting a source, leaves every other footnote with its source and its pages. A cited source can't be deleted. | Inserting and editing a footnote. |
 
-The screens, the exported files and saving are tested, including a failing disk and two copies of the
-program on one memo. So is a memo of 1,000 sources and 5,000 footnotes. At that size an edit takes
-about a quarter of a second, and at 200 footnotes about 10 ms.
+Stray punctuation is defined in src/proofreading.stet. It's a doubled space, empty quotes or brackets,
+a period after a period, a question mark or an exclamation mark, a comma, colon or semicolon that's
+doubled or that comes before a period, a closing bracket or the end, and any of these marks after a
+space, an opening mark or the start. So that row doesn't cover a title with "..." in it, or a style
+that puts a space before its colons, and it takes a dash or a slash for a letter. The row above it
+covers them all.
+
+The screens are tested against a plain model of a memo. The exported files and saving are tested too,
+including a failing disk, a power cut and two copies of the program on one memo. So is a memo of 1,000
+sources and 5,000 footnotes. At that size an edit takes about a quarter of a second, and at 200
+footnotes about 10 ms.
