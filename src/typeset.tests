@@ -37,6 +37,16 @@ test "the fields that remain stay apart" {
   expect filled(`{title} ({volume}, {issue}; {pages})`, ["Water", "", "2", ""]) == "Water (2)"
 }
 
+test "an omitted field doesn't let the fields beside it run together" {
+  text = each(
+    `{volume}({issue}){pages}`,
+    `{volume}:{issue}{pages}`,
+    `{volume}<({issue}) {pages}>`,
+    `*{volume} ({issue})*{pages}`,
+  )
+  expect filled(text, ["", "61", "", "14"]) == "61 14"
+}
+
 test "a period is never doubled" {
   expect filled(`{title}. {volume}.`, ["118th Cong.", "n.d.", "", ""]) == "118th Cong. n.d."
   expect filled(`"{title}".`, ["Who Pays?", "", "", ""]) == "“Who Pays?”"
