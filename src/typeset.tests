@@ -1,3 +1,4 @@
+import arrays
 import ./pattern { Placeholder }
 
 const placeholders: List<Placeholder> = [:field(:title), :field(:volume), :field(:issue), :pages]
@@ -223,6 +224,46 @@ test "so does any one field, whichever separator an omitted field leaves after i
       check_drawn([first, omitted])
       for inherited in 0..6 {
         check_drawn([first, omitted, Drawn { ..omitted, separator: inherited, value: 0 }])
+      }
+    }
+  }
+}
+
+// A field in a pattern that's short of spaces, so that often only its marks set it apart.
+data Tight { separator: Choice, wrapping: Choice }
+
+const tight_separators = ["", "", "", ":", " ", ", "]
+const tight_wrappings = ["_", "(_)", "[_]", "\"_\"", "*_*", "no _"]
+
+// The fields from `first` to `last` are put in angle brackets.
+fn tight_pattern(parts: [Tight], first: Int, last: Int) -> Text {
+  var text = ""
+  for at, part in parts {
+    if at > 0 { text += tight_separators[part.separator] }
+    if at == first { text += "<" }
+    text += tight_wrappings[part.wrapping].replace("_", "\{{placeholders[at].word()}}")
+    if at == last { text += ">" }
+  }
+
+  text
+}
+
+const digits = ["1", "2", "3", "4"]
+
+// Every choice of which fields are omitted. Each one that's given is a digit of its own.
+const omissions: List<[Str; 4]> = List.filled_by(16, given => {
+  arrays.map([0, 1, 2, 3], at => if ((given >> at) & 1) == 1 { digits[at] } else { "" })
+})
+
+test "two fields touch only if they do when none is omitted" (parts: [Tight; 4]) {
+  for (first, last) in [(0, 3), (0, 1), (0, 2), (1, 2), (1, 3), (2, 3)] {
+    text = tight_pattern(parts, first, last)
+    whole = filled(text, digits)
+    for values in omissions {
+      given = values.filter(value => value != "")
+      for at in 1..given.size {
+        pair = given[at - 1] + given[at]
+        expect filled(text, values).contains(pair) == whole.contains(pair)
       }
     }
   }
