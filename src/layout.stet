@@ -75,7 +75,7 @@ pub fn fill(items: [Item], values: Values) -> List<Token> {
   }
 
   var tokens = List<Token>(), unused = ""
-  for item in items {
+  for at, item in items {
     invariant if has_clean_parts(items) and has_clean_values(values) {
       has_clean_tokens(tokens) and can_follow_word(unused)
     }
@@ -86,7 +86,12 @@ pub fn fill(items: [Item], values: Values) -> List<Token> {
       continue
     }
 
-    if not tokens.is_empty() { tokens.push(:separator(separator_before(item, unused))) }
+    if not tokens.is_empty() {
+      follows_omission = is_omitted_at(:end, items[at - 1].piece, values)
+        or is_omitted_at(:start, item.piece, values)
+      tokens.push(:separator(separator_before(item, unused, follows_omission)))
+    }
+
     tokens.append(filled)
     unused = ""
   }
@@ -145,11 +150,27 @@ fn presence(piece: Piece, values: Values) -> Presence {
   }
 }
 
+type Edge = start | end
+
+// Whether the piece has lost what a reader would see at that edge of it.
+fn is_omitted_at(edge: Edge, piece: Piece, values: Values) -> Bool {
+  if presence(piece, values) is :omitted { return true }
+  :group(group) = piece else return false
+  outermost = if edge is :start { group.items.first() } else { group.items.last() }
+  not group.marks.is_printed and outermost is some(item) and is_omitted_at(edge, item.piece, values)
+}
+
 // An item inherits a stronger separator from the omitted items before it. So without a volume,
-// "{title}, {volume} {journal}" keeps its comma. A parenthesis sets itself apart, and needs none.
-fn separator_before(item: Item, unused: Str) -> Text {
-  if strength(item.separator) >= strength(unused) { return item.separator }
-  if item.piece is :group(group) and group.marks is :parentheses | :brackets { " " } else { unused }
+// "{title}, {volume} {journal}" keeps its comma. If there's none, as in "{volume}({issue}){pages}",
+// a space stands in for what's omitted. A parenthesis sets itself apart, and needs neither.
+fn separator_before(item: Item, unused: Str, follows_omission: Bool) -> Text {
+  stands_apart = item.piece is :group(group) and group.marks is :parentheses | :brackets
+  if strength(unused) > strength(item.separator) {
+    return if stands_apart { " " } else { unused }
+  }
+
+  if item.separator.is_empty() and follows_omission and not stands_apart { return " " }
+  item.separator
 }
 
 // A tight separator such as ":" binds closest, then a space, and then a break such as ", ".

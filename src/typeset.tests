@@ -48,6 +48,10 @@ test "an omitted field doesn't let the fields beside it run together" {
   expect filled(text, ["", "61", "", "14"]) == "61 14"
 }
 
+test "a parenthesis needs no space in place of an omitted field" {
+  expect filled(`{volume}[{issue}]({pages})`, ["", "61", "", "14"]) == "61(14)"
+}
+
 test "a period is never doubled" {
   expect filled(`{title}. {volume}.`, ["118th Cong.", "n.d.", "", ""]) == "118th Cong. n.d."
   expect filled(`"{title}".`, ["Who Pays?", "", "", ""]) == "“Who Pays?”"
