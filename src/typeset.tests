@@ -65,6 +65,13 @@ test "a comma stays outside the quotes or the italics if the pattern has it ther
     == [Span { text: "Water", is_italic: true }, Span { text: ", 14.", is_italic: false }]
 }
 
+test "a space counts once, on whichever side of a mark it's typed" {
+  text = each(`*{title}, *{pages}.`, `<{title}, >{pages}.`, `{title}, < {pages}>.`)
+  expect filled(text, ["Water", "", "", "14"]) == "Water, 14."
+  expect filled(text, ["Water", "", "", ""]) == "Water."
+  expect filled(`"{title}, "{pages}.`, ["Water", "", "", "14"]) == "“Water,” 14."
+}
+
 test "a comma or a period stays inside quotes that have a label, or that are in a group" {
   expect filled(`in "{title}," {pages}.`, ["Water", "", "", "14"]) == "in “Water,” 14."
   expect filled(`*"{title}," {volume}*.`, ["Water", "", "", ""]) == "“Water.”"
