@@ -279,3 +279,28 @@ test "two fields touch only if they do when none is omitted" (parts: [Tight; 4])
     }
   }
 }
+
+// A place in a text, counted round and round.
+type Offset = Int where 0 <= it < 32
+
+test "a pattern prints as it's typed, wherever its unprinted marks are put" (
+  between: [Choice; 3],
+  offsets: [Offset; 4],
+  has_italics_inside: Bool,
+) {
+  var text = "1"
+  for at, choice in between { text += separators[choice] + digits[at + 1] }
+  text += "."
+
+  // One pair of marks is inside the other, and each has a field in it.
+  chars = text.char_list()
+  places = offsets.map(offset => offset % (chars.size + 1)).sorted()
+  if not chars[places[1]..places[2]].any(char => char.is_digit()) { return }
+  marks = if has_italics_inside { ["<", "*", "*", ">"] } else { ["*", "<", ">", "*"] }
+
+  var pieces = chars.map(char => "{char}")
+  for at in reverse 0..4 { pieces.insert(places[at], marks[at]) }
+  var typed = pieces.join("")
+  for at, digit in digits { typed = typed.replace(digit, "\{{placeholders[at].word()}}") }
+  expect filled(typed, digits) == text
+}
