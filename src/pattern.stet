@@ -109,15 +109,19 @@ fn Reader.read_items(edit self, open: Marks?, depth: Size) -> (List<Item>, Text)
   while @chars.get(@at) is some(char) {
     @at += 1
     if open is some(marks) and (char == marks.closer or marks.is_typed_as(char)) {
-      return (bind_words(items), separator.trim())
+      return (bind_words(items), if marks.is_printed { separator.trim_start() } else { separator })
     }
 
     if Marks.all.first_where(marks => char == marks.opener or marks.is_typed_as(char))
         is some(marks) {
       (inner, trailing) = @read_items(marks, depth + 1)
-      if not marks.is_printed and inner.first() is some(first) { separator += first.separator }
-      group = Group { marks, items: inner, tucks: not trailing.is_empty() }
-      items.push(Item { separator: replace(edit separator, trailing), piece: :group(group) })
+      if not marks.is_printed and inner.first() is some(first) {
+        separator = before_mark(separator, first.separator.chars.first()) + first.separator
+      }
+
+      group = Group { marks, items: inner, tucks: not trailing.is_blank() }
+      items.push(Item { separator, piece: :group(group) })
+      separator = before_mark(trailing, @chars.get(@at))
     } else if char == '{' {
       items.push(Item { separator: replace(edit separator, ""), piece: @read_placeholder() })
     } else if is_word_char(char) {
@@ -130,7 +134,13 @@ fn Reader.read_items(edit self, open: Marks?, depth: Size) -> (List<Item>, Text)
   }
 
   if open is some(marks) { fail Mistake.unclosed(marks.opener) }
-  (bind_words(items), separator)
+  (bind_words(items), separator.trim_end())
+}
+
+// The punctuation on the two sides of a mark makes one separator. A space before the mark gives way
+// to a space or a stop after it.
+fn before_mark(punctuation: Str, next: Char?) -> Text {
+  if next is some(' ' | ',' | '.' | ';' | ':') { punctuation.trim_end() } else { punctuation }
 }
 
 fn Reader.read_placeholder(edit self) -> Piece {

@@ -72,6 +72,11 @@ test "a space counts once, on whichever side of a mark it's typed" {
   expect filled(`"{title}, "{pages}.`, ["Water", "", "", "14"]) == "“Water,” 14."
 }
 
+test "a space that only pads a pair of marks is dropped" {
+  expect filled(`< {title} >, « {volume} »: * {pages}. *`, ["Water", "61", "", "14"])
+    == "Water, «61»: 14."
+}
+
 test "a comma or a period stays inside quotes that have a label, or that are in a group" {
   expect filled(`in "{title}," {pages}.`, ["Water", "", "", "14"]) == "in “Water,” 14."
   expect filled(`*"{title}," {volume}*.`, ["Water", "", "", ""]) == "“Water.”"
