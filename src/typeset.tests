@@ -31,6 +31,15 @@ test "a sign that labels a field is omitted with it" {
   expect filled(text, ["", "", "2", ""]) == "{sign}2."
 }
 
+test "a sign or a word that touches just one field comes and goes with it" {
+  (with_pages, without) = (["Water", "61", "", "14"], ["Water", "61", "", ""])
+  expect filled(`{title}, {pages}+.`, without) == "Water."
+  expect filled(`{title}, {pages}+, {issue}.`, with_pages) == "Water, 14+."
+  expect filled(`{title}, @{pages} {volume}.`, without) == "Water, 61."
+  expect filled(`{title}, {pages}ff. ({volume}).`, without) == "Water (61)."
+  expect filled(`†{title} ({pages}–).`, with_pages) == "†Water (14–)."
+}
+
 test "the fields that remain stay apart" {
   expect filled(`{title}, {volume} {issue}`, ["Water", "", "2", ""]) == "Water, 2"
   expect filled(`{title} {volume}:{issue}`, ["Water", "", "2", ""]) == "Water 2"
