@@ -318,3 +318,33 @@ test "a pattern prints as it's typed, wherever its unprinted marks are put" (
   for at, digit in digits { typed = typed.replace(digit, "\{{placeholders[at].word()}}") }
   expect filled(typed, digits) == text
 }
+
+// A field with whatever is typed right up against it.
+data Adorned { prefix: Choice, suffix: Choice, marks: Choice, separator: Choice }
+
+const prefixes = ["", "§", "@", "$", "†~", "p."]
+const suffixes = ["", "+", "%", "°†", "ff", "th+"]
+
+test "all that touches just one field is printed with it, and omitted with it" (
+  parts: [Adorned; 4],
+) {
+  var text = ""
+  for at, part in parts {
+    marks = DrawnMarks.all[part.marks]
+    if at > 0 { text += separators[part.separator] }
+    field = "{prefixes[part.prefix]}\{{placeholders[at].word()}}{suffixes[part.suffix]}"
+    text += "{marks.opener}{field}{marks.closer}"
+  }
+
+  for values in omissions {
+    var rest = filled("{text}.", values)
+    for at, part in parts {
+      if values[at] == "" { continue }
+      adorned = "{prefixes[part.prefix]}{values[at]}{suffixes[part.suffix]}"
+      expect rest.contains(adorned)
+      rest = rest.replace(adorned, "")
+    }
+
+    expect rest.chars.all(char => " ,.;:—“”‘’()".contains("{char}"))
+  }
+}
