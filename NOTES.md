@@ -5,9 +5,9 @@
 - Does the bibliography list a source that no footnote cites? For now it doesn't.
 - Is the house style shared by the whole library? For now each memo keeps its own, so that a change
   of style never alters a memo that's finished.
-- Can a symbol such as / or + belong to one field, as in `{pages}+`? It may as well stand between two,
-  so for now it's a separator, and can outlast an omitted field, against rule 4. Only §, ¶, #, № and ©
-  are labels that go with their field.
+- Does a sign that touches no field, as in `{pages} †.`, belong to one? It may as well stand between
+  two or end every citation, so for now it's a separator or the ending, and can outlast an omitted
+  field. Only §, ¶, #, № and © label a field across a space.
 
 ## Rules that must always hold
 1. Two different sources never share a short citation.
@@ -34,6 +34,9 @@
   in the order that they were entered.
 - Sources are told apart whether or not they're cited, and even if the house style omits the detail.
 - If a source has none of the fields in a pattern, its number or its short title is put in front.
+- A dash or a slash in a pattern is a separator, unless it follows a field and comes before a stop, a
+  closing bracket or the end, as in `({year}–)`. A separator that opens a pattern isn't printed.
+- If an omitted field was all that stood between two others, a space takes its place.
 - A comma is never moved inside parentheses or brackets, even if the pattern has one there.
 - A word that has marks of its own, as in `*vol.* {volume}`, stays when the field is omitted, unless
   both are put in angle brackets.

@@ -36,6 +36,7 @@ the citation that it makes:
 
 - An omitted field takes its punctuation with it, and any quotes or brackets that it leaves empty.
 - Words go with the next field in their clause, as in `no. {issue}`, or else with the one before.
+- A word or a sign that touches just one field goes with that one, as in `{pages}ff.` or `{pages}+`.
 - `*Stars*` make italics. `<Angle brackets>` group without printing, so `<Id.> at {pages}.` keeps
   its "Id." when there are no pages.
 - `"{title},"` puts commas and periods inside the quotes, and `"{title}",` puts them outside.

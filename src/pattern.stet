@@ -126,6 +126,13 @@ fn Reader.read_items(edit self, open: Marks?, depth: Size) -> (List<Item>, Text)
       items.push(Item { separator: replace(edit separator, ""), piece: @read_placeholder() })
     } else if is_word_char(char) {
       items.push(Item { separator: replace(edit separator, ""), piece: @read_word(char) })
+    } else if is_symbol(char) {
+      (symbols, is_attached) = @read_symbols()
+      if is_attached {
+        items.push(Item { separator: replace(edit separator, ""), piece: :words(symbols) })
+      } else {
+        separator += symbols
+      }
     } else if is_paired_mark(char) {
       fail Mistake.unexpected(char)
     } else {
@@ -170,7 +177,44 @@ fn Reader.read_word(edit self, first: Char) -> Piece {
   :words(word)
 }
 
-// These signs only ever label a field. Any other, such as / or +, may stand between two.
+// Reads the rest of a run of symbols, and says whether it belongs to one field, as in "{pages}+".
+// If it touches a field on each side, or none, it's a separator. So is a dash or a slash, unless
+// nothing follows for it to separate, as in "({year}–)".
+fn Reader.read_symbols(edit self) -> (Text, Bool) {
+  start = @at - 1
+  while @chars.get(@at) is some(char) and is_symbol(char) { @at += 1 }
+  symbols = @chars[start..@at]
+
+  before = @chars[..start].last_where(char => not is_looked_through(char))
+  after = @chars[@at..].first_where(char => not is_looked_through(char))
+  touches_before = before is some(char)
+    and (char == '}' or is_word_char(char) or Marks.all.any(marks => marks.closer == char))
+  touches_after = after is some(char)
+    and (char == '{' or is_word_char(char) or Marks.all.any(marks => marks.opener == char))
+
+  is_attached = if symbols.any(char => is_dash_or_slash(char)) {
+    touches_before and after is none | some(',' | '.' | ';' | ':' | ')' | ']')
+  } else {
+    touches_before != touches_after
+  }
+
+  (symbols.map(char => "{char}").join(""), is_attached)
+}
+
+// These marks either aren't printed, or don't show whether they open or close.
+fn is_looked_through(char: Char) -> Bool { char is '<' | '>' | '*' | '"' | '\'' }
+
+// A symbol may belong to one field or stand between two. Stops, bars and bullets only separate.
+fn is_symbol(char: Char) -> Bool {
+  if is_word_char(char) or char is '<' | '>' | '|' { return false }
+  is_dash_or_slash(char)
+    or char is '%' | '&' | '@' | '†' | '‡'
+    or unicode.category(char).label is "Sm" | "Sc" | "Sk" | "So"
+}
+
+fn is_dash_or_slash(char: Char) -> Bool { char == '/' or unicode.category(char).label == "Pd" }
+
+// These signs only ever label a field, even with a space between.
 fn is_word_char(char: Char) -> Bool {
   char is '§' | '¶' | '#' | '№' | '©' or not (char == ' ' or unicode.is_punctuation_or_symbol(char))
 }
@@ -180,12 +224,17 @@ fn is_paired_mark(char: Char) -> Bool { unicode.category(char).label is "Ps" | "
 
 // Groups fixed words with the field that they label, so that they're omitted with it. That's the
 // next one in their clause, as in "no. {issue}", or else the one before, as in "{session} Sess.".
+// Those that touch only the one before, as in "{pages}ff. {url}", go with that one.
 fn bind_words(take items: List<Item>) -> List<Item> {
   var bound = List<Item>(), words = List<Item>(), clause_has_field = false
   for item in take items {
     if item.separator.chars.any(char => char is ',' | '.' | ';') {
-      end_clause(edit bound, replace(edit words, []), clause_has_field)
+      bind_back(edit bound, replace(edit words, []), clause_has_field)
       clause_has_field = false
+    } else if clause_has_field
+        and item.separator != ""
+        and words.all(word => word.separator == "") {
+      bind_back(edit bound, replace(edit words, []), clause_has_field)
     }
 
     if item.piece is :words(_) {
@@ -196,15 +245,15 @@ fn bind_words(take items: List<Item>) -> List<Item> {
     }
   }
 
-  end_clause(edit bound, words, clause_has_field)
+  bind_back(edit bound, words, clause_has_field)
   bound
 }
 
-fn end_clause(edit bound: List<Item>, take last_words: List<Item>, clause_has_field: Bool) {
+fn bind_back(edit bound: List<Item>, take words: List<Item>, clause_has_field: Bool) {
   if clause_has_field and bound.pop() is some(labeled) {
-    bound.push(as_one_item([labeled] + last_words))
+    bound.push(as_one_item([labeled] + words))
   } else {
-    bound.append(last_words)
+    bound.append(words)
   }
 }
 

@@ -40,6 +40,14 @@ test "a sign or a word that touches just one field comes and goes with it" {
   expect filled(`†{title} ({pages}–).`, with_pages) == "†Water (14–)."
 }
 
+test "a sign between two fields is a separator, and so is a dash that has a field after it" {
+  between = each("+", " + ", " & ", "/", "| ", "— ", " —", ".—")
+  text = each("\{title}{between}\{pages}.", "*\{title}*<{between}\{pages}>.")
+  expect filled(text, ["Water", "", "", "14"]) == "Water{between}14."
+  expect filled(text, ["Water", "", "", ""]) == "Water."
+  expect filled(text, ["", "", "", "14"]) == "14."
+}
+
 test "the fields that remain stay apart" {
   expect filled(`{title}, {volume} {issue}`, ["Water", "", "2", ""]) == "Water, 2"
   expect filled(`{title} {volume}:{issue}`, ["Water", "", "2", ""]) == "Water 2"
