@@ -179,6 +179,25 @@ test "a detail that tells a bill from another bill doesn't stand in for its vers
     == ["Water Act (S. 1).", "Water Act (H.R. 1234, as introduced).", "H.R. 1234 (enrolled)."]
 }
 
+test "versions are named even if their legislature was typed in two ways" {
+  expect shorts(:bill, [[], [(:version, "enrolled"), (:legislature, "118th Congress (2023-2024)")]])
+    == [
+      "H.R. 1234 (118th Cong., as introduced).",
+      "H.R. 1234 (118th Congress (2023-2024), enrolled).",
+    ]
+}
+
+test "versions are named even if the bill reads like a source of another type" {
+  var memo = memo_of([
+    sample_with(:bill, [(:title, "Water Act")]),
+    sample_with(:bill, [(:title, "Water Act"), (:version, "enrolled"), (:year, "2024")]),
+    sample_with(:report, [(:title, "Water Act")]),
+  ])
+  for kind in [Kind.bill, :report] { memo.style.set(:named(kind, :short), `{title}, {pages}.`) }
+  expect texts(memo, :short)
+    == ["Water Act (2023, as introduced).", "Water Act (2024, enrolled).", "Water Act (2022)."]
+}
+
 test "one title in two years gets the year, even if one of them also reads like a third source" {
   expect shorts(:report, [
     [(:title, "Water: Policy")],
