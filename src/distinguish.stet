@@ -44,6 +44,14 @@ pub spec fn share_nothing(one: Citations, other: Citations) -> Bool {
   }
 }
 
+// Two bills with one number, from one legislature, whose versions don't read alike.
+spec fn are_versions(one: Source, other: Source) -> Bool {
+  one.kind is :bill
+    and other.kind is :bill
+    and bill_key(one) == bill_key(other)
+    and reading(one.get(:version)) != reading(other.get(:version))
+}
+
 // Returns the citations of each source, in the order of the memo's sources. They're compared with
 // their pages, since "Budget" at page 2024 would read like the whole of "Budget, 2024".
 pub fn write_all(memo: Memo) -> List<Citations> {
@@ -52,6 +60,13 @@ pub fn write_all(memo: Memo) -> List<Citations> {
   // Two different sources never share a citation.
   claim every later in 0..result.size {
     every earlier in 0..later { share_nothing(result[earlier], result[later]) }
+  }
+
+  // Every citation of a bill names its version, if the memo has another.
+  claim every index, citations in result {
+    if memo.sources.any(other => are_versions(memo.sources[index], other)) {
+      every _, line in citations.lines { line.prints(memo.sources[index].get(:version)) }
+    }
   }
 
   // Each one is what the house style makes of its source.
@@ -150,6 +165,14 @@ fn reading(text: Str) -> Text {
   }
 
   kept
+}
+
+// What a bill's versions have in common. A legislature is known by its first number, since "118th
+// Cong." may also be typed as "118th Congress (2023-2024)".
+fn bill_key(bill: Source) -> (Text, Text) {
+  (_, from_number) = unicode.split_prefix_where(bill.get(:legislature), char => not char.is_digit())
+  (number, _) = unicode.split_prefix_where(from_number, char => char.is_digit())
+  (reading(bill.get(:number)), number)
 }
 
 // Some sources can be confused even when their citations differ. "H.R. 1" and "Water Act, H.R. 1"

@@ -124,11 +124,11 @@ test reading {
 }
 
 const numbers = ["H.R. 1", "HR1", "H.R. 2", "S. 1"]
-const legislatures = ["117th Cong.", "118th Cong."]
+const legislatures = ["117th Cong.", "117th", "118th Cong.", "The 118th Congress (2023-2024)"]
 const versions = ["introduced", "reported", "engrossed", "enrolled"]
 const titles = ["", "Water Act", "Water Act: Repeal", "Rivers Act"]
 
-data Bill { number: Choice, is_recent: Bool, version: Choice, title: Choice }
+data Bill { number: Choice, legislature: Choice, version: Choice, title: Choice }
 
 test "every citation of a bill names its version if the memo has another" (
   bills: [Bill; 5],
@@ -143,7 +143,7 @@ test "every citation of a bill names its version if the memo has another" (
   for bill in bills {
     memo.add_source(sample_with(:bill, [
       (:number, numbers[bill.number]),
-      (:legislature, legislatures[Int(bill.is_recent)]),
+      (:legislature, legislatures[bill.legislature]),
       (:version, versions[bill.version]),
       (:title, titles[bill.title]),
     ])) catch :duplicate_of(_) {
@@ -156,9 +156,9 @@ test "every citation of a bill names its version if the memo has another" (
   for index, citations in write_all(memo) {
     bill = entered[index]
     has_other_version = entered.any(other => {
-      // The first two numbers are one, typed in two ways.
+      // The first two numbers are one, typed in two ways, and so is each pair of legislatures.
       max(other.number, 1) == max(bill.number, 1)
-        and other.is_recent == bill.is_recent
+        and other.legislature / 2 == bill.legislature / 2
         and other.version != bill.version
     })
 
