@@ -32,6 +32,8 @@
 - Similar bills are told apart by legislature and then by version. Other sources are told apart by
   full title, then by year, and then by their other details. The last resort is a letter, as in 2022a,
   in the order that they were entered.
+- Bills are versions of one bill if their numbers read the same and their legislatures have the same
+  first number, as "118th Cong." and "118th Congress" do. Every citation of each names its version.
 - Sources are told apart whether or not they're cited, and even if the house style omits the detail.
 - If a source has none of the fields in a pattern, its number or its short title is put in front.
 - A dash or a slash in a pattern is a separator, unless it follows a field and comes before a stop, a

@@ -1,5 +1,5 @@
-// Tells similar sources apart. `propose` looks for the details that a reader needs, and `write_all`
-// then makes sure that no citation is shared, whatever was proposed.
+// Tells similar sources apart. `propose` looks for the details that a reader needs. Whatever was
+// proposed, `write_all` then makes sure that a bill's versions are named and no citation is shared.
 import text_search
 import unicode
 import ./citation { Distinction }
@@ -25,6 +25,10 @@ fn Citations.new(
   }
 
   claim print_their_pages(result)
+  claim result.distinction == distinction
+  claim if source.kind is :bill and distinction.details.has(:version) {
+    print_version(result, source)
+  }
 
   var lines = Map<Use, Line>()
   for use in needed {
@@ -36,6 +40,10 @@ fn Citations.new(
 
 pub spec fn print_their_pages(citations: Citations) -> Bool {
   every use, line in citations.lines { use.form is :bibliography or line.prints(use.pages) }
+}
+
+spec fn print_version(citations: Citations, bill: Source) -> Bool {
+  every _, line in citations.lines { line.prints(bill.get(:version)) }
 }
 
 pub spec fn share_nothing(one: Citations, other: Citations) -> Bool {
@@ -65,7 +73,7 @@ pub fn write_all(memo: Memo) -> List<Citations> {
   // Every citation of a bill names its version, if the memo has another.
   claim every index, citations in result {
     if memo.sources.any(other => are_versions(memo.sources[index], other)) {
-      every _, line in citations.lines { line.prints(memo.sources[index].get(:version)) }
+      print_version(citations, memo.sources[index])
     }
   }
 
@@ -85,15 +93,27 @@ pub fn write_all(memo: Memo) -> List<Citations> {
   claim every citations in result { print_their_pages(citations) }
 
   needed = uses_by_source(memo)
+  has_other_version = find_versions(memo.sources)
   var settled = List<Citations>(), taken = Set<Text>()
   for index, proposal in propose(memo, needed) {
     invariant every earlier in settled {
       every _, line in earlier.lines { taken.has(reading(line.plain())) }
     }
 
+    invariant settled.size == index
+    invariant every at, earlier in settled {
+      if has_other_version[at] { print_version(earlier, memo.sources[at]) }
+    }
+
     source = memo.sources[index]
-    var citations = Citations(memo.style, source, needed[index], proposal)
+    var distinction = proposal
+    if has_other_version[index] { distinction.details.push_unique(:version) }
+    var citations = Citations(memo.style, source, needed[index], distinction)
     while citations.lines.any((_, line) => taken.has(reading(line.plain()))) {
+      invariant if has_other_version[index] {
+        citations.distinction.details.has(:version) and print_version(citations, source)
+      }
+
       next = with_letter(citations.distinction, citations.distinction.letter + 1)
       citations = Citations(memo.style, source, needed[index], next)
     }
@@ -103,6 +123,21 @@ pub fn write_all(memo: Memo) -> List<Citations> {
   }
 
   settled
+}
+
+// Says of each source whether it's a bill that's here in another version too.
+fn find_versions(sources: [Source]) -> List<Bool> {
+  claim result.size == sources.size
+  claim every index, source in sources {
+    result[index] == sources.any(other => are_versions(source, other))
+  }
+
+  by_key = sources.group_by(source => bill_key(source))
+  sources.map(source => {
+    source.kind is :bill and by_key[bill_key(source)].any(other => {
+      other.kind is :bill and reading(other.get(:version)) != reading(source.get(:version))
+    })
+  })
 }
 
 fn with_letter(take distinction: Distinction, letter: Size) -> Distinction {
