@@ -37,6 +37,17 @@ test "a title isn't cut inside a quotation or a parenthesis" {
     == "Water (Part One: Rivers)"
 }
 
+test "shortening a title leaves no mark unclosed or dangling" {
+  expect shorten_title("Defining 'Waters of the United States' after Sackett")
+    == "Defining 'Waters of the United States'"
+  expect shorten_title("Das „Wasser ist ein Recht“ Gesetz von 2020") == "Das „Wasser ist ein Recht“"
+  expect shorten_title("Water and Law -- A Review of Cases") == "Water and Law -- A Review"
+  expect shorten_title("Amendments to Water § 404 of the Act") == "Amendments to Water § 404"
+  expect shorten_title("Water Rights in Pre- and Post-War Spain and Italy")
+    == "Water Rights in Pre- and Post-War"
+  expect shorten_title("A & M University Funding") == "A & M University Funding"
+}
+
 test "an opening article stays if only punctuation follows it" {
   expect shorten_title("A : A Novel") == "A"
   expect shorten_title("The , and Other Marks") == "The , and Other Marks"
