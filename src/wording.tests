@@ -64,3 +64,35 @@ test "a short title is never blank, and has no loose punctuation at either end" 
   expect short.is_empty() == title.is_empty()
   expect short == tidy(short) and title.contains(short)
 }
+
+// A part of a title that mustn't be cut, and what joins it to the part before.
+data Phrase { joiner: Word, marks: Word?, words: Word }
+
+const joiners = [" ", " ", " ", ", ", " - ", " -- ", " — ", "- ", " / ", " & ", " | ", " § "]
+
+const paired_marks = [
+  "(_)", "[_]", "“_”", "‘_’", "\"_\"", "'_'", "«_»", "« _ »", "„_“", "‹_›", "「_」", "(“_”)",
+]
+
+const long_phrases = ["Clean Water", "Nation's Last Clean Water", "Nation’s Last Clean Water"]
+
+test "a title is cut only after a whole phrase, and a long one is cut" (phrases: [Phrase; 7]) {
+  var title = "", whole_phrases = List<Text>()
+  for at, phrase in phrases {
+    if at > 0 { title += joiners[phrase.joiner] }
+    if phrase.marks is some(marks) {
+      title += paired_marks[marks].replace("_", long_phrases[phrase.words % 3])
+    } else {
+      title += ["Water", "Law’s", "States'"][phrase.words % 3]
+    }
+
+    whole_phrases.push(title)
+  }
+
+  expect whole_phrases.has(shorten_title("{title} Act of 2023 as Amended").trim_suffix(" Act"))
+}
+
+test "a short title never starts with what joined it to an article" {
+  joiner = each(joiners.filter(between => between != " § "))
+  expect shorten_title("A{joiner}Z Guide")[0].is_letter()
+}
