@@ -26,7 +26,8 @@
 - Extra spaces, and commas, colons or semicolons at either end, are dropped from what's typed.
 - Pages are free text, and are printed as they're typed.
 - Authors are typed as "Last, First; Last, First". Three or more are shortened with "et al.".
-- A blank short title is made from about the first four words of the main title.
+- A blank short title is made from about the first four words of the main title. It's never cut inside
+  quotes or brackets, or after a dash or a sign.
 - Sources are similar if a citation of each reads the same, ignoring case, accents and punctuation.
   So are bills with one number, and other sources with the same type, authors, issuer and title.
 - Similar bills are told apart by legislature and then by version. Other sources are told apart by

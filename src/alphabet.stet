@@ -1,7 +1,7 @@
 // The order of a bibliography.
 import text_search
 import unicode
-import ./wording
+import ./wording { is_alphanumeric }
 
 // Returns a text that sorts entries word by word, ignoring case, accents, punctuation and an
 // opening "The", "A" or "An". Numbers sort by their value, so H.R. 9 comes before H.R. 10.
@@ -16,8 +16,6 @@ pub fn key(entry: Str) -> Text {
 
   words.filter(word => not word.is_empty()).join(" ")
 }
-
-fn is_alphanumeric(char: Char) -> Bool { unicode.is_letter(char) or unicode.is_digit(char) }
 
 // "H.R." and "O'Neil" are one word each.
 fn breaks_word(char: Char) -> Bool { not (is_alphanumeric(char) or char is '.' | '\'' | '’') }

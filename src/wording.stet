@@ -1,4 +1,5 @@
 // The forms of names and titles that a citation derives from what was typed.
+import unicode
 import ./source { tidy }
 
 // A name that has no comma, such as an organization's, is all surname.
@@ -48,36 +49,76 @@ const short_title_words = 4
 
 const minor_words = [
   "a", "an", "the", "and", "or", "of", "in", "on", "for", "to", "at", "by", "with", "from", "after",
-  "under", "v.", "&", "-", "–", "—", "/",
+  "under", "v.",
 ]
 
-// In "A : A Novel", as a catalog writes it, the first word is the whole of the main title.
+pub fn is_alphanumeric(char: Char) -> Bool { unicode.is_letter(char) or unicode.is_digit(char) }
+
+// Whether this needs a word on each side.
+fn is_link(char: Char) -> Bool {
+  char is ',' | ';' | ':' | '&' | '/' | '|' or unicode.category(char).label == "Pd"
+}
+
+// The first word isn't an article in "A & M", or in "A : A Novel", as a catalog writes it.
 pub fn without_article(title: Str) -> Str {
   (first, some(rest)) = title.cut(' ') else return title
-  stands_alone = rest.get(0) is some(',' | ';' | ':')
-  if first.lower_ascii() is "a" | "an" | "the" and not stands_alone { rest } else { title }
+  is_linked = rest.chars.first() is some(char) and is_link(char)
+  if first.lower_ascii() is "a" | "an" | "the" and not is_linked { rest } else { title }
 }
 
 // Drops the subtitle and an opening article, and keeps the first few words of what's left. It never
 // cuts inside a quotation or a parenthesis.
 pub fn shorten_title(title: Str) -> Text {
-  words = without_article(title).split(' ').list()
+  whole = without_article(title)
+  words = whole.split(' ').list()
+  is_inside_marks = words_inside_marks(whole)
   for index, word in words {
     ends_main_title = word.bytes.last() is some(':' | '?' | '!')
-    is_long_enough = index + 1 >= short_title_words and not minor_words.has(word.lower_ascii())
+    is_long_enough = index + 1 >= short_title_words and can_come_last(word)
 
     // Dropping one last word saves little, and it's often the one that matters, such as "Act".
-    if ends_main_title or (is_long_enough and index + 2 < words.size) {
-      kept = words[..index + 1].join(" ")
-      if has_balanced_marks(kept) { return tidy(kept) }
+    if (ends_main_title or (is_long_enough and index + 2 < words.size))
+        and not is_inside_marks[index] {
+      return tidy(words[..index + 1].join(" "))
     }
   }
 
-  words.join(" ")
+  whole
 }
 
-fn has_balanced_marks(text: Str) -> Bool {
-  pairs = [("(", ")"), ("[", "]"), ("“", "”"), ("‘", "’"), ("«", "»")]
-  text.count("\"") % 2 == 0
-    and pairs.all(((opener, closer)) => text.count(opener) <= text.count(closer))
+// A word such as "of", "§" or "Pre-" leads on to the next.
+fn can_come_last(word: Str) -> Bool {
+  bare = tidy(word).char_list()
+  not minor_words.has(word.lower_ascii())
+    and bare.any(char => is_alphanumeric(char))
+    and not is_link(bare[bare.size - 1])
+}
+
+const closer_of: Map<Char, Char> = Map.of(
+  `() [] {} “” ‘’ "" '' «» ‹› „“ ‚‘ （） 「」 『』 《》`.words().map(pair => pair.char_list()),
+  pair => (pair[0], pair[1]),
+)
+
+// Says of each word whether a quotation or a bracket is still open after it.
+fn words_inside_marks(title: Str) -> List<Bool> {
+  chars = title.char_list()
+  last_straight_quote = chars.find_last_where(char => char == '\'')
+  var is_inside = List<Bool>(), awaited = List<Char>()
+  for at, char in chars {
+    follows_letter = at > 0 and is_alphanumeric(chars[at - 1])
+    precedes_letter = chars.get(at + 1) is some(next) and is_alphanumeric(next)
+
+    // An apostrophe closes nothing in "Nation's", and opens nothing in "States'" or "the '90s".
+    can_close = not (char is '\'' | '’' and follows_letter and precedes_letter)
+    can_open = char != '\'' or (not follows_letter and last_straight_quote != at)
+    if char == ' ' {
+      is_inside.push(not awaited.is_empty())
+    } else if can_close and awaited.last() == char {
+      _ = awaited.pop()
+    } else if can_open and closer_of.get(char) is some(closer) {
+      awaited.push(closer)
+    }
+  }
+
+  is_inside + [not awaited.is_empty()]
 }

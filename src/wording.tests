@@ -48,6 +48,10 @@ test "shortening a title leaves no mark unclosed or dangling" {
   expect shorten_title("A & M University Funding") == "A & M University Funding"
 }
 
+test "an apostrophe isn't taken for a quotation mark" {
+  expect shorten_title("States' Rights in the '90s: A Review") == "States' Rights in the '90s"
+}
+
 test "an opening article stays if only punctuation follows it" {
   expect shorten_title("A : A Novel") == "A"
   expect shorten_title("The , and Other Marks") == "The , and Other Marks"
