@@ -45,6 +45,8 @@ test "entries sort as a librarian would file them" {
   for at in 1..filed.size { expect key(filed[at - 1]) < key(filed[at]) }
 }
 
+expect key("H.R.9") < key("H.R. 10")
+
 test "numbers sort by their value" (one: u32, other: u32) {
   expect (key("H.R. {one}, 118th Cong.") < key("H.R. {other}, 118th Cong.")) == (one < other)
 }
