@@ -47,8 +47,14 @@ test "entries sort as a librarian would file them" {
 
 expect key("H.R.9") < key("H.R. 10")
 
-test "numbers sort by their value" (one: u32, other: u32) {
-  expect (key("H.R. {one}, 118th Cong.") < key("H.R. {other}, 118th Cong.")) == (one < other)
+test "numbers sort by their value, however they're joined to a word" (one: u32, other: u32) {
+  spellings = ["H.R. ", "H.R.", "HR", "hr ", "HR-"]
+  for first in spellings {
+    for second in spellings {
+      expect (key("{first}{one}, 118th Cong.") < key("{second}{other}, 118th Cong."))
+        == (one < other)
+    }
+  }
 }
 
 test "an opening article is ignored, and so are case, accents and punctuation" {
