@@ -9,22 +9,19 @@ pub fn key(entry: Str) -> Text {
   folded = text_search.fold(entry)
   (_, unquoted) = unicode.split_prefix_where(folded, char => not is_alphanumeric(char))
 
-  var words = List<Text>()
-  for word in unicode.split_where(wording.without_article(unquoted), char => breaks_word(char)) {
-    words.push(word_key(word))
-  }
-
-  words.filter(word => not word.is_empty()).join(" ")
+  words = unicode.split_where(wording.without_article(unquoted), char => breaks_word(char))
+  unicode.words(words.map(word => word_key(word)).join(" ")).join(" ")
 }
 
 // "H.R." and "O'Neil" are one word each.
 fn breaks_word(char: Char) -> Bool { not (is_alphanumeric(char) or char is '.' | '\'' | '’') }
 
+// A number starts a new word, so "H.R.9" is filed as "H.R. 9".
 fn word_key(word: Str) -> Text {
   var result = ""
   for run in word.char_list().chunks_by(char => char.is_digit()) {
     text = run.filter(char => is_alphanumeric(char)).map(char => "{char}").join("")
-    result += if run[0].is_digit() { number_key(text) } else { text }
+    result += if run[0].is_digit() { " {number_key(text)}" } else { text }
   }
 
   result
