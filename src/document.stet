@@ -51,8 +51,11 @@ pub fn write(memo: Memo) -> Document {
     (note.mention is :full) == is_first_mention(memo.footnotes, at)
   }
 
+  // "Ibid." is used just where it's true, unless the house style would leave that note blank.
   claim every at, note in result.notes {
-    if note.mention is :repeated { ibid_is_true(memo.footnotes, at) }
+    (note.mention is :repeated)
+      == (ibid_is_true(memo.footnotes, at)
+        and not citation.write_repeated(memo.style, "").spans.is_empty())
   }
 
   claim every at, note in result.notes {
