@@ -8,6 +8,19 @@
 - Does a sign that touches no field, as in `{pages} †.`, belong to one? It may as well stand between
   two or end every citation, so for now it's a separator or the ending, and can outlast an omitted
   field. Only §, ¶, #, № and © label a field across a space.
+- Which field does a word belong to when the pattern could mean either? For now `*§* {pages}` keeps
+  its §, as `*Id.* {pages}` has to keep its "Id.", and in `{session} Sess. ({year})` the word goes with
+  the year. Both then outlast the omitted field, unless angle brackets join them to it.
+- Should the bibliography also ignore "The", "A" or "An" in a title that follows an author? For now
+  only an entry's first word is ignored, so "CBO. The Budget" comes after "CBO. Outlook". An untitled
+  bill typed as "A 12" is filed under 12.
+- Does any legislature here reuse a bill's number in its next session? For now two such bills are told
+  apart by version before session, and so can look like versions of one bill.
+- Should a new version of a bill start with a blank URL and year? For now they're copied, and the
+  researcher has to notice that they're the old version's.
+- Should double quotes in a title become single inside a pattern's quotes? For now they stay as typed.
+- Is a memo ever reached by a link that leads out of the working folder, as to a shared drive? The
+  limits in package.stet refuse that, so for now it has to be named by its real path.
 
 ## Rules that must always hold
 1. Two different sources never share a short citation.
@@ -43,9 +56,11 @@
 - A comma is never moved inside parentheses or brackets, even if the pattern has one there.
 - A word that has marks of its own, as in `*vol.* {volume}`, stays when the field is omitted, unless
   both are put in angle brackets.
+- A space just inside a closing mark, as in `*{title}, *{pages}`, is printed after the mark. One that
+  only pads quotes or brackets is dropped.
 - A note's pattern is refused without {pages}, and so are marks nested more than 100 deep.
 - The bibliography is sorted word by word, ignoring case, accents, punctuation and an opening "The",
-  "A" or "An". Numbers sort by value, so H.R. 9 comes before H.R. 10.
+  "A" or "An". A number is a word of its own and sorts by value, so H.R.9 comes before H.R. 10.
 - Deleting, resetting a pattern, leaving a changed source and replacing an exported file all ask first.
 - A memo's file isn't overwritten if it's damaged, or if somebody else has saved it since it was
   opened. A save that fails is shown and tried again. If it still fails at the end, the memo is

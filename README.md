@@ -51,14 +51,15 @@ the program never crashes or hangs, which is tested with random keys and random 
 | Proved | Only tested |
 |-|-|
 | Two different sources never have the same text for a short citation, or for any other form. Apart from "Ibid.", notes with the same text cite the same source. | That they differ in more than case, accents or punctuation, and which detail is added. |
-| A source is accepted, whether it's new or edited, exactly when it's complete and differs from every other in its type or in a detail, such as its version or its session. Case and the short title don't count. | Which fields each type requires, how typed text is tidied, and that the citations of a bill's versions name them. |
+| A source is accepted, whether it's new or edited, exactly when it's complete and differs from every other in its type or in a detail, such as its version or its session. Case and the short title don't count. | Which fields each type requires, and how typed text is tidied. |
+| If the memo has two versions of a bill, every full, short and bibliography citation of each prints its version. | Which numbers, legislatures and versions count as the same when they're typed differently. |
 | Adding, editing or deleting a source changes no other, and one that's refused changes nothing. A cited source can't be deleted. | That the screens act on the source that's selected. |
 | Inserting, editing, moving or deleting a footnote leaves every other footnote with its source and its pages, and so does deleting a source. | That the screens act on the footnote that's selected. |
 | The first mention of a source uses the full pattern, in any order of the footnotes, and no later one does. The notes are rewritten after every change. | The wording of the standard patterns. |
 | A citation prints each field that its pattern asks for, just as it's stored, apart from the three on the right. | The authors, the short title and the year, which are reworded or given a letter. |
-| Whichever fields are omitted, every separator that's kept has text on both sides, and every quote or bracket is closed and has text inside. The finished text has just those parts, in order, and the pattern's ending, though a comma or a period may differ. | Reading the pattern, which separator is kept, and which words are omitted with a field. |
+| Whichever fields are omitted, every separator that's kept has text on both sides, and each kind of quote or bracket is closed as often as it's opened, and is never empty. The finished text has just those parts, in order, and the pattern's ending, though a comma or a period may differ. | Reading the pattern, which separator is kept, that two fields don't run together, and which words and signs are omitted with a field. |
 | If no value, word or separator has stray punctuation of its own, the finished text has none, as defined below. | That the standard patterns and the tidied and reworded values have none. That a comma or a period is there when it should be, and on the right side of a quote. |
-| "Ibid." only follows a note on the same source, and never stands for a whole source after a note that gave pages. It's bare if the pages are the same. Every other note prints the pages that it cites. | Where in the note the pages go. |
+| "Ibid." is used exactly when the note before cites the same source, except for a whole source after a note that gave pages, or if the house style would leave it blank. It's bare if the pages are the same. Every other note prints the pages that it cites. | Where in the note the pages go. |
 | The bibliography lists each cited source once, and no other, in the order of the entries' sort keys. | That those keys are alphabetical. |
 
 Stray punctuation is defined in src/proofreading.stet. It's a doubled space, empty quotes or brackets,
@@ -66,7 +67,7 @@ a period after a period, a question mark or an exclamation mark, a comma, colon 
 doubled or that comes before a period, a closing bracket or the end, and any of these marks after a
 space, an opening mark or the start. So that row doesn't cover a title with "..." in it, or a style
 that puts a space before its colons, and it takes a dash or a slash for a letter. The row above it
-covers them all.
+covers them all, but only as far as the pattern was read rightly.
 
 The screens are tested against a plain model of a memo. The exported files and saving are tested too,
 including a failing disk, a power cut and two copies of the program on one memo. So is a memo of 1,000
