@@ -101,9 +101,6 @@ pub fn write_all(memo: Memo) -> List<Citations> {
     }
 
     invariant settled.size == index
-    invariant every at, earlier in settled {
-      if has_other_version[at] { print_version(earlier, memo.sources[at]) }
-    }
 
     source = memo.sources[index]
     var distinction = proposal

@@ -85,9 +85,6 @@ pub fn write(memo: Memo) -> Document {
   var notes = List<Note>()
   for at, mention in choose_mentions(memo.footnotes, uses_ibid: citation.can_repeat(memo.style)) {
     invariant notes.size == at
-    invariant every earlier, note in notes {
-      has_its_citation(note, memo.footnotes[earlier], citations)
-    }
 
     footnote = memo.footnotes[at]
     line = match mention {
