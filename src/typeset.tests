@@ -1,4 +1,3 @@
-import arrays
 import ./pattern { Placeholder }
 
 const placeholders: List<Placeholder> = [:field(:title), :field(:volume), :field(:issue), :pages]
@@ -285,7 +284,12 @@ const digits = ["1", "2", "3", "4"]
 
 // Every choice of which fields are omitted. Each one that's given is a digit of its own.
 const omissions: List<[Str; 4]> = List.filled_by(16, given => {
-  arrays.map([0, 1, 2, 3], at => if ((given >> at) & 1) == 1 { digits[at] } else { "" })
+  var values = digits
+  for at in 0..4 {
+    if ((given >> at) & 1) == 0 { values[at] = "" }
+  }
+
+  values
 })
 
 test "two fields touch only if they do when none is omitted" (parts: [Tight; 4]) {
