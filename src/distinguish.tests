@@ -215,3 +215,33 @@ test "sources that differ only in punctuation still get citations that a reader 
   expect shorts(:bill, [[(:version, "draft A.B")], [(:version, "draft AB")]])
     == ["H.R. 1234 (2023a).", "H.R. 1234 (2023b)."]
 }
+
+fn senate_bill(session: Str, version: Str, legislature: Str = "88th Leg.") -> Source {
+  sample_with(:bill, [
+    (:number, "S.B. 4"),
+    (:legislature, legislature),
+    (:session, session),
+    (:version, version),
+  ])
+}
+
+test "bills from different sessions name them, ahead of their versions" {
+  bills = [
+    senate_bill("Reg. Sess.", "as introduced"),
+    senate_bill("Reg. Sess.", "enrolled"),
+    senate_bill("4th Spec. Sess.", "enrolled"),
+  ]
+  written = write_all(memo_of(bills, [(0, "§ 2"), (1, "§ 2"), (2, "§ 2")]))
+  expect written.map(citations => citations.lines[Use { form: :short, pages: "§ 2" }].plain()) == [
+    "S.B. 4 (Reg. Sess., as introduced), § 2.",
+    "S.B. 4 (Reg. Sess., enrolled), § 2.",
+    "S.B. 4 (4th Spec. Sess., enrolled), § 2.",
+  ]
+}
+
+test "a blank session isn't a different session" {
+  expect shorts(:bill, [
+    [(:number, "H.R. 1"), (:session, "1st Sess.")],
+    [(:number, "H.R. 1"), (:version, "enrolled")],
+  ]) == ["H.R. 1 (as introduced).", "H.R. 1 (enrolled)."]
+}
