@@ -26,8 +26,10 @@ fn Citations.new(
 
   claim print_their_pages(result)
   claim result.distinction == distinction
-  claim if source.kind is :bill and distinction.details.has(:version) {
-    print_version(result, source)
+  claim every field in distinction.details {
+    if source.kind is :bill and field is :session | :version {
+      all_print(result, source.get(field))
+    }
   }
 
   var lines = Map<Use, Line>()
@@ -42,8 +44,8 @@ pub spec fn print_their_pages(citations: Citations) -> Bool {
   every use, line in citations.lines { use.form is :bibliography or line.prints(use.pages) }
 }
 
-spec fn print_version(citations: Citations, bill: Source) -> Bool {
-  every _, line in citations.lines { line.prints(bill.get(:version)) }
+spec fn all_print(citations: Citations, detail: Str) -> Bool {
+  every _, line in citations.lines { line.prints(detail) }
 }
 
 pub spec fn share_nothing(one: Citations, other: Citations) -> Bool {
@@ -60,6 +62,16 @@ spec fn are_versions(one: Source, other: Source) -> Bool {
     and reading(one.get(:version)) != reading(other.get(:version))
 }
 
+// Two bills with one number, from one legislature, whose sessions are given and don't read alike.
+spec fn are_from_two_sessions(one: Source, other: Source) -> Bool {
+  one.kind is :bill
+    and other.kind is :bill
+    and number_in_legislature(one) == number_in_legislature(other)
+    and one.has(:session)
+    and other.has(:session)
+    and reading(one.get(:session)) != reading(other.get(:session))
+}
+
 // Returns the citations of each source, in the order of the memo's sources. They're compared with
 // their pages, since "Budget" at page 2024 would read like the whole of "Budget, 2024".
 pub fn write_all(memo: Memo) -> List<Citations> {
@@ -73,7 +85,14 @@ pub fn write_all(memo: Memo) -> List<Citations> {
   // Every citation of a bill names its version, if the memo has another.
   claim every index, citations in result {
     if memo.sources.any(other => are_versions(memo.sources[index], other)) {
-      print_version(citations, memo.sources[index])
+      all_print(citations, memo.sources[index].get(:version))
+    }
+  }
+
+  // Every citation of a bill names its session, if another session has a bill with its number.
+  claim every index, citations in result {
+    if memo.sources.any(other => are_from_two_sessions(memo.sources[index], other)) {
+      all_print(citations, memo.sources[index].get(:session))
     }
   }
 
@@ -108,7 +127,7 @@ pub fn write_all(memo: Memo) -> List<Citations> {
     var citations = Citations(memo.style, source, needed[index], distinction)
     while citations.lines.any((_, line) => taken.has(reading(line.plain()))) {
       invariant if has_other_version[index] {
-        citations.distinction.details.has(:version) and print_version(citations, source)
+        citations.distinction.details.has(:version) and all_print(citations, source.get(:version))
       }
 
       next = with_letter(citations.distinction, citations.distinction.letter + 1)
@@ -205,6 +224,12 @@ fn bill_key(bill: Source) -> (Text, Text) {
   (_, from_number) = unicode.split_prefix_where(bill.get(:legislature), char => not char.is_digit())
   (number, _) = unicode.split_prefix_where(from_number, char => char.is_digit())
   (reading(bill.get(:number)), number)
+}
+
+// Like `bill_key`, except that a legislature with no number in figures is known by its name.
+fn number_in_legislature(bill: Source) -> (Text, Text) {
+  (number, legislature) = bill_key(bill)
+  (number, if legislature.is_empty() { reading(bill.get(:legislature)) } else { legislature })
 }
 
 // Some sources can be confused even when their citations differ. "H.R. 1" and "Water Act, H.R. 1"

@@ -130,6 +130,20 @@ const titles = ["", "Water Act", "Water Act: Repeal", "Rivers Act"]
 
 data Bill { number: Choice, legislature: Choice, version: Choice, title: Choice }
 
+fn Bill.source(self) -> Source {
+  sample_with(:bill, [
+    (:number, numbers[@number]),
+    (:legislature, legislatures[@legislature]),
+    (:version, versions[@version]),
+    (:title, titles[@title]),
+  ])
+}
+
+// The first two numbers are one, typed in two ways, and so is each pair of legislatures.
+fn Bill.shares_number_with(self, other: Bill) -> Bool {
+  max(other.number, 1) == max(@number, 1) and other.legislature / 2 == @legislature / 2
+}
+
 test "every citation of a bill names its version if the memo has another" (
   bills: [Bill; 5],
   has_bare_style: Bool,
@@ -141,27 +155,14 @@ test "every citation of a bill names its version if the memo has another" (
   }
 
   for bill in bills {
-    memo.add_source(sample_with(:bill, [
-      (:number, numbers[bill.number]),
-      (:legislature, legislatures[bill.legislature]),
-      (:version, versions[bill.version]),
-      (:title, titles[bill.title]),
-    ])) catch :duplicate_of(_) {
-      continue
-    }
-
+    memo.add_source(bill.source()) catch :duplicate_of(_) { continue }
     entered.push(bill)
   }
 
   for index, citations in write_all(memo) {
     bill = entered[index]
-    has_other_version = entered.any(other => {
-      // The first two numbers are one, typed in two ways, and so is each pair of legislatures.
-      max(other.number, 1) == max(bill.number, 1)
-        and other.legislature / 2 == bill.legislature / 2
-        and other.version != bill.version
-    })
-
+    has_other_version =
+      entered.any(other => bill.shares_number_with(other) and other.version != bill.version)
     for _, line in citations.lines {
       expect line.plain().contains(versions[bill.version]) or not has_other_version
     }
@@ -244,4 +245,33 @@ test "a blank session isn't a different session" {
     [(:number, "H.R. 1"), (:session, "1st Sess.")],
     [(:number, "H.R. 1"), (:version, "enrolled")],
   ]) == ["H.R. 1 (as introduced).", "H.R. 1 (enrolled)."]
+}
+
+const sessions = ["", "Reg. Sess.", "reg sess", "1st Spec. Sess."]
+
+test "sessions are named wherever two are given, between the legislature and the version" (
+  bills: [(Bill, Choice); 5],
+) {
+  var memo = Memo.new(), entered = List<(Bill, Choice)>()
+  memo.style.set(:named(:bill, :full), `{title}, {pages}.`)
+  memo.style.set(:named(:bill, :bibliography), `{year}.`)
+  for (bill, session) in bills {
+    var source = bill.source()
+    source.set(:session, sessions[session])
+    memo.add_source(source) catch :duplicate_of(_) { continue }
+    entered.push((bill, session))
+  }
+
+  for index, citations in write_all(memo) {
+    (bill, session) = entered[index]
+    given = entered.filter(((other, _)) => bill.shares_number_with(other)).map(pair => pair.1)
+    has_two_sessions = given.has(3) and (given.has(1) or given.has(2))
+    details = [legislatures[bill.legislature], sessions[session], versions[bill.version]]
+    for _, line in citations.lines {
+      text = line.plain()
+      expect text.contains(sessions[session]) or not has_two_sessions
+      places = details.filter(detail => detail != "").filter_map(detail => text.find_bytes(detail))
+      expect places.is_sorted()
+    }
+  }
 }
