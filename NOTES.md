@@ -14,8 +14,6 @@
 - Should the bibliography also ignore "The", "A" or "An" in a title that follows an author? For now
   only an entry's first word is ignored, so "CBO. The Budget" comes after "CBO. Outlook". An untitled
   bill typed as "A 12" is filed under 12.
-- Does any legislature here reuse a bill's number in its next session? For now two such bills are told
-  apart by version before session, and so can look like versions of one bill.
 - Should a new version of a bill start with a blank URL and year? For now they're copied, and the
   researcher has to notice that they're the old version's.
 - Should double quotes in a title become single inside a pattern's quotes? For now they stay as typed.
@@ -31,6 +29,8 @@
 6. The bibliography is sorted, and lists each cited source once.
 7. A footnote keeps its source and its pages when anything else is added, edited, moved or
    deleted, and adding or editing a source never changes another.
+8. Bills with one number from different sessions of a legislature always name their sessions,
+   whatever the house style.
 
 ## Other rules
 - A year is four digits, or "n.d.".
@@ -43,11 +43,14 @@
   quotes or brackets, or after a dash or a sign.
 - Sources are similar if a citation of each reads the same, ignoring case, accents and punctuation.
   So are bills with one number, and other sources with the same type, authors, issuer and title.
-- Similar bills are told apart by legislature and then by version. Other sources are told apart by
-  full title, then by year, and then by their other details. The last resort is a letter, as in 2022a,
-  in the order that they were entered.
+- Similar bills are told apart by legislature, session and version, which are added in that order.
+  Other sources are told apart by full title, then by year, and then by their other details. The last
+  resort is a letter, as in 2022a, in the order that they were entered.
 - Bills are versions of one bill if their numbers read the same and their legislatures have the same
-  first number, as "118th Cong." and "118th Congress" do. Every citation of each names its version.
+  first number, as "118th Cong." and "118th Congress" do, or if neither has a number. Every citation
+  of each names its version.
+- If two or more different sessions are given among bills with one number and one legislature, every
+  citation of each names its session, if it has one. A blank session isn't a different session.
 - Sources are told apart whether or not they're cited, and even if the house style omits the detail.
 - If a source has none of the fields in a pattern, its number or its short title is put in front.
 - A dash or a slash in a pattern is a separator, unless it follows a field and comes before a stop, a

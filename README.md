@@ -52,7 +52,7 @@ the program never crashes or hangs, which is tested with random keys and random 
 |-|-|
 | Two different sources never have the same text for a short citation, or for any other form. Apart from "Ibid.", notes with the same text cite the same source. | That they differ in more than case, accents or punctuation, and which detail is added. |
 | A source is accepted, whether it's new or edited, exactly when it's complete and differs from every other in its type or in a detail, such as its version or its session. Case and the short title don't count. | Which fields each type requires, and how typed text is tidied. |
-| If the memo has two versions of a bill, every full, short and bibliography citation of each prints its version. | Which numbers, legislatures and versions count as the same when they're typed differently. |
+| If the memo has two versions of a bill, every full, short and bibliography citation of each prints its version. If it has bills with one number from two sessions of a legislature, each prints its session in the same way. | Which numbers, legislatures, sessions and versions count as the same when they're typed differently, and the order of the added details. |
 | Adding, editing or deleting a source changes no other, and one that's refused changes nothing. A cited source can't be deleted. | That the screens act on the source that's selected. |
 | Inserting, editing, moving or deleting a footnote leaves every other footnote with its source and its pages, and so does deleting a source. | That the screens act on the footnote that's selected. |
 | The first mention of a source uses the full pattern, in any order of the footnotes, and no later one does. The notes are rewritten after every change. | The wording of the standard patterns. |

@@ -15,6 +15,20 @@ pub data Distinction {
   letter: Size = 0,
 }
 
+// Each of these narrows down the one before.
+const widest_first: List<Field> = [:legislature, :session, :version]
+
+// A new detail goes last, or else ahead of the first that narrows it down.
+pub fn Distinction.add(edit self, detail: Field) {
+  claim every field: Field {
+    @details.has(field) == (field == detail or (old @details).has(field))
+  }
+
+  if @details.has(detail) { return }
+  narrower = widest_first[widest_first.find(detail) else widest_first.size..]
+  @details.insert(@details.find_where(shown => narrower.has(shown)) else @details.size, detail)
+}
+
 spec fn is_reworded(field: Field) -> Bool { field is :authors | :short_title | :year }
 
 // `pages` is empty for a citation of the whole source.

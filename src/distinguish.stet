@@ -1,5 +1,6 @@
 // Tells similar sources apart. `propose` looks for the details that a reader needs. Whatever was
-// proposed, `write_all` then makes sure that a bill's versions are named and no citation is shared.
+// proposed, `write_all` then makes sure that sessions and versions are named, and that no
+// citation is shared.
 import text_search
 import unicode
 import ./citation { Distinction }
@@ -113,6 +114,7 @@ pub fn write_all(memo: Memo) -> List<Citations> {
 
   needed = uses_by_source(memo)
   has_other_version = find_versions(memo.sources)
+  has_other_session = find_sessions(memo.sources)
   var settled = List<Citations>(), taken = Set<Text>()
   for index, proposal in propose(memo, needed) {
     invariant every earlier in settled {
@@ -123,9 +125,14 @@ pub fn write_all(memo: Memo) -> List<Citations> {
 
     source = memo.sources[index]
     var distinction = proposal
-    if has_other_version[index] { distinction.details.push_unique(:version) }
+    if has_other_session[index] { distinction.add(:session) }
+    if has_other_version[index] { distinction.add(:version) }
     var citations = Citations(memo.style, source, needed[index], distinction)
     while citations.lines.any((_, line) => taken.has(reading(line.plain()))) {
+      invariant if has_other_session[index] {
+        citations.distinction.details.has(:session) and all_print(citations, source.get(:session))
+      }
+
       invariant if has_other_version[index] {
         citations.distinction.details.has(:version) and all_print(citations, source.get(:version))
       }
@@ -156,8 +163,27 @@ fn find_versions(sources: [Source]) -> List<Bool> {
   })
 }
 
+// Says of each source whether it's a bill whose number is here from another session too.
+fn find_sessions(sources: [Source]) -> List<Bool> {
+  claim result.size == sources.size
+  claim every index, source in sources {
+    result[index] == sources.any(other => are_from_two_sessions(source, other))
+  }
+
+  by_key = sources.group_by(source => number_in_legislature(source))
+  sources.map(source => {
+    source.kind is :bill
+      and source.has(:session)
+      and by_key[number_in_legislature(source)].any(other => {
+        other.kind is :bill
+          and other.has(:session)
+          and reading(other.get(:session)) != reading(source.get(:session))
+      })
+  })
+}
+
 fn with_letter(take distinction: Distinction, letter: Size) -> Distinction {
-  distinction.details.push_unique(:year)
+  distinction.add(:year)
   Distinction { ..distinction, letter }
 }
 
@@ -269,7 +295,7 @@ fn next_distinctions(sources: [Source], drafts: [Draft]) -> Map<Size, Distinctio
     for position, index in group {
       var next = current[position]
       if detail is some(field) {
-        if sources[index].has(field) { next.details.push_unique(field) }
+        if sources[index].has(field) { next.add(field) }
       } else if next.letter == 0 {
         next = with_letter(next, position + 1)
       }
@@ -283,9 +309,9 @@ fn next_distinctions(sources: [Source], drafts: [Draft]) -> Map<Size, Distinctio
   changes
 }
 
-// These are in the order that they're tried. A bill's number is reused by each legislature, so the
-// version alone would make two different bills look like one.
-const bill_details: List<Field> = [:number, :legislature, :version, :year, :session, :title]
+// These are in the order that they're tried. A bill's number is reused by each legislature, and
+// sometimes by each session, so the version alone would make two different bills look like one.
+const bill_details: List<Field> = [:number, :legislature, :session, :version, :year, :title]
 
 const other_details: List<Field> = [
   :title,

@@ -275,3 +275,28 @@ test "sessions are named wherever two are given, between the legislature and the
     }
   }
 }
+
+test "a session needs no year beside it, and a bill that has none doesn't hide the others'" {
+  regular = [(Field.session, "Reg. Sess.")]
+  expect shorts(:bill, [regular, [(:session, "Spec. Sess."), (:year, "2024")]])
+    == ["H.R. 1234 (Reg. Sess.).", "H.R. 1234 (Spec. Sess.)."]
+  expect shorts(:bill, [
+    regular,
+    [(:session, "Spec. Sess."), (:version, "enrolled")],
+    [(:version, "engrossed")],
+  ])
+    == [
+      "H.R. 1234 (Reg. Sess., as introduced).",
+      "H.R. 1234 (Spec. Sess., enrolled).",
+      "H.R. 1234 (engrossed).",
+    ]
+}
+
+test "the sessions of two legislatures aren't named" {
+  (one, other) = each(("87th Leg.", "88th Leg."), ("Tex. Leg.", "Utah Leg."))
+  bills = [
+    senate_bill("Reg. Sess.", "enrolled", one),
+    senate_bill("Spec. Sess.", "enrolled", other),
+  ]
+  expect texts(memo_of(bills), :short) == ["S.B. 4 ({one}).", "S.B. 4 ({other})."]
+}
