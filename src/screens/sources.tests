@@ -1,4 +1,5 @@
-import /src/helpers { memo_of }
+import /src/distinguish { Use }
+import /src/helpers { memo_of, sample_with }
 import /src/samples
 import ./driver { Driver, clear_line, down, escape, save, up }
 
@@ -56,4 +57,14 @@ test "the preview of an edit is of the source that's being edited" {
   var user = Driver(memo_of([samples.minimal(:bill), samples.minimal(:report)]))
   screen = user.screen_after("\r5")
   expect screen.contains("H.R. 12345, 118th Cong.") and not screen.contains("Budget Office")
+}
+
+test "a new version of a bill doesn't take the old one's year or URL" {
+  introduced = sample_with(:bill, [(:number, "H.R. 1"), (:url, "https://example.org/ih")])
+  var user = Driver(memo_of([introduced]))
+  expect user.screen_after("cenrolled{save}").contains("“Year” is required.")
+  user.press("2024{save}")
+  expect user.app.work.written.citations[1].lines[Use { form: :full }].plain()
+    == "H.R. 1, 118th Cong. (enrolled, 2024)."
+  expect user.app.work.memo.sources[0] == introduced
 }
