@@ -1,6 +1,7 @@
 import /src/distinguish { Use }
 import /src/helpers { memo_of, sample_with }
 import /src/samples
+import /src/source { Field, Kind }
 import ./driver { Driver, clear_line, down, escape, save, up }
 
 test "each type opens its own fields" {
@@ -67,4 +68,27 @@ test "a new version of a bill doesn't take the old one's year or URL" {
   expect user.app.work.written.citations[1].lines[Use { form: :full }].plain()
     == "H.R. 1, 118th Cong. (enrolled, 2024)."
   expect user.app.work.memo.sources[0] == introduced
+}
+
+// A bill keeps these from one version to the next.
+const lasting_fields: List<Field> = [:number, :title, :short_title, :legislature, :session]
+
+test "a new version keeps only what a bill's versions share, and any other copy keeps everything" {
+  kind = each(Kind.all)
+  (original, fields) = (samples.complete(kind), kind.fields())
+  var user = Driver(memo_of([original]))
+  rows = user.screen_after("c").lines().map(row => "{row}")
+  for at, field in fields {
+    expect rows[2 + at].contains(field.label)
+    is_blank = rows[2 + at].contains(field.hint)
+    expect is_blank == (kind is :bill and not lasting_fields.has(field))
+    expect is_blank or rows[2 + at].contains(original.get(field))
+  }
+
+  expect user.session.focused_name() == if kind is :bill { "version" } else { fields[0].name }
+
+  // An edit still starts at the top.
+  user.press(escape)
+  user.press("\r")
+  expect user.session.focused_name() == fields[0].name
 }
