@@ -14,8 +14,6 @@
 - Should the bibliography also ignore "The", "A" or "An" in a title that follows an author? For now
   only an entry's first word is ignored, so "CBO. The Budget" comes after "CBO. Outlook". An untitled
   bill typed as "A 12" is filed under 12.
-- Should a new version of a bill start with a blank URL and year? For now they're copied, and the
-  researcher has to notice that they're the old version's.
 - Should double quotes in a title become single inside a pattern's quotes? For now they stay as typed.
 - Is a memo ever reached by a link that leads out of the working folder, as to a shared drive? The
   limits in package.stet refuse that, so for now it has to be named by its real path.
@@ -36,6 +34,8 @@
 - A year is four digits, or "n.d.".
 - A source is refused as a duplicate if its type and every field but its short title match another's,
   ignoring case.
+- A new version of a bill starts with its version, year and URL blank, and the cursor in Version. A
+  copy of any other type keeps every field.
 - Extra spaces, and commas, colons or semicolons at either end, are dropped from what's typed.
 - Pages are free text, and are printed as they're typed.
 - Authors are typed as "Last, First; Last, First". Three or more are shortened with "et al.".

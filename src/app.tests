@@ -42,7 +42,7 @@ fn Model.apply(edit self, step: Step) -> Text {
   match step {
     :add_version(row) => {
       @versions.push(@new_version())
-      "{go_to(:sources, row % bills)}c{to_version_field}{@versions[bills]}{save}"
+      "{go_to(:sources, row % bills)}c{@versions[bills]}\t2023{save}"
     }
     :rename_version(row) => {
       (before, after) = (copy @versions[row % bills], @new_version())

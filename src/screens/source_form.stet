@@ -3,7 +3,7 @@ import extra/term_ui as ui
 import /src/citation
 import /src/distinguish { Use }
 import /src/memo { Memo }
-import /src/source { Source, is_required }
+import /src/source { Field, Source, is_required }
 import /src/style { Form }
 import /src/typeset { Line }
 import /src/workspace { Workspace }
@@ -17,6 +17,8 @@ pub type SourceForm {
   draft: Source,
   // A line for each Form. It's kept because it takes a look at every other source.
   preview: List<Line>,
+  // Where the cursor starts, if not at the top.
+  starts_in: Field? = none,
   error: Text = "",
   is_changed: Bool = false,
   is_leaving: Bool = false,
@@ -25,6 +27,13 @@ pub type SourceForm {
 pub fn SourceForm.new(memo: Memo, take draft: Source, replacing: Size? = none) -> SourceForm {
   typed = draft.kind.fields().map(field => "{draft.get(field)}")
   SourceForm { replacing, typed, preview: preview_of(memo, draft, replacing), draft }
+}
+
+// A copy of a bill is a new version, which has its own text and may be from another year.
+pub fn SourceForm.copy_of(memo: Memo, take draft: Source) -> SourceForm {
+  if draft.kind is not :bill { return SourceForm(memo, draft) }
+  for field in [Field.version, :year, :url] { draft.set(field, "") }
+  SourceForm { ..SourceForm(memo, draft), starts_in: :version }
 }
 
 fn enter(edit memo: Memo, draft: Source, replacing: Size?) {
@@ -98,6 +107,7 @@ fn SourceForm.show_inputs(edit self) -> Bool {
     })
   }
 
+  if @starts_in is some(field) { ui.autofocus(field.name) }
   focused = fields.find_where(field => ui.has_focus(field.name)) else return false
   is_last = focused == fields.size - 1
   if (ui.is_pressed(:down, help: "next") or is_entered) and not is_last {

@@ -62,9 +62,7 @@ fn Screen.show_list(edit self, work: Workspace) {
   }
 
   if ui.is_pressed(:char('c'), help: if chosen.kind is :bill { "new version" } else { "copy" }) {
-    var draft = copy chosen
-    draft.set(:version, "")
-    @mode = :editing(SourceForm(work.memo, draft))
+    @mode = :editing(SourceForm.copy_of(work.memo, chosen))
   }
 
   if ui.is_pressed(:char('d'), help: "delete") { @mode = :deleting }

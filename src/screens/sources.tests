@@ -30,8 +30,9 @@ test "saving too early goes to the field that's missing" {
 
 test "a new version of a bill is told from the old one, even in the preview" {
   var user = Driver(memo_of([samples.minimal(:bill)]))
-  expect user.screen_after("c{save}as introduced{save}").contains("already entered, as source 1")
-  expect user.screen_after("{clear_line}enrolled").contains("H.R. 1234 (enrolled).")
+  expect user.screen_after("c{save}as introduced\t2023{save}")
+    .contains("already entered, as source 1")
+  expect user.screen_after("{up}{clear_line}enrolled").contains("H.R. 1234 (enrolled).")
   screen = user.screen_after(save)
   expect screen.contains("H.R. 1234 (as introduced).") and screen.contains("H.R. 1234 (enrolled).")
 }
