@@ -117,6 +117,14 @@ test "a title's own period can end a citation, from inside two pairs of quotes" 
   expect write(Style.standard(), article, :short, "").plain() == "““Act.””"
 }
 
+test "a sign in angle brackets is omitted with their field" {
+  var house = Style.standard(), bill = samples.minimal(:bill)
+  house.set(:named(:bill, :full), `{number}, <{pages} †>.`)
+  bill.set(:number, "H.R. 1")
+  expect write(house, bill, :full, "").plain() == "H.R. 1."
+  expect write(house, bill, :full, "4").plain() == "H.R. 1, 4 †."
+}
+
 test "a repeated citation" {
   expect write_repeated(Style.standard(), "").plain() == "Ibid."
   expect write_repeated(Style.standard(), "14").plain() == "Ibid., 14."
