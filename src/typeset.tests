@@ -360,3 +360,50 @@ test "all that touches just one field is printed with it, and omitted with it" (
     expect rest.chars.all(char => " ,.;:—“”‘’()".contains("{char}"))
   }
 }
+
+type Sign = Int where 0 <= it < 16
+type Bracketing = Int where 0 <= it < 14
+
+// A field in angle brackets with a word or a sign.
+data Bracketed { separator: Choice, sign: Sign, bracketing: Bracketing }
+
+const signs = ["†", "‡‡", "+", "$", "%", "→", "&", "—", "/", "|", "•", "…", "?", "† —", "§", "ff"]
+const stops = [", ", ". ", "; ", ": ", " ", " "]
+
+// The _ stands for the field, and the ~ for the sign.
+const bracketings = [
+  "<_>", "<_ ~>", "<~ _>", "<_~>", "<~_>", "<~ _ ~>", "<_, ~>", "<~, _>", "<(_) ~>", "<*_ ~*>",
+  "*<~ _>*", "<<_ ~> ~>", "<~ <~ _>>", "<no _ ~>",
+]
+
+test "all that's in angle brackets is printed with their field, and omitted with it" (
+  parts: [Bracketed; 4],
+) {
+  var text = "", whole = ""
+  for at, part in parts {
+    typed = bracketings[part.bracketing].replace("~", signs[part.sign])
+    separator = if at == 0 { "x, " } else { stops[part.separator] }
+    text += separator + typed.replace("_", "\{{placeholders[at].word()}}")
+    whole += separator + typed.replace("_", digits[at])
+  }
+
+  // A period isn't printed after a question mark that ends a word.
+  for unprinted in ["<", ">", "*"] { whole = whole.replace(unprinted, "") }
+  expect filled("{text}.", digits).replace("?.", "?") == "{whole}.".replace("?.", "?")
+
+  for values in omissions {
+    var kept = ""
+    for at, part in parts {
+      if values[at] != "" {
+        kept += bracketings[part.bracketing].replace("~", signs[part.sign])
+      }
+    }
+
+    shown = filled("{text}.", values)
+    for char in signs.join("").replace(" ", "").chars {
+      expect shown.count("{char}") <= kept.count("{char}")
+    }
+
+    expect ["  ", " ,", " .", " ;", " :", ",."].filter(stray => shown.contains(stray)) == []
+  }
+}
