@@ -5,12 +5,6 @@
 - Does the bibliography list a source that no footnote cites? For now it doesn't.
 - Is the house style shared by the whole library? For now each memo keeps its own, so that a change
   of style never alters a memo that's finished.
-- Does a sign that touches no field, as in `{pages} †.`, belong to one? It may as well stand between
-  two or end every citation, so for now it's a separator or the ending, and can outlast an omitted
-  field. Only §, ¶, #, № and © label a field across a space.
-- Which field does a word belong to when the pattern could mean either? For now `*§* {pages}` keeps
-  its §, as `*Id.* {pages}` has to keep its "Id.", and in `{session} Sess. ({year})` the word goes with
-  the year. Both then outlast the omitted field, unless angle brackets join them to it.
 - Should the bibliography also ignore "The", "A" or "An" in a title that follows an author? For now
   only an entry's first word is ignored, so "CBO. The Budget" comes after "CBO. Outlook". An untitled
   bill typed as "A 12" is filed under 12.
@@ -29,6 +23,7 @@
    deleted, and adding or editing a source never changes another.
 8. Bills with one number from different sessions of a legislature always name their sessions,
    whatever the house style.
+9. An omitted field leaves behind no word or sign that angle brackets join to it alone.
 
 ## Other rules
 - A year is four digits, or "n.d.".
@@ -58,7 +53,11 @@
 - If an omitted field was all that stood between two others, a space takes its place.
 - A comma is never moved inside parentheses or brackets, even if the pattern has one there.
 - A word that has marks of its own, as in `*vol.* {volume}`, stays when the field is omitted, unless
-  both are put in angle brackets.
+  both are put in angle brackets. Outside them, only §, ¶, #, № and © label a field across a space.
+- Inside angle brackets, a sign is any punctuation but a comma, a period, a colon or a semicolon. One
+  that joins the brackets to their neighbor is printed only between two things. That's a dash, a slash,
+  a bullet, & or a mathematical sign, as in `{title} <& {pages}>`, or any sign where the brackets
+  touch the neighbor, as in `{title}< ◆ {pages}>`.
 - A space just inside a closing mark, as in `*{title}, *{pages}`, is printed after the mark. One that
   only pads quotes or brackets is dropped.
 - A note's pattern is refused without {pages}, and so are marks nested more than 100 deep.

@@ -37,10 +37,20 @@ the citation that it makes:
 - An omitted field takes its punctuation with it, and any quotes or brackets that it leaves empty.
 - Words go with the next field in their clause, as in `no. {issue}`, or else with the one before.
 - A word or a sign that touches just one field goes with that one, as in `{pages}ff.` or `{pages}+`.
-- `*Stars*` make italics. `<Angle brackets>` group without printing, so `<Id.> at {pages}.` keeps
+- `*Stars*` make italics. `<Angle brackets>` group without printing. A word or a sign inside them goes
+  when every field in them is omitted. Brackets that hold no field stay, so `<Id.> at {pages}.` keeps
   its "Id." when there are no pages.
 - `"{title},"` puts commas and periods inside the quotes, and `"{title}",` puts them outside.
 - Leave the repeated pattern blank to get a short citation in place of "Ibid.".
+
+Outside angle brackets, a word or a sign that could belong to either field, or to none, can outlast
+an omitted field. Put it in angle brackets with the field that you mean:
+
+| Pattern | What's left | Write |
+|-|-|-|
+| `{pages} †.` | The †, which touches no field, when there are no pages | `<{pages} †>.` |
+| `*§* {pages}` | The §, which has marks of its own, when there are no pages | `<*§* {pages}>` |
+| `{session} Sess. ({year})` | "Sess.", which goes with the year, when there's no session | `<{session} Sess.> ({year})` |
 
 ## What's proved, and what's only tested
 

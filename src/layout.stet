@@ -81,15 +81,16 @@ pub fn fill(items: [Item], values: Values) -> List<Token> {
     }
 
     filled = fill_piece(item.piece, values)
+    own = own_separator(item, values)
     if filled.is_empty() {
-      if strength(item.separator) >= strength(unused) { unused = item.separator }
+      if strength(own) >= strength(unused) { unused = own }
       continue
     }
 
     if not tokens.is_empty() {
       follows_omission = is_omitted_at(:end, items[at - 1].piece, values)
         or is_omitted_at(:start, item.piece, values)
-      tokens.push(:separator(separator_before(item, unused, follows_omission)))
+      tokens.push(:separator(separator_before(item.piece, own, unused, follows_omission)))
     }
 
     tokens.append(filled)
@@ -128,6 +129,10 @@ fn enclose(take inner: List<Token>, group: Group) -> List<Token> {
   tokens
 }
 
+fn is_given(placeholder: Placeholder, values: Values) -> Bool {
+  (values.get(placeholder) else "") != ""
+}
+
 type Presence = only_words | omitted | given
 
 // A group is omitted, words and all, when every field in it is.
@@ -138,11 +143,7 @@ fn presence(piece: Piece, values: Values) -> Presence {
 
   match piece {
     :words(_) => :only_words
-    :placeholder(placeholder) => if (values.get(placeholder) else "") == "" {
-      :omitted
-    } else {
-      :given
-    }
+    :placeholder(placeholder) => if is_given(placeholder, values) { :given } else { :omitted }
     :group(group) => {
       inner = group.items.map(item => presence(item.piece, values))
       if inner.has(:given) { :given } else if inner.has(:omitted) { :omitted } else { :only_words }
@@ -160,17 +161,32 @@ fn is_omitted_at(edge: Edge, piece: Piece, values: Values) -> Bool {
   not group.marks.is_printed and outermost is some(item) and is_omitted_at(edge, item.piece, values)
 }
 
+// A separator stops short of its signs, once the fields that they're tied to are omitted.
+fn own_separator(item: Item, values: Values) -> Str {
+  claim if can_follow_word(item.separator) { can_follow_word(result) }
+
+  if item.tied_to.is_empty() or item.tied_to.any(field => is_given(field, values)) {
+    return item.separator
+  }
+
+  kept = pattern.before_signs(item.separator)
+  proof utf8_chars_cut(item.separator, kept.size)
+  proof proofreading.never_recovers(:word, utf8_chars(kept), utf8_chars(item.separator))
+  kept
+}
+
 // An item inherits a stronger separator from the omitted items before it. So without a volume,
 // "{title}, {volume} {journal}" keeps its comma. If there's none, as in "{volume}({issue}){pages}",
 // a space stands in for what's omitted. A parenthesis sets itself apart, and needs neither.
-fn separator_before(item: Item, unused: Str, follows_omission: Bool) -> Text {
-  stands_apart = item.piece is :group(group) and group.marks is :parentheses | :brackets
-  if strength(unused) > strength(item.separator) {
+fn separator_before(piece: Piece, own: Str, unused: Str, follows_omission: Bool) -> Text {
+  stands_apart = piece is :group(group) and group.marks is :parentheses | :brackets
+  if strength(unused) > strength(own) {
     return if stands_apart { " " } else { unused }
   }
 
-  if item.separator.is_empty() and follows_omission and not stands_apart { return " " }
-  item.separator
+  ends_sentence = piece is :words("?" | "!")
+  if own.is_empty() and follows_omission and not (stands_apart or ends_sentence) { return " " }
+  own
 }
 
 // A tight separator such as ":" binds closest, then a space, and then a break such as ", ".

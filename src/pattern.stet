@@ -39,8 +39,9 @@ fn Marks.is_typed_as(self, char: Char) -> Bool {
 
 pub type Piece = words(Text) | placeholder(Placeholder) | group(Group)
 
-// `separator` is the punctuation and the space before the piece.
-pub data Item { separator: Text, piece: Piece }
+// `separator` is the punctuation and the space before the piece. If its signs were typed inside
+// angle brackets, they're `tied_to` the fields in those, and go when all of them are omitted.
+pub data Item { separator: Text, piece: Piece, tied_to: List<Placeholder> = [] }
 
 // A group `tucks` if it was written like “{title},” with punctuation before its closing mark. The
 // period that comes next then goes inside that mark, and so does a comma unless it's a bracket.
@@ -64,7 +65,8 @@ const max_depth = 100
 
 pub fn parse(text: Str, allowed: [Placeholder]) -> Pattern {
   var reader = Reader { chars: unicode.words(text).join(" ").char_list(), allowed }
-  (items, ending) = reader.read_items(none, 0)
+  (items, trailing) = reader.read_items(none, 0, follows_sign: false)
+  ending = trailing.text.trim_end()
 
   // The period of a final abbreviation also ends the citation, even when that word is left out.
   ends_in_abbreviation = ending.is_empty() and reader.chars.last() == '.'
@@ -101,47 +103,130 @@ pub fn Item.mentions(self, wanted: Placeholder) -> Bool {
 
 type Reader { chars: List<Char>, allowed: [Placeholder], at: Size = 0 }
 
+// Punctuation that has been read, and is waiting for the piece that comes after it.
+type Gap { text: Text = "", tied_to: List<Placeholder> = [] }
+
+fn Gap.end_with(edit self, take piece: Piece) -> Item {
+  Gap { text, tied_to } = replace(edit self, Gap {})
+  Item { separator: text, piece, tied_to }
+}
+
 // Reads to the end of the group that's open, or of the pattern if none is. Returns the items, and
-// the punctuation after the last of them.
-fn Reader.read_items(edit self, open: Marks?, depth: Size) -> (List<Item>, Text) fails Mistake {
+// the punctuation after the last of them. `follows_sign` says whether the group's separator has
+// one.
+fn Reader.read_items(edit self, open: Marks?, depth: Size, follows_sign: Bool) -> (List<Item>, Gap)
+    fails Mistake {
   if depth > max_depth { fail Mistake.too_deep }
-  var items = List<Item>(), separator = ""
+  var items = List<Item>(), gap = Gap {}
+  start = @at
   while @chars.get(@at) is some(char) {
     @at += 1
     if open is some(marks) and (char == marks.closer or marks.is_typed_as(char)) {
-      return (bind_words(items), if marks.is_printed { separator.trim_start() } else { separator })
+      var bound = bind_words(items)
+      if marks.is_printed { gap.text = gap.text.trim_start() }
+      if marks is :invisible {
+        @tie_opening_signs(edit bound, start, follows_sign)
+        @tie_closing_signs(edit bound, edit gap)
+      }
+
+      return (bound, gap)
     }
 
     if Marks.all.first_where(marks => char == marks.opener or marks.is_typed_as(char))
         is some(marks) {
-      (inner, trailing) = @read_items(marks, depth + 1)
+      has_sign = cut_signs(gap.text) is not none or (follows_sign and items.is_empty())
+      (inner, trailing) = @read_items(marks, depth + 1, has_sign)
       if not marks.is_printed and inner.first() is some(first) {
-        separator = before_mark(separator, first.separator.chars.first()) + first.separator
+        gap.text = before_mark(gap.text, first.separator.chars.first()) + first.separator
+        gap.tied_to += first.tied_to
       }
 
-      group = Group { marks, items: inner, tucks: not trailing.is_blank() }
-      items.push(Item { separator, piece: :group(group) })
-      separator = before_mark(trailing, @chars.get(@at))
+      items.push(gap.end_with(:group(Group {
+        marks,
+        items: inner,
+        tucks: not trailing.text.is_blank(),
+      })))
+
+      gap = Gap { ..trailing, text: before_mark(trailing.text, @chars.get(@at)) }
     } else if char == '{' {
-      items.push(Item { separator: replace(edit separator, ""), piece: @read_placeholder() })
+      items.push(gap.end_with(@read_placeholder()))
     } else if is_word_char(char) {
-      items.push(Item { separator: replace(edit separator, ""), piece: @read_word(char) })
+      items.push(gap.end_with(@read_word(char)))
     } else if is_symbol(char) {
       (symbols, is_attached) = @read_symbols()
-      if is_attached {
-        items.push(Item { separator: replace(edit separator, ""), piece: :words(symbols) })
-      } else {
-        separator += symbols
-      }
+      if is_attached { items.push(gap.end_with(:words(symbols))) } else { gap.text += symbols }
     } else if is_paired_mark(char) {
       fail Mistake.unexpected(char)
     } else {
-      separator.push_char(char)
+      gap.text.push_char(char)
     }
   }
 
   if open is some(marks) { fail Mistake.unclosed(marks.opener) }
-  (bind_words(items), separator.trim_end())
+  (bind_words(items), gap)
+}
+
+// Signs at either end of angle brackets become a word of that group, as in "<† {pages}>". Those
+// that join the group to its neighbor, as in "{title} <& {pages}>", stay a separator, so that
+// they're omitted with either one.
+fn Reader.tie_opening_signs(self, edit items: List<Item>, start: Size, follows_sign: Bool) {
+  first = items.first() else return
+  if not first.tied_to.is_empty() { return }
+  (outer, signs, inner) = cut_signs(first.separator) else return
+  if not follows_sign and (is_conjunction(signs) or (outer.is_blank() and @touches_before(start))) {
+    items[0].tied_to = fields_in(items)
+  } else {
+    items[0].separator = inner
+    items = [Item { separator: outer, piece: :words(signs) }, as_one_item(items)]
+  }
+}
+
+fn Reader.tie_closing_signs(self, edit items: List<Item>, edit gap: Gap) {
+  if not gap.tied_to.is_empty() { return }
+  (inner, signs, outer) = cut_signs(gap.text) else return
+  if outer.is_blank() and (@touches_after() or (is_conjunction(signs) and @has_more_to_join())) {
+    gap.tied_to = fields_in(items)
+  } else {
+    if not items.is_empty() { items = [as_one_item(items)] }
+    items.push(Item { separator: inner, piece: :words(signs) })
+    gap.text = outer
+  }
+}
+
+// Whether a field, a word or a group comes next, with nothing but spaces before it.
+fn Reader.has_more_to_join(self) -> Bool {
+  rest = @chars[@at..]
+  next = rest.find_where(char => char != ' ' and not is_looked_through(char)) else return false
+  starts_piece(rest[next]) or (is_symbol(rest[next]) and rest[..next].has('<'))
+}
+
+// Any other punctuation is a sign.
+const stops_and_spaces = ascii_set(" ,.;:")
+
+pub fn before_signs(punctuation: Str) -> Str {
+  punctuation[..punctuation.bytes.skip(0, stops_and_spaces)]
+}
+
+// Returns what's before the first sign, all from there to the last sign, and what's after that.
+fn cut_signs(punctuation: Str) -> (Text, Text, Text)? {
+  (before, signs) = (before_signs(punctuation), punctuation.trim_chars(stops_and_spaces))
+  if signs.is_empty() { none } else { (before, signs, punctuation[before.size + signs.size..]) }
+}
+
+fn is_conjunction(signs: Str) -> Bool {
+  signs.chars.any(
+    char => is_dash_or_slash(char)
+      or char is '&' | '•' | '·'
+      or unicode.category(char).label == "Sm"
+  )
+}
+
+fn fields_in(items: [Item]) -> List<Placeholder> {
+  items.flat_map(item => match item.piece {
+    :words(_) => List<Placeholder>()
+    :placeholder(placeholder) => [placeholder]
+    :group(group) => fields_in(group.items)
+  })
 }
 
 // The punctuation on the two sides of a mark makes one separator. A space before the mark gives way
@@ -185,20 +270,28 @@ fn Reader.read_symbols(edit self) -> (Text, Bool) {
   while @chars.get(@at) is some(char) and is_symbol(char) { @at += 1 }
   symbols = @chars[start..@at]
 
-  before = @chars[..start].last_where(char => not is_looked_through(char))
-  after = @chars[@at..].first_where(char => not is_looked_through(char))
-  touches_before = before is some(char)
-    and (char == '}' or is_word_char(char) or Marks.all.any(marks => marks.closer == char))
-  touches_after = after is some(char)
-    and (char == '{' or is_word_char(char) or Marks.all.any(marks => marks.opener == char))
-
   is_attached = if symbols.any(char => is_dash_or_slash(char)) {
-    touches_before and after is none | some(',' | '.' | ';' | ':' | ')' | ']')
+    @touches_before(start) and @next_visible() is none | some(',' | '.' | ';' | ':' | ')' | ']')
   } else {
-    touches_before != touches_after
+    @touches_before(start) != @touches_after()
   }
 
   (symbols.map(char => "{char}").join(""), is_attached)
+}
+
+fn Reader.touches_before(self, start: Size) -> Bool {
+  @chars[..start].last_where(char => not is_looked_through(char)) is some(char)
+    and (char == '}' or is_word_char(char) or Marks.all.any(marks => marks.closer == char))
+}
+
+fn Reader.touches_after(self) -> Bool { @next_visible() is some(char) and starts_piece(char) }
+
+fn Reader.next_visible(self) -> Char? {
+  @chars[@at..].first_where(char => not is_looked_through(char))
+}
+
+fn starts_piece(char: Char) -> Bool {
+  char == '{' or is_word_char(char) or Marks.all.any(marks => marks.opener == char)
 }
 
 // These marks either aren't printed, or don't show whether they open or close.
@@ -261,5 +354,9 @@ fn as_one_item(take items: List<Item>) -> Item {
   require items.size > 0
 
   if items.size == 1 { return items[0] }
-  Item { separator: items[0].separator, piece: :group(Group { marks: :invisible, items }) }
+  Item {
+    separator: items[0].separator,
+    tied_to: items[0].tied_to,
+    piece: :group(Group { marks: :invisible, items }),
+  }
 }

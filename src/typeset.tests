@@ -47,6 +47,54 @@ test "a sign between two fields is a separator, and so is a dash that has a fiel
   expect filled(text, ["", "", "", "14"]) == "14."
 }
 
+test "a sign in angle brackets stays while any of their fields does" {
+  (with_pages, without) = (["Water", "61", "", "14"], ["Water", "61", "", ""])
+  expect filled(each(`<{pages} †>, {issue}.`, `<{pages} †> {issue}.`), with_pages) == "14 †."
+  expect filled(`{issue}, <† {pages}>.`, with_pages) == "† 14."
+  expect filled(`{title}, <† {pages}> {volume}.`, without) == "Water, 61."
+  expect filled(`{title}, <{volume}, {pages} †>.`, without) == "Water, 61 †."
+  expect filled(`{title}, <† {pages}, {volume}>.`, without) == "Water, † 61."
+  expect filled(`<{title} {pages} —> {volume}.`, without) == "Water — 61."
+  expect filled(`<{title}, {pages}?>`, without) == "Water?"
+}
+
+test "a sign that joins angle brackets to their neighbor is omitted with either" {
+  opening = each(`{title} <& {pages}> {volume}.`, `{title}< ◆ {pages}> {volume}.`)
+  expect filled(opening, ["", "", "", "14"]) == "14."
+  expect filled(opening, ["Water", "61", "", ""]) == "Water 61."
+
+  closing = each(`{title}, <{pages} —> {volume}.`, `{title}, <{pages} ◆ >{volume}.`)
+  expect filled(closing, ["", "", "", "14"]) == "14."
+  expect filled(closing, ["Water", "61", "", ""]) == "Water, 61."
+  expect filled(`<{pages} —> <† {volume}>.`, ["", "", "", "14"]) == "14."
+}
+
+test "a sign beside angle brackets isn't omitted with them" {
+  text = each(
+    `{title} — <& {pages}> {volume}.`,
+    `{title} — *<& {pages}>* {volume}.`,
+    `{title} <{pages} &> — {volume}.`,
+  )
+  expect filled(text, ["Water", "61", "", ""]) == "Water — 61."
+}
+
+test "angle brackets that hold no field stay" {
+  kept = each("Id", "†", "Id †", "† Id")
+  text = "\{title}, <{kept}> \{pages}."
+  expect filled(text, ["Water", "", "", "14"]) == "Water, {kept} 14."
+  expect filled(text, ["Water", "", "", ""]) == "Water, {kept}."
+}
+
+test "angle brackets mend each pattern that README.md gives as a limit" {
+  (loose, left, mended, right) = each(
+    (`{title}, {pages} †.`, "Water †.", `{title}, <{pages} †>.`, "Water."),
+    (`{title}, *§* {pages}`, "Water, §", `{title}, <*§* {pages}>`, "Water"),
+    (`{issue} Sess. ({volume})`, "Sess. (61)", `<{issue} Sess.> ({volume})`, "(61)"),
+  )
+  expect filled(loose, ["Water", "61", "", ""]) == left
+  expect filled(mended, ["Water", "61", "", ""]) == right
+}
+
 test "the fields that remain stay apart" {
   expect filled(`{title}, {volume} {issue}`, ["Water", "", "2", ""]) == "Water, 2"
   expect filled(`{title} {volume}:{issue}`, ["Water", "", "2", ""]) == "Water 2"
