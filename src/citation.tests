@@ -1,3 +1,4 @@
+import ./helpers { sample_with }
 import ./samples
 import ./source { Kind, is_required, tidy }
 
@@ -117,10 +118,23 @@ test "a title's own period can end a citation, from inside two pairs of quotes" 
   expect write(Style.standard(), article, :short, "").plain() == "““Act.””"
 }
 
+test "a title's double quotes become single inside the pattern's, if they're a pair" {
+  title = each(`Defining "Waters"`, "Defining “Waters”")
+  issue = [(Field.journal, "Governing"), (:year, "2023")]
+  article = sample_with(:article, issue + [(:authors, "Smith, Jane"), (:title, title)])
+  expect forms_of(article, "4")[0] == "Jane Smith, “Defining ‘Waters,’” Governing (2023): 4."
+  expect forms_of(article, "5")[1] == "Smith, “Defining ‘Waters,’” 5."
+  expect forms_of(article, "")[2] == "Smith, Jane. “Defining ‘Waters.’” Governing (2023)."
+  expect article.get(:title) == title
+
+  unsigned = sample_with(:article, issue + [(:title, `The 12" Main`)])
+  expect forms_of(unsigned, "")[0] == `“The 12" Main,” Governing (2023).`
+}
+
 test "a sign in angle brackets is omitted with their field" {
-  var house = Style.standard(), bill = samples.minimal(:bill)
+  var house = Style.standard()
   house.set(:named(:bill, :full), `{number}, <{pages} †>.`)
-  bill.set(:number, "H.R. 1")
+  bill = sample_with(:bill, [(:number, "H.R. 1")])
   expect write(house, bill, :full, "").plain() == "H.R. 1."
   expect write(house, bill, :full, "4").plain() == "H.R. 1, 4 †."
 }
