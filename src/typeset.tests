@@ -455,3 +455,35 @@ test "all that's in angle brackets is printed with their field, and omitted with
     expect ["  ", " ,", " .", " ;", " :", ",."].filter(stray => shown.contains(stray)) == []
   }
 }
+
+// A part of a title, and what joins it to the part before.
+data Phrase { joiner: Choice, words: Choice, quotes: Choice? }
+
+const joiners = [" ", ", ", ": ", "—", "/", " and "]
+const phrases = ["Waters", "Nation's Waters", `the 12" Main`, "Route 66", "§ 4 (b)", "the ‘Act’"]
+const typed_quotes = [`"_"`, "“_”", `“_"`, `"_”`, `("_")`, "“On “_” Now”"]
+
+test "a field's pairs of double quotes are single inside a pattern's, and nowhere else" (
+  parts: [Phrase; 3],
+) {
+  var typed = "", nested = ""
+  for at, part in parts {
+    joiner = if at == 0 { "" } else { joiners[part.joiner] }
+    double = if part.quotes is some(choice) { typed_quotes[choice] } else { "_" }
+    single = double.replace(`"_`, "‘_").replace("“", "‘").replace(`"`, "’").replace("”", "’")
+    typed += joiner + double.replace("_", phrases[part.words])
+    nested += joiner + single.replace("_", phrases[part.words])
+  }
+
+  ends_in_pair = nested.ends_with("’") and not typed.ends_with("’")
+  (inside, closer) = if ends_in_pair { (nested.trim_suffix("’"), "’") } else { (nested[..], "") }
+  values = [typed[..], "61", "", ""]
+  expect filled(`"{title}," {volume}`, values) == "“{inside},{closer}” 61"
+  expect filled(`"*{title}*," {pages}.`, values) == "“{inside}.{closer}”"
+  expect filled(`"{title}, {volume}"`, values) == "“{inside},{closer} 61”"
+  expect filled(`"{title}: {volume}"`, values) == "“{nested}: 61”"
+  expect filled(`"{title}", {volume}`, values) == "“{nested}”, 61"
+  expect filled(`"({title})," {volume}`, values) == "“({nested}),” 61"
+  expect filled(`"{volume}," {title}.`, values) == "“61,” {typed}."
+  expect filled(`'{title},' {volume}`, values) == "‘{typed},’ 61"
+}
