@@ -8,7 +8,6 @@
 - Should the bibliography also ignore "The", "A" or "An" in a title that follows an author? For now
   only an entry's first word is ignored, so "CBO. The Budget" comes after "CBO. Outlook". An untitled
   bill typed as "A 12" is filed under 12.
-- Should double quotes in a title become single inside a pattern's quotes? For now they stay as typed.
 - Is a memo ever reached by a link that leads out of the working folder, as to a shared drive? The
   limits in package.stet refuse that, so for now it has to be named by its real path.
 
@@ -60,6 +59,8 @@
   touch the neighbor, as in `{title}< ◆ {pages}>`.
 - A space just inside a closing mark, as in `*{title}, *{pages}`, is printed after the mark. One that
   only pads quotes or brackets is dropped.
+- A straight quote in a field faces the way that its neighbors suggest, and can pair with a curly one.
+  After a digit it may mean inches, so there it only closes a quote that no other does.
 - A note's pattern is refused without {pages}, and so are marks nested more than 100 deep.
 - The bibliography is sorted word by word, ignoring case, accents, punctuation and an opening "The",
   "A" or "An". A number is a word of its own and sorts by value, so H.R.9 comes before H.R. 10.

@@ -41,6 +41,9 @@ the citation that it makes:
   when every field in them is omitted. Brackets that hold no field stay, so `<Id.> at {pages}.` keeps
   its "Id." when there are no pages.
 - `"{title},"` puts commas and periods inside the quotes, and `"{title}",` puts them outside.
+- Inside a pattern's double quotes, a field's own pair prints as single quotes. If that pair ends the
+  field, a comma or a period that's inside the pattern's quotes goes inside both, as in
+  “Defining ‘Waters,’”. An unpaired quote prints as it's typed.
 - Leave the repeated pattern blank to get a short citation in place of "Ibid.".
 
 Outside angle brackets, a word or a sign that could belong to either field, or to none, can outlast
@@ -66,8 +69,8 @@ the program never crashes or hangs, which is tested with random keys and random 
 | Adding, editing or deleting a source changes no other, and one that's refused changes nothing. A cited source can't be deleted. | That the screens act on the source that's selected. |
 | Inserting, editing, moving or deleting a footnote leaves every other footnote with its source and its pages, and so does deleting a source. | That the screens act on the footnote that's selected. |
 | The first mention of a source uses the full pattern, in any order of the footnotes, and no later one does. The notes are rewritten after every change. | The wording of the standard patterns. |
-| A citation prints each field that its pattern asks for, just as it's stored, apart from the three on the right. | The authors, the short title and the year, which are reworded or given a letter. |
-| Whichever fields are omitted, every separator that's kept has text on both sides, and each kind of quote or bracket is closed as often as it's opened, and is never empty. The finished text has just those parts, in order, and the pattern's ending, though a comma or a period may differ. | Reading the pattern, which separator is kept, that two fields don't run together, and which words and signs are omitted with a field. |
+| A citation prints each field that its pattern asks for, just as it's stored, apart from the three on the right. The one exception is that inside a pattern's double quotes, a double quote may become single, and if it ends the field, a comma or a period may come before it. | The authors, the short title and the year, which are reworded or given a letter. Which quotes make a pair, that each pair becomes single, and that the quote which ends a field is printed. |
+| Whichever fields are omitted, every separator that's kept has text on both sides, and each kind of quote or bracket in the pattern is closed as often as it's opened, and is never empty. The finished text has just those parts, in order, and the pattern's ending, though a comma or a period may differ. | Reading the pattern, which separator is kept, that two fields don't run together, and which words and signs are omitted with a field. |
 | If no value, word or separator has stray punctuation of its own, the finished text has none, as defined below. | That the standard patterns and the tidied and reworded values have none. That a comma or a period is there when it should be, and on the right side of a quote. |
 | "Ibid." is used exactly when the note before cites the same source, except for a whole source after a note that gave pages, or if the house style would leave it blank. It's bare if the pages are the same. Every other note prints the pages that it cites. | Where in the note the pages go. |
 | The bibliography lists each cited source once, and no other, in the order of the entries' sort keys. | That those keys are alphabetical. |

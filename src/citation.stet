@@ -1,6 +1,8 @@
 // Writes one source in the house style.
 import ./layout { Values, has_clean_values, is_clean_pattern }
-import ./pattern { Group, Item, Pattern, Placeholder, is_in_items }
+import ./pattern {
+  Group, Item, Pattern, Placeholder, is_in_items, is_in_piece, is_unquoted_in_items,
+}
 import ./proofreading { is_clean }
 import ./source { Field, Source, no_date }
 import ./style { Form, Style }
@@ -42,11 +44,18 @@ pub fn write(
   spec chosen = style.pattern_of(:named(source.kind, form))
   claim form is :bibliography or result.prints(pages)
 
-  // A field is printed as it was entered if the pattern asks for it, or if it tells sources apart.
+  // A field is printed if the pattern asks for it, or if it tells sources apart.
   claim every field in source.kind.fields() {
     if not is_reworded(field)
         and (is_in_items(chosen.items, :field(field)) or distinction.details.has(field)) {
       result.prints(source.get(field))
+    }
+  }
+
+  // It's just as it was entered, unless the pattern puts it in double quotes.
+  claim every field in source.kind.fields() {
+    if not is_reworded(field) and is_unquoted_in_items(chosen.items, :field(field)) {
+      result.prints_exactly(source.get(field))
     }
   }
 
@@ -132,15 +141,15 @@ fn lettered(year: Str, letter: Size) -> Text {
   if year == no_date and letter > 0 { "{year}-{suffix}" } else { "{year}{suffix}" }
 }
 
-spec fn keeps_fields(before: Pattern, after: Pattern) -> Bool {
-  every wanted: Placeholder {
-    if is_in_items(before.items, wanted) { is_in_items(after.items, wanted) }
+spec fn keeps_pieces(before: Pattern, after: Pattern) -> Bool {
+  every item in before.items {
+    any kept in after.items { kept.piece == item.piece }
   }
 }
 
 // A pattern may ask only for fields that this source omits, and the citation still has to name it.
 fn add_name(edit pattern: Pattern, source: Source) {
-  claim keeps_fields(old pattern, pattern)
+  claim keeps_pieces(old pattern, pattern)
   claim if is_clean_pattern(old pattern) { is_clean_pattern(pattern) }
 
   name: Field = if source.kind is :bill { :number } else { :short_title }
@@ -150,7 +159,7 @@ fn add_name(edit pattern: Pattern, source: Source) {
 
 // Puts the details that the pattern doesn't show in parentheses, ahead of the pages and the URL.
 fn add_details(edit pattern: Pattern, details: [Field]) {
-  claim keeps_fields(old pattern, pattern)
+  claim keeps_pieces(old pattern, pattern)
   claim if is_clean_pattern(old pattern) { is_clean_pattern(pattern) }
   claim every field in details {
     is_reworded(field)
@@ -161,13 +170,16 @@ fn add_details(edit pattern: Pattern, details: [Field]) {
   items = details.filter(field => not shows(pattern, field)).flat_map(field => detail_items(field))
   if items.is_empty() { return }
   prove layout.has_clean_parts(items)
+  prove every field in details { shows(pattern, field) or is_in_items(items, :field(field)) }
+
+  added = Item { separator: " ", piece: :group(Group { marks: :parentheses, items }) }
+  prove every field in details {
+    shows(pattern, field) or is_in_piece(added.piece, :field(field))
+  }
 
   locator = pattern.items.find_where(item => item.mentions(:pages) or item.mentions(:field(:url)))
   at = if locator is some(index) and index > 0 { index } else { pattern.items.size }
-  pattern.items.insert(at, Item {
-    separator: " ",
-    piece: :group(Group { marks: :parentheses, items }),
-  })
+  pattern.items.insert(at, added)
 }
 
 // A short title and surnames count, since they're written out in full when they're a detail.
@@ -186,7 +198,7 @@ table detail_label(field: Field) -> Str {
 }
 
 fn detail_items(field: Field) -> List<Item> {
-  claim layout.has_clean_parts(result)
+  claim layout.has_clean_parts(result) and is_in_items(result, :field(field))
 
   [
     Item { separator: ", ", piece: :words(detail_label(field)) },

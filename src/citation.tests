@@ -108,14 +108,14 @@ test "nothing that's tidied, reworded or added leaves stray punctuation" (
   for form in Form.all {
     text = write(house, entered, form, ["", "4", "4 ff."][choices[10] % 3], distinction).plain()
     claim is_clean(text)
-    expect text.char_list().last_where(char => char != '”') is some('.' | '?')
+    expect text.char_list().last_where(char => char is not '”' | '’') is some('.' | '?')
   }
 }
 
 test "a title's own period can end a citation, from inside two pairs of quotes" {
   var article = samples.minimal(:article)
   article.set(:title, "The “Act.”")
-  expect write(Style.standard(), article, :short, "").plain() == "““Act.””"
+  expect write(Style.standard(), article, :short, "").plain() == "“‘Act.’”"
 }
 
 test "a title's double quotes become single inside the pattern's, if they're a pair" {

@@ -1,14 +1,24 @@
 // Fills a pattern in, and decides which of its punctuation is still needed.
-import ./pattern { Group, Item, Marks, Pattern, Piece, Placeholder, is_in_items, is_in_piece }
+import ./pattern {
+  Group, Item, Marks, Pattern, Piece, Placeholder, is_in_items, is_in_piece, is_unquoted_in_items,
+  is_unquoted_in_piece,
+}
 import ./proofreading { can_end_text, can_follow_word, is_clean }
+import ./quotes
 
 // A placeholder is omitted if it has no entry, or an empty one.
 pub type Values = Map<Placeholder, Text>
 
-pub type Token = text(Text) | separator(Text) | open(Marks) | close(marks: Marks, tucks: Bool)
+// An `inner_quote` is the ’ that ends a field, which a comma or a period may go inside.
+pub type Token =
+  | text(Text)
+  | inner_quote
+  | separator(Text)
+  | open(Marks)
+  | close(marks: Marks, tucks: Bool)
 
 spec fn starts_content(token: Token) -> Bool { token is :text(_) | :open(_) }
-spec fn ends_content(token: Token) -> Bool { token is :text(_) | :close(_, _) }
+pub spec fn ends_content(token: Token) -> Bool { token is :text(_) | :inner_quote | :close(_, _) }
 
 // Every separator has something on both sides, every pair of marks has something inside, and any
 // two things have one separator between them.
@@ -59,19 +69,30 @@ pub spec fn has_clean_tokens(tokens: [Token]) -> Bool {
     match token {
       :text(text) => is_clean(text)
       :separator(separator) => can_follow_word(separator)
-      :open(_) | :close(_, _) => true
+      :inner_quote | :open(_) | :close(_, _) => true
     }
   }
 }
 
-pub fn fill(items: [Item], values: Values) -> List<Token> {
+spec fn has_value(tokens: [Token], value: Str) -> Bool {
+  tokens.has(:text(value)) or tokens.has(:text(quotes.nest(value).text))
+}
+
+// `is_quoted` says whether the items are inside a pattern's double quotes.
+pub fn fill(items: [Item], values: Values, is_quoted: Bool = false) -> List<Token> {
   claim has_no_stray_punctuation(result) and closes_every_mark(result)
   claim if items.is_empty() { result.is_empty() }
   claim if has_clean_parts(items) and has_clean_values(values) { has_clean_tokens(result) }
 
   // No field that was given is lost with those that weren't.
   claim every wanted, value in values {
-    if value.size > 0 and is_in_items(items, wanted) { result.has(:text(value)) }
+    if value.size > 0 and is_in_items(items, wanted) { has_value(result, value) }
+  }
+
+  claim every wanted, value in values {
+    if value.size > 0 and not is_quoted and is_unquoted_in_items(items, wanted) {
+      result.has(:text(value))
+    }
   }
 
   var tokens = List<Token>(), unused = ""
@@ -80,7 +101,7 @@ pub fn fill(items: [Item], values: Values) -> List<Token> {
       has_clean_tokens(tokens) and can_follow_word(unused)
     }
 
-    filled = fill_piece(item.piece, values)
+    filled = fill_piece(item.piece, values, is_quoted)
     own = own_separator(item, values)
     if filled.is_empty() {
       if strength(own) >= strength(unused) { unused = own }
@@ -100,22 +121,34 @@ pub fn fill(items: [Item], values: Values) -> List<Token> {
   tokens
 }
 
-fn fill_piece(piece: Piece, values: Values) -> List<Token> {
+fn fill_piece(piece: Piece, values: Values, is_quoted: Bool) -> List<Token> {
   claim has_no_stray_punctuation(result) and closes_every_mark(result)
   claim if is_clean_piece(piece) and has_clean_values(values) { has_clean_tokens(result) }
   claim every wanted, value in values {
-    if value.size > 0 and is_in_piece(piece, wanted) { result.has(:text(value)) }
+    if value.size > 0 and is_in_piece(piece, wanted) { has_value(result, value) }
+  }
+
+  claim every wanted, value in values {
+    if value.size > 0 and not is_quoted and is_unquoted_in_piece(piece, wanted) {
+      result.has(:text(value))
+    }
   }
 
   match piece {
     :words(words) => text_unless_empty(words)
-    :placeholder(placeholder) => text_unless_empty(values.get(placeholder) else "")
+    :placeholder(placeholder) => fill_value(values.get(placeholder) else "", is_quoted)
     :group(group) => {
       if presence(piece, values) is :omitted { return [] }
-      inner = fill(group.items, values)
+      inner = fill(group.items, values, is_quoted or group.marks is :double_quotes)
       if inner.is_empty() { [] } else { enclose(inner, group) }
     }
   }
+}
+
+fn fill_value(value: Str, is_quoted: Bool) -> List<Token> {
+  if value.is_empty() or not is_quoted { return text_unless_empty(value) }
+  nested = quotes.nest(value)
+  if nested.is_left_open { [:text(nested.text), :inner_quote] } else { [:text(nested.text)] }
 }
 
 fn text_unless_empty(text: Str) -> List<Token> {

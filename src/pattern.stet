@@ -85,6 +85,22 @@ pub spec fn is_in_items(items: [Item], wanted: Placeholder) -> Bool {
   any item in items { is_in_piece(item.piece, wanted) }
 }
 
+// Whether the piece has the placeholder somewhere that no double quotes enclose.
+pub spec fn is_unquoted_in_piece(piece: Piece, wanted: Placeholder) -> Bool {
+  claim if result { is_in_piece(piece, wanted) }
+
+  match piece {
+    :words(_) => false
+    :placeholder(placeholder) => placeholder == wanted
+    :group(group) => group.marks is not :double_quotes
+      and any item in group.items { is_unquoted_in_piece(item.piece, wanted) }
+  }
+}
+
+pub spec fn is_unquoted_in_items(items: [Item], wanted: Placeholder) -> Bool {
+  any item in items { is_unquoted_in_piece(item.piece, wanted) }
+}
+
 pub fn Pattern.mentions(self, wanted: Placeholder) -> Bool {
   claim result == is_in_items(@items, wanted)
 

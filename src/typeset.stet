@@ -1,9 +1,10 @@
 // Turns a filled pattern into the text that a reader sees.
 import ./layout { Token, Values }
-import ./pattern { Marks, Pattern, is_in_items }
+import ./pattern { Marks, Pattern, is_in_items, is_unquoted_in_items }
 import ./proofreading {
   Place, after, allows_as_much, can_end_text, can_follow_word, ends_word, is_clean,
 }
+import ./quotes
 
 pub data Span { text: Text, is_italic: Bool }
 
@@ -23,7 +24,12 @@ pub fn Line.plain(self) -> Text {
 }
 
 // Whether the line has this text in it, just as it is.
-pub spec fn Line.prints(self, text: Str) -> Bool { text_of(@spans).contains(text) }
+pub spec fn Line.prints_exactly(self, text: Str) -> Bool { text_of(@spans).contains(text) }
+
+// The same, apart from any double quotes that are made single.
+pub spec fn Line.prints(self, text: Str) -> Bool {
+  @prints_exactly(text) or @prints_exactly(quotes.nest(text).text)
+}
 
 pub spec fn Line.is_clean(self) -> Bool { @spans.is_empty() or is_clean(text_of(@spans)) }
 
@@ -34,6 +40,7 @@ spec fn printed(marks: Marks, mark: Char) -> List<Int> {
 spec fn spelling(token: Token) -> List<Int> {
   match token {
     :text(text) | :separator(text) => utf8_chars(text)
+    :inner_quote => [Int('’')]
     :open(marks) => printed(marks, marks.opener)
     :close(marks, _) => printed(marks, marks.closer)
   }
@@ -51,9 +58,13 @@ pub fn render(pattern: Pattern, values: Values) -> Line {
   spec starts_clean = layout.is_clean_pattern(pattern) and layout.has_clean_values(values)
   claim if starts_clean { result.is_clean() }
 
-  // Each field that's given is printed just as it is.
+  // Each field that's given is printed, and outside double quotes it's just as it's stored.
   claim every wanted, value in values {
     if is_in_items(pattern.items, wanted) { result.prints(value) }
+  }
+
+  claim every wanted, value in values {
+    if is_unquoted_in_items(pattern.items, wanted) { result.prints_exactly(value) }
   }
 
   claim if pattern.items.is_empty() { result.spans.is_empty() }
@@ -73,10 +84,11 @@ pub fn render(pattern: Pattern, values: Values) -> Line {
   for at, token in tokens {
     invariant has_every_text(text_of(writer.spans), tokens[..at])
     invariant writer.so_far() == without_stops(spelled(tokens[..at]))
-    invariant writer.waiting_to_close.is_empty() or (at > 0 and tokens[at - 1] is :close(_, _))
+    invariant writer.waiting_to_close.is_empty()
+      or (at > 0 and tokens[at - 1] is :inner_quote | :close(_, _))
 
     invariant if starts_clean {
-      if at > 0 and tokens[at - 1] is :text(_) | :close(_, _) {
+      if at > 0 and layout.ends_content(tokens[at - 1]) {
         ends_word(writer.place())
       } else {
         writer.place() is not :stray
@@ -87,6 +99,7 @@ pub fn render(pattern: Pattern, values: Values) -> Line {
     spec before = text_of(writer.spans)
     match token {
       :text(text) => writer.write(text)
+      :inner_quote => writer.close(:single_quotes, tucks: true)
       :separator(separator) => writer.punctuate(separator)
       :open(marks) => writer.open(marks)
       :close(marks, tucks) => writer.close(marks, tucks)

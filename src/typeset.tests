@@ -266,10 +266,16 @@ fn expected_text(parts: [Drawn], typed_ending: Str, ending: Str) -> Text {
     is_doubled =
       separator.starts_with(".") and sentences.has(value) and (is_inside or marks != :parentheses)
     if part.has_label { text += "in " }
-    text += "{marks.printed_opener}{value}"
-    if not is_inside { text += marks.printed_closer }
+    (shown, closer) = if marks is :double_quotes and value == "“x?”" {
+      ("‘x?", "’”")
+    } else {
+      (value, marks.printed_closer)
+    }
+
+    text += "{marks.printed_opener}{shown}"
+    if not is_inside { text += closer }
     if not is_doubled { text += separator.first_bytes(1) }
-    if is_inside { text += marks.printed_closer }
+    if is_inside { text += closer }
     text += separator[separator.first_bytes(1).size..]
   }
 
@@ -486,4 +492,22 @@ test "a field's pairs of double quotes are single inside a pattern's, and nowher
   expect filled(`"({title})," {volume}`, values) == "“({nested}),” 61"
   expect filled(`"{volume}," {title}.`, values) == "“61,” {typed}."
   expect filled(`'{title},' {volume}`, values) == "‘{typed},’ 61"
+}
+
+test "a quote that has no partner is printed as it's typed" {
+  title = each(
+    `12" and 16" Mains`,
+    `A 12"x16" Sign`,
+    `Width 12"`,
+    `"Waters`,
+    "Waters”",
+    "”a“",
+    `"`,
+    "States’",
+  )
+  expect filled(`"{title}," {volume}`, [title, "61", "", ""]) == "“{title},” 61"
+}
+
+test "straight quotes pair up even with no spaces around them" {
+  expect filled(`"{title}."`, [`关于"水"的`, "", "", ""]) == "“关于‘水’的.”"
 }
