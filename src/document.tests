@@ -1,5 +1,7 @@
 import ./helpers { memo_of, sample_with }
 import ./samples
+import ./source { Source }
+import ./style { Style }
 
 fn bill_and_report(footnotes: [(Size, Str)]) -> Memo {
   memo_of([samples.minimal(:bill), sample_with(:report, [(:title, "Outlook")])], footnotes)
@@ -98,4 +100,43 @@ test "the bibliography is in the same order however the sources were entered and
       .keys()
       .sorted()
       .map(title => "“{filed_titles[title]}.” Journal of Legislation (2021).")
+}
+
+// The bibliography of these sources, which has to be the same however they're entered.
+fn filed(sources: [Source], house: Style = Style.standard()) -> List<Text> {
+  var found = Set<List<Text>>()
+  for first in 0..sources.size {
+    rotated = sources[first..] + sources[..first]
+    for entered in [rotated.reversed(), rotated] {
+      var memo = memo_of(entered, List.filled_by(sources.size, index => (Size(index), "")))
+      memo.style = house
+      found.add(write(memo).bibliography.map(entry => entry.line.plain()))
+    }
+  }
+
+  expect found.size == 1
+  found.keys()[0]
+}
+
+fn report(body: Str, title: Str) -> Source {
+  sample_with(:report, [(:body, body), (:title, title), (:year, "2023")])
+}
+
+test "a title's article is ignored after an author, and a bill's number keeps its A" {
+  expect filed([
+    report("CBO", "An Update"),
+    sample_with(:bill, [(:number, "A 12"), (:legislature, "220th Leg.")]),
+    report("CBO", "The Budget Outlook"),
+    report("The Brookings Institution", "Water"),
+    sample_with(:article, [(:title, "50 States"), (:journal, "Governing"), (:year, "2023")]),
+    report("CBO", "Monthly Review"),
+  ])
+    == [
+      "“50 States.” Governing (2023).",
+      "A 12, 220th Leg. (as introduced, 2023).",
+      "The Brookings Institution. Water. 2023.",
+      "CBO. The Budget Outlook. 2023.",
+      "CBO. Monthly Review. 2023.",
+      "CBO. An Update. 2023.",
+    ]
 }
