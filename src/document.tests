@@ -1,6 +1,6 @@
 import ./helpers { memo_of, sample_with }
 import ./samples
-import ./source { Source }
+import ./source { Kind, Source }
 import ./style { Style }
 
 fn bill_and_report(footnotes: [(Size, Str)]) -> Memo {
@@ -139,4 +139,48 @@ test "a title's article is ignored after an author, and a bill's number keeps it
       "CBO. Monthly Review. 2023.",
       "CBO. An Update. 2023.",
     ]
+}
+
+const openings = ["_", "The _", "a _", "AN _", `"The _"`, "(A _)"]
+
+const title_patterns = [
+  `{title}.`,
+  `†"{title}." {year}.`,
+  `{year}. *{title}*.`,
+  `{year}, "{short_title}."`,
+  `{url}. In {title}.`,
+  `The {year} <{url} {title}>.`,
+]
+
+test "a title is filed without its one opening article, wherever it stands" (
+  kind: Kind,
+  pattern: Filed,
+  choices: [Filed; 3],
+) {
+  var house = Style.standard(), titles: List<Text> = ["The A Team"]
+  house.set(:named(kind, :bibliography), title_patterns[pattern])
+  for at, word in ["Answers", "Budget", "Theory"] {
+    titles.push(openings[choices[at]].replace("_", word))
+  }
+
+  sources = titles.map(title => sample_with(kind, [(:title, title), (:short_title, title)]))
+  entries = filed(sources, house)
+  for at, word in ["Team", "Answers", "Budget", "Theory"] { expect entries[at].contains(word) }
+}
+
+test "a bill is filed under the whole of its number, wherever it stands" {
+  var house = Style.standard()
+  house.set(
+    :named(:bill, :bibliography),
+    each(
+      `{title}. {number}.`,
+      `(*{number}*).`,
+      `§ {number}.`,
+      `<{url} {number}>.`,
+      `{year}, {number}.`,
+    ),
+  )
+  numbers = ["12", "A 9", "A. 10", "A 11", "AB 1", "AN 2", "B 1"]
+  entries = filed(numbers.map(number => sample_with(:bill, [(:number, number)])), house)
+  for at, number in numbers { expect entries[at].contains(number) }
 }
