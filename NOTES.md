@@ -5,9 +5,6 @@
 - Does the bibliography list a source that no footnote cites? For now it doesn't.
 - Is the house style shared by the whole library? For now each memo keeps its own, so that a change
   of style never alters a memo that's finished.
-- Should the bibliography also ignore "The", "A" or "An" in a title that follows an author? For now
-  only an entry's first word is ignored, so "CBO. The Budget" comes after "CBO. Outlook". An untitled
-  bill typed as "A 12" is filed under 12.
 - Is a memo ever reached by a link that leads out of the working folder, as to a shared drive? The
   limits in package.stet refuse that, so for now it has to be named by its real path.
 
@@ -62,8 +59,10 @@
 - A straight quote in a field faces the way that its neighbors suggest, and can pair with a curly one.
   After a digit it may mean inches, so there it only closes a quote that no other does.
 - A note's pattern is refused without {pages}, and so are marks nested more than 100 deep.
-- The bibliography is sorted word by word, ignoring case, accents, punctuation and an opening "The",
-  "A" or "An". A number is a word of its own and sorts by value, so H.R.9 comes before H.R. 10.
+- The bibliography is sorted word by word, ignoring case, accents, punctuation and a "The", "A" or
+  "An" that opens the entry or a title, wherever that stands. A bill's number never loses its "A". A
+  number is a word of its own and sorts by value, so H.R.9 comes before H.R. 10.
+- Entries that differ only in the article of a title after an author are sorted by that article.
 - Deleting, resetting a pattern, leaving a changed source and replacing an exported file all ask first.
 - A memo's file isn't overwritten if it's damaged, or if somebody else has saved it since it was
   opened. A save that fails is shown and tried again. If it still fails at the end, the memo is

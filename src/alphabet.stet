@@ -4,13 +4,20 @@ import unicode
 import ./wording { is_alphanumeric }
 
 // Returns a text that sorts entries word by word, ignoring case, accents, punctuation and an
-// opening "The", "A" or "An". Numbers sort by their value, so H.R. 9 comes before H.R. 10.
-pub fn key(entry: Str) -> Text {
+// opening "The", "A" or "An", unless it `keeps_article`. Numbers sort by their value, so H.R. 9
+// comes before H.R. 10.
+pub fn key(entry: Str, keeps_article: Bool = false) -> Text {
   folded = text_search.fold(entry)
-  (_, unquoted) = unicode.split_prefix_where(folded, char => not is_alphanumeric(char))
+  filed = if keeps_article { folded } else { without_opening_article(folded) }
 
-  words = unicode.split_where(wording.without_article(unquoted), char => breaks_word(char))
+  words = unicode.split_where(filed, char => breaks_word(char))
   unicode.words(words.map(word => word_key(word)).join(" ")).join(" ")
+}
+
+// The article may be behind a quote or a bracket.
+pub fn without_opening_article(text: Str) -> Text {
+  (marks, unquoted) = unicode.split_prefix_where(text, char => not is_alphanumeric(char))
+  marks + wording.without_article(unquoted)
 }
 
 // "H.R." and "O'Neil" are one word each.

@@ -1,4 +1,5 @@
 // Writes one source in the house style.
+import ./alphabet
 import ./layout { Values, has_clean_values, is_clean_pattern }
 import ./pattern {
   Group, Item, Pattern, Placeholder, is_in_items, is_in_piece, is_unquoted_in_items,
@@ -66,15 +67,44 @@ pub fn write(
     result.is_clean()
   }
 
-  var pattern = copy style.pattern_of(:named(source.kind, form))
   var values = values_of(source, distinction)
+  pattern = fitted_pattern(style, source, form, values, distinction)
+  values[:pages] = pages
+  typeset.render(pattern, values)
+}
+
+// Returns the text that the source's bibliography entry is sorted by.
+pub fn filing_key(style: Style, source: Source, distinction: Distinction) -> Text {
+  var values = values_of(source, distinction)
+  pattern = fitted_pattern(style, source, :bibliography, values, distinction)
+  opening = layout.piece_with_first_word(pattern.items, values)
+
+  // A title that opens the entry loses its article below, and "The A Team" mustn't lose two.
+  for title in [Placeholder.field(:title), :field(:short_title)] {
+    if opening != :placeholder(title) {
+      values[title] = alphabet.without_opening_article(values[title])
+    }
+  }
+
+  opens_with_bill_number = source.kind is :bill and opening == :placeholder(:field(:number))
+  alphabet.key(typeset.render(pattern, values).plain(), keeps_article: opens_with_bill_number)
+}
+
+// The house's pattern, with whatever it lacks to name this source and to tell it apart.
+fn fitted_pattern(
+  style: Style,
+  source: Source,
+  form: Form,
+  values: Values,
+  distinction: Distinction,
+) -> Pattern {
+  var pattern = copy style.pattern_of(:named(source.kind, form))
   if not values.any((placeholder, value) => value != "" and pattern.mentions(placeholder)) {
     add_name(edit pattern, source)
   }
 
   add_details(edit pattern, distinction.details)
-  values[:pages] = pages
-  typeset.render(pattern, values)
+  pattern
 }
 
 // Whether the house style has a word such as "Ibid.", which stands even when no pages follow it.

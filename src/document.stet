@@ -10,7 +10,8 @@ pub type Mention = full | short | repeated
 
 pub data Note { mention: Mention, line: Line }
 
-pub data Entry { source: Size, line: Line, key: Text }
+// The second part of `key` orders entries that differ only in a title's article.
+pub data Entry { source: Size, line: Line, key: (Text, Text) }
 
 // `citations` has an item for each source, and `notes` has one for each footnote.
 pub data Document { citations: List<Citations>, notes: List<Note>, bibliography: List<Entry> }
@@ -68,7 +69,7 @@ pub fn write(memo: Memo) -> Document {
 
   claim result.citations.size == memo.sources.size
   claim identical(result.citations, distinguish.write_all(memo))
-  claim result.bibliography == list_cited(memo.footnotes, result.citations)
+  claim result.bibliography == list_cited(memo, result.citations)
 
   // Apart from "Ibid.", two notes that have the same text cite the same source.
   claim every at, note in result.notes {
@@ -99,7 +100,7 @@ pub fn write(memo: Memo) -> Document {
     notes.push(Note { mention, line })
   }
 
-  Document { notes, bibliography: list_cited(memo.footnotes, citations), citations }
+  Document { notes, bibliography: list_cited(memo, citations), citations }
 }
 
 fn choose_mentions(footnotes: [Footnote], uses_ibid: Bool) -> List<Mention> {
@@ -137,24 +138,33 @@ fn can_follow_as_ibid(previous: Footnote, footnote: Footnote) -> Bool {
   previous.source == footnote.source and not widens_to_whole_source
 }
 
-fn list_cited(footnotes: [Footnote], citations: [Citations]) -> List<Entry> {
+fn list_cited(memo: Memo, citations: [Citations]) -> List<Entry> {
   // Each cited source is listed once, and no other is.
-  claim every footnote in footnotes { result.any(entry => entry.source == footnote.source) }
-  claim every entry in result { footnotes.any(footnote => footnote.source == entry.source) }
+  claim every footnote in memo.footnotes { result.any(entry => entry.source == footnote.source) }
+  claim every entry in result {
+    memo.footnotes.any(footnote => footnote.source == entry.source)
+  }
+
   claim result.all_distinct(entry => entry.source)
 
   // Each entry is its own source's, and they're in alphabetical order.
   claim every entry in result {
     citations[entry.source].lines.get(Use { form: :bibliography }) == entry.line
-      and entry.key == alphabet.key(entry.line.plain())
+      and entry.key.0 == citation.filing_key(
+        memo.style,
+        memo.sources[entry.source],
+        citations[entry.source].distinction,
+      )
+      and entry.key.1 == alphabet.key(entry.line.plain())
   }
 
   claim every at in 1..result.size { result[at - 1].key <= result[at].key }
 
-  cited = Set.of(footnotes.map(footnote => footnote.source))
+  cited = Set.of(memo.footnotes.map(footnote => footnote.source))
   entries = cited.keys().map(source => {
     line = citations[source].lines[Use { form: :bibliography }]
-    Entry { source, line, key: alphabet.key(line.plain()) }
+    filed = citation.filing_key(memo.style, memo.sources[source], citations[source].distinction)
+    Entry { source, line, key: (filed, alphabet.key(line.plain())) }
   })
 
   entries.sorted_by(entry => entry.key)

@@ -184,3 +184,12 @@ test "a bill is filed under the whole of its number, wherever it stands" {
   entries = filed(numbers.map(number => sample_with(:bill, [(:number, number)])), house)
   for at, number in numbers { expect entries[at].contains(number) }
 }
+
+test "an article still counts in a name that isn't first, and where nothing else differs" {
+  expect filed(["The Budget", "Budget", "A Budget"].map(title => report("CBO", title)))
+    == ["CBO. A Budget. 2023.", "CBO. Budget. 2023.", "CBO. The Budget. 2023."]
+  expect filed(["The Atlantic", "Governing"].map(journal => sample_with(:article, [
+    (:title, "Water"),
+    (:journal, journal),
+  ]))) == ["“Water.” Governing (2021).", "“Water.” The Atlantic (2021)."]
+}

@@ -5,6 +5,7 @@ import ./pattern {
 }
 import ./proofreading { can_end_text, can_follow_word, is_clean }
 import ./quotes
+import ./wording { is_alphanumeric }
 
 // A placeholder is omitted if it has no entry, or an empty one.
 pub type Values = Map<Placeholder, Text>
@@ -182,6 +183,19 @@ fn presence(piece: Piece, values: Values) -> Presence {
       if inner.has(:given) { :given } else if inner.has(:omitted) { :omitted } else { :only_words }
     }
   }
+}
+
+// The field or the word that a citation's first letter or digit comes from.
+pub fn piece_with_first_word(items: [Item], values: Values) -> Piece? {
+  for item in items {
+    tokens = fill_piece(item.piece, values, is_quoted: false)
+    if tokens.any(token => token is :text(text) and text.chars.any(char => is_alphanumeric(char))) {
+      :group(group) = item.piece else return item.piece
+      return piece_with_first_word(group.items, values)
+    }
+  }
+
+  none
 }
 
 type Edge = start | end
