@@ -61,3 +61,32 @@ test "punctuation that's typed around the pages is dropped, even if there are no
   var user = user_with([(1, "4")])
   expect notes_after(edit user, "a\r 4, \ra\r, \r")[1..] == ["Ibid.", "Budget Office, Outlook."]
 }
+
+// The words in the preview, however they're wrapped.
+fn preview_in(screen: Str) -> Text {
+  rows = screen.lines()
+  top = rows.find_where(row => row.contains("╭ Preview")) else return ""
+  inside = rows[top + 1..].filter(row => row.starts_with("│")).join(" ").replace("│", "")
+  inside.words().list().join(" ")
+}
+
+test "the preview shows all of a long hearing" {
+  title = "Oversight of the Drinking Water and Wastewater Provisions of the Infrastructure "
+    + "Investment and Jobs Act"
+  committee = "Subcommittee on Environment, Manufacturing, and Critical Materials of the House "
+    + "Committee on Energy and Commerce"
+  hearing = sample_with(:hearing, [
+    (:title, title),
+    (:committee, committee),
+    (:legislature, "118th Cong."),
+    (:number, "Serial No. 118-42"),
+    (:witness, "the Assistant Administrator for Water"),
+    (:date, "March 8"),
+    (:url, "https://example.org/hearings/118-42"),
+  ])
+  var user = Driver(memo_of([hearing]))
+  expect preview_in(user.screen_after("2a\r14–16"))
+    == "full {title}: Hearing before the {committee}, 118th Cong., Serial No. 118-42 "
+      + "(March 8, 2023), 14–16 (statement of the Assistant Administrator for Water), "
+      + "https://example.org/hearings/118-42."
+}
