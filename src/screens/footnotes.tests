@@ -90,3 +90,24 @@ test "the preview shows all of a long hearing" {
       + "(March 8, 2023), 14–16 (statement of the Assistant Administrator for Water), "
       + "https://example.org/hearings/118-42."
 }
+
+type Rows = Int where 15 <= it <= 40
+
+test "the preview is whole if it fits under a list of three rows, which it never squeezes" (
+  rows: Rows,
+  choice: u8,
+) {
+  // The tabs, the keys, two inputs, a rule and three borders take eleven rows.
+  room = rows - 11 - 3
+  for length in [1 + choice % room, room, room + 1] {
+    // Each word of the URL takes a row.
+    url = List.filled(length - 1, "x".repeat(60)).join(" ")
+    bills =
+      ["S. 1", "S. 2", "S. 3"].map(number => sample_with(:bill, [(:number, number), (:url, url)]))
+    var user = Driver(memo_of(bills))
+    user.session.resize((80, rows))
+    screen = user.screen_after("2a")
+    expect screen.contains("Bill    S. 3.") and screen.contains("ctrl+s save")
+    expect (preview_in(screen) == "full {notes_after(edit user, save)[0]}") == (length <= room)
+  }
+}
