@@ -60,19 +60,19 @@ fn FootnoteForm.enter(self, edit memo: Memo, footnote: Footnote) {
   }
 }
 
+// One row and its border.
+const smallest_panel = 3
+
+// The panels of the query and the pages, with a rule and a list of three rows.
+const rows_above_preview = 2 * smallest_panel + 1 + 3
+
 pub fn FootnoteForm.show(edit self, edit work: Workspace) -> Outcome {
-  @show_sources(work)
-
   var wants_to_save = false
-  ui.panel("Pages cited", padding: (1, 0), () => {
-    wants_to_save = ui.text_input(
-      "pages",
-      edit @pages,
-      placeholder: "14–16 or § 2, or blank for the whole source",
-    )
+  ui.with_size((_, rows) => {
+    @show_sources(work)
+    wants_to_save = @show_pages()
+    @show_preview(work.memo, max_rows: max(rows - rows_above_preview, smallest_panel))
   })
-
-  @show_preview(work.memo)
 
   if (ui.is_pressed(:char('s'), mods: :ctrl, help: "save") or wants_to_save)
       and @draft() is some(footnote) {
@@ -104,7 +104,21 @@ fn FootnoteForm.show_sources(edit self, work: Workspace) {
   })
 }
 
-fn FootnoteForm.show_preview(edit self, memo: Memo) {
+// Returns true when Enter is pressed.
+fn FootnoteForm.show_pages(edit self) -> Bool {
+  var is_entered = false
+  ui.panel("Pages cited", padding: (1, 0), () => {
+    is_entered = ui.text_input(
+      "pages",
+      edit @pages,
+      placeholder: "14–16 or § 2, or blank for the whole source",
+    )
+  })
+
+  is_entered
+}
+
+fn FootnoteForm.show_preview(edit self, memo: Memo, max_rows: Size) {
   draft = @draft()
   if draft != @preview.map(((shown, _)) => shown) {
     @preview = draft.map(footnote => {
@@ -114,8 +128,10 @@ fn FootnoteForm.show_preview(edit self, memo: Memo) {
     })
   }
 
-  ui.panel("Preview", height: :fixed(6), padding: (1, 0), () => {
+  ui.panel("Preview", height: :at_most(max_rows), padding: (1, 0), () => ui.row(() => {
+    // This props the panel open, so that the form doesn't jump as most notes are typed.
+    ui.column(width: :fixed(0), height: :fixed(4), () => {})
     (_, note) = @preview else return ui.label("No source matches.", style: widgets.warning)
     widgets.captioned(note.mention.name, 8, note.line)
-  })
+  }))
 }
