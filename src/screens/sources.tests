@@ -93,3 +93,10 @@ test "a new version keeps only what a bill's versions share, and any other copy 
   user.press("\r")
   expect user.session.focused_name() == fields[0].name
 }
+
+test "an article's form follows the cursor on a terminal of 11 rows" {
+  var user = Driver()
+  user.session.resize((80, 11))
+  expect user.screen_after("aa{"\t".repeat(9)}xyz").contains("URL            xyz")
+  expect user.screen_after(up.repeat(9)).contains("Authors")
+}
