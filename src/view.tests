@@ -1,6 +1,6 @@
 import ./helpers { memo_of }
 import ./samples
-import ./screens/driver { Driver }
+import ./screens/driver { Driver, save }
 import ./source { Kind }
 
 fn busy_user() -> Driver {
@@ -45,4 +45,29 @@ test "no form or question can be left for another screen, which could move what 
 test "a memo can be emptied from its end" {
   var user = busy_user()
   expect user.screen_after("2\x1b[Fdydydy1\x1b[Fdydydydy").contains("0 sources, 0 notes")
+}
+
+test "what's being typed is shown in every form, down to a terminal that holds just one input" {
+  opening = each("ab", "ah", "ar", "aa", "c", "2a", "2m", "3\r", "3\x1b[F\x1b[A\r")
+  rows = each(5..=16)
+  var user = busy_user()
+  user.session.resize((80, rows))
+  user.press(opening)
+  for field in 0..10 {
+    expect user.screen_after("xyz{field}").contains("xyz{field}")
+
+    // It stays in sight if the terminal grows and then shrinks again.
+    user.session.resize((80, 24))
+    user.press("")
+    user.session.resize((80, rows))
+    expect user.screen_after("").contains("xyz{field}")
+    user.press("\t")
+  }
+}
+
+test "a refusal is shown along with the field that it's about" {
+  var user = Driver()
+  user.session.resize((80, each(6..=16)))
+  screen = user.screen_after("aa\tWater\t\tGoverning{save}")
+  expect screen.contains("“Year” is required.") and screen.contains("Year *")
 }
