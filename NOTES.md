@@ -64,6 +64,7 @@
   number is a word of its own and sorts by value, so H.R.9 comes before H.R. 10.
 - Entries that differ only in the article of a title after an author are sorted by that article.
 - The footnote form previews the whole citation, if that fits under a list of three rows.
+- A form always shows the field that has the cursor. That takes a terminal of four rows.
 - Deleting, resetting a pattern, leaving a changed source and replacing an exported file all ask first.
 - A memo's file isn't overwritten if it's damaged, or if somebody else has saved it since it was
   opened. A save that fails is shown and tried again. If it still fails at the end, the memo is

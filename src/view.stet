@@ -6,6 +6,18 @@ import ./screens/widgets
 
 pub fn show(edit app: App) {
   show_tabs(app)
+  ui.with_size((_, rows) => {
+    show_screen(edit app)
+
+    // These can wrap, but mustn't push out the input that has the cursor.
+    ui.column(height: :at_most(max(rows - widgets.smallest_panel, 0)), () => {
+      if app.save_error is some(reason) { ui.text("Not saved: {reason}", style: widgets.warning) }
+      ui.key_help()
+    })
+  })
+}
+
+fn show_screen(edit app: App) {
   match app.tab {
     :sources => app.sources.show(edit app.work)
     :footnotes => app.footnotes.show(edit app.work)
@@ -21,9 +33,6 @@ pub fn show(edit app: App) {
 
     if ui.is_pressed(:char('q'), help: "quit") { ui.quit() }
   }
-
-  if app.save_error is some(reason) { ui.text("Not saved: {reason}", style: widgets.warning) }
-  ui.key_help()
 }
 
 fn show_tabs(app: App) {

@@ -49,9 +49,9 @@ test "a memo can be emptied from its end" {
 
 test "what's being typed is shown in every form, down to a terminal that holds just one input" {
   opening = each("ab", "ah", "ar", "aa", "c", "2a", "2m", "3\r", "3\x1b[F\x1b[A\r")
-  rows = each(5..=16)
+  size = (each(40, 80), each(4..=16))
   var user = busy_user()
-  user.session.resize((80, rows))
+  user.session.resize(size)
   user.press(opening)
   for field in 0..10 {
     expect user.screen_after("xyz{field}").contains("xyz{field}")
@@ -59,7 +59,7 @@ test "what's being typed is shown in every form, down to a terminal that holds j
     // It stays in sight if the terminal grows and then shrinks again.
     user.session.resize((80, 24))
     user.press("")
-    user.session.resize((80, rows))
+    user.session.resize(size)
     expect user.screen_after("").contains("xyz{field}")
     user.press("\t")
   }

@@ -6,7 +6,7 @@ import /src/document { Note }
 import /src/memo { Footnote, Memo }
 import /src/source { tidy }
 import /src/workspace { Workspace }
-import ./widgets { Outcome }
+import ./widgets { Outcome, out_of_sight, smallest_panel }
 
 pub type FootnoteForm {
   position: Size,
@@ -60,18 +60,19 @@ fn FootnoteForm.enter(self, edit memo: Memo, footnote: Footnote) {
   }
 }
 
-// One row and its border.
-const smallest_panel = 3
-
 // The panels of the query and the pages, with a rule and a list of three rows.
 const rows_above_preview = 2 * smallest_panel + 1 + 3
 
 pub fn FootnoteForm.show(edit self, edit work: Workspace) -> Outcome {
   var wants_to_save = false
   ui.with_size((_, rows) => {
-    @show_sources(work)
-    wants_to_save = @show_pages()
-    @show_preview(work.memo, max_rows: max(rows - rows_above_preview, smallest_panel))
+    // If only one panel fits, it's the one that has the cursor.
+    (both_fit, is_in_pages) = (rows >= 2 * smallest_panel, ui.has_focus("pages"))
+    @show_sources(work, if both_fit or not is_in_pages { :fill } else { out_of_sight })
+    wants_to_save = @show_pages(if both_fit or is_in_pages { :auto } else { out_of_sight })
+    if rows >= 3 * smallest_panel {
+      @show_preview(work.memo, max_rows: max(rows - rows_above_preview, smallest_panel))
+    }
   })
 
   if (ui.is_pressed(:char('s'), mods: :ctrl, help: "save") or wants_to_save)
@@ -83,8 +84,8 @@ pub fn FootnoteForm.show(edit self, edit work: Workspace) -> Outcome {
   if ui.is_pressed(:escape, help: "cancel") { :canceled } else { :editing }
 }
 
-fn FootnoteForm.show_sources(edit self, work: Workspace) {
-  ui.panel("Source for footnote {@position + 1}", height: :fill, padding: (1, 0), () => {
+fn FootnoteForm.show_sources(edit self, work: Workspace, height: ui.Length) {
+  ui.panel("Source for footnote {@position + 1}", height: height, padding: (1, 0), () => {
     advice = "Type to search, choose with ↑ and ↓, then press Enter"
     if ui.text_input("query", edit @query, placeholder: advice) and not @matches.is_empty() {
       ui.focus("pages")
@@ -105,9 +106,9 @@ fn FootnoteForm.show_sources(edit self, work: Workspace) {
 }
 
 // Returns true when Enter is pressed.
-fn FootnoteForm.show_pages(edit self) -> Bool {
+fn FootnoteForm.show_pages(edit self, height: ui.Length) -> Bool {
   var is_entered = false
-  ui.panel("Pages cited", padding: (1, 0), () => {
+  ui.panel("Pages cited", height: height, padding: (1, 0), () => {
     is_entered = ui.text_input(
       "pages",
       edit @pages,

@@ -7,7 +7,7 @@ import /src/source { Field, Source, is_required }
 import /src/style { Form }
 import /src/typeset { Line }
 import /src/workspace { Workspace }
-import ./widgets { Outcome }
+import ./widgets { Outcome, border_rows, out_of_sight, smallest_panel }
 
 pub type SourceForm {
   // The position of the source that's being edited, or none for a new one.
@@ -64,17 +64,22 @@ fn with_gaps_marked(take draft: Source) -> Source {
 pub fn SourceForm.show(edit self, edit work: Workspace) -> Outcome {
   var wants_to_save = false
   verb = if @replacing is none { "New" } else { "Edit" }
-  ui.panel(
-    "{verb} {@draft.kind.name} (* required)",
-    height: :fixed(@typed.size + 2),
-    padding: (1, 0),
-    () => { wants_to_save = @show_inputs() },
-  )
-  @follow_inputs(work.memo)
+  ui.with_size((_, rows) => {
+    room = rows - border_rows - Int(not @error.is_empty())
+    shown = min(max(room, 1), @typed.size)
+    ui.panel(
+      "{verb} {@draft.kind.name} (* required)",
+      height: :fixed(shown + border_rows),
+      padding: (1, 0),
+      () => { wants_to_save = @show_inputs(shown) },
+    )
+    @follow_inputs(work.memo)
 
-  if not @error.is_empty() { ui.label(@error, style: widgets.warning) }
-  ui.panel("Preview", height: :fill, padding: (1, 0), () => {
-    for index, form in Form.all { widgets.captioned(form.label, 12, @preview[index]) }
+    if not @error.is_empty() { ui.label(@error, style: widgets.warning) }
+    if room - shown < smallest_panel { return }
+    ui.panel("Preview", height: :fill, padding: (1, 0), () => {
+      for index, form in Form.all { widgets.captioned(form.label, 12, @preview[index]) }
+    })
   })
 
   if ui.is_pressed(:char('s'), mods: :ctrl, help: "save") or wants_to_save {
@@ -92,12 +97,18 @@ fn SourceForm.leave(edit self) -> Outcome {
   if @is_leaving { :canceled } else { :editing }
 }
 
-// Returns true when Enter is pressed in the last field.
-fn SourceForm.show_inputs(edit self) -> Bool {
+// Shows `rows` of the fields, including the one that has the cursor. Returns true when Enter is
+// pressed in the last field.
+fn SourceForm.show_inputs(edit self, rows: Int) -> Bool {
   fields = @draft.kind.fields()
+  if @starts_in is some(field) { ui.autofocus(field.name) }
+  cursor = fields.find_where(field => ui.has_focus(field.name))
+  first_shown = if cursor is some(index) { max(index + 1 - rows, 0) } else { 0 }
+
   var is_entered = false
   for index, field in fields {
-    ui.row(gap: 1, () => {
+    is_shown = first_shown <= index < first_shown + rows
+    ui.row(height: if is_shown { :auto } else { out_of_sight }, gap: 1, () => {
       mark = if is_required(@draft.kind, field) { " *" } else { "" }
       style = if ui.has_focus(field.name) { ui.theme().focus } else { widgets.plain }
       ui.label("{field.label}{mark}", style: style, width: :fixed(14))
@@ -107,8 +118,7 @@ fn SourceForm.show_inputs(edit self) -> Bool {
     })
   }
 
-  if @starts_in is some(field) { ui.autofocus(field.name) }
-  focused = fields.find_where(field => ui.has_focus(field.name)) else return false
+  focused = cursor else return false
   is_last = focused == fields.size - 1
   if (ui.is_pressed(:down, help: "next") or is_entered) and not is_last {
     ui.focus(fields[focused + 1].name)

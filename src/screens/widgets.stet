@@ -9,6 +9,14 @@ pub const muted = Style { dim: true }
 pub const warning = Style { color: :red, bold: true }
 pub const current_tab = Style { color: :cyan, bold: true, reverse: true }
 
+pub const border_rows = 2
+
+// One row and its border.
+pub const smallest_panel = border_rows + 1
+
+// An input that there's no room for is drawn with this height, so that it can still take the focus.
+pub const out_of_sight = ui.Length.fixed(0)
+
 // Where a form stands after a key. `saved` has the position of what was saved.
 pub type Outcome = editing | canceled | saved(Size)
 
