@@ -1,13 +1,5 @@
 # Notes
 
-## Open questions
-- Can one footnote cite several sources? The spec doesn't say. For now each cites one.
-- Does the bibliography list a source that no footnote cites? For now it doesn't.
-- Is the house style shared by the whole library? For now each memo keeps its own, so that a change
-  of style never alters a memo that's finished.
-- Is a memo ever reached by a link that leads out of the working folder, as to a shared drive? The
-  limits in package.stet refuse that, so for now it has to be named by its real path.
-
 ## Rules that must always hold
 1. Two different sources never share a short citation.
 2. Different versions of a bill remain different sources.
@@ -22,6 +14,8 @@
 9. An omitted field leaves behind no word or sign that angle brackets join to it alone.
 
 ## Other rules
+- A footnote cites one source, and the bibliography lists only the sources that are cited.
+- Each memo keeps its own house style.
 - A year is four digits, or "n.d.".
 - A source is refused as a duplicate if its type and every field but its short title match another's,
   ignoring case.

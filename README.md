@@ -10,13 +10,18 @@ apart:
     3 full     H.R. 1234, 118th Cong. (enrolled, 2023).
     4 short    H.R. 1234 (as introduced), § 2.
 
+Bills with one number are told apart by legislature, session and version. Two spellings of a
+legislature are matched only by a number in figures. So "88th Leg." matches "88th Legislature", but
+not "Eighty-eighth Legislature".
+
 ## Running it
 
     stet build
     tmp/main water.json
 
 The memo is kept in the file that you name, and is saved as you go. Keys 1 to 4 choose a screen, the
-arrows move, and q quits. The bottom row lists the keys that work.
+arrows move, and q quits. The bottom row lists the keys that work. If a memo is reached by a link
+that leads out of the working folder, as to a shared drive, name it by its real path.
 
 | Screen | Keys |
 |-|-|
@@ -73,7 +78,7 @@ the program never crashes or hangs, which is tested with random keys and random 
 | Whichever fields are omitted, every separator that's kept has text on both sides, and each kind of quote or bracket in the pattern is closed as often as it's opened, and is never empty. The finished text has just those parts, in order, and the pattern's ending, though a comma or a period may differ. | Reading the pattern, which separator is kept, that two fields don't run together, and which words and signs are omitted with a field. |
 | If no value, word or separator has stray punctuation of its own, the finished text has none, as defined below. | That the standard patterns and the tidied and reworded values have none. That a comma or a period is there when it should be, and on the right side of a quote. |
 | "Ibid." is used exactly when the note before cites the same source, except for a whole source after a note that gave pages, or if the house style would leave it blank. It's bare if the pages are the same. Every other note prints the pages that it cites. | Where in the note the pages go. |
-| The bibliography lists each cited source once, and no other, in the order of the entries' sort keys. | That those keys are alphabetical. |
+| The bibliography lists each cited source once, and no other, in the order of the entries' sort keys. | That those keys are alphabetical, and which "The", "A" or "An" they ignore. |
 
 Stray punctuation is defined in src/proofreading.stet. It's a doubled space, empty quotes or brackets,
 a period after a period, a question mark or an exclamation mark, a comma, colon or semicolon that's
