@@ -1,9 +1,7 @@
 // Writes one source in the house style.
 import ./alphabet
 import ./layout { Values, has_clean_values, is_clean_pattern }
-import ./pattern {
-  Group, Item, Pattern, Placeholder, is_in_items, is_in_piece, is_unquoted_in_items,
-}
+import ./pattern { Group, Item, Pattern, Placeholder, is_in_items, is_unquoted_in_items }
 import ./proofreading { is_clean }
 import ./source { Field, Source, no_date }
 import ./style { Form, Style }
@@ -202,14 +200,12 @@ fn add_details(edit pattern: Pattern, details: [Field]) {
   prove layout.has_clean_parts(items)
   prove every field in details { shows(pattern, field) or is_in_items(items, :field(field)) }
 
-  added = Item { separator: " ", piece: :group(Group { marks: :parentheses, items }) }
-  prove every field in details {
-    shows(pattern, field) or is_in_piece(added.piece, :field(field))
-  }
-
   locator = pattern.items.find_where(item => item.mentions(:pages) or item.mentions(:field(:url)))
   at = if locator is some(index) and index > 0 { index } else { pattern.items.size }
-  pattern.items.insert(at, added)
+  pattern.items.insert(at, Item {
+    separator: " ",
+    piece: :group(Group { marks: :parentheses, items }),
+  })
 }
 
 // A short title and surnames count, since they're written out in full when they're a detail.

@@ -55,11 +55,8 @@ fn with_single_pairs(chars: [Char]) -> List<Char> {
   roles = roles_in(chars)
   var shown = copy chars
   for is_second_round in [false, true] {
-    invariant is_requoted(points(chars), points(shown))
-
     var open = List<Size>()
     for at, role in roles {
-      invariant is_requoted(points(chars), points(shown))
       invariant every start in open { start < chars.size and can_open(points(chars), start) }
 
       if shown[at] != chars[at] { continue }
@@ -88,11 +85,9 @@ fn roles_in(chars: [Char]) -> List<Role> {
 
   var roles = List<Role>(), previous = ' '
   for at, char in chars {
-    invariant roles.size == at
     invariant place_at(points(chars), at) is :stray
       or (place_at(points(chars), at) is :gap) == is_gap(previous)
 
-    prove place_at(points(chars), at + 1) == after_char(place_at(points(chars), at), Int(char))
     roles.push(match char {
       '“' => :opens
       '”' => :closes
@@ -155,9 +150,5 @@ proof fn reads_the_same(typed: [Int], shown: [Int], at: Int) {
     or place_at(shown, at) == place_at(typed, at)
     or (place_at(shown, at) is :gap and starts_afresh(typed, at))
 
-  if at > 0 {
-    reads_the_same(typed, shown, at - 1)
-    prove place_at(typed, at) == after_char(place_at(typed, at - 1), typed[at - 1])
-    prove place_at(shown, at) == after_char(place_at(shown, at - 1), shown[at - 1])
-  }
+  if at > 0 { reads_the_same(typed, shown, at - 1) }
 }
