@@ -47,7 +47,8 @@
 - Inside angle brackets, a sign is any punctuation but a comma, a period, a colon or a semicolon. One
   that joins the brackets to their neighbor is printed only between two things. That's a dash, a slash,
   a bullet, & or a mathematical sign, as in `{title} <& {pages}>`, or any sign where the brackets
-  touch the neighbor, as in `{title}< ◆ {pages}>`.
+  touch the neighbor, as in `{title}< ◆ {pages}>`. One that comes before a stop or the end joins
+  nothing, and is printed with its field.
 - A space just inside a closing mark, as in `*{title}, *{pages}`, is printed after the mark. One that
   only pads quotes or brackets is dropped.
 - A straight quote in a field faces the way that its neighbors suggest, and can pair with a curly one.
