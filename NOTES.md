@@ -1,20 +1,38 @@
 # Notes
 
+## Open questions
+- If a pattern ends in a word, is its last period the word's or the pattern's? Before a semicolon it's
+  kept if the word has another period, as "U.S." does, or is one of the usual abbreviations that
+  src/pattern.stet lists, such as "ff.", "ed." or "Sess.". Any other word, such as "supra", loses it.
+
 ## Rules that must always hold
 1. Two different sources never share a short citation.
 2. Different versions of a bill remain different sources.
-3. The first mention of a source is always in full, even after reordering.
+3. The first mention of a source is in full, and no other is, however footnotes or their citations
+   are reordered. It's the first in reading order, footnote by footnote and left to right.
 4. An omitted optional field leaves no stray punctuation, whatever the house style.
-5. "Ibid." never sends the reader to the wrong source or the wrong page.
+5. "Ibid." never sends the reader to the wrong source or the wrong page. It's only ever a footnote's
+   first citation, and never follows a footnote that has several.
 6. The bibliography is sorted, and lists each cited source once.
-7. A footnote keeps its source and its pages when anything else is added, edited, moved or
+7. A citation keeps its source, its pages and its signal when anything else is added, edited, moved or
    deleted, and adding or editing a source never changes another.
 8. Bills with one number from different sessions of a legislature always name their sessions,
    whatever the house style.
 9. An omitted field leaves behind no word or sign that angle brackets join to it alone.
+10. A footnote prints each of its citations once, in order, with its own signal and pages, and joining
+    them adds no stray punctuation.
 
 ## Other rules
-- A footnote cites one source, and the bibliography lists only the sources that are cited.
+- A footnote holds one or more citations, and may cite a source twice. A new citation goes at its end,
+  and starts with the source of the one before it. Removing the only one deletes the footnote.
+- The bibliography lists only the sources that are cited, anywhere in any footnote.
+- A citation that another follows loses the period that ends its pattern, and so too a comma, a colon
+  or a semicolon there. An ellipsis stays.
+- Signals play no part in choosing a full, short or repeated citation.
+- A signal's first letter is made a capital where it opens a footnote, and elsewhere is as it's typed.
+  After a signal, the first letter of the house's word for "Ibid." is lower case. Pages never change.
+- A signal's wording keeps its punctuation, and a star that has no partner. It loses the spaces at its
+  ends, and is refused if it would print nothing.
 - Each memo keeps its own house style.
 - A year is four digits, or "n.d.".
 - A source is refused as a duplicate if its type and every field but its short title match another's,
@@ -58,9 +76,11 @@
   "An" that opens the entry or a title, wherever that stands. A bill's number never loses its "A". A
   number is a word of its own and sorts by value, so H.R.9 comes before H.R. 10.
 - Entries that differ only in the article of a title after an author are sorted by that article.
-- The footnote form previews the whole citation, if that fits under a list of three rows.
+- The footnote form previews the whole footnote, if that fits under a list of three rows, and otherwise
+  the citation that's being edited.
 - A form always shows the field that has the cursor. That takes a terminal of four rows.
-- Deleting, resetting a pattern, leaving a changed source and replacing an exported file all ask first.
+- Deleting, removing a citation, resetting a pattern or a wording, leaving a changed source and
+  replacing an exported file all ask first.
 - A memo's file isn't overwritten if it's damaged, or if somebody else has saved it since it was
   opened. A save that fails is shown and tried again. If it still fails at the end, the memo is
   printed, and the exit code is 1.
