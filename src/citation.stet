@@ -32,15 +32,17 @@ pub fn Distinction.add(edit self, detail: Field) {
 
 spec fn is_reworded(field: Field) -> Bool { field is :authors | :short_title | :year }
 
-// `pages` is empty for a citation of the whole source.
+// `pages` is empty for a citation of the whole source. One that `is_followed` by another in its
+// footnote lacks the period that ends its pattern.
 pub fn write(
   style: Style,
   source: Source,
   form: Form,
   pages: Str,
   distinction: Distinction = Distinction {},
+  is_followed: Bool = false,
 ) -> Line {
-  spec chosen = style.pattern_of(:named(source.kind, form))
+  spec chosen = style.pattern_of(:named(source.kind, form), is_followed)
   claim form is :bibliography or result.prints(pages)
 
   // A field is printed if the pattern asks for it, or if it tells sources apart.
@@ -66,7 +68,8 @@ pub fn write(
   }
 
   var values = values_of(source, distinction)
-  pattern = fitted_pattern(style, source, form, values, distinction)
+  house = style.pattern_of(:named(source.kind, form), is_followed)
+  pattern = fitted_pattern(house, source, values, distinction)
   values[:pages] = pages
   typeset.render(pattern, values)
 }
@@ -74,7 +77,8 @@ pub fn write(
 // Returns the text that the source's bibliography entry is sorted by.
 pub fn filing_key(style: Style, source: Source, distinction: Distinction) -> Text {
   var values = values_of(source, distinction)
-  pattern = fitted_pattern(style, source, :bibliography, values, distinction)
+  house = style.pattern_of(:named(source.kind, :bibliography))
+  pattern = fitted_pattern(house, source, values, distinction)
   opening = layout.piece_with_first_word(pattern.items, values)
 
   // A title that opens the entry loses its article below, and "The A Team" mustn't lose two.
@@ -90,13 +94,11 @@ pub fn filing_key(style: Style, source: Source, distinction: Distinction) -> Tex
 
 // The house's pattern, with whatever it lacks to name this source and to tell it apart.
 fn fitted_pattern(
-  style: Style,
+  take pattern: Pattern,
   source: Source,
-  form: Form,
   values: Values,
   distinction: Distinction,
 ) -> Pattern {
-  var pattern = copy style.pattern_of(:named(source.kind, form))
   if not values.any((placeholder, value) => value != "" and pattern.mentions(placeholder)) {
     add_name(edit pattern, source)
   }

@@ -73,6 +73,35 @@ pub fn parse(text: Str, allowed: [Placeholder]) -> Pattern {
   Pattern { items, ending: if ends_in_abbreviation { "." } else { ending } }
 }
 
+// Reads the pattern for a citation that another follows. A semicolon will take the place of the
+// stop that ends it, but an ellipsis stays.
+pub fn parse_unended(text: Str, allowed: [Placeholder]) -> Pattern {
+  parsed = parse(without_period_of_last_word(unicode.words(text).join(" ")), allowed)
+  (ending, stops) =
+    unicode.split_suffix_where(parsed.ending, char => char is ' ' | ',' | '.' | ';' | ':')
+  if stops.ends_with("...") { parsed } else { Pattern { ..parsed, ending } }
+}
+
+// Only the word itself says whether the last period is its own, as in "{pages}ff.", or just the
+// pattern's, as in "{pages}, supra.".
+const abbreviations = [
+  "al", "ann", "app", "cit", "cong", "doc", "ed", "eds", "etc", "f", "ff", "hrg", "ib", "ibid",
+  "id", "leg", "no", "p", "pp", "reg", "rep", "rept", "rev", "seq", "sess", "stat", "supp", "trans",
+  "vol",
+]
+
+// The period may be inside closing marks. It stays if the word is an abbreviation.
+fn without_period_of_last_word(text: Str) -> Text {
+  (body, closers) = unicode.split_suffix_where(text, char => {
+    char == ' ' or Marks.all.any(marks => char == marks.closer or marks.is_typed_as(char))
+  })
+
+  unended = body.strip_suffix(".") else return text
+  (_, word) = unicode.split_suffix_where(unended, char => is_word_char(char) or char == '.')
+  is_abbreviation = word.has('.') or abbreviations.has(word.lower_ascii())
+  if word.is_empty() or is_abbreviation { text } else { unended + closers }
+}
+
 pub spec fn is_in_piece(piece: Piece, wanted: Placeholder) -> Bool {
   match piece {
     :words(_) => false

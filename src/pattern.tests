@@ -53,3 +53,18 @@ test "mistakes are named" {
 test "any text is either read or refused" (text: Text) {
   _ = parse(text, allowed) catch _ { return }
 }
+
+const fragments = [`{title}`, `{pages}`, "ff", "x", ".", ".", " ", ";", "—", "†", "'", "’"]
+const pairs = ["_", "_.", "*_*", "<_>", "(_)", `"_"`, "'_'", "‘_.’", "<_.>", "<_>."]
+
+test "any pattern that can be read can be read unended, with the same fields" (
+  parts: [(u8, u8, u8); 3],
+) {
+  var text = ""
+  for (one, other, pair) in parts {
+    inside = fragments[one % fragments.size] + fragments[other % fragments.size]
+    text += pairs[pair % pairs.size].replace("_", inside)
+    whole = parse(text, allowed) catch _ { continue }
+    expect fields_in(parse_unended(text, allowed).items) == fields_in(whole.items)
+  }
+}

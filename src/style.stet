@@ -70,22 +70,31 @@ pub spec fn keeps_pages(slot: Slot, parsed: Pattern) -> Bool {
     or (slot is :repeated and parsed.items.is_empty())
 }
 
-type Rule { text: Text, pattern: Pattern }
+// `unended` is for a citation that another follows in its footnote.
+type Rule { text: Text, pattern: Pattern, unended: Pattern }
 
 fn Rule.new(slot: Slot, text: Str) -> Rule {
-  claim if succeeds { keeps_pages(slot, result.pattern) }
+  Rule {
+    text,
+    pattern: read_pattern(slot, text, is_followed: false),
+    unended: read_pattern(slot, text, is_followed: true),
+  }
+}
+
+fn read_pattern(slot: Slot, text: Str, is_followed: Bool) -> Pattern {
+  claim if succeeds { keeps_pages(slot, result) }
 
   // A house that doesn't use "Ibid." leaves that pattern blank.
-  if slot is :repeated and text.is_blank() {
-    return Rule { text, pattern: Pattern { items: [], ending: "" } }
-  }
+  if slot is :repeated and text.is_blank() { return Pattern { items: [], ending: "" } }
 
-  parsed = pattern.parse(text, slot.placeholders()) catch mistake {
+  allowed = slot.placeholders()
+  parsed = {
+    if is_followed { pattern.parse_unended(text, allowed) } else { pattern.parse(text, allowed) }
+  } catch mistake {
     fail BadPattern { message: mistake.message() }
   }
 
-  if slot is :named(_, _)
-      and not slot.placeholders().any(each => each != :pages and parsed.mentions(each)) {
+  if slot is :named(_, _) and not allowed.any(each => each != :pages and parsed.mentions(each)) {
     fail BadPattern { message: "The pattern needs at least one of the source's fields." }
   }
 
@@ -93,11 +102,13 @@ fn Rule.new(slot: Slot, text: Str) -> Rule {
     fail BadPattern { message: `The pattern needs {pages}, or the pages cited would be lost.` }
   }
 
-  Rule { text, pattern: parsed }
+  parsed
 }
 
 pub type Style { rules: Map<Slot, Rule> }
-  claim every slot, rule in @rules { keeps_pages(slot, rule.pattern) }
+  claim every slot, rule in @rules {
+    keeps_pages(slot, rule.pattern) and keeps_pages(slot, rule.unended)
+  }
 
 pub fn Style.standard() -> Style {
   var style = Style { rules: Map() }
@@ -113,10 +124,10 @@ pub fn Style.set(edit self, slot: Slot, text: Str) { @rules[slot] = Rule(slot, t
 
 pub fn Style.text_of(self, slot: Slot) -> Str { @rule(slot).text }
 
-pub fn Style.pattern_of(self, slot: Slot) -> read Pattern {
+pub fn Style.pattern_of(self, slot: Slot, is_followed: Bool = false) -> read Pattern {
   claim keeps_pages(slot, result)
 
-  @rule(slot).pattern
+  if is_followed { @rule(slot).unended } else { @rule(slot).pattern }
 }
 
 fn Style.rule(self, slot: Slot) -> read Rule {
