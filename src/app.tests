@@ -121,8 +121,8 @@ fn check_steps(steps: [Step]) {
     expect not user.app.has_open_form()
     expect work.memo.sources == model.versions.map(name => sample_with(:bill, [(:version, name)]))
     expect model.notes == work.memo.footnotes.map(footnote => ModelNote {
-      version: work.memo.sources[footnote.source].get(:version),
-      pages: footnote.pages,
+      version: work.memo.sources[footnote.cites[0].source].get(:version),
+      pages: footnote.cites[0].pages,
     })
 
     expect work.written.notes.map(note => note.line.plain())

@@ -114,18 +114,12 @@ pub fn can_repeat(style: Style) -> Bool {
   not write_repeated(style, "").spans.is_empty()
 }
 
-pub fn write_repeated(style: Style, pages: Str) -> Line {
-  claim if style.pattern_of(:repeated).items.is_empty() {
-    result.spans.is_empty()
-  } else {
-    result.prints(pages)
-  }
+pub fn write_repeated(style: Style, pages: Str, is_followed: Bool = false) -> Line {
+  spec chosen = style.pattern_of(:repeated, is_followed)
+  claim if chosen.items.is_empty() { result.spans.is_empty() } else { result.prints(pages) }
+  claim if is_clean_pattern(chosen) and (pages == "" or is_clean(pages)) { result.is_clean() }
 
-  claim if is_clean_pattern(style.pattern_of(:repeated)) and (pages == "" or is_clean(pages)) {
-    result.is_clean()
-  }
-
-  typeset.render(style.pattern_of(:repeated), Map.of_pairs([(:pages, pages)]))
+  typeset.render(style.pattern_of(:repeated, is_followed), Map.of_pairs([(:pages, pages)]))
 }
 
 fn values_of(source: Source, distinction: Distinction) -> Values {

@@ -9,8 +9,8 @@ import ./source { Field, Source }
 import ./style { Form, Style }
 import ./typeset { Line }
 
-// One way in which a memo may cite a source.
-pub data Use { form: Form, pages: Text = "" }
+// One way in which a memo may cite a source. It `is_followed` if it isn't the last in its footnote.
+pub data Use { form: Form, pages: Text = "", is_followed: Bool = false }
 
 // Every citation of one source that the memo can need, in any order of its footnotes.
 pub data Citations { distinction: Distinction, lines: Map<Use, Line> }
@@ -22,7 +22,7 @@ fn Citations.new(
   take distinction: Distinction,
 ) -> Citations {
   claim every use, line in result.lines {
-    line == citation.write(style, source, use.form, use.pages, result.distinction)
+    line == citation.write(style, source, use.form, use.pages, result.distinction, use.is_followed)
   }
 
   claim print_their_pages(result)
@@ -35,7 +35,7 @@ fn Citations.new(
 
   var lines = Map<Use, Line>()
   for use in needed {
-    lines[use] = citation.write(style, source, use.form, use.pages, distinction)
+    lines[use] = citation.write(style, source, use.form, use.pages, distinction, use.is_followed)
   }
 
   Citations { distinction, lines }
@@ -106,6 +106,7 @@ pub fn write_all(memo: Memo) -> List<Citations> {
         use.form,
         use.pages,
         citations.distinction,
+        use.is_followed,
       )
     }
   }
@@ -190,8 +191,11 @@ fn with_letter(take distinction: Distinction, letter: Size) -> Distinction {
 fn uses_by_source(memo: Memo) -> List<List<Use>> {
   var needed = List.filled(memo.sources.size, Set.of(Form.all.map(form => Use { form })))
   for footnote in memo.footnotes {
-    needed[footnote.source].add(Use { form: :full, pages: footnote.pages })
-    needed[footnote.source].add(Use { form: :short, pages: footnote.pages })
+    for nth, cite in footnote.cites {
+      is_followed = nth + 1 < footnote.cites.size
+      needed[cite.source].add(Use { form: :full, pages: cite.pages, is_followed })
+      needed[cite.source].add(Use { form: :short, pages: cite.pages, is_followed })
+    }
   }
 
   needed.map(distinct_uses => distinct_uses.keys())

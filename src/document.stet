@@ -3,12 +3,16 @@
 import ./alphabet
 import ./citation
 import ./distinguish { Citations, Use }
-import ./memo { Footnote, Memo }
+import ./memo { Cite, Footnote, Memo }
 import ./typeset { Line }
 
 pub type Mention = full | short | repeated
 
-pub data Note { mention: Mention, line: Line }
+// One citation in a note.
+pub data Part { mention: Mention, line: Line }
+
+// `line` is the whole note, which is its parts joined.
+pub data Note { parts: List<Part>, line: Line }
 
 // The second part of `key` orders entries that differ only in a title's article.
 pub data Entry { source: Size, line: Line, key: (Text, Text) }
@@ -16,133 +20,189 @@ pub data Entry { source: Size, line: Line, key: (Text, Text) }
 // `citations` has an item for each source, and `notes` has one for each footnote.
 pub data Document { citations: List<Citations>, notes: List<Note>, bibliography: List<Entry> }
 
-spec fn is_first_mention(footnotes: [Footnote], at: Int) -> Bool {
-  every earlier in 0..at { footnotes[earlier].source != footnotes[at].source }
+spec fn is_first_mention(footnotes: [Footnote], at: Int, nth: Int) -> Bool {
+  source = footnotes[at].cites[nth].source
+  (every earlier in 0..at { not footnotes[earlier].has_source(source) })
+    and every earlier in 0..nth { footnotes[at].cites[earlier].source != source }
 }
 
-// "Ibid." means the source of the note before, and its pages too unless it gives others.
-spec fn ibid_is_true(footnotes: [Footnote], at: Int) -> Bool {
-  at > 0
-    and footnotes[at - 1].source == footnotes[at].source
-    and (footnotes[at].pages != "" or footnotes[at - 1].pages == "")
+// "Ibid." opens a note, and means the only citation of the note before: its source, and its pages
+// too unless it gives others.
+spec fn ibid_is_true(footnotes: [Footnote], at: Int, nth: Int) -> Bool {
+  if at == 0 or nth != 0 or footnotes[at - 1].cites.size != 1 { return false }
+  (previous, cite) = (footnotes[at - 1].cites[0], footnotes[at].cites[0])
+  previous.source == cite.source and (cite.pages != "" or previous.pages == "")
 }
 
-// A full or a short note holds that form of its own source, with its own pages.
-spec fn has_its_citation(note: Note, footnote: Footnote, citations: [Citations]) -> Bool {
-  if note.mention is :repeated { return true }
-  wanted = Use { form: if note.mention is :full { :full } else { :short }, pages: footnote.pages }
-  footnote.source < citations.size and citations[footnote.source].lines.get(wanted) == note.line
+// A full or a short part holds that form of its own source, with its own pages. Only the last has
+// its pattern's ending.
+spec fn has_its_citation(part: Part, cites: [Cite], nth: Int, citations: [Citations]) -> Bool {
+  if part.mention is :repeated { return true }
+  wanted = Use {
+    form: if part.mention is :full { :full } else { :short },
+    pages: cites[nth].pages,
+    is_followed: nth != cites.size - 1,
+  }
+
+  cites[nth].source < citations.size and citations[cites[nth].source].lines.get(wanted) == part.line
 }
 
-// A note prints the pages that it cites, unless it's a bare "Ibid." for the same pages as before.
-spec fn gives_its_pages(note: Note, footnotes: [Footnote], at: Int, bare_ibid: Line) -> Bool {
-  pages = footnotes[at].pages
-  if note.mention is :repeated and at > 0 and footnotes[at - 1].pages == pages {
-    note.line == bare_ibid
+// A part prints the pages that it cites, unless it's a bare "Ibid." for the same pages as before.
+spec fn gives_its_pages(
+  part: Part,
+  footnotes: [Footnote],
+  at: Int,
+  nth: Int,
+  bare_ibid: Line,
+) -> Bool {
+  pages = footnotes[at].cites[nth].pages
+  if part.mention is :repeated
+      and at > 0
+      and footnotes[at - 1].cites is [only]
+      and only.pages == pages {
+    part.line == bare_ibid
   } else {
-    note.line.prints(pages)
+    part.line.prints(pages)
   }
 }
 
 pub fn write(memo: Memo) -> Document {
+  // A note has a part for each of its footnote's citations, and is just those, in order.
   claim result.notes.size == memo.footnotes.size
+  claim every at, note in result.notes { note.parts.size == memo.footnotes[at].cites.size }
+  claim every note in result.notes { note.line == typeset.join(note.parts.map(part => part.line)) }
 
   // The first mention of a source is in full, and no other is.
   claim every at, note in result.notes {
-    (note.mention is :full) == is_first_mention(memo.footnotes, at)
+    every nth, part in note.parts {
+      (part.mention is :full) == is_first_mention(memo.footnotes, at, nth)
+    }
   }
 
   // "Ibid." is used just where it's true, unless the house style would leave that note blank.
   claim every at, note in result.notes {
-    (note.mention is :repeated)
-      == (ibid_is_true(memo.footnotes, at)
-        and not citation.write_repeated(memo.style, "").spans.is_empty())
+    every nth, part in note.parts {
+      (part.mention is :repeated)
+        == (ibid_is_true(memo.footnotes, at, nth)
+          and not citation.write_repeated(memo.style, "").spans.is_empty())
+    }
   }
 
   claim every at, note in result.notes {
-    has_its_citation(note, memo.footnotes[at], result.citations)
+    every nth, part in note.parts {
+      has_its_citation(part, memo.footnotes[at].cites, nth, result.citations)
+    }
   }
 
   claim every at, note in result.notes {
-    gives_its_pages(note, memo.footnotes, at, citation.write_repeated(memo.style, ""))
+    every nth, part in note.parts {
+      bare_ibid = citation.write_repeated(memo.style, "", is_followed: nth + 1 < note.parts.size)
+      gives_its_pages(part, memo.footnotes, at, nth, bare_ibid)
+    }
   }
 
   claim result.citations.size == memo.sources.size
   claim identical(result.citations, distinguish.write_all(memo))
   claim result.bibliography == list_cited(memo, result.citations)
 
-  // Apart from "Ibid.", two notes that have the same text cite the same source.
+  // Apart from "Ibid.", two citations that have the same text cite the same source.
   claim every at, note in result.notes {
     every other_at, other in result.notes {
-      if note.mention is not :repeated
-          and other.mention is not :repeated
-          and note.line.plain() == other.line.plain() {
-        memo.footnotes[at].source == memo.footnotes[other_at].source
-      }
+      are_unambiguous(note, memo.footnotes[at], other, memo.footnotes[other_at])
     }
   }
 
   citations = distinguish.write_all(memo)
   var notes = List<Note>()
-  for at, mention in choose_mentions(memo.footnotes, uses_ibid: citation.can_repeat(memo.style)) {
+  for at, mentions in choose_mentions(memo.footnotes, uses_ibid: citation.can_repeat(memo.style)) {
     invariant notes.size == at
 
-    footnote = memo.footnotes[at]
-    line = match mention {
-      :full => citations[footnote.source].lines[Use { form: :full, pages: footnote.pages }]
-      :short => citations[footnote.source].lines[Use { form: :short, pages: footnote.pages }]
-      :repeated => {
-        has_same_pages = memo.footnotes[at - 1].pages == footnote.pages
-        citation.write_repeated(memo.style, if has_same_pages { "" } else { footnote.pages })
-      }
-    }
-
-    notes.push(Note { mention, line })
+    parts =
+      List.filled_by(mentions.size, nth => write_part(memo, citations, at, nth, mentions[nth]))
+    notes.push(Note { line: typeset.join(parts.map(part => part.line)), parts })
   }
 
   Document { notes, bibliography: list_cited(memo, citations), citations }
 }
 
-fn choose_mentions(footnotes: [Footnote], uses_ibid: Bool) -> List<Mention> {
-  claim result.size == footnotes.size
-  claim every at, mention in result { (mention is :full) == is_first_mention(footnotes, at) }
-  claim every at, mention in result {
-    (mention is :repeated) == (uses_ibid and ibid_is_true(footnotes, at))
-  }
-
-  var mentions = List<Mention>(), seen = Set<Size>()
-  for at, footnote in footnotes {
-    invariant every earlier in 0..at { seen.has(footnotes[earlier].source) }
-    invariant every source in seen {
-      any earlier in 0..at { footnotes[earlier].source == source }
+spec fn are_unambiguous(
+  note: Note,
+  footnote: Footnote,
+  other: Note,
+  other_footnote: Footnote,
+) -> Bool {
+  every nth, part in note.parts {
+    every other_nth, other_part in other.parts {
+      if part.mention is not :repeated
+          and other_part.mention is not :repeated
+          and part.line.plain() == other_part.line.plain() {
+        footnote.cites[nth].source == other_footnote.cites[other_nth].source
+      }
     }
-
-    invariant mentions.size == at
-
-    if not seen.has(footnote.source) {
-      mentions.push(:full)
-    } else if uses_ibid and can_follow_as_ibid(footnotes[at - 1], footnote) {
-      mentions.push(:repeated)
-    } else {
-      mentions.push(:short)
-    }
-
-    seen.add(footnote.source)
   }
-
-  mentions
 }
 
-fn can_follow_as_ibid(previous: Footnote, footnote: Footnote) -> Bool {
-  widens_to_whole_source = footnote.pages.is_empty() and not previous.pages.is_empty()
-  previous.source == footnote.source and not widens_to_whole_source
+fn write_part(memo: Memo, citations: [Citations], at: Size, nth: Size, mention: Mention) -> Part {
+  cite = memo.footnotes[at].cites[nth]
+  is_followed = nth + 1 < memo.footnotes[at].cites.size
+  line = match mention {
+    :full => citations[cite.source].lines[Use { form: :full, pages: cite.pages, is_followed }]
+    :short => citations[cite.source].lines[Use { form: :short, pages: cite.pages, is_followed }]
+    :repeated => {
+      has_same_pages = memo.footnotes[at - 1].cites[0].pages == cite.pages
+      citation.write_repeated(memo.style, if has_same_pages { "" } else { cite.pages }, is_followed)
+    }
+  }
+
+  Part { mention, line }
+}
+
+// Returns a mention for each citation of each footnote.
+fn choose_mentions(footnotes: [Footnote], uses_ibid: Bool) -> List<List<Mention>> {
+  claim result.size == footnotes.size
+  claim every at, mentions in result { mentions.size == footnotes[at].cites.size }
+  claim every at, mentions in result {
+    every nth, mention in mentions {
+      (mention is :full) == is_first_mention(footnotes, at, nth)
+        and (mention is :repeated) == (uses_ibid and ibid_is_true(footnotes, at, nth))
+    }
+  }
+
+  var chosen = List<List<Mention>>(), seen = Set<Size>()
+  for at, footnote in footnotes {
+    var mentions = List<Mention>()
+    for nth, cite in footnote.cites {
+      if not seen.has(cite.source) {
+        mentions.push(:full)
+      } else if uses_ibid and nth == 0 and can_follow_as_ibid(footnotes[at - 1], cite) {
+        mentions.push(:repeated)
+      } else {
+        mentions.push(:short)
+      }
+
+      seen.add(cite.source)
+    }
+
+    chosen.push(mentions)
+  }
+
+  chosen
+}
+
+fn can_follow_as_ibid(previous: Footnote, cite: Cite) -> Bool {
+  [only] = previous.cites else return false
+  widens_to_whole_source = cite.pages.is_empty() and not only.pages.is_empty()
+  only.source == cite.source and not widens_to_whole_source
 }
 
 fn list_cited(memo: Memo, citations: [Citations]) -> List<Entry> {
   // Each cited source is listed once, and no other is.
-  claim every footnote in memo.footnotes { result.any(entry => entry.source == footnote.source) }
+  claim every footnote in memo.footnotes {
+    every cite in footnote.cites { result.any(entry => entry.source == cite.source) }
+  }
+
   claim every entry in result {
-    memo.footnotes.any(footnote => footnote.source == entry.source)
+    memo.footnotes.any(footnote => footnote.has_source(entry.source))
   }
 
   claim result.all_distinct(entry => entry.source)
@@ -160,7 +220,7 @@ fn list_cited(memo: Memo, citations: [Citations]) -> List<Entry> {
 
   claim every at in 1..result.size { result[at - 1].key <= result[at].key }
 
-  cited = Set.of(memo.footnotes.map(footnote => footnote.source))
+  cited = Set.of(memo.footnotes.flat_map(footnote => footnote.cites.map(cite => cite.source)))
   entries = cited.keys().map(source => {
     line = citations[source].lines[Use { form: :bibliography }]
     filed = citation.filing_key(memo.style, memo.sources[source], citations[source].distinction)

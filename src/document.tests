@@ -1,4 +1,4 @@
-import ./helpers { memo_of, sample_with }
+import ./helpers { memo_citing, memo_of, sample_with }
 import ./samples
 import ./source { Kind, Source }
 import ./style { Style }
@@ -36,6 +36,25 @@ test "the full citation goes to whichever mention is moved to the front" {
   expect note_texts(memo)[..2] == ["Budget Office, Outlook (2022), 9.", "Ibid., 4."]
   memo.remove_footnote(0)
   expect note_texts(memo)[0] == "Budget Office, Outlook (2022), 4."
+}
+
+test "Ibid. only opens a footnote, and only after one that has a single citation" {
+  (bill, report) = (Cite { source: 0 }, Cite { source: 1, pages: "4" })
+  memo = memo_citing(bill_and_report([]).sources, [
+    [report, report],
+    [report],
+    [bill, report],
+    [report],
+    [report, report, bill],
+  ])
+  expect note_texts(memo) == [
+    "Budget Office, Outlook (2022), 4; Budget Office, Outlook, 4.",
+    "Budget Office, Outlook, 4.",
+    "H.R. 1234, 118th Cong. (as introduced, 2023); Budget Office, Outlook, 4.",
+    "Budget Office, Outlook, 4.",
+    "Ibid.; Budget Office, Outlook, 4; H.R. 1234.",
+  ]
+  expect write(memo).bibliography.map(entry => entry.source) == [1, 0]
 }
 
 test "another version of a bill gets its own full citation and its own entry" {

@@ -1,5 +1,5 @@
 // Helpers that several modules' tests share.
-import ./memo { Footnote, Memo }
+import ./memo { Cite, Footnote, Memo }
 import ./samples
 import ./source { Field, Kind, Source }
 
@@ -15,8 +15,15 @@ pub fn memo_of(sources: [Source], footnotes: [(Size, Str)] = []) -> Memo {
   var made = Memo.new()
   for entered in sources { made.add_source(entered) }
   for at, (cited, pages) in footnotes {
-    made.insert_footnote(at, Footnote { source: cited, pages })
+    made.insert_footnote(at, Footnote { cites: [Cite { source: cited, pages }] })
   }
 
+  made
+}
+
+// Each footnote is a list of its citations.
+pub fn memo_citing(sources: [Source], footnotes: [List<Cite>]) -> Memo {
+  var made = memo_of(sources)
+  for at, cites in footnotes { made.insert_footnote(at, Footnote { cites }) }
   made
 }

@@ -2,16 +2,31 @@
 import ./source { Source, are_different, is_complete }
 import ./style { Style }
 
-// `source` is a position in the memo's sources. `pages` is empty if the whole source is cited.
-pub data Footnote { source: Size, pages: Text = "" }
+// One citation, as it was entered. `source` is a position in the memo's sources. `pages` is empty
+// if the whole source is cited.
+pub data Cite { source: Size, pages: Text = "" }
+
+pub data Footnote { cites: List<Cite> }
+
+pub fn Footnote.has_source(self, source: Size) -> Bool { @cites.any(cite => cite.source == source) }
+
+fn Footnote.is_valid(self, source_count: Size) -> Bool {
+  not @cites.is_empty() and @cites.all(cite => cite.source < source_count)
+}
+
+// Where a citation stands: the position of its footnote, and its own position in that.
+pub data Position { footnote: Size, cite: Size = 0 }
 
 pub type Memo {
   pub readonly sources: List<Source>,
   pub readonly footnotes: List<Footnote>,
   pub style: Style,
 }
-  // Every footnote cites a source that's in the memo.
-  claim every footnote in @footnotes { footnote.source < @sources.size }
+  // Every footnote has a citation, and every citation's source is in the memo.
+  claim every footnote in @footnotes { footnote.cites.size > 0 }
+  claim every footnote in @footnotes {
+    every cite in footnote.cites { cite.source < @sources.size }
+  }
 
   // Every source is complete, and no document is entered twice.
   claim every entered in @sources { is_complete(entered) }
@@ -72,51 +87,43 @@ pub fn Memo.replace_source(edit self, index: Size, take entered: Source) {
 pub data StillCited { footnote: Size }
 
 pub fn Memo.first_footnote_citing(self, index: Size) -> Size? {
-  @footnotes.find_where(footnote => footnote.source == index)
+  @footnotes.find_where(footnote => footnote.has_source(index))
 }
 
 pub fn Memo.remove_source(edit self, index: Size) {
   require index < @sources.size
 
-  claim fails == (old @footnotes).any(footnote => footnote.source == index)
+  claim fails == (old @footnotes).any(footnote => footnote.has_source(index))
   claim @sources == if succeeds { (old @sources).without(index) } else { old @sources }
 
-  // Each footnote still cites the same pages of the same document.
+  // Each citation is still of the same document, and is otherwise unchanged.
   claim @footnotes.size == old @footnotes.size
   claim every at, footnote in @footnotes {
-    @sources[footnote.source] == (old @sources)[(old @footnotes)[at].source]
-      and footnote.pages == (old @footnotes)[at].pages
+    before = (old @footnotes)[at].cites
+    footnote.cites.size == before.size and every nth, cite in footnote.cites {
+      @sources[cite.source] == (old @sources)[before[nth].source]
+        and cite == Cite { ..before[nth], source: cite.source }
+    }
   }
 
   if @first_footnote_citing(index) is some(footnote) { fail StillCited { footnote } }
-  @footnotes = @footnotes.map(footnote => {
-    if footnote.source > index {
-      Footnote { ..footnote, source: footnote.source - 1 }
-    } else {
-      footnote
-    }
+  @footnotes = @footnotes.map(footnote => Footnote {
+    cites: footnote.cites.map(cite => {
+      if cite.source > index { Cite { ..cite, source: cite.source - 1 } } else { cite }
+    }),
   })
 
   @sources.remove(index)
 }
 
 pub fn Memo.insert_footnote(edit self, at: Size, take footnote: Footnote) {
-  require at <= @footnotes.size, footnote.source < @sources.size
+  require at <= @footnotes.size, footnote.is_valid(@sources.size)
 
-  // The other footnotes keep their sources, their pages and their order.
+  // The other footnotes keep their citations and their order.
   claim @footnotes == (old @footnotes)[..at] + [footnote] + (old @footnotes)[at..]
   claim @sources == old @sources
 
   @footnotes.insert(at, footnote)
-}
-
-pub fn Memo.replace_footnote(edit self, at: Size, take footnote: Footnote) {
-  require at < @footnotes.size, footnote.source < @sources.size
-
-  // Editing a footnote changes that one alone.
-  claim @footnotes == (old @footnotes).with_item_at(at, footnote) and @sources == old @sources
-
-  @footnotes[at] = footnote
 }
 
 pub fn Memo.remove_footnote(edit self, at: Size) {
@@ -136,4 +143,26 @@ pub fn Memo.move_footnote(edit self, from: Size, to: Size) {
 
   moved = @footnotes.remove(from)
   @footnotes.insert(to, moved)
+}
+
+fn Memo.has_cite(self, at: Position) -> Bool {
+  at.footnote < @footnotes.size and at.cite < @footnotes[at.footnote].cites.size
+}
+
+// The sources and every other footnote are as they were.
+spec fn differs_only_in(footnote: Int, before: Memo, after: Memo) -> Bool {
+  after.sources == before.sources
+    and after.footnotes.size == before.footnotes.size
+    and every at, other in after.footnotes { at == footnote or other == before.footnotes[at] }
+}
+
+pub fn Memo.replace_cite(edit self, at: Position, take cite: Cite) {
+  require @has_cite(at), cite.source < @sources.size
+
+  // Editing a citation changes that one alone.
+  claim @footnotes[at.footnote].cites
+    == (old @footnotes)[at.footnote].cites.with_item_at(at.cite, cite)
+  claim differs_only_in(at.footnote, old self, self)
+
+  @footnotes[at.footnote].cites[at.cite] = cite
 }

@@ -48,8 +48,8 @@ test "editing a source leaves the others alone" {
 test "editing or inserting a footnote leaves the others alone" {
   sources = [samples.minimal(:bill), samples.minimal(:report)]
   var memo = memo_of(sources, [(0, "a"), (0, "b"), (0, "c")])
-  memo.replace_footnote(1, Footnote { source: 1, pages: "x" })
-  memo.insert_footnote(2, Footnote { source: 1, pages: "y" })
+  memo.replace_cite(Position { footnote: 1 }, Cite { source: 1, pages: "x" })
+  memo.insert_footnote(2, Footnote { cites: [Cite { source: 1, pages: "y" }] })
   expect memo == memo_of(sources, [(0, "a"), (1, "x"), (1, "y"), (0, "c")])
 }
 
@@ -57,13 +57,13 @@ test "only an uncited source can be removed, and the footnotes keep theirs" {
   var memo = memo_of([samples.minimal(:bill), samples.minimal(:report)], [(1, "4")])
   expect memo.remove_source(1) fails StillCited { footnote: 0 }
   memo.remove_source(0)
-  expect memo.sources[memo.footnotes[0].source].kind == :report
+  expect memo.sources[memo.footnotes[0].cites[0].source].kind == :report
 }
 
 test "a footnote can be moved either way" {
   var memo = memo_of([samples.minimal(:bill)], [(0, "a"), (0, "b"), (0, "c")])
   memo.move_footnote(0, 2)
-  expect memo.footnotes.map(footnote => footnote.pages) == ["b", "c", "a"]
+  expect memo.footnotes.map(footnote => footnote.cites[0].pages) == ["b", "c", "a"]
   memo.move_footnote(1, 0)
-  expect memo.footnotes.map(footnote => footnote.pages) == ["c", "b", "a"]
+  expect memo.footnotes.map(footnote => footnote.cites[0].pages) == ["c", "b", "a"]
 }

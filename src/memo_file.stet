@@ -1,7 +1,7 @@
 // The file that a memo is kept in.
 import file_changes { Snapshot }
 import json { Json }
-import ./memo { Footnote, Memo }
+import ./memo { Cite, Footnote, Memo }
 import ./source { Field, Kind, Source, tidy }
 import ./style { slots }
 
@@ -15,10 +15,23 @@ data SavedMemo {
 
 data SavedSource { kind: Kind, fields: Map<Text, Text> }
 
+data SavedFootnote { citations: List<SavedCite> }
+
 // `source` counts from 1, as on the screen.
-data SavedFootnote { source: Int, pages: Text }
+data SavedCite { source: Int, pages: Text }
+
+// A footnote as it was saved when it could hold only one citation.
+data SavedFootnoteV1 { source: Int, pages: Text }
 
 SavedMemo is Json { is_saved = true }
+SavedFootnoteV1 is Json
+
+SavedFootnote is Json {
+  version = 2
+  fn upgrade(take old: SavedFootnoteV1) -> SavedFootnote {
+    SavedFootnote { citations: [SavedCite { source: old.source, pages: old.pages }] }
+  }
+}
 
 pub fn encode(memo: Memo) -> Text {
   sources = memo.sources.map(entered => {
@@ -30,8 +43,7 @@ pub fn encode(memo: Memo) -> Text {
   })
 
   footnotes = memo.footnotes.map(footnote => SavedFootnote {
-    source: footnote.source + 1,
-    pages: footnote.pages,
+    citations: footnote.cites.map(cite => SavedCite { source: cite.source + 1, pages: cite.pages }),
   })
 
   patterns = Map.of(slots, slot => (slot.key(), "{memo.style.text_of(slot)}"))
@@ -57,14 +69,14 @@ fn decode(bytes: [u8]) -> Memo {
   }
 
   for at, footnote in saved.footnotes {
-    if not 1 <= footnote.source <= loaded.sources.size {
+    if footnote.citations.is_empty() { fail Damaged { reason: "footnote {at + 1} cites nothing" } }
+    if not footnote.citations.all(cite => 1 <= cite.source <= loaded.sources.size) {
       fail Damaged { reason: "footnote {at + 1} cites a source that isn't there" }
     }
 
-    loaded.insert_footnote(at, Footnote {
-      source: footnote.source - 1,
-      pages: tidy(footnote.pages),
-    })
+    cites =
+      footnote.citations.map(cite => Cite { source: cite.source - 1, pages: tidy(cite.pages) })
+    loaded.insert_footnote(at, Footnote { cites })
   }
 
   for key, text in saved.style {

@@ -1,6 +1,7 @@
 import io
 import sim
 import system { FakeDisk }
+import ./document
 import ./helpers { memo_of, sample_with }
 import ./samples
 
@@ -8,8 +9,31 @@ test "a memo reads back as it was saved" (title: Text, pages: Text) {
   titled = sample_with(:bill, [(:title, title)])
   var memo =
     memo_of(Kind.all.map(kind => samples.complete(kind)) + [titled], [(4, tidy(pages)), (0, "")])
+  memo.insert_footnote(1, Footnote { cites: [Cite { source: 2, pages: "4" }, Cite { source: 1 }] })
   memo.style.set(:repeated, `*Id.* at {pages}.`)
   expect decode(encode(memo)) == memo
+}
+
+const saved_by_first_release = `
+  {
+    "sources": [{"kind": "report", "fields": {"body": "CBO", "title": "Outlook", "year": "2023"}}],
+    "footnotes": [
+      {"source": 1, "pages": "4"}, {"source": 1, "pages": "5"}, {"source": 1, "pages": ""}
+    ],
+    "style": {"repeated": "*Id.* at {pages}."}
+  }
+  `
+
+test "a memo that was saved when a footnote held one citation prints as it did" {
+  memo = decode(saved_by_first_release)
+  expect document.write(memo).notes.map(note => note.line.plain())
+    == ["CBO, Outlook (2023), 4.", "Id. at 5.", "CBO, Outlook."]
+  expect decode(encode(memo)) == memo
+}
+
+test "a file with an empty footnote is refused" {
+  saved = `{"sources": [], "footnotes": [{"stet_version": 2, "citations": []}], "style": {}}`
+  expect decode(saved) fails Damaged { reason: "footnote 1 cites nothing" }
 }
 
 fn damage(from: Str, to: Str) -> Text {
@@ -37,7 +61,7 @@ test "a file that has one document twice is refused" {
 
 test "pages from a file are tidied like those that are typed" {
   saved = encode(memo_of([samples.minimal(:bill)], [(0, "4")]))
-  expect decode(saved.replace(`"4"`, `" 4, "`)).footnotes[0].pages == "4"
+  expect decode(saved.replace(`"4"`, `" 4, "`)).footnotes[0].cites[0].pages == "4"
 }
 
 test "a crash or a power cut during a save leaves the old memo or the new one"

@@ -3,7 +3,7 @@ import text_search
 import extra/term_ui as ui
 import /src/distinguish { Use }
 import /src/document { Note }
-import /src/memo { Footnote, Memo }
+import /src/memo { Cite, Footnote, Memo, Position }
 import /src/source { tidy }
 import /src/workspace { Workspace }
 import ./widgets { Outcome, out_of_sight, smallest_panel }
@@ -16,15 +16,15 @@ pub type FootnoteForm {
   matches: List<Size>,
   selected: Size,
   pages: Text,
-  // The note is kept with the footnote that it's for, since it takes the whole memo to write it.
-  preview: (Footnote, Note)? = none,
+  // The note is kept with the citation that it's for, since it takes the whole memo to write it.
+  preview: (Cite, Note)? = none,
 }
 
 pub fn FootnoteForm.new(
   work: Workspace,
   position: Size,
   is_new: Bool,
-  start: Footnote,
+  start: Cite,
 ) -> FootnoteForm {
   FootnoteForm {
     position,
@@ -48,15 +48,15 @@ fn search(work: Workspace, query: Str) -> List<Size> {
   found
 }
 
-fn FootnoteForm.draft(self) -> Footnote? {
-  Footnote { source: try @matches.get(@selected), pages: tidy(@pages) }
+fn FootnoteForm.draft(self) -> Cite? {
+  Cite { source: try @matches.get(@selected), pages: tidy(@pages) }
 }
 
-fn FootnoteForm.enter(self, edit memo: Memo, footnote: Footnote) {
+fn FootnoteForm.enter(self, edit memo: Memo, cite: Cite) {
   if @is_new {
-    memo.insert_footnote(@position, footnote)
+    memo.insert_footnote(@position, Footnote { cites: [cite] })
   } else {
-    memo.replace_footnote(@position, footnote)
+    memo.replace_cite(Position { footnote: @position }, cite)
   }
 }
 
@@ -76,8 +76,8 @@ pub fn FootnoteForm.show(edit self, edit work: Workspace) -> Outcome {
   })
 
   if (ui.is_pressed(:char('s'), mods: :ctrl, help: "save") or wants_to_save)
-      and @draft() is some(footnote) {
-    work.change((edit memo) => @enter(edit memo, footnote))
+      and @draft() is some(cite) {
+    work.change((edit memo) => @enter(edit memo, cite))
     return :saved(@position)
   }
 
@@ -122,10 +122,10 @@ fn FootnoteForm.show_pages(edit self, height: ui.Length) -> Bool {
 fn FootnoteForm.show_preview(edit self, memo: Memo, max_rows: Size) {
   draft = @draft()
   if draft != @preview.map(((shown, _)) => shown) {
-    @preview = draft.map(footnote => {
+    @preview = draft.map(cite => {
       var trial = copy memo
-      @enter(edit trial, footnote)
-      (footnote, document.write(trial).notes[@position])
+      @enter(edit trial, cite)
+      (cite, document.write(trial).notes[@position])
     })
   }
 
@@ -133,6 +133,6 @@ fn FootnoteForm.show_preview(edit self, memo: Memo, max_rows: Size) {
     // This props the panel open, so that the form doesn't jump as most notes are typed.
     ui.column(width: :fixed(0), height: :fixed(4), () => {})
     (_, note) = @preview else return ui.label("No source matches.", style: widgets.warning)
-    widgets.captioned(note.mention.name, 8, note.line)
+    widgets.captioned(note.parts[0].mention.name, 8, note.line)
   }))
 }

@@ -1,6 +1,6 @@
 // The footnotes in order, each shown as the note that it becomes.
 import extra/term_ui as ui
-import /src/memo { Footnote }
+import /src/memo { Cite }
 import /src/workspace { Workspace }
 import ./footnote_form { FootnoteForm }
 import ./widgets { Outcome }
@@ -50,7 +50,7 @@ fn Screen.show_list(edit self, work: Workspace) {
     digits = "{notes.size}".size
     @selected = ui.list("footnotes", notes.size, @selected, row => {
       widgets.captioned(
-        "{"{row + 1}".pad_start(digits)} {notes[row].mention.name}",
+        "{"{row + 1}".pad_start(digits)} {notes[row].parts[0].mention.name}",
         digits + 9,
         notes[row].line,
       )
@@ -66,7 +66,7 @@ fn Screen.handle_keys(edit self, edit work: Workspace) {
   chosen = work.memo.footnotes.get(@selected) else return
   if ui.is_pressed(:char('i'), help: "insert") { @add_at(work, @selected) }
   if ui.is_pressed(:enter, help: "edit") {
-    @mode = :editing(FootnoteForm(work, @selected, is_new: false, chosen))
+    @mode = :editing(FootnoteForm(work, @selected, is_new: false, chosen.cites[0]))
   }
 
   if ui.is_pressed(:char('K'), help: "up") and @selected > 0 { @move_to(edit work, @selected - 1) }
@@ -80,8 +80,8 @@ fn Screen.handle_keys(edit self, edit work: Workspace) {
 
 // A new footnote starts with the source of the one before it, which is often cited again.
 fn Screen.add_at(edit self, work: Workspace, position: Size) {
-  source = if position > 0 { work.memo.footnotes[position - 1].source } else { 0 }
-  @mode = :editing(FootnoteForm(work, position, is_new: true, Footnote { source }))
+  source = if position > 0 { work.memo.footnotes[position - 1].cites[0].source } else { 0 }
+  @mode = :editing(FootnoteForm(work, position, is_new: true, Cite { source }))
 }
 
 fn Screen.move_to(edit self, edit work: Workspace, position: Size) {
