@@ -3,6 +3,7 @@ import ./alphabet
 import ./layout { Values, has_clean_values, is_clean_pattern }
 import ./pattern { Group, Item, Pattern, Placeholder, is_in_items, is_unquoted_in_items }
 import ./proofreading { is_clean }
+import ./signal { Signal }
 import ./source { Field, Source, no_date }
 import ./style { Form, Style }
 import ./typeset { Line }
@@ -120,6 +121,12 @@ pub fn write_repeated(style: Style, pages: Str, is_followed: Bool = false) -> Li
   claim if is_clean_pattern(chosen) and (pages == "" or is_clean(pages)) { result.is_clean() }
 
   typeset.render(style.pattern_of(:repeated, is_followed), Map.of_pairs([(:pages, pages)]))
+}
+
+pub fn write_signal(style: Style, signal: Signal, opens_footnote: Bool) -> Line {
+  var pattern = copy style.pattern_of(:signal(signal))
+  if opens_footnote { pattern.set_first_letter(:capital) }
+  typeset.render(pattern, Map())
 }
 
 fn values_of(source: Source, distinction: Distinction) -> Values {

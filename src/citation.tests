@@ -217,3 +217,25 @@ test "it keeps any other period, and a question mark" {
 test "it loses a final stop that the semicolon would double" {
   expect followed(`{title}, {pages}` + each(";", ",", " :", ".,"), "Water", "4") == "Water, 4"
 }
+
+// The signal where it opens a footnote, and then elsewhere, with its italics between slashes.
+fn worded(wording: Str) -> List<Text> {
+  var house = Style.standard()
+  house.set(:signal(:cf), wording)
+  [true, false].map(opens_footnote => {
+    spans = write_signal(house, :cf, opens_footnote).spans
+    spans.map(span => if span.is_italic { "/{span.text}/" } else { span.text }).join("")
+  })
+}
+
+test "a signal's stars make italics, and its first letter is a capital where it opens a footnote" {
+  expect worded("*see*, *e.g.*,") == ["/See/, /e.g./,", "/see/, /e.g./,"]
+  expect worded("[*également*]") == ["[/Également/]", "[/également/]"]
+  expect worded(" * see\nalso * ") == ["/See also/", "/see also/"]
+  expect worded("*cf.* *") == ["/Cf./ *", "/cf./ *"]
+}
+
+test "all else in a signal prints as it's typed" {
+  typed = each(`See {pages}`, `<Cf.> "also" (`, "But, SEE:", "1st", "→", "*")
+  expect worded(typed) == [typed, typed]
+}

@@ -4,6 +4,7 @@ import system { FakeDisk }
 import ./document
 import ./helpers { memo_of, sample_with }
 import ./samples
+import ./signal { Signal }
 
 test "a memo reads back as it was saved" (title: Text, pages: Text) {
   titled = sample_with(:bill, [(:title, title)])
@@ -11,6 +12,7 @@ test "a memo reads back as it was saved" (title: Text, pages: Text) {
     memo_of(Kind.all.map(kind => samples.complete(kind)) + [titled], [(4, tidy(pages)), (0, "")])
   memo.insert_footnote(1, Footnote { cites: [Cite { source: 2, pages: "4" }, Cite { source: 1 }] })
   memo.style.set(:repeated, `*Id.* at {pages}.`)
+  memo.style.set(:signal(:see_eg), "*see*, *e.g.*,")
   expect decode(encode(memo)) == memo
 }
 
@@ -28,6 +30,8 @@ test "a memo that was saved when a footnote held one citation prints as it did" 
   memo = decode(saved_by_first_release)
   expect document.write(memo).notes.map(note => note.line.plain())
     == ["CBO, Outlook (2023), 4.", "Id. at 5.", "CBO, Outlook."]
+  expect Signal.all.map(signal => memo.style.text_of(:signal(signal)))
+    == ["see", "see also", "see, e.g.,", "cf.", "but see"]
   expect decode(encode(memo)) == memo
 }
 

@@ -1,5 +1,7 @@
-// The house style: a pattern for each way of citing each type of source.
+// The house style: a pattern for each way of citing each type of source, and a wording for each
+// signal.
 import ./pattern { Pattern, Placeholder, is_in_items }
+import ./signal { Signal }
 import ./source { Kind }
 
 // The ways of writing a source out. A repeated citation isn't one, since it doesn't name its
@@ -10,16 +12,20 @@ pub table Form | label: Str {
   bibliography | "Bibliography"
 }
 
-pub type Slot = named(Kind, Form) | repeated
+pub type Slot = named(Kind, Form) | repeated | signal(Signal)
 
-pub const slots: List<Slot> =
-  Kind.all.flat_map(kind => Form.all.map(form => Slot.named(kind, form))) + [:repeated]
+pub const slots: List<Slot> = Kind.all.flat_map(
+  kind => Form.all.map(form => Slot.named(kind, form))
+)
+  + [:repeated]
+  + Signal.all.map(which => Slot.signal(which))
 
 // The slot's name in a memo's file.
 pub fn Slot.key(self) -> Text {
   match self {
     :named(kind, form) => "{kind.name}.{form.name}"
     :repeated => "repeated"
+    :signal(which) => "signal.{which.name}"
   }
 }
 
@@ -27,6 +33,7 @@ pub fn Slot.label(self) -> Text {
   match self {
     :named(kind, form) => "{kind.label}, {form.name}"
     :repeated => "Any source, repeated"
+    :signal(which) => "Signal “{which.standard_wording}”"
   }
 }
 
@@ -44,9 +51,10 @@ pub table standard_text(slot: Slot) -> Str {
   :named(:article, :short)        => `{surnames}, "{short_title}," {pages}.`
   :named(:article, :bibliography) => `{authors_inverted}. "{title}." *{journal}* {volume}, no. {issue} ({date}, {year}): {page_range}. {url}.`
   :repeated                       => `Ibid., {pages}.`
+  :signal(which)                  => which.standard_wording
 }
 
-fn Slot.is_for_notes(self) -> Bool { self is not :named(_, :bibliography) }
+fn Slot.is_for_notes(self) -> Bool { self is :named(_, :full | :short) | :repeated }
 
 pub fn Slot.placeholders(self) -> List<Placeholder> {
   var allowed = List<Placeholder>()
@@ -65,7 +73,7 @@ pub data BadPattern { message: Text }
 
 // A note's pattern shows the pages, unless it's the blank one of a house that doesn't use "Ibid.".
 pub spec fn keeps_pages(slot: Slot, parsed: Pattern) -> Bool {
-  slot is :named(_, :bibliography)
+  slot is :named(_, :bibliography) | :signal(_)
     or is_in_items(parsed.items, :pages)
     or (slot is :repeated and parsed.items.is_empty())
 }
@@ -83,6 +91,15 @@ fn Rule.new(slot: Slot, text: Str) -> Rule {
 
 fn read_pattern(slot: Slot, text: Str, is_followed: Bool) -> Pattern {
   claim if succeeds { keeps_pages(slot, result) }
+
+  if slot is :signal(_) {
+    wording = signal.parse(text)
+    if wording.items.is_empty() {
+      fail BadPattern { message: "A signal's wording can't be blank." }
+    }
+
+    return wording
+  }
 
   // A house that doesn't use "Ibid." leaves that pattern blank.
   if slot is :repeated and text.is_blank() { return Pattern { items: [], ending: "" } }

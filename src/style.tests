@@ -25,6 +25,12 @@ test "a note's pattern has to name its source and give its pages" {
 }
 
 test "the standard patterns are ones that the proof about stray punctuation covers" {
-  parsed = Style.standard().pattern_of(each(slots))
+  parsed = Style.standard()
+    .pattern_of(each(slots.filter(slot => slot is not :signal(_))), is_followed: each(false, true))
   claim layout.is_clean_pattern(parsed)
+}
+
+test "a wording that would print nothing is refused" {
+  expect refusal(:signal(each(Signal.all)), each("", " ", "**", "* *", "\u{a0}\u{200b}\n"))
+    .contains("blank")
 }

@@ -1,6 +1,6 @@
 import ./helpers { memo_of }
 import ./samples
-import ./screens/driver { Driver, save }
+import ./screens/driver { Driver, down, save }
 import ./source { Kind }
 
 fn busy_user() -> Driver {
@@ -48,7 +48,8 @@ test "a memo can be emptied from its end" {
 }
 
 test "what's being typed is shown in every form, down to a terminal that holds just one input" {
-  opening = each("ab", "ah", "ar", "aa", "c", "2a", "2m", "3\r", "3\x1b[F\x1b[A\r")
+  opening =
+    each("ab", "ah", "ar", "aa", "c", "2a", "2m", "3\r", "3{down.repeat(11)}\r", "3\x1b[F\r")
   size = (each(40, 80), each(4..=16))
   var user = busy_user()
   user.session.resize(size)

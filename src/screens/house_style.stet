@@ -1,4 +1,4 @@
-// The house style's patterns, and an editor that shows what one does as it's typed.
+// The house style's patterns and wordings, and an editor that shows what one does as it's typed.
 import extra/term_ui as ui
 import /src/citation
 import /src/samples
@@ -56,6 +56,18 @@ fn show_samples(house: Style, slot: Slot) {
       widgets.captioned("Other pages", 13, citation.write_repeated(house, "114"))
     }
     :repeated => ui.text(without_ibid)
+    :signal(signal) => {
+      widgets.captioned(
+        "Opens a note",
+        13,
+        citation.write_signal(house, signal, opens_footnote: true),
+      )
+      widgets.captioned(
+        "Elsewhere",
+        13,
+        citation.write_signal(house, signal, opens_footnote: false),
+      )
+    }
   }
 }
 
@@ -82,11 +94,7 @@ fn show_editor(edit typed: Text, slot: Slot, edit work: Workspace) -> Bool {
     }
   })
 
-  ui.panel("Fields", padding: (1, 0), () => {
-    ui.text(slot.placeholders().map(placeholder => "\{{placeholder.word()}}").join(" "))
-    ui.text(syntax_help, style: widgets.muted)
-  })
-
+  show_help(slot)
   if mistake is none and (ui.is_pressed(:char('s'), mods: :ctrl, help: "save") or is_entered) {
     work.change((edit memo) => memo.style = trial)
     return true
@@ -95,10 +103,23 @@ fn show_editor(edit typed: Text, slot: Slot, edit work: Workspace) -> Bool {
   ui.is_pressed(:escape, help: "cancel")
 }
 
+fn show_help(slot: Slot) {
+  if slot is :signal(_) {
+    return ui.panel("Wording", padding: (1, 0), () => {
+      ui.text("Use *italics*. All else prints as it's typed.", style: widgets.muted)
+    })
+  }
+
+  ui.panel("Fields", padding: (1, 0), () => {
+    ui.text(slot.placeholders().map(placeholder => "\{{placeholder.word()}}").join(" "))
+    ui.text(syntax_help, style: widgets.muted)
+  })
+}
+
 fn Screen.confirm_reset(edit self, edit work: Workspace) {
   slot = slots[@selected]
-  is_confirmed =
-    widgets.confirm("Go back to the standard pattern?", standard_text(slot)) else return
+  noun = if slot is :signal(_) { "wording" } else { "pattern" }
+  is_confirmed = widgets.confirm("Go back to the standard {noun}?", standard_text(slot)) else return
   @mode = :browsing
   if is_confirmed { work.change((edit memo) => memo.style.reset(slot)) }
 }

@@ -32,7 +32,7 @@ test "a pattern can be reset" {
 
 test "the preview says when a pattern turns Ibid. off" {
   var user = Driver()
-  expect user.screen_after("3\x1b[F").contains("Ibid., 114.")
+  expect user.screen_after("3{down.repeat(12)}").contains("Ibid., 114.")
   expect user.screen_after("\r{clear_line}").contains("the short citation is used")
   expect user.screen_after(`*Id.* at {pages}.`).contains("Id. at 114.")
 }
@@ -47,4 +47,17 @@ test "editing or resetting a pattern leaves the others alone" {
   user.press("ry")
   expected.set(:named(:bill, :short), standard_text(:named(:bill, :short)))
   expect user.app.work.memo.style == expected
+}
+
+test "a signal's wording can be edited and reset, but not left blank" {
+  var user = Driver()
+  expect user.screen_after("3{down.repeat(13)}\r{clear_line}\r{save}").contains("can't be blank")
+  expect user.app.work.memo.style == Style.standard()
+
+  screen = user.screen_after("*vide*\r")
+  expect screen.contains("Opens a note  Vide") and screen.contains("Elsewhere     vide")
+  expect user.screen_after("r").contains("Go back to the standard wording?")
+  expect user.app.work.memo.style.text_of(:signal(:see)) == "*vide*"
+  user.press("y")
+  expect user.app.work.memo.style == Style.standard()
 }
