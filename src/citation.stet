@@ -115,12 +115,30 @@ pub fn can_repeat(style: Style) -> Bool {
   not write_repeated(style, "").spans.is_empty()
 }
 
-pub fn write_repeated(style: Style, pages: Str, is_followed: Bool = false) -> Line {
-  spec chosen = style.pattern_of(:repeated, is_followed)
-  claim if chosen.items.is_empty() { result.spans.is_empty() } else { result.prints(pages) }
-  claim if is_clean_pattern(chosen) and (pages == "" or is_clean(pages)) { result.is_clean() }
+pub fn write_repeated(
+  style: Style,
+  pages: Str,
+  is_followed: Bool = false,
+  has_signal: Bool = false,
+) -> Line {
+  claim if style.pattern_of(:repeated, is_followed).items.is_empty() {
+    result.spans.is_empty()
+  } else {
+    result.prints(pages)
+  }
 
-  typeset.render(style.pattern_of(:repeated, is_followed), Map.of_pairs([(:pages, pages)]))
+  claim if is_clean_pattern(repeated_pattern(style, is_followed, has_signal))
+      and (pages == "" or is_clean(pages)) {
+    result.is_clean()
+  }
+
+  typeset.render(repeated_pattern(style, is_followed, has_signal), Map.of_pairs([(:pages, pages)]))
+}
+
+fn repeated_pattern(style: Style, is_followed: Bool, has_signal: Bool) -> Pattern {
+  var pattern = copy style.pattern_of(:repeated, is_followed)
+  if has_signal { pattern.set_first_letter(:lower) }
+  pattern
 }
 
 pub fn write_signal(style: Style, signal: Signal, opens_footnote: Bool) -> Line {

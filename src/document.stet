@@ -8,11 +8,18 @@ import ./typeset { Line }
 
 pub type Mention = full | short | repeated
 
-// One citation in a note.
-pub data Part { mention: Mention, line: Line }
+// One citation in a note. `line` is what follows its signal.
+pub data Part { mention: Mention, signal: Line?, line: Line }
 
-// `line` is the whole note, which is its parts joined.
-pub data Note { parts: List<Part>, line: Line }
+pub fn Part.with_signal(self) -> Line {
+  if @signal is some(signal) { typeset.join([signal, @line], " ") } else { @line }
+}
+
+pub type Note { pub readonly parts: List<Part>, pub readonly line: Line }
+
+fn Note.new(take parts: List<Part>) -> Note {
+  Note { line: typeset.join(parts.map(part => part.with_signal()), "; "), parts }
+}
 
 // The second part of `key` orders entries that differ only in a title's article.
 pub data Entry { source: Size, line: Line, key: (Text, Text) }
@@ -70,7 +77,9 @@ pub fn write(memo: Memo) -> Document {
   // A note has a part for each of its footnote's citations, and is just those, in order.
   claim result.notes.size == memo.footnotes.size
   claim every at, note in result.notes { note.parts.size == memo.footnotes[at].cites.size }
-  claim every note in result.notes { note.line == typeset.join(note.parts.map(part => part.line)) }
+  claim every note in result.notes {
+    note.line == typeset.join(note.parts.map(part => part.with_signal()), "; ")
+  }
 
   // The first mention of a source is in full, and no other is.
   claim every at, note in result.notes {
@@ -96,8 +105,24 @@ pub fn write(memo: Memo) -> Document {
 
   claim every at, note in result.notes {
     every nth, part in note.parts {
-      bare_ibid = citation.write_repeated(memo.style, "", is_followed: nth + 1 < note.parts.size)
+      bare_ibid = citation.write_repeated(
+        memo.style,
+        "",
+        is_followed: nth + 1 < note.parts.size,
+        has_signal: part.signal is not none,
+      )
       gives_its_pages(part, memo.footnotes, at, nth, bare_ibid)
+    }
+  }
+
+  // Each citation has its own signal, or none.
+  claim every at, note in result.notes {
+    every nth, part in note.parts {
+      if memo.footnotes[at].cites[nth].signal is some(signal) {
+        part.signal == citation.write_signal(memo.style, signal, opens_footnote: nth == 0)
+      } else {
+        part.signal is none
+      }
     }
   }
 
@@ -119,7 +144,7 @@ pub fn write(memo: Memo) -> Document {
 
     parts =
       List.filled_by(mentions.size, nth => write_part(memo, citations, at, nth, mentions[nth]))
-    notes.push(Note { line: typeset.join(parts.map(part => part.line)), parts })
+    notes.push(Note(parts))
   }
 
   Document { notes, bibliography: list_cited(memo, citations), citations }
@@ -150,11 +175,14 @@ fn write_part(memo: Memo, citations: [Citations], at: Size, nth: Size, mention: 
     :short => citations[cite.source].lines[Use { form: :short, pages: cite.pages, is_followed }]
     :repeated => {
       has_same_pages = memo.footnotes[at - 1].cites[0].pages == cite.pages
-      citation.write_repeated(memo.style, if has_same_pages { "" } else { cite.pages }, is_followed)
+      pages = if has_same_pages { "" } else { cite.pages[..] }
+      citation.write_repeated(memo.style, pages, is_followed, has_signal: cite.signal is not none)
     }
   }
 
-  Part { mention, line }
+  signal =
+    cite.signal.map(which => citation.write_signal(memo.style, which, opens_footnote: nth == 0))
+  Part { mention, signal, line }
 }
 
 // Returns a mention for each citation of each footnote.

@@ -1,5 +1,8 @@
-import ./helpers { memo_citing, memo_of, sample_with }
+import ./helpers { memo_citing, memo_of, sample_with, string_cite_notes, string_cites }
+import ./memo { Position }
 import ./samples
+import ./proofreading
+import ./signal { Signal }
 import ./source { Kind, Source }
 import ./style { Style }
 
@@ -57,6 +60,35 @@ test "Ibid. only opens a footnote, and only after one that has a single citation
   expect write(memo).bibliography.map(entry => entry.source) == [1, 0]
 }
 
+test "citations are joined by semicolons, each behind its own signal" {
+  expect note_texts(string_cites()) == string_cite_notes
+}
+
+test "a semicolon goes outside the quotes, and after a question mark" {
+  var memo = string_cites()
+  for (index, title) in [(helpers.smith, `Defining "Waters"`), (helpers.gao, "Who Pays?")] {
+    var retitled = copy memo.sources[index]
+    retitled.set(:title, title)
+    memo.replace_source(index, retitled)
+  }
+
+  expect note_texts(memo)[4]
+    == "See, e.g., Smith, “Defining ‘Waters’”; GAO, Who Pays?; CBO, Outlook, 4ff."
+}
+
+test "after a signal the house's word for Ibid. is lower case, and the pages never are" {
+  (repeated, expected) = each(
+    (`Ibid., {pages}.`, "Cf. ibid., Annex B."),
+    (`[*Übd.* Cit.] {pages}`, "Cf. [übd. Cit.] Annex B"),
+    (`{pages}, Idem.`, "Cf. Annex B, idem."),
+    (`†, § {pages}, Ibid.`, "Cf. § Annex B, ibid."),
+  )
+  var memo = bill_and_report([(1, "4"), (1, "")])
+  memo.replace_cite(Position { footnote: 1 }, Cite { source: 1, pages: "Annex B", signal: :cf })
+  memo.style.set(:repeated, repeated)
+  expect note_texts(memo)[1] == expected
+}
+
 test "another version of a bill gets its own full citation and its own entry" {
   bills = [samples.minimal(:bill), sample_with(:bill, [(:version, "enrolled")])]
   memo = memo_of(bills, [(0, ""), (1, ""), (0, "")])
@@ -98,6 +130,59 @@ test "a reader can work out each note's version and section from the text alone"
     expect bill == choices[at].0 and section == choices[at].1
     expect text.contains("118th Cong.") == not met.has(bill)
     met.add(bill)
+  }
+}
+
+data DrawnCite { bill: Choice, section: Choice, signal: Signal?, joins_footnote: Bool }
+type DrawnCites = List<DrawnCite> where it.size <= 12
+
+test "so can a reader of footnotes that have several citations, and signals" (drawn: DrawnCites) {
+  var footnotes = List<List<Cite>>()
+  for next in drawn {
+    if footnotes.is_empty() or not next.joins_footnote { footnotes.push([]) }
+    footnotes[footnotes.size - 1].push(helpers.cite(next.bill, sections[next.section], next.signal))
+  }
+
+  bills = versions.map(version => sample_with(:bill, [(:version, version)]))
+  var previous = List<Cite>(), met = Set<Size>()
+  for at, note in note_texts(memo_citing(bills, footnotes)) {
+    expect note.ends_with(".") and not note.replace("bid.;", "").contains(".;")
+    claim proofreading.is_clean(note)
+
+    var understood = List<Cite>()
+    for text in note.split_text("; ") {
+      cite = understand(text, previous, opens_note: understood.is_empty())
+      expect text.contains("118th Cong.") == not met.has(cite.source)
+      met.add(cite.source)
+      understood.push(cite)
+    }
+
+    expect understood == footnotes[at]
+    previous = understood
+  }
+}
+
+// What a reader takes one citation to mean, who knows what the footnote before it cited.
+fn understand(text: Str, previous: [Cite], opens_note: Bool) -> Cite {
+  wordings = if opens_note {
+    ["See ", "See also ", "See, e.g., ", "Cf. ", "But see "]
+  } else {
+    ["see ", "see also ", "see, e.g., ", "cf. ", "but see "]
+  }
+
+  signal =
+    wordings.find_last_where(wording => text.starts_with(wording)).map(index => Signal.all[index])
+  pages = sections.last_where(section => text.contains(section)) else ""
+  if versions.find_where(version => text.contains(version)) is some(source) {
+    return Cite { source, pages, signal }
+  }
+
+  expect text.contains(if signal is none { "Ibid." } else { " ibid." })
+  expect opens_note and previous.size == 1
+  Cite {
+    source: previous[0].source,
+    pages: if pages == "" { previous[0].pages } else { pages },
+    signal,
   }
 }
 

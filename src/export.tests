@@ -1,4 +1,4 @@
-import ./helpers { memo_of, sample_with }
+import ./helpers { memo_of, sample_with, string_cites }
 import ./samples
 
 fn exported(format: Format) -> Text {
@@ -52,4 +52,15 @@ test "both formats have every note in order, and then every entry in order" {
     <p>Budget Office. <i>Outlook</i>. 2022.</p>
     <p>{bill}</p>
     """)
+}
+
+test "a footnote's citations are one item, in which the house's signals keep their italics" {
+  var memo = string_cites()
+  memo.style.set(:repeated, `*Id.* at {pages}.`)
+  memo.style.set(:signal(:see), "*see*")
+  written = document.write(memo)
+  rest = "at § 3; but see H.R. 1, 118th Cong. (as introduced, 2023), § 3."
+  expect encode(written, :text).contains("\n3. See id. {rest}\n")
+  expect encode(written, :text).contains("\n7. Id.; Smith, “Lead Pipes.”\n")
+  expect encode(written, :html).contains("<li><i>See</i> <i>id.</i> {rest}</li>")
 }

@@ -1,6 +1,7 @@
 // Helpers that several modules' tests share.
 import ./memo { Cite, Footnote, Memo }
 import ./samples
+import ./signal { Signal }
 import ./source { Field, Kind, Source }
 
 // The minimal sample of this type, with some details changed.
@@ -15,7 +16,7 @@ pub fn memo_of(sources: [Source], footnotes: [(Size, Str)] = []) -> Memo {
   var made = Memo.new()
   for entered in sources { made.add_source(entered) }
   for at, (cited, pages) in footnotes {
-    made.insert_footnote(at, Footnote { cites: [Cite { source: cited, pages }] })
+    made.insert_footnote(at, Footnote { cites: [cite(cited, pages)] })
   }
 
   made
@@ -26,4 +27,52 @@ pub fn memo_citing(sources: [Source], footnotes: [List<Cite>]) -> Memo {
   var made = memo_of(sources)
   for at, cites in footnotes { made.insert_footnote(at, Footnote { cites }) }
   made
+}
+
+// Positions in the sources of `string_cites`.
+pub const cbo = 0
+pub const gao = 1
+pub const smith = 2
+pub const introduced = 3
+pub const enrolled = 4
+
+// A memo of seven footnotes, most of which have several citations.
+pub fn string_cites() -> Memo {
+  year = (Field.year, "2023")
+  sources = [
+    Source(:report, [(:body, "CBO"), (:title, "Outlook"), year]),
+    Source(:report, [(:body, "GAO"), (:title, "Water in the U.S."), year]),
+    Source(:article, [
+      (:authors, "Smith, Jane"),
+      (:title, "Lead Pipes"),
+      (:journal, "Governing"),
+      year,
+    ]),
+    sample_with(:bill, [(:number, "H.R. 1"), (:version, "as introduced")]),
+    sample_with(:bill, [(:number, "H.R. 1"), (:version, "enrolled")]),
+  ]
+
+  memo_citing(sources, [
+    [cite(cbo, "4", :see), cite(smith, "12"), cite(enrolled, "§ 2", :see_also)],
+    [cite(enrolled, "§ 2")],
+    [cite(enrolled, "§ 3", :see), cite(introduced, "§ 3", :but_see)],
+    [cite(gao, "7"), cite(gao, "9", :cf)],
+    [cite(smith, "", :see_eg), cite(gao), cite(cbo, "4ff.")],
+    [cite(cbo, "5")],
+    [cite(cbo, "5"), cite(smith)],
+  ])
+}
+
+pub const string_cite_notes: List<Text> = [
+  "See CBO, Outlook (2023), 4; Jane Smith, “Lead Pipes,” Governing (2023): 12; see also H.R. 1, 118th Cong. (enrolled, 2023), § 2.",
+  "H.R. 1 (enrolled), § 2.",
+  "See ibid., § 3; but see H.R. 1, 118th Cong. (as introduced, 2023), § 3.",
+  "GAO, Water in the U.S. (2023), 7; cf. GAO, Water in the U.S., 9.",
+  "See, e.g., Smith, “Lead Pipes”; GAO, Water in the U.S.; CBO, Outlook, 4ff.",
+  "CBO, Outlook, 5.",
+  "Ibid.; Smith, “Lead Pipes.”",
+]
+
+pub fn cite(cited: Size, pages: Str = "", signal: Signal? = none) -> Cite {
+  Cite { source: cited, pages, signal }
 }

@@ -1,10 +1,11 @@
 // All that the researcher has entered: the sources, the footnotes in order, and the house style.
+import ./signal { Signal }
 import ./source { Source, are_different, is_complete }
 import ./style { Style }
 
 // One citation, as it was entered. `source` is a position in the memo's sources. `pages` is empty
 // if the whole source is cited.
-pub data Cite { source: Size, pages: Text = "" }
+pub data Cite { source: Size, pages: Text = "", signal: Signal? = none }
 
 pub data Footnote { cites: List<Cite> }
 

@@ -2,6 +2,7 @@
 import file_changes { Snapshot }
 import json { Json }
 import ./memo { Cite, Footnote, Memo }
+import ./signal { Signal }
 import ./source { Field, Kind, Source, tidy }
 import ./style { slots }
 
@@ -18,7 +19,7 @@ data SavedSource { kind: Kind, fields: Map<Text, Text> }
 data SavedFootnote { citations: List<SavedCite> }
 
 // `source` counts from 1, as on the screen.
-data SavedCite { source: Int, pages: Text }
+data SavedCite { source: Int, pages: Text, signal: Signal? = none }
 
 // A footnote as it was saved when it could hold only one citation.
 data SavedFootnoteV1 { source: Int, pages: Text }
@@ -43,7 +44,11 @@ pub fn encode(memo: Memo) -> Text {
   })
 
   footnotes = memo.footnotes.map(footnote => SavedFootnote {
-    citations: footnote.cites.map(cite => SavedCite { source: cite.source + 1, pages: cite.pages }),
+    citations: footnote.cites.map(cite => SavedCite {
+      source: cite.source + 1,
+      pages: cite.pages,
+      signal: cite.signal,
+    }),
   })
 
   patterns = Map.of(slots, slot => (slot.key(), "{memo.style.text_of(slot)}"))
@@ -74,8 +79,12 @@ fn decode(bytes: [u8]) -> Memo {
       fail Damaged { reason: "footnote {at + 1} cites a source that isn't there" }
     }
 
-    cites =
-      footnote.citations.map(cite => Cite { source: cite.source - 1, pages: tidy(cite.pages) })
+    cites = footnote.citations.map(cite => Cite {
+      source: cite.source - 1,
+      pages: tidy(cite.pages),
+      signal: cite.signal,
+    })
+
     loaded.insert_footnote(at, Footnote { cites })
   }
 

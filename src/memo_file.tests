@@ -4,13 +4,15 @@ import system { FakeDisk }
 import ./document
 import ./helpers { memo_of, sample_with }
 import ./samples
-import ./signal { Signal }
 
-test "a memo reads back as it was saved" (title: Text, pages: Text) {
+test "a memo reads back as it was saved" (title: Text, pages: Text, signal: Signal?) {
   titled = sample_with(:bill, [(:title, title)])
   var memo =
     memo_of(Kind.all.map(kind => samples.complete(kind)) + [titled], [(4, tidy(pages)), (0, "")])
-  memo.insert_footnote(1, Footnote { cites: [Cite { source: 2, pages: "4" }, Cite { source: 1 }] })
+  memo.insert_footnote(1, Footnote {
+    cites: [Cite { source: 2, pages: "4" }, Cite { source: 1, signal }],
+  })
+
   memo.style.set(:repeated, `*Id.* at {pages}.`)
   memo.style.set(:signal(:see_eg), "*see*, *e.g.*,")
   expect decode(encode(memo)) == memo

@@ -33,13 +33,12 @@ pub spec fn Line.prints(self, text: Str) -> Bool {
 
 pub spec fn Line.is_clean(self) -> Bool { @spans.is_empty() or is_clean(text_of(@spans)) }
 
-// Strings citations together, with a semicolon and a space between each two.
-pub fn join(lines: [Line]) -> Line {
-  claim text_of(result.spans) == lines.map(line => text_of(line.spans)).join("; ")
+pub fn join(lines: [Line], separator: Str) -> Line {
+  claim text_of(result.spans) == lines.map(line => text_of(line.spans)).join(separator)
 
   var spans = List<Span>()
   for at, line in lines {
-    if at > 0 { spans.push(Span { text: "; ", is_italic: false }) }
+    if at > 0 { spans.push(Span { text: separator, is_italic: false }) }
     spans.extend(line.spans)
   }
 
