@@ -4,7 +4,7 @@ import ./alphabet
 import ./citation
 import ./distinguish { Citations, Use }
 import ./memo { Cite, Footnote, Memo }
-import ./typeset { Line }
+import ./typeset { Line, Span }
 
 pub type Mention = full | short | repeated
 
@@ -19,6 +19,13 @@ pub type Note { pub readonly parts: List<Part>, pub readonly line: Line }
 
 fn Note.new(take parts: List<Part>) -> Note {
   Note { line: typeset.join(parts.map(part => part.with_signal()), "; "), parts }
+}
+
+// One citation as it stands in the note, from its signal to its semicolon or its period.
+pub fn Note.excerpt(self, nth: Size) -> Line {
+  var line = @parts[nth].with_signal()
+  if nth + 1 < @parts.size { line.spans.push(Span { text: ";", is_italic: false }) }
+  line
 }
 
 // The second part of `key` orders entries that differ only in a title's article.

@@ -146,6 +146,16 @@ pub fn Memo.move_footnote(edit self, from: Size, to: Size) {
   @footnotes.insert(to, moved)
 }
 
+// Where each citation stands, in reading order.
+pub fn Memo.positions(self) -> List<Position> {
+  var positions = List<Position>()
+  for at, footnote in @footnotes {
+    for cite in 0..footnote.cites.size { positions.push(Position { footnote: at, cite }) }
+  }
+
+  positions
+}
+
 fn Memo.has_cite(self, at: Position) -> Bool {
   at.footnote < @footnotes.size and at.cite < @footnotes[at.footnote].cites.size
 }
@@ -157,6 +167,15 @@ spec fn differs_only_in(footnote: Int, before: Memo, after: Memo) -> Bool {
     and every at, other in after.footnotes { at == footnote or other == before.footnotes[at] }
 }
 
+pub fn Memo.add_cite(edit self, footnote: Size, take cite: Cite) {
+  require footnote < @footnotes.size, cite.source < @sources.size
+
+  claim @footnotes[footnote].cites == (old @footnotes)[footnote].cites + [cite]
+  claim differs_only_in(footnote, old self, self)
+
+  @footnotes[footnote].cites.push(cite)
+}
+
 pub fn Memo.replace_cite(edit self, at: Position, take cite: Cite) {
   require @has_cite(at), cite.source < @sources.size
 
@@ -166,4 +185,29 @@ pub fn Memo.replace_cite(edit self, at: Position, take cite: Cite) {
   claim differs_only_in(at.footnote, old self, self)
 
   @footnotes[at.footnote].cites[at.cite] = cite
+}
+
+// A footnote's only citation is removed by removing the footnote.
+pub fn Memo.remove_cite(edit self, at: Position) {
+  require @has_cite(at), @footnotes[at.footnote].cites.size > 1
+
+  claim @footnotes[at.footnote].cites == (old @footnotes)[at.footnote].cites.without(at.cite)
+  claim differs_only_in(at.footnote, old self, self)
+
+  @footnotes[at.footnote].cites.remove(at.cite)
+}
+
+// `to` is a position in the same footnote.
+pub fn Memo.move_cite(edit self, from: Position, to: Size) {
+  require @has_cite(from), to < @footnotes[from.footnote].cites.size
+
+  // The citation arrives unchanged, and the others keep their order.
+  spec before = (old @footnotes)[from.footnote].cites
+  claim @footnotes[from.footnote].cites[to] == before[from.cite]
+  claim @footnotes[from.footnote].cites.without(to) == before.without(from.cite)
+  claim differs_only_in(from.footnote, old self, self)
+
+  edit cites = @footnotes[from.footnote].cites
+  moved = cites.remove(from.cite)
+  cites.insert(to, moved)
 }

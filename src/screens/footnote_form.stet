@@ -1,4 +1,4 @@
-// The form for one footnote: which source it cites, and which pages.
+// The form for one citation in a footnote: which source it cites, and which pages.
 import text_search
 import extra/term_ui as ui
 import /src/distinguish { Use }
@@ -9,7 +9,7 @@ import /src/workspace { Workspace }
 import ./widgets { Outcome, out_of_sight, smallest_panel }
 
 pub type FootnoteForm {
-  position: Size,
+  pub readonly position: Position,
   is_new: Bool,
   query: Text = "",
   // The sources that the query finds, and the row that's selected among them.
@@ -22,7 +22,7 @@ pub type FootnoteForm {
 
 pub fn FootnoteForm.new(
   work: Workspace,
-  position: Size,
+  position: Position,
   is_new: Bool,
   start: Cite,
 ) -> FootnoteForm {
@@ -53,10 +53,12 @@ fn FootnoteForm.draft(self) -> Cite? {
 }
 
 fn FootnoteForm.enter(self, edit memo: Memo, cite: Cite) {
-  if @is_new {
-    memo.insert_footnote(@position, Footnote { cites: [cite] })
+  if not @is_new {
+    memo.replace_cite(@position, cite)
+  } else if @position.cite == 0 {
+    memo.insert_footnote(@position.footnote, Footnote { cites: [cite] })
   } else {
-    memo.replace_cite(Position { footnote: @position }, cite)
+    memo.add_cite(@position.footnote, cite)
   }
 }
 
@@ -78,14 +80,14 @@ pub fn FootnoteForm.show(edit self, edit work: Workspace) -> Outcome {
   if (ui.is_pressed(:char('s'), mods: :ctrl, help: "save") or wants_to_save)
       and @draft() is some(cite) {
     work.change((edit memo) => @enter(edit memo, cite))
-    return :saved(@position)
+    return :saved(@position.footnote)
   }
 
   if ui.is_pressed(:escape, help: "cancel") { :canceled } else { :editing }
 }
 
 fn FootnoteForm.show_sources(edit self, work: Workspace, height: ui.Length) {
-  ui.panel("Source for footnote {@position + 1}", height: height, padding: (1, 0), () => {
+  ui.panel("Source for footnote {@position.footnote + 1}", height: height, padding: (1, 0), () => {
     advice = "Type to search, choose with ↑ and ↓, then press Enter"
     if ui.text_input("query", edit @query, placeholder: advice) and not @matches.is_empty() {
       ui.focus("pages")
@@ -125,7 +127,7 @@ fn FootnoteForm.show_preview(edit self, memo: Memo, max_rows: Size) {
     @preview = draft.map(cite => {
       var trial = copy memo
       @enter(edit trial, cite)
-      (cite, document.write(trial).notes[@position])
+      (cite, document.write(trial).notes[@position.footnote])
     })
   }
 
@@ -133,6 +135,6 @@ fn FootnoteForm.show_preview(edit self, memo: Memo, max_rows: Size) {
     // This props the panel open, so that the form doesn't jump as most notes are typed.
     ui.column(width: :fixed(0), height: :fixed(4), () => {})
     (_, note) = @preview else return ui.label("No source matches.", style: widgets.warning)
-    widgets.captioned(note.parts[0].mention.name, 8, note.line)
+    widgets.captioned(note.parts[@position.cite].mention.name, 8, note.line)
   }))
 }

@@ -1,14 +1,14 @@
-// The footnotes in order, each shown as the note that it becomes.
+// The footnotes in order, each shown as the note that it becomes, with a row for each citation.
 import extra/term_ui as ui
-import /src/memo { Cite }
+import /src/memo { Cite, Position }
 import /src/workspace { Workspace }
 import ./footnote_form { FootnoteForm }
 import ./widgets { Outcome }
 
 // `moving` holds the new number, as far as it has been typed.
-type Mode = browsing | deleting | moving(Text) | editing(FootnoteForm)
+type Mode = browsing | deleting | removing_cite | moving(Text) | editing(FootnoteForm)
 
-pub type Screen { selected: Size = 0, mode: Mode = :browsing }
+pub type Screen { selected: Position = Position { footnote: 0 }, mode: Mode = :browsing }
 
 pub fn Screen.new() -> Screen { Screen {} }
 
@@ -23,6 +23,7 @@ pub fn Screen.show(edit self, edit work: Workspace) {
   match edit @mode {
     :browsing => {}
     :deleting => @confirm_deletion(edit work)
+    :removing_cite => @confirm_removal(edit work)
     :moving(typed) => match ask_for_position(edit typed, work.memo.footnotes.size) {
       :editing => {}
       :canceled => @mode = :browsing
@@ -31,7 +32,7 @@ pub fn Screen.show(edit self, edit work: Workspace) {
     :editing(form) => match form.show(edit work) {
       :editing => {}
       :canceled => @mode = :browsing
-      :saved(position) => self = Screen { selected: position }
+      :saved(_) => self = Screen { selected: form.position }
     }
   }
 }
@@ -48,45 +49,72 @@ fn Screen.show_list(edit self, work: Workspace) {
     }
 
     digits = "{notes.size}".size
-    @selected = ui.list("footnotes", notes.size, @selected, row => {
+    rows = work.memo.positions()
+    current = rows.find(@selected) else panic("the selected citation is in the memo")
+    chosen = ui.list("footnotes", rows.size, current, row => {
+      Position { footnote, cite } = rows[row]
+      number = if cite == 0 { "{footnote + 1}" } else { "" }
       widgets.captioned(
-        "{"{row + 1}".pad_start(digits)} {notes[row].parts[0].mention.name}",
+        "{number.pad_start(digits)} {notes[footnote].parts[cite].mention.name}",
         digits + 9,
-        notes[row].line,
+        notes[footnote].excerpt(cite),
       )
     })
+
+    @selected = rows[chosen]
   })
 }
 
 fn Screen.handle_keys(edit self, edit work: Workspace) {
   if work.memo.sources.is_empty() { return }
-  count = work.memo.footnotes.size
-  if ui.is_pressed(:char('a'), help: "add") { @add_at(work, count) }
+  (at, count) = (@selected.footnote, work.memo.footnotes.size)
+  if ui.is_pressed(:char('a'), help: "add") { @add_at(work, Position { footnote: count }) }
 
-  chosen = work.memo.footnotes.get(@selected) else return
-  if ui.is_pressed(:char('i'), help: "insert") { @add_at(work, @selected) }
+  if count == 0 { return }
+  if ui.is_pressed(:char('i'), help: "insert") { @add_at(work, Position { footnote: at }) }
   if ui.is_pressed(:enter, help: "edit") {
-    @mode = :editing(FootnoteForm(work, @selected, is_new: false, chosen.cites[0]))
+    chosen = work.memo.footnotes[at].cites[@selected.cite]
+    @mode = :editing(FootnoteForm(work, @selected, is_new: false, chosen))
   }
 
-  if ui.is_pressed(:char('K'), help: "up") and @selected > 0 { @move_to(edit work, @selected - 1) }
-  if ui.is_pressed(:char('J'), help: "down") and @selected + 1 < count {
-    @move_to(edit work, @selected + 1)
-  }
-
+  if ui.is_pressed(:char('K'), help: "up") and at > 0 { @move_to(edit work, at - 1) }
+  if ui.is_pressed(:char('J'), help: "down") and at + 1 < count { @move_to(edit work, at + 1) }
   if ui.is_pressed(:char('m'), help: "move") { @mode = :moving("") }
   if ui.is_pressed(:char('d'), help: "delete") { @mode = :deleting }
+  @handle_cite_keys(edit work)
 }
 
-// A new footnote starts with the source of the one before it, which is often cited again.
-fn Screen.add_at(edit self, work: Workspace, position: Size) {
-  source = if position > 0 { work.memo.footnotes[position - 1].cites[0].source } else { 0 }
+fn Screen.handle_cite_keys(edit self, edit work: Workspace) {
+  (nth, count) = (@selected.cite, work.memo.footnotes[@selected.footnote].cites.size)
+  if ui.is_pressed(:char('c'), help: "add citation") {
+    @add_at(work, Position { ..@selected, cite: count })
+  }
+
+  if ui.is_pressed(:char('x'), help: "remove citation") {
+    @mode = if count == 1 { :deleting } else { :removing_cite }
+  }
+
+  if ui.is_pressed(:char('['), help: "earlier") and nth > 0 { @move_cite_to(edit work, nth - 1) }
+  if ui.is_pressed(:char(']'), help: "later") and nth + 1 < count {
+    @move_cite_to(edit work, nth + 1)
+  }
+}
+
+// A new citation starts with the source of the one before it, which is often cited again.
+fn Screen.add_at(edit self, work: Workspace, position: Position) {
+  earlier = work.memo.footnotes[..position.footnote + Int(position.cite > 0)]
+  source = earlier.last()?.cites.last()?.source else 0
   @mode = :editing(FootnoteForm(work, position, is_new: true, Cite { source }))
 }
 
-fn Screen.move_to(edit self, edit work: Workspace, position: Size) {
-  work.change((edit memo) => memo.move_footnote(@selected, position))
-  self = Screen { selected: position }
+fn Screen.move_to(edit self, edit work: Workspace, footnote: Size) {
+  work.change((edit memo) => memo.move_footnote(@selected.footnote, footnote))
+  self = Screen { selected: Position { ..@selected, footnote } }
+}
+
+fn Screen.move_cite_to(edit self, edit work: Workspace, nth: Size) {
+  work.change((edit memo) => memo.move_cite(@selected, nth))
+  @selected.cite = nth
 }
 
 fn ask_for_position(edit typed: Text, count: Size) -> Outcome {
@@ -107,8 +135,29 @@ fn ask_for_position(edit typed: Text, count: Size) -> Outcome {
 }
 
 fn Screen.confirm_deletion(edit self, edit work: Workspace) {
-  note = work.written.notes[@selected].line.plain()
-  is_confirmed = widgets.confirm("Delete footnote {@selected + 1}?", note) else return
+  at = @selected.footnote
+  note = work.written.notes[at].line.plain()
+  is_confirmed = widgets.confirm("Delete footnote {at + 1}?", note) else return
   @mode = :browsing
-  if is_confirmed { work.change((edit memo) => memo.remove_footnote(@selected)) }
+  if is_confirmed {
+    work.change((edit memo) => memo.remove_footnote(at))
+    @selected = Position { footnote: successor(at, work.memo.footnotes.size) }
+  }
+}
+
+fn Screen.confirm_removal(edit self, edit work: Workspace) {
+  Position { footnote, cite } = @selected
+  text = work.written.notes[footnote].parts[cite].with_signal().plain()
+  is_confirmed =
+    widgets.confirm("Remove this citation from footnote {footnote + 1}?", text) else return
+  @mode = :browsing
+  if is_confirmed {
+    work.change((edit memo) => memo.remove_cite(@selected))
+    @selected.cite = successor(cite, work.memo.footnotes[footnote].cites.size)
+  }
+}
+
+// Of the items that are left, the one that takes a removed one's place, or else the last.
+fn successor(removed: Size, left: Size) -> Size {
+  if removed == left and left > 0 { left - 1 } else { removed }
 }

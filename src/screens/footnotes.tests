@@ -1,4 +1,4 @@
-import /src/helpers { memo_of, sample_with }
+import /src/helpers { memo_of, sample_with, string_cite_notes, string_cites }
 import /src/samples
 import ./driver { Driver, clear_line, down, escape, save }
 
@@ -60,6 +60,74 @@ test "deleting the first mention puts the next one in full" {
 test "punctuation that's typed around the pages is dropped, even if there are no pages" {
   var user = user_with([(1, "4")])
   expect notes_after(edit user, "a\r 4, \ra\r, \r")[1..] == ["Ibid.", "Budget Office, Outlook."]
+}
+
+// A user who has selected this citation of this footnote, both counted from 1.
+fn user_at(footnote: Size, cite: Size) -> Driver {
+  var user = Driver(string_cites())
+  above = user.app.work.memo.footnotes[..footnote - 1].sum(earlier => earlier.cites.size)
+  user.press("2{down.repeat(above + cite - 1)}")
+  user
+}
+
+test "the list says of each citation whether it's full, short or repeated" {
+  var user = user_at(1, 1)
+  rows = user.screen_after("").lines().map(row => "{row.replace("│", "").trim_end()}")
+  expect rows[5..10] == [
+    " 2 short    H.R. 1 (enrolled), § 2.",
+    " 3 repeated See ibid., § 3;",
+    "   full     but see H.R. 1, 118th Cong. (as introduced, 2023), § 3.",
+    " 4 full     GAO, Water in the U.S. (2023), 7;",
+    "   short    cf. GAO, Water in the U.S., 9.",
+  ]
+}
+
+test "a second citation stops the next note's Ibid., until it's removed" {
+  var user = user_at(2, 1)
+  added = notes_after(edit user, "csmith\r13\r")
+  expect added[1..3] == [
+    "H.R. 1 (enrolled), § 2; Smith, “Lead Pipes,” 13.",
+    "See H.R. 1 (enrolled), § 3; but see H.R. 1, 118th Cong. (as introduced, 2023), § 3.",
+  ]
+  expect user.screen_after("x").contains("Remove this citation from footnote 2?")
+  expect notes_after(edit user, "n") == added
+  expect notes_after(edit user, "xy") == string_cite_notes
+}
+
+test "removing a footnote's only citation deletes the footnote, and deleting takes all it has" {
+  var user = user_at(2, 1)
+  expect user.screen_after("x").contains("Delete footnote 2?")
+  user.press("y{down}dy")
+  footnotes = string_cites().footnotes
+  expect user.app.work.memo.footnotes == footnotes[..1] + footnotes[3..]
+}
+
+test "the first mention is in full, however citations and footnotes are moved" {
+  var user = user_at(4, 2)
+  notes = notes_after(edit user, "[{down.repeat(each(2, 4))}m1\r")
+  expect [notes[0], notes[1], notes[4]] == [
+    "See, e.g., Jane Smith, “Lead Pipes,” Governing (2023); GAO, Water in the U.S. (2023); CBO, Outlook (2023), 4ff.",
+    "See CBO, Outlook, 4; Smith, “Lead Pipes,” 12; see also H.R. 1, 118th Cong. (enrolled, 2023), § 2.",
+    "Cf. GAO, Water in the U.S., 9; GAO, Water in the U.S., 7.",
+  ]
+}
+
+test "a source that's cited anywhere is in the bibliography, and can't be deleted" {
+  var user = user_at(3, 2)
+  expect user.app.work.written.bibliography.size == 5
+  expect user.screen_after("1{down.repeat(3)}d").contains("Footnote 3 cites it.")
+  expect notes_after(edit user, "\r2xy")[2] == "See ibid., § 3."
+  expect user.app.work.written.bibliography.size == 4
+
+  notes = notes_after(edit user, "1dy")
+  expect notes[1] == "H.R. 1, § 2."
+  expect notes[0] == string_cite_notes[0] and notes[3..] == string_cite_notes[3..]
+}
+
+test "a new citation or footnote starts with the source that's cited just before it" {
+  var user = user_at(5, 1)
+  expect notes_after(edit user, "c{save}")[4].ends_with("4ff.; CBO, Outlook.")
+  expect notes_after(edit user, "a{save}")[7] == "Smith, “Lead Pipes.”"
 }
 
 // The words in the preview, however they're wrapped.
