@@ -4,6 +4,7 @@ import extra/tui
 import server/scenarios {
   HostProcess, becomes_true, main_host, read_file, run_command, start_command, write_file,
 }
+import ./helpers { string_cite_notes }
 
 fn start() -> HostProcess {
   program = start_command("memo.json", has_terminal: true)
@@ -122,4 +123,45 @@ test "a memo that can't be read isn't taken for a new one" with scenarios {
     result = run_command("memo.json")
     expect result.exit_code == 1 and result.stderr.contains("can't read the memo")
   })
+}
+
+test "footnotes with several citations are entered, written, and the same when reopened"
+    with scenarios {
+  scenarios.run(main, autostart: false, () => {
+    first = start()
+    press(
+      first,
+      "arCBO\t\tOutlook\t\t\t2023\x13arGAO\t\tWater in the U.S.\t\t\t2023\x13",
+      "2 sources",
+    )
+    press(first, "aaSmith, Jane\tLead Pipes\t\tGoverning\t\t\t\t\t2023\x13", "3 sources")
+    press(
+      first,
+      "abH.R. 1\t\t\t118th Cong.\t\tas introduced\t2023\x13cenrolled\t2023\x132",
+      "5 sources",
+    )
+
+    // Each ^ is a Ctrl-T, which goes on to the next signal.
+    footnotes = [
+      "acbo^\r4\rcsmith\r12\rcenrolled^^\r§ 2\r",
+      "aenrolled\r§ 2\r",
+      "aenrolled^\r§ 3\rcintroduced^^^^^\r§ 3\r",
+      "agao\r7\rcgao^^^^\r9\r",
+      "asmith^^^\r\rcgao\r\rccbo\r4ff.\r",
+      "acbo\r5\r",
+      "acbo\r5\rcsmith\r\r",
+    ]
+    press(first, footnotes.join("").replace("^", "\x14"), "7 notes")
+    check_export_and_quit(first)
+    write_file("memo-notes.txt", "")
+    check_export_and_quit(start())
+  })
+}
+
+fn check_export_and_quit(program: HostProcess) {
+  press(program, "4ty", "Wrote memo-notes.txt.")
+  numbered = List.filled_by(7, at => "{at + 1}. {string_cite_notes[at]}\n").join("")
+  expect read_file("memo-notes.txt") is some(text) and text.starts_with("Notes\n\n{numbered}\n")
+  program.type_text("q")
+  expect program.wait_for_exit(10s) == 0
 }

@@ -8,6 +8,7 @@ pub const up = "\x1b[A"
 pub const down = "\x1b[B"
 pub const escape = "\x1b"
 pub const save = "\x13"
+pub const next_signal = "\x14"
 pub const clear_line = "\x15"
 
 pub data Driver { app: App, session: ui.Session }

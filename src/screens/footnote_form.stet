@@ -1,10 +1,13 @@
-// The form for one citation in a footnote: which source it cites, and which pages.
+// The form for one citation in a footnote: its source, its pages and its signal.
 import text_search
 import extra/term_ui as ui
+import /src/citation
 import /src/distinguish { Use }
 import /src/document { Note }
 import /src/memo { Cite, Footnote, Memo, Position }
+import /src/signal { Signal }
 import /src/source { tidy }
+import /src/style { Style }
 import /src/workspace { Workspace }
 import ./widgets { Outcome, out_of_sight, smallest_panel }
 
@@ -16,6 +19,7 @@ pub type FootnoteForm {
   matches: List<Size>,
   selected: Size,
   pages: Text,
+  signal: Signal?,
   // The note is kept with the citation that it's for, since it takes the whole memo to write it.
   preview: (Cite, Note)? = none,
 }
@@ -32,6 +36,7 @@ pub fn FootnoteForm.new(
     matches: search(work, ""),
     selected: start.source,
     pages: start.pages,
+    signal: start.signal,
   }
 }
 
@@ -49,7 +54,7 @@ fn search(work: Workspace, query: Str) -> List<Size> {
 }
 
 fn FootnoteForm.draft(self) -> Cite? {
-  Cite { source: try @matches.get(@selected), pages: tidy(@pages) }
+  Cite { source: try @matches.get(@selected), pages: tidy(@pages), signal: @signal }
 }
 
 fn FootnoteForm.enter(self, edit memo: Memo, cite: Cite) {
@@ -71,7 +76,11 @@ pub fn FootnoteForm.show(edit self, edit work: Workspace) -> Outcome {
     // If only one panel fits, it's the one that has the cursor.
     (both_fit, is_in_pages) = (rows >= 2 * smallest_panel, ui.has_focus("pages"))
     @show_sources(work, if both_fit or not is_in_pages { :fill } else { out_of_sight })
-    wants_to_save = @show_pages(if both_fit or is_in_pages { :auto } else { out_of_sight })
+    ui.row(height: if both_fit or is_in_pages { :auto } else { out_of_sight }, () => {
+      wants_to_save = @show_pages()
+      @show_signal(work.memo.style)
+    })
+
     if rows >= 3 * smallest_panel {
       @show_preview(work.memo, max_rows: max(rows - rows_above_preview, smallest_panel))
     }
@@ -108,9 +117,9 @@ fn FootnoteForm.show_sources(edit self, work: Workspace, height: ui.Length) {
 }
 
 // Returns true when Enter is pressed.
-fn FootnoteForm.show_pages(edit self, height: ui.Length) -> Bool {
+fn FootnoteForm.show_pages(edit self) -> Bool {
   var is_entered = false
-  ui.panel("Pages cited", height: height, padding: (1, 0), () => {
+  ui.panel("Pages cited", width: :weighted(3), padding: (1, 0), () => {
     is_entered = ui.text_input(
       "pages",
       edit @pages,
@@ -119,6 +128,21 @@ fn FootnoteForm.show_pages(edit self, height: ui.Length) -> Bool {
   })
 
   is_entered
+}
+
+// The signal has a key of its own and never takes the cursor, so Enter and Tab pass it by.
+fn FootnoteForm.show_signal(edit self, house: Style) {
+  if ui.is_pressed(:char('t'), mods: :ctrl, help: "next signal") {
+    @signal = Signal.all.get(if @signal is some(current) { Int(current) + 1 } else { 0 })
+  }
+
+  ui.panel("Signal", width: :fill, padding: (1, 0), () => {
+    chosen = @signal else return ui.label("none", style: widgets.muted)
+    ui.styled_text(
+      widgets.runs(citation.write_signal(house, chosen, opens_footnote: false)),
+      wraps: false,
+    )
+  })
 }
 
 fn FootnoteForm.show_preview(edit self, memo: Memo, max_rows: Size) {

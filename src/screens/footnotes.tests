@@ -1,6 +1,6 @@
 import /src/helpers { memo_of, sample_with, string_cite_notes, string_cites }
 import /src/samples
-import ./driver { Driver, clear_line, down, escape, save }
+import ./driver { Driver, clear_line, down, escape, next_signal, save }
 
 const full_bill = "H.R. 1234, 118th Cong. (as introduced, 2023)."
 
@@ -136,6 +136,18 @@ fn preview_in(screen: Str) -> Text {
   top = rows.find_where(row => row.contains("╭ Preview")) else return ""
   inside = rows[top + 1..].filter(row => row.starts_with("│")).join(" ").replace("│", "")
   inside.words().list().join(" ")
+}
+
+test "a signal is set, changed and cleared in the form, from either field" {
+  var user = user_at(2, 1)
+  field = each("", "\t")
+  for signal in ["See ", "See also ", "See, e.g., ", "Cf. ", "But see ", ""] {
+    note = "{signal}H.R. 1 (enrolled), § 2."
+    expect preview_in(user.screen_after("\r{field}{next_signal}")) == "short {note}"
+    expect notes_after(edit user, save)[1] == note
+  }
+
+  expect notes_after(edit user, "\r{next_signal}{escape}") == string_cite_notes
 }
 
 test "the preview shows all of a long hearing" {
