@@ -1,6 +1,7 @@
 // The form for one citation in a footnote: its source, its pages and its signal.
 import text_search
 import extra/term_ui as ui
+import extra/tui
 import /src/citation
 import /src/distinguish { Use }
 import /src/document { Note }
@@ -9,7 +10,7 @@ import /src/signal { Signal }
 import /src/source { tidy }
 import /src/style { Style }
 import /src/workspace { Workspace }
-import ./widgets { Outcome, out_of_sight, smallest_panel }
+import ./widgets { Outcome, border_rows, out_of_sight, smallest_panel }
 
 pub type FootnoteForm {
   pub readonly position: Position,
@@ -72,7 +73,7 @@ const rows_above_preview = 2 * smallest_panel + 1 + 3
 
 pub fn FootnoteForm.show(edit self, edit work: Workspace) -> Outcome {
   var wants_to_save = false
-  ui.with_size((_, rows) => {
+  ui.with_size((columns, rows) => {
     // If only one panel fits, it's the one that has the cursor.
     (both_fit, is_in_pages) = (rows >= 2 * smallest_panel, ui.has_focus("pages"))
     @show_sources(work, if both_fit or not is_in_pages { :fill } else { out_of_sight })
@@ -82,7 +83,7 @@ pub fn FootnoteForm.show(edit self, edit work: Workspace) -> Outcome {
     })
 
     if rows >= 3 * smallest_panel {
-      @show_preview(work.memo, max_rows: max(rows - rows_above_preview, smallest_panel))
+      @show_preview(work.memo, columns, max_rows: max(rows - rows_above_preview, smallest_panel))
     }
   })
 
@@ -145,7 +146,12 @@ fn FootnoteForm.show_signal(edit self, house: Style) {
   })
 }
 
-fn FootnoteForm.show_preview(edit self, memo: Memo, max_rows: Size) {
+const caption_columns = 8
+
+// A border and a blank on each side, and the caption with its gap.
+const columns_beside_preview = 2 * 2 + caption_columns + 1
+
+fn FootnoteForm.show_preview(edit self, memo: Memo, columns: Size, max_rows: Size) {
   draft = @draft()
   if draft != @preview.map(((shown, _)) => shown) {
     @preview = draft.map(cite => {
@@ -155,10 +161,20 @@ fn FootnoteForm.show_preview(edit self, memo: Memo, max_rows: Size) {
     })
   }
 
-  ui.panel("Preview", height: :at_most(max_rows), padding: (1, 0), () => ui.row(() => {
+  var title = "Preview", is_excerpt = false
+  if @preview is some((_, note)) and note.parts.size > 1 {
+    wrapped = tui.wrap(widgets.runs(note.line), max(columns - columns_beside_preview, 1))
+    is_excerpt = wrapped.size + border_rows > max_rows
+    if is_excerpt {
+      title += " of citation {@position.cite + 1} of {note.parts.size}"
+    }
+  }
+
+  ui.panel(title, height: :at_most(max_rows), padding: (1, 0), () => ui.row(() => {
     // This props the panel open, so that the form doesn't jump as most notes are typed.
     ui.column(width: :fixed(0), height: :fixed(4), () => {})
     (_, note) = @preview else return ui.label("No source matches.", style: widgets.warning)
-    widgets.captioned(note.parts[@position.cite].mention.name, 8, note.line)
+    line = if is_excerpt { note.excerpt(@position.cite) } else { note.line }
+    widgets.captioned(note.parts[@position.cite].mention.name, caption_columns, line)
   }))
 }

@@ -191,3 +191,47 @@ test "the preview is whole if it fits under a list of three rows, which it never
     expect (preview_in(screen) == "full {notes_after(edit user, save)[0]}") == (length <= room)
   }
 }
+
+test "the preview shows the whole footnote, with the citation as it's being edited" {
+  var user = user_at(1, 2)
+  expect preview_in(user.screen_after("\r\r3"))
+    == "full {string_cite_notes[0].replace("12", "123")}"
+}
+
+fn user_with_long_footnote() -> Driver {
+  var user = user_at(4, 1)
+  for page in 101..=160 { user.press("ccbo\r{page}\r") }
+  user
+}
+
+test "the preview of a footnote that doesn't fit shows the citation that's being edited" {
+  var user = user_with_long_footnote()
+  screen = user.screen_after("\r\rx")
+  expect preview_in(screen) == "short CBO, Outlook, 160x." and screen.contains("citation 62 of 62")
+  expect notes_after(edit user, escape)[3].ends_with("; CBO, Outlook, 160.")
+}
+
+type Columns = Int where 60 <= it <= 100
+
+test "the preview gives up the whole footnote only once it has filled its room" (
+  columns: Columns,
+  choice: u8,
+) {
+  room = 2 + choice % 4
+  var user = user_with([(1, "")]), rows_used = 0
+  user.session.resize((columns, room + 14))
+  loop {
+    screen = user.screen_after("c")
+    note = notes_after(edit user, save)[0]
+    if not screen.contains("Preview of citation") {
+      expect preview_in(screen) == "short {note}"
+      (_, below_title) = screen.cut_text("╭ Preview")
+      rows_used = (below_title else "").lines()
+        .count(row => row.starts_with("│") and not row.replace("│", "").is_blank())
+      continue
+    }
+
+    expect preview_in(screen) == "short Budget Office, Outlook." and rows_used == room
+    return
+  }
+}
