@@ -98,7 +98,7 @@ pub fn FootnoteForm.show(edit self, edit work: Workspace) -> Outcome {
 
 fn FootnoteForm.show_sources(edit self, work: Workspace, height: ui.Length) {
   ui.panel("Source for footnote {@position.footnote + 1}", height: height, padding: (1, 0), () => {
-    advice = "Type to search, choose with ↑ and ↓, then press Enter"
+    advice = "Type to search, choose with ↑ and ↓, then press Enter or Tab"
     if ui.text_input("query", edit @query, placeholder: advice) and not @matches.is_empty() {
       ui.focus("pages")
     }
@@ -120,7 +120,7 @@ fn FootnoteForm.show_sources(edit self, work: Workspace, height: ui.Length) {
 // Returns true when Enter is pressed.
 fn FootnoteForm.show_pages(edit self) -> Bool {
   var is_entered = false
-  ui.panel("Pages cited", width: :weighted(3), padding: (1, 0), () => {
+  ui.panel("Pages cited (Enter saves, Tab goes back)", width: :weighted(3), padding: (1, 0), () => {
     is_entered = ui.text_input(
       "pages",
       edit @pages,

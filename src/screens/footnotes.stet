@@ -39,7 +39,7 @@ pub fn Screen.show(edit self, edit work: Workspace) {
 
 fn Screen.show_list(edit self, work: Workspace) {
   notes = work.written.notes
-  ui.panel("Footnotes", height: :fill, padding: (1, 0), () => {
+  ui.panel("Footnotes (↑ ↓ PgUp PgDn Home End)", height: :fill, padding: (1, 0), () => {
     if work.memo.sources.is_empty() {
       return widgets.empty_state("Press 1, and add a source first.")
     }
@@ -80,7 +80,7 @@ fn Screen.handle_keys(edit self, edit work: Workspace) {
   if ui.is_pressed(:char('K'), help: "up") and at > 0 { @move_to(edit work, at - 1) }
   if ui.is_pressed(:char('J'), help: "down") and at + 1 < count { @move_to(edit work, at + 1) }
   if ui.is_pressed(:char('m'), help: "move") { @mode = :moving("") }
-  if ui.is_pressed(:char('d'), help: "delete") { @mode = :deleting }
+  if ui.is_pressed(:char('d'), help: "delete footnote") { @mode = :deleting }
   @handle_cite_keys(edit work)
 }
 
@@ -120,7 +120,7 @@ fn Screen.move_cite_to(edit self, edit work: Workspace, nth: Size) {
 fn ask_for_position(edit typed: Text, count: Size) -> Outcome {
   var outcome = Outcome.editing
   ui.dialog("move", "Move this footnote", () => {
-    ui.label("Its new number, from 1 to {count}:")
+    ui.label("Its new number, from 1 to {count}, then Enter:")
     is_entered = ui.text_input("number", edit typed)
     if typed.trim().to_int() is some(number) and 1 <= number <= count {
       if is_entered { outcome = :saved(number - 1) }

@@ -235,3 +235,22 @@ test "the preview gives up the whole footnote only once it has filled its room" 
     return
   }
 }
+
+test "every key that the list takes is on the screen" {
+  var user = user_at(each(1, 2), 1)
+  help = user.screen_after("").lines()[22..].join("  ")
+  for event in user.session.active_events() {
+    if event is :key(:char(key), :plain) and not key.is_digit() {
+      name = if key is 'A'..='Z' { "shift+{key.lower_ascii()}" } else { "{key}" }
+      expect "  {help}".contains("  {name} ")
+    }
+  }
+
+  expect help.contains("enter edit") and help.contains("c add citation")
+}
+
+test "a long footnote doesn't hide the keys of its form, or of the question that deletes it" {
+  var user = user_with_long_footnote()
+  expect user.screen_after("d").contains("y yes  n no  escape cancel")
+  expect user.screen_after("n\r").contains("ctrl+t next signal  ctrl+s save  escape cancel")
+}

@@ -25,7 +25,7 @@ pub fn Screen.show(edit self, edit work: Workspace) {
 }
 
 fn Screen.show_list(edit self, house: Style) {
-  ui.panel("House style", height: :fill, padding: (1, 0), () => {
+  ui.panel("House style: patterns, then signals", height: :fill, padding: (1, 0), () => {
     @selected = ui.list("slots", slots.size, @selected, row => ui.row(gap: 1, () => {
       ui.label(slots[row].label(), style: widgets.muted, width: :fixed(21))
       ui.label(house.text_of(slots[row]), width: :fill)

@@ -39,13 +39,19 @@ pub fn empty_state(advice: Str) {
   ui.spacer()
 }
 
+// On a terminal of 24 rows, a longer detail would hide the keys that answer its question.
+const max_detail_rows = 18
+
 // Returns the answer once it's given.
 pub fn confirm(question: Str, detail: Str) -> Bool? {
   var answer: Bool? = none
   ui.dialog("confirm", question, width: :fixed(60), gap: 1, () => {
-    ui.text(detail)
+    ui.column(height: :at_most(max_detail_rows), () => ui.text(detail))
     if ui.is_pressed(:char('y'), help: "yes") { answer = true }
-    if ui.is_pressed(:char('n'), help: "no") or ui.is_pressed(:escape) { answer = false }
+    if ui.is_pressed(:char('n'), help: "no") or ui.is_pressed(:escape, help: "cancel") {
+      answer = false
+    }
+
     ui.key_help()
   })
 
