@@ -1,6 +1,6 @@
 // Edits a memo through its screens, and compares it after each step with a plain model.
 import ./helpers { memo_of, sample_with }
-import ./screens/driver { Driver, clear_line, down, escape, save }
+import ./screens/driver { Driver, clear_line, down, escape, next_signal, save }
 
 // A row of a list, counted round and round, so that any Row will do for any list.
 type Row = Int where 0 <= it < 6
@@ -19,25 +19,35 @@ type Step =
   | move_up(Row)
   | move_down(Row)
   | delete_note(Row)
+  | add_cite(at: Row, bill: Row, Pages)
+  | change_signal(at: Row, presses: Row)
+  | move_earlier(Row)
+  | move_later(Row)
+  | remove_cite(Row)
 
 type Steps = List<Step> where it.size <= 12
 
 const sections = ["", "§ 7", "§ 9"]
+const signals = ["", "see", "see also", "see, e.g.,", "cf.", "but see"]
 
-// Every source is a version of one bill. A note holds the version's name, and not its position.
-data ModelNote { version: Text, pages: Text }
-data Model { versions: List<Text>, notes: List<ModelNote>, last_version: Int }
+// Every source is a version of one bill. A citation holds the version's name, and not its position.
+data ModelCite { version: Text, pages: Text, signal: Text = "" }
+data Model { versions: List<Text>, notes: List<List<ModelCite>>, last_version: Int }
 
 fn Model.new_version(edit self) -> Text {
   @last_version += 1
   "draft{@last_version}x"
 }
 
+fn Model.new_cite(self, bill: Row, pages: Pages) -> ModelCite {
+  ModelCite { version: @versions[bill % @versions.size], pages: sections[pages] }
+}
+
 fn go_to(tab: Tab, row: Int) -> Text { "{tab.key}\x1b[H{down.repeat(row)}" }
 
 // Takes the step in the model, and returns the keys that take it in the program.
 fn Model.apply(edit self, step: Step) -> Text {
-  (bills, notes) = (@versions.size, @notes.size)
+  bills = @versions.size
   to_version_field = "\t".repeat(5)
   match step {
     :add_version(row) => {
@@ -48,65 +58,128 @@ fn Model.apply(edit self, step: Step) -> Text {
       (before, after) = (copy @versions[row % bills], @new_version())
       @versions[row % bills] = after
       for edit note in @notes {
-        if note.version == before { note.version = after }
+        for edit cite in note {
+          if cite.version == before { cite.version = after }
+        }
       }
 
       "{go_to(:sources, row % bills)}\r{to_version_field}{clear_line}{after}{save}"
     }
     :delete_version(row) if bills > 1 => {
-      is_cited = @notes.any(note => note.version == @versions[row % bills])
+      is_cited = @notes.any(note => note.any(cite => cite.version == @versions[row % bills]))
       if not is_cited { @versions.remove(row % bills) }
       "{go_to(:sources, row % bills)}dy{if is_cited { "\r" } else { "" }}"
     }
     :add_note(bill, pages) => {
-      @notes.push(ModelNote { version: @versions[bill % bills], pages: sections[pages] })
+      @notes.push([@new_cite(bill, pages)])
       "2a{@versions[bill % bills]}\r{sections[pages]}\r"
     }
-    :insert_note(at, bill, pages) if notes > 0 => {
-      version = @versions[bill % bills]
-      @notes.insert(at % notes, ModelNote { version, pages: sections[pages] })
-      "{go_to(:footnotes, at % notes)}i{version}\r{sections[pages]}\r"
-    }
-    :change_bill(at, bill) if notes > 0 => {
-      @notes[at % notes].version = @versions[bill % bills]
-      "{go_to(:footnotes, at % notes)}\r{@versions[bill % bills]}{save}"
-    }
-    :change_pages(at, pages) if notes > 0 => {
-      @notes[at % notes].pages = sections[pages]
-      "{go_to(:footnotes, at % notes)}\r\r{clear_line}{sections[pages]}\r"
-    }
-    :abandon_edit(at) if notes > 0 => "{go_to(:footnotes, at % notes)}\rdraft\r99{escape}"
-    :move_note(from, to) if notes > 0 => {
-      moved = @notes.remove(from % notes)
-      @notes.insert(to % notes, moved)
-      "{go_to(:footnotes, from % notes)}m{to % notes + 1}\r"
-    }
-    :move_up(at) if notes > 0 => {
-      if at % notes > 0 { @notes.swap(at % notes, at % notes - 1) }
-      "{go_to(:footnotes, at % notes)}K"
-    }
-    :move_down(at) if notes > 0 => {
-      if at % notes + 1 < notes { @notes.swap(at % notes, at % notes + 1) }
-      "{go_to(:footnotes, at % notes)}J"
-    }
-    :delete_note(at) if notes > 0 => {
-      @notes.remove(at % notes)
-      "{go_to(:footnotes, at % notes)}dy"
+    :insert_note(row, _, _)
+          | :change_bill(row, _)
+          | :change_pages(row, _)
+          | :abandon_edit(row)
+          | :move_note(row, _)
+          | :move_up(row)
+          | :move_down(row)
+          | :delete_note(row)
+          | :add_cite(row, _, _)
+          | :change_signal(row, _)
+          | :move_earlier(row)
+          | :move_later(row)
+          | :remove_cite(row) if not @notes.is_empty() => {
+      selected = row % @notes.sum(note => note.size)
+      var at = 0, nth = selected
+      while nth >= @notes[at].size { (at, nth) = (at + 1, nth - @notes[at].size) }
+      go_to(:footnotes, selected) + @apply_at(at, nth, step)
     }
     else => ""
   }
 }
 
+// The same, for a step that starts with this citation of this note selected.
+fn Model.apply_at(edit self, at: Int, nth: Int, step: Step) -> Text {
+  notes = @notes.size
+  match step {
+    :insert_note(_, bill, pages) => {
+      @notes.insert(at, [@new_cite(bill, pages)])
+      "i{@notes[at][0].version}\r{sections[pages]}\r"
+    }
+    :change_bill(_, bill) => {
+      @notes[at][nth].version = @versions[bill % @versions.size]
+      "\r{@notes[at][nth].version}{save}"
+    }
+    :change_pages(_, pages) => {
+      @notes[at][nth].pages = sections[pages]
+      "\r\r{clear_line}{sections[pages]}\r"
+    }
+    :abandon_edit(_) => "\rdraft\r99{next_signal}{escape}"
+    :move_note(_, to) => {
+      moved = @notes.remove(at)
+      @notes.insert(to % notes, moved)
+      "m{to % notes + 1}\r"
+    }
+    :move_up(_) => {
+      if at > 0 { @notes.swap(at, at - 1) }
+      "K"
+    }
+    :move_down(_) => {
+      if at + 1 < notes { @notes.swap(at, at + 1) }
+      "J"
+    }
+    :delete_note(_) => {
+      @notes.remove(at)
+      "dy"
+    }
+    :add_cite(_, bill, pages) => {
+      cite = @new_cite(bill, pages)
+      @notes[at].push(cite)
+      "c{cite.version}\r{cite.pages}\r"
+    }
+    :change_signal(_, presses) => {
+      current = signals.find(@notes[at][nth].signal) else panic("it's one of the signals")
+      @notes[at][nth].signal = signals[(current + presses) % signals.size]
+      "\r{next_signal.repeat(presses)}{save}"
+    }
+    :move_earlier(_) => {
+      if nth > 0 { @notes[at].swap(nth, nth - 1) }
+      "["
+    }
+    :move_later(_) => {
+      if nth + 1 < @notes[at].size { @notes[at].swap(nth, nth + 1) }
+      "]"
+    }
+    :remove_cite(_) => {
+      @notes[at].remove(nth)
+      if @notes[at].is_empty() { @notes.remove(at) }
+      "xy"
+    }
+    else => panic("this step doesn't start from a citation")
+  }
+}
+
 fn Model.note_text(self, at: Int) -> Text {
-  note = @notes[at]
-  ending = if note.pages == "" { "." } else { ", {note.pages}." }
-  if not @notes[..at].any(earlier => earlier.version == note.version) {
-    return "H.R. 1234, 118th Cong. ({note.version}, 2023){ending}"
+  joined = List
+    .filled_by(@notes[at].size, nth => {
+      "{"{@notes[at][nth].signal} {@cite_text(at, nth)}".trim()}"
+    })
+    .join("; ")
+  "{joined[..1].upper_ascii()}{joined[1..].trim_suffix(".")}."
+}
+
+fn Model.cite_text(self, at: Int, nth: Int) -> Text {
+  cite = @notes[at][nth]
+  pages = if cite.pages == "" { "" } else { ", {cite.pages}" }
+  before = @notes[..at].flat_map(note => copy note) + @notes[at][..nth]
+  if not before.any(earlier => earlier.version == cite.version) {
+    return "H.R. 1234, 118th Cong. ({cite.version}, 2023){pages}"
   }
 
-  if @notes[at - 1] == note { return "Ibid." }
-  if @notes[at - 1].version == note.version and note.pages != "" { return "Ibid.{ending}" }
-  if @versions.size == 1 { "H.R. 1234{ending}" } else { "H.R. 1234 ({note.version}){ending}" }
+  if nth == 0 and @notes[at - 1] is [previous] and previous.version == cite.version {
+    if previous.pages == cite.pages { return "ibid." }
+    if cite.pages != "" { return "ibid.{pages}" }
+  }
+
+  if @versions.size == 1 { "H.R. 1234{pages}" } else { "H.R. 1234 ({cite.version}){pages}" }
 }
 
 fn check_steps(steps: [Step]) {
@@ -120,10 +193,11 @@ fn check_steps(steps: [Step]) {
     work = user.app.work
     expect not user.app.has_open_form()
     expect work.memo.sources == model.versions.map(name => sample_with(:bill, [(:version, name)]))
-    expect model.notes == work.memo.footnotes.map(footnote => ModelNote {
-      version: work.memo.sources[footnote.cites[0].source].get(:version),
-      pages: footnote.cites[0].pages,
-    })
+    expect model.notes == work.memo.footnotes.map(footnote => footnote.cites.map(cite => ModelCite {
+      version: work.memo.sources[cite.source].get(:version),
+      pages: cite.pages,
+      signal: cite.signal?.standard_wording else "",
+    }))
 
     expect work.written.notes.map(note => note.line.plain())
       == List.filled_by(model.notes.size, at => model.note_text(at))
@@ -147,6 +221,28 @@ test "each kind of step works on a row that isn't the first" {
     :move_note(3, 1),
     :move_up(2),
     :move_down(2),
+    :delete_note(1),
+  ])
+}
+
+test "each kind of step works on a citation that isn't the first in its footnote" {
+  check_steps([
+    :add_cite(1, 0, 1),
+    :add_cite(2, 1, 2),
+    :change_signal(2, 3),
+    :change_pages(2, 0),
+    :change_bill(3, 2),
+    :abandon_edit(2),
+    :move_later(2),
+    :move_later(3),
+    :move_earlier(2),
+    :move_earlier(1),
+    :remove_cite(2),
+    :delete_version(1),
+    :insert_note(2, 0, 0),
+    :move_up(3),
+    :move_down(2),
+    :move_note(3, 0),
     :delete_note(1),
   ])
 }
