@@ -111,6 +111,9 @@ fn fitted_pattern(
 // Whether the house style has a word such as "Ibid.", which stands even when no pages follow it.
 pub fn can_repeat(style: Style) -> Bool {
   claim if result { not style.pattern_of(:repeated).items.is_empty() }
+  claim if result {
+    not style.pattern_of(:repeated, is_followed: true).items.is_empty()
+  }
 
   not write_repeated(style, "").spans.is_empty()
 }

@@ -12,12 +12,26 @@ pub type Mention = full | short | repeated
 pub data Part { mention: Mention, signal: Line?, line: Line }
 
 pub fn Part.with_signal(self) -> Line {
+  claim result.plain().bytes
+    == if @signal is some(signal) {
+      signal.plain().bytes + " ".bytes + @line.plain().bytes
+    } else {
+      @line.plain().bytes
+    }
+
   if @signal is some(signal) { typeset.join([signal, @line], " ") } else { @line }
 }
 
 pub type Note { pub readonly parts: List<Part>, pub readonly line: Line }
+  // The text is each citation once, in order, behind its own signal.
+  claim @line == typeset.join(@parts.map(part => part.with_signal()), "; ")
 
 fn Note.new(take parts: List<Part>) -> Note {
+  // Joining adds no stray punctuation.
+  claim if parts.size > 0 and every part in parts { part.with_signal().has_clean_text() } {
+    result.line.has_clean_text()
+  }
+
   Note { line: typeset.join(parts.map(part => part.with_signal()), "; "), parts }
 }
 
@@ -81,12 +95,9 @@ spec fn gives_its_pages(
 }
 
 pub fn write(memo: Memo) -> Document {
-  // A note has a part for each of its footnote's citations, and is just those, in order.
+  // A note has a part for each of its footnote's citations.
   claim result.notes.size == memo.footnotes.size
   claim every at, note in result.notes { note.parts.size == memo.footnotes[at].cites.size }
-  claim every note in result.notes {
-    note.line == typeset.join(note.parts.map(part => part.with_signal()), "; ")
-  }
 
   // The first mention of a source is in full, and no other is.
   claim every at, note in result.notes {
@@ -115,7 +126,7 @@ pub fn write(memo: Memo) -> Document {
       bare_ibid = citation.write_repeated(
         memo.style,
         "",
-        is_followed: nth + 1 < note.parts.size,
+        is_followed: nth + 1 < memo.footnotes[at].cites.size,
         has_signal: part.signal is not none,
       )
       gives_its_pages(part, memo.footnotes, at, nth, bare_ibid)
@@ -140,11 +151,25 @@ pub fn write(memo: Memo) -> Document {
   // Apart from "Ibid.", two citations that have the same text cite the same source.
   claim every at, note in result.notes {
     every other_at, other in result.notes {
-      are_unambiguous(note, memo.footnotes[at], other, memo.footnotes[other_at])
+      every nth, part in note.parts {
+        every other_nth, other_part in other.parts {
+          if part.mention is not :repeated
+              and other_part.mention is not :repeated
+              and part.line.plain() == other_part.line.plain() {
+            memo.footnotes[at].cites[nth].source == memo.footnotes[other_at].cites[other_nth].source
+          }
+        }
+      }
     }
   }
 
   citations = distinguish.write_all(memo)
+  prove every one in 0..citations.size {
+    every other in 0..citations.size {
+      one == other or distinguish.share_nothing(citations[one], citations[other])
+    }
+  }
+
   var notes = List<Note>()
   for at, mentions in choose_mentions(memo.footnotes, uses_ibid: citation.can_repeat(memo.style)) {
     invariant notes.size == at
@@ -154,27 +179,33 @@ pub fn write(memo: Memo) -> Document {
     notes.push(Note(parts))
   }
 
+  prove every at, note in notes {
+    every nth, part in note.parts {
+      part.mention is :repeated
+        or any _, line in citations[memo.footnotes[at].cites[nth].source].lines {
+          line == part.line
+        }
+    }
+  }
+
   Document { notes, bibliography: list_cited(memo, citations), citations }
 }
 
-spec fn are_unambiguous(
-  note: Note,
-  footnote: Footnote,
-  other: Note,
-  other_footnote: Footnote,
-) -> Bool {
-  every nth, part in note.parts {
-    every other_nth, other_part in other.parts {
-      if part.mention is not :repeated
-          and other_part.mention is not :repeated
-          and part.line.plain() == other_part.line.plain() {
-        footnote.cites[nth].source == other_footnote.cites[other_nth].source
-      }
-    }
-  }
-}
-
 fn write_part(memo: Memo, citations: [Citations], at: Size, nth: Size, mention: Mention) -> Part {
+  claim result.mention == mention
+    and has_its_citation(result, memo.footnotes[at].cites, nth, citations)
+  claim if (every own in citations { distinguish.print_their_pages(own) })
+      and (mention is not :repeated
+        or (citation.can_repeat(memo.style) and ibid_is_true(memo.footnotes, at, nth))) {
+    bare_ibid = citation.write_repeated(
+      memo.style,
+      "",
+      is_followed: nth + 1 < memo.footnotes[at].cites.size,
+      has_signal: result.signal is not none,
+    )
+    gives_its_pages(result, memo.footnotes, at, nth, bare_ibid)
+  }
+
   cite = memo.footnotes[at].cites[nth]
   is_followed = nth + 1 < memo.footnotes[at].cites.size
   line = match mention {
@@ -192,21 +223,41 @@ fn write_part(memo: Memo, citations: [Citations], at: Size, nth: Size, mention: 
   Part { mention, signal, line }
 }
 
+spec fn are_right(mentions: [Mention], footnotes: [Footnote], at: Int, uses_ibid: Bool) -> Bool {
+  every nth, mention in mentions {
+    (mention is :full) == is_first_mention(footnotes, at, nth)
+      and (mention is :repeated) == (uses_ibid and ibid_is_true(footnotes, at, nth))
+  }
+}
+
 // Returns a mention for each citation of each footnote.
 fn choose_mentions(footnotes: [Footnote], uses_ibid: Bool) -> List<List<Mention>> {
   claim result.size == footnotes.size
   claim every at, mentions in result { mentions.size == footnotes[at].cites.size }
-  claim every at, mentions in result {
-    every nth, mention in mentions {
-      (mention is :full) == is_first_mention(footnotes, at, nth)
-        and (mention is :repeated) == (uses_ibid and ibid_is_true(footnotes, at, nth))
-    }
-  }
+  claim every at, mentions in result { are_right(mentions, footnotes, at, uses_ibid) }
 
   var chosen = List<List<Mention>>(), seen = Set<Size>()
   for at, footnote in footnotes {
+    invariant chosen.size == at
+    invariant every source: Size {
+      seen.has(source) == any earlier in 0..at { footnotes[earlier].has_source(source) }
+    }
+
+    invariant every done, mentions in chosen {
+      mentions.size == footnotes[done].cites.size
+        and are_right(mentions, footnotes, done, uses_ibid)
+    }
+
     var mentions = List<Mention>()
+    spec seen_before = seen
     for nth, cite in footnote.cites {
+      invariant mentions.size == nth and are_right(mentions, footnotes, at, uses_ibid)
+      invariant every source: Size {
+        seen.has(source)
+          == (seen_before.has(source)
+            or any earlier in 0..nth { footnote.cites[earlier].source == source })
+      }
+
       if not seen.has(cite.source) {
         mentions.push(:full)
       } else if uses_ibid and nth == 0 and can_follow_as_ibid(footnotes[at - 1], cite) {

@@ -62,6 +62,12 @@ pub spec fn can_end_text(punctuation: [u8]) -> Bool {
   can_follow_word(punctuation) and ends_word(after(:word, utf8_chars(punctuation)))
 }
 
+// The punctuation could follow any clean text, even one that ends in "U.S.", as "; " can.
+pub spec fn can_join(punctuation: [u8]) -> Bool {
+  after(:word, utf8_chars(punctuation)) is not :stray
+    and after(:full_stop, utf8_chars(punctuation)) is not :stray
+}
+
 // Whatever reads well after `other` reads as well after `place`.
 pub spec fn allows_as_much(place: Place, other: Place) -> Bool {
   place == other or other is :stray or (other is :gap and place is not :stray) or place is :word
@@ -86,6 +92,17 @@ pub proof fn can_stand_anywhere(place: Place, text: [u8]) {
   claim if is_clean(text) and place is not :stray { ends_word(after(place, utf8_chars(text))) }
 
   if place is not :stray { reads_as_well(place, :gap, utf8_chars(text)) }
+}
+
+pub proof fn joins_cleanly(first: [u8], separator: [u8], second: [u8]) {
+  require is_utf8(first), is_utf8(separator)
+  claim if is_clean(first) and can_join(separator) and is_clean(second) {
+    is_clean(first + separator + second)
+  }
+
+  reads_on(:gap, utf8_chars(first), utf8_chars(separator))
+  reads_on(:gap, utf8_chars(first + separator), utf8_chars(second))
+  can_stand_anywhere(after(:gap, utf8_chars(first + separator)), second)
 }
 
 // The definitions accept what a citation needs, and refuse what an omitted field could leave.

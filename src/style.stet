@@ -81,7 +81,15 @@ pub spec fn keeps_pages(slot: Slot, parsed: Pattern) -> Bool {
 // `unended` is for a citation that another follows in its footnote.
 type Rule { text: Text, pattern: Pattern, unended: Pattern }
 
+spec fn Rule.keeps_pages(self, slot: Slot) -> Bool {
+  keeps_pages(slot, @pattern)
+    and keeps_pages(slot, @unended)
+    and (slot is not :repeated or @unended.items.is_empty() == @pattern.items.is_empty())
+}
+
 fn Rule.new(slot: Slot, text: Str) -> Rule {
+  claim if succeeds { result.keeps_pages(slot) }
+
   Rule {
     text,
     pattern: read_pattern(slot, text, is_followed: false),
@@ -91,6 +99,7 @@ fn Rule.new(slot: Slot, text: Str) -> Rule {
 
 fn read_pattern(slot: Slot, text: Str, is_followed: Bool) -> Pattern {
   claim if succeeds { keeps_pages(slot, result) }
+  claim if succeeds and slot is :repeated { result.items.is_empty() == text.is_blank() }
 
   if slot is :signal(_) {
     wording = signal.parse(text)
@@ -123,9 +132,7 @@ fn read_pattern(slot: Slot, text: Str, is_followed: Bool) -> Pattern {
 }
 
 pub type Style { rules: Map<Slot, Rule> }
-  claim every slot, rule in @rules {
-    keeps_pages(slot, rule.pattern) and keeps_pages(slot, rule.unended)
-  }
+  claim every slot, rule in @rules { rule.keeps_pages(slot) }
 
 pub fn Style.standard() -> Style {
   var style = Style { rules: Map() }

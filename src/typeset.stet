@@ -14,6 +14,10 @@ spec fn text_of(spans: [Span]) -> [u8] {
   spans.map(span => span.text[..]).join("")
 }
 
+proof fn texts_add_up(first: [Span], second: [Span]) {
+  claim text_of(first + second) == text_of(first) + text_of(second)
+}
+
 // A finished citation.
 pub data Line { spans: List<Span> }
 
@@ -31,15 +35,30 @@ pub spec fn Line.prints(self, text: Str) -> Bool {
   @prints_exactly(text) or @prints_exactly(quotes.nest(text).text)
 }
 
+pub spec fn Line.has_clean_text(self) -> Bool { is_clean(text_of(@spans)) }
 pub spec fn Line.is_clean(self) -> Bool { @spans.is_empty() or is_clean(text_of(@spans)) }
 
 pub fn join(lines: [Line], separator: Str) -> Line {
   claim text_of(result.spans) == lines.map(line => text_of(line.spans)).join(separator)
 
+  // Joining adds no stray punctuation.
+  spec starts_clean = proofreading.can_join(separator)
+    and every line in lines { line.has_clean_text() }
+  claim if starts_clean and lines.size > 0 { result.has_clean_text() }
+
   var spans = List<Span>()
   for at, line in lines {
+    invariant text_of(spans) == lines[..at].map(done => text_of(done.spans)).join(separator)
+    invariant if starts_clean and at > 0 { is_clean(text_of(spans)) }
+
+    proof proofreading.joins_cleanly(text_of(spans), separator, text_of(line.spans))
+    spec before = text_of(spans)
     if at > 0 { spans.push(Span { text: separator, is_italic: false }) }
+    prove text_of(spans) == if at > 0 { before + separator.bytes } else { [] }
+    proof texts_add_up(spans, line.spans)
     spans.extend(line.spans)
+    prove lines[..at + 1].map(done => text_of(done.spans))
+      == lines[..at].map(done => text_of(done.spans)) + [text_of(line.spans)]
   }
 
   Line { spans }

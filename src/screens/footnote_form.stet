@@ -62,6 +62,7 @@ fn FootnoteForm.enter(self, edit memo: Memo, cite: Cite) {
   if not @is_new {
     memo.replace_cite(@position, cite)
   } else if @position.cite == 0 {
+    // allow(slow-guard): the loop is over one citation
     memo.insert_footnote(@position.footnote, Footnote { cites: [cite] })
   } else {
     memo.add_cite(@position.footnote, cite)
