@@ -3,11 +3,12 @@ import ./pattern { Placeholder }
 const placeholders: List<Placeholder> = [:field(:title), :field(:volume), :field(:issue), :pages]
 
 // `values` are the title, the volume, the issue and the pages.
+fn by_placeholder(values: [Str; 4]) -> Values {
+  Map.of([0, 1, 2, 3], at => (placeholders[at], "{values[at]}"))
+}
+
 fn line(text: Str, values: [Str; 4]) -> Line {
-  render(
-    pattern.parse(text, placeholders),
-    Map.of([0, 1, 2, 3], at => (placeholders[at], "{values[at]}")),
-  )
+  render(pattern.parse(text, placeholders), by_placeholder(values))
 }
 
 fn filled(text: Str, values: [Str; 4]) -> Text { line(text, values).plain() }
@@ -289,6 +290,10 @@ fn check_drawn(parts: [Drawn]) {
   }
 
   expect filled(typed_pattern(parts, "."), values) == expected_text(parts, ".", ".")
+
+  // If another citation follows, it prints as if it had no ending.
+  followed = pattern.parse_unended(typed_pattern(parts, "."), placeholders)
+  expect render(followed, by_placeholder(values)).plain() == expected_text(parts, ".", "")
 
   // Marks that aren't printed make no difference, and parentheses hold all but the final period.
   unended = typed_pattern(parts, "")
