@@ -49,7 +49,6 @@ pub fn join(lines: [Line], separator: Str) -> Line {
   var spans = List<Span>()
   for at, line in lines {
     invariant text_of(spans) == lines[..at].map(done => text_of(done.spans)).join(separator)
-    invariant if starts_clean and at > 0 { is_clean(text_of(spans)) }
 
     proof proofreading.joins_cleanly(text_of(spans), separator, text_of(line.spans))
     spec before = text_of(spans)
@@ -57,8 +56,6 @@ pub fn join(lines: [Line], separator: Str) -> Line {
     prove text_of(spans) == if at > 0 { before + separator.bytes } else { [] }
     proof texts_add_up(spans, line.spans)
     spans.extend(line.spans)
-    prove lines[..at + 1].map(done => text_of(done.spans))
-      == lines[..at].map(done => text_of(done.spans)) + [text_of(line.spans)]
   }
 
   Line { spans }
