@@ -10,9 +10,15 @@ apart:
     3 full     H.R. 1234, 118th Cong. (enrolled, 2023).
     4 short    H.R. 1234 (as introduced), § 2.
 
+A footnote can hold several citations, and each can have a signal: "see", "see also", "see, e.g.,",
+"cf." or "but see". "Ibid." only opens a footnote, and never follows one that has several citations.
+
+    5. See ibid., § 3; but see H.R. 1234 (enrolled), § 3.
+
 Bills with one number are told apart by legislature, session and version. Two spellings of a
 legislature are matched only by a number in figures. So "88th Leg." matches "88th Legislature", but
-not "Eighty-eighth Legislature".
+not "Eighty-eighth Legislature". Two spellings of a session aren't matched, so "1st Sess." and "1st
+Session" count as two sessions, and both are named.
 
 ## Running it
 
@@ -20,17 +26,19 @@ not "Eighty-eighth Legislature".
     tmp/main water.json
 
 The memo is kept in the file that you name, and is saved as you go. Keys 1 to 4 choose a screen, the
-arrows move, and q quits. The bottom row lists the keys that work. If a memo is reached by a link
+arrows move, and q quits. The bottom rows list the keys that work. If a memo is reached by a link
 that leads out of the working folder, as to a shared drive, name it by its real path.
 
 | Screen | Keys |
 |-|-|
 | 1 Sources | a adds one, Enter edits, c copies it or starts another version of a bill, d deletes |
-| 2 Footnotes | a adds one at the end, i inserts, Enter edits, K and J move it up and down, m moves it to a number, d deletes |
-| 3 House style | Enter edits a pattern, r resets it |
+| 2 Footnotes | a adds one at the end, i inserts, K and J move it up and down, m moves it to a number, d deletes all of it |
+| 2 Footnotes, on the selected citation | Enter edits it, c adds another at the end of its footnote, x removes it, [ and ] move it earlier and later |
+| 3 House style | Enter edits a pattern or a signal's wording, r resets it |
 | 4 Output | t writes water-notes.txt in the working folder, and h writes water-notes.html, which keeps the italics |
 
-In a form, Enter or Tab goes to the next field, Ctrl-S saves and Esc cancels.
+In a form, Enter or Tab goes to the next field, Ctrl-S saves and Esc cancels. In a citation's form,
+Ctrl-T goes to the next signal, and clears it after the last.
 
 ## The house style
 
@@ -50,6 +58,11 @@ the citation that it makes:
   field, a comma or a period that's inside the pattern's quotes goes inside both, as in
   “Defining ‘Waters,’”. An unpaired quote prints as it's typed.
 - Leave the repeated pattern blank to get a short citation in place of "Ibid.".
+- A citation that another follows loses the period that ends its pattern. If the pattern ends in a
+  common abbreviation, as in `{pages}ff.`, that period stays. To keep a rarer one's, give the pattern
+  its own, as in `<{pages} Anm.>.`.
+- Each signal's wording has a row below the patterns. A pair of stars makes italics there, and all
+  else prints as it's typed.
 
 Outside angle brackets, a word or a sign that could belong to either field, or to none, can outlast
 an omitted field. Put it in angle brackets with the field that you mean:
@@ -68,16 +81,17 @@ the program never crashes or hangs, which is tested with random keys and random 
 
 | Proved | Only tested |
 |-|-|
-| Two different sources never have the same text for a short citation, or for any other form. Apart from "Ibid.", notes with the same text cite the same source. | That they differ in more than case, accents or punctuation, and which detail is added. |
+| Two different sources never have the same text for a short citation, or for any other form. Apart from "Ibid.", citations with the same text, less their signals, cite the same source. | That they differ in more than case, accents or punctuation, and which detail is added. |
 | A source is accepted, whether it's new or edited, exactly when it's complete and differs from every other in its type or in a detail, such as its version or its session. Case and the short title don't count. | Which fields each type requires, and how typed text is tidied. |
 | If the memo has two versions of a bill, every full, short and bibliography citation of each prints its version. If it has bills with one number from two sessions of a legislature, each prints its session in the same way. | Which numbers, legislatures, sessions and versions count as the same when they're typed differently, and the order of the added details. |
 | Adding, editing or deleting a source changes no other, and one that's refused changes nothing. A cited source can't be deleted. | That the screens act on the source that's selected. |
-| Inserting, editing, moving or deleting a footnote leaves every other footnote with its source and its pages, and so does deleting a source. | That the screens act on the footnote that's selected. |
-| The first mention of a source uses the full pattern, in any order of the footnotes, and no later one does. The notes are rewritten after every change. | The wording of the standard patterns. |
+| Adding, editing, moving or deleting a footnote or a citation leaves every other citation with its source, its pages and its signal, and so does deleting a source. | That the screens act on the footnote or the citation that's selected. |
+| A note is its footnote's citations, once each and in order, with a semicolon and a space between. Each is behind its own signal, if it has one, and a space. If none of them, with its signal, has stray punctuation, the note has none. | How a signal's wording is printed, its capital, and the lower case of "ibid.". Which period is lost before a semicolon. That a signal adds no stray punctuation. |
+| The first mention of a source uses the full pattern, in any order of the footnotes and their citations, and no later one does. The notes are rewritten after every change. | The wording of the standard patterns. |
 | A citation prints each field that its pattern asks for, just as it's stored, apart from the three on the right. The one exception is that inside a pattern's double quotes, a double quote may become single, and if it ends the field, a comma or a period may come before it. | The authors, the short title and the year, which are reworded or given a letter. Which quotes make a pair, that each pair becomes single, and that the quote which ends a field is printed. |
 | Whichever fields are omitted, every separator that's kept has text on both sides, and each kind of quote or bracket in the pattern is closed as often as it's opened, and is never empty. The finished text has just those parts, in order, and the pattern's ending, though a comma or a period may differ. | Reading the pattern, which separator is kept, that two fields don't run together, and which words and signs are omitted with a field. |
 | If no value, word or separator has stray punctuation of its own, the finished text has none, as defined below. | That the standard patterns and the tidied and reworded values have none. That a comma or a period is there when it should be, and on the right side of a quote. |
-| "Ibid." is used exactly when the note before cites the same source, except for a whole source after a note that gave pages, or if the house style would leave it blank. It's bare if the pages are the same. Every other note prints the pages that it cites. | Where in the note the pages go. |
+| "Ibid." is used exactly for a note's first citation, when the note before has one citation and that's of the same source, except for a whole source after a note that gave pages, or if the house style would leave it blank. It's bare if the pages are the same. Every other citation prints the pages that it cites. | Where in the citation the pages go. |
 | The bibliography lists each cited source once, and no other, in the order of the entries' sort keys. | That those keys are alphabetical, and which "The", "A" or "An" they ignore. |
 
 Stray punctuation is defined in src/proofreading.stet. It's a doubled space, empty quotes or brackets,
