@@ -1,12 +1,13 @@
 # Notes
 
 ## Open questions
-- If a pattern ends in a word, is its last period the word's or the pattern's? Before a semicolon it's
-  kept if the word has another period, as "U.S." does, or is one of the usual abbreviations that
-  src/pattern.stet lists, such as "ff.", "ed." or "Sess.". Any other word, such as "supra", loses it.
+- Should a remark count when sources are told apart? "Outlook" with the remark "update" would read
+  like another report, "Outlook (Update)". To keep rule 1, such sources are told apart, as they are
+  when pages make them read alike. So there, and only there, a remark can add a detail or a letter to
+  other notes and to the bibliography.
 
 ## Rules that must always hold
-1. Two different sources never share a short citation.
+1. Two different sources never share a short citation, with or without its remark.
 2. Different versions of a bill remain different sources.
 3. The first mention of a source is in full, and no other is, however footnotes or their citations
    are reordered. It's the first in reading order, footnote by footnote and left to right.
@@ -14,21 +15,31 @@
 5. "Ibid." never sends the reader to the wrong source or the wrong page. It's only ever a footnote's
    first citation, and never follows a footnote that has several.
 6. The bibliography is sorted, and lists each cited source once.
-7. A citation keeps its source, its pages and its signal when anything else is added, edited, moved or
-   deleted, and adding or editing a source never changes another.
+7. A citation keeps its source, its pages, its signal and its remark when anything else is added,
+   edited, moved or deleted, and adding or editing a source never changes another.
 8. Bills with one number from different sessions of a legislature always name their sessions,
    whatever the house style.
 9. An omitted field leaves behind no word or sign that angle brackets join to it alone.
 10. A footnote prints each of its citations once, in order, with its own signal and pages, and joining
     them adds no stray punctuation.
+11. A remark prints once, with its own citation. "Ibid." doesn't carry it over, and the bibliography
+    prints none.
+12. A blank remark leaves no parentheses or other stray punctuation.
 
 ## Other rules
 - A footnote holds one or more citations, and may cite a source twice. A new citation goes at its end,
   and starts with the source of the one before it. Removing the only one deletes the footnote.
 - The bibliography lists only the sources that are cited, anywhere in any footnote.
-- A citation that another follows loses the period that ends its pattern, and so too a comma, a colon
-  or a semicolon there. An ellipsis stays.
-- Signals play no part in choosing a full, short or repeated citation.
+- A citation that a remark or another citation follows loses the period that ends its pattern, and so
+  too a comma, a colon or a semicolon there. An ellipsis stays.
+- That period stays after a word that has another, as "U.S." does, and after the usual abbreviations
+  that src/pattern.stet lists, such as "ff.", "ed." or "Sess.". It goes after any other word.
+- A remark that ends its footnote takes a period if its pattern ends in one, even an abbreviation's or
+  one inside closing marks. An ellipsis doesn't count, and nor does an abbreviation's period inside
+  parentheses or square brackets, as in `({year} ed.)`.
+- A remark is tidied as pages are, and again inside a pair of parentheses that encloses all of it. Only
+  that one pair is taken for the remark's own, so `((a))` prints as it's typed.
+- Signals and remarks play no part in choosing a full, short or repeated citation.
 - A signal's first letter is made a capital where it opens a footnote, and elsewhere is as it's typed.
   After a signal, the first letter of the house's word for "Ibid." is lower case. Pages never change.
 - A signal's wording keeps its punctuation, and a star that has no partner. It loses the spaces at its
