@@ -91,16 +91,36 @@ const abbreviations = [
   "vol",
 ]
 
-// The period may be inside closing marks. It stays if the word is an abbreviation.
-fn without_period_of_last_word(text: Str) -> Text {
-  (body, closers) = unicode.split_suffix_where(text, char => {
+// `word` is without its last period.
+fn is_abbreviation(word: Str) -> Bool { word.has('.') or abbreviations.has(word.lower_ascii()) }
+
+fn last_word(text: Str) -> Str {
+  unicode.split_suffix_where(text, char => is_word_char(char) or char == '.').1
+}
+
+// Cuts off the closing marks and the spaces that end a pattern.
+fn cut_closers(text: Str) -> (Str, Str) {
+  unicode.split_suffix_where(text, char => {
     char == ' ' or Marks.all.any(marks => char == marks.closer or marks.is_typed_as(char))
   })
+}
 
+// The period may be inside closing marks. It stays if the word is an abbreviation.
+fn without_period_of_last_word(text: Str) -> Text {
+  (body, closers) = cut_closers(text)
   unended = body.strip_suffix(".") else return text
-  (_, word) = unicode.split_suffix_where(unended, char => is_word_char(char) or char == '.')
-  is_abbreviation = word.has('.') or abbreviations.has(word.lower_ascii())
-  if word.is_empty() or is_abbreviation { text } else { unended + closers }
+  word = last_word(unended)
+  if word.is_empty() or is_abbreviation(word) { text } else { unended + closers }
+}
+
+// The period may be inside closing marks, but in "({year} ed.)" it only ends the abbreviation. An
+// ellipsis isn't a period.
+pub fn ends_in_period(text: Str) -> Bool {
+  line = unicode.words(text).join(" ")
+  (body, closers) = cut_closers(line)
+  unended = body.strip_suffix(".") else return false
+  is_bracketed = closers.has(')') or closers.has(']')
+  not (body.ends_with("...") or (is_bracketed and is_abbreviation(last_word(unended))))
 }
 
 pub spec fn is_in_piece(piece: Piece, wanted: Placeholder) -> Bool {

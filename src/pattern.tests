@@ -68,3 +68,21 @@ test "any pattern that can be read can be read unended, with the same fields" (
     expect fields_in(parse_unended(text, allowed).items) == fields_in(whole.items)
   }
 }
+
+test ends_in_period {
+  `{title}, {pages}. `         => true
+  `{pages}, "{title}."`        => true
+  `{title} ({pages}.)`         => true
+  `{title}, {pages}ff.`        => true
+  `{title}, {pages} *et seq.*` => true
+  `{title}, {pages}, *supra.*` => true
+  `{title} ({pages}, supra.)`  => true
+  `{title} ({issue} ed.).`     => true
+  `{title} ({issue} ed.)`      => false
+  `{title} [{issue} U.S.C.]`   => false
+  `{title}. {pages}`           => false
+  `{title}, {pages};`          => false
+  `{title}, {pages}?`          => false
+  `{title}, {pages}...`        => false
+  ""                           => false
+}

@@ -79,7 +79,7 @@ pub spec fn keeps_pages(slot: Slot, parsed: Pattern) -> Bool {
 }
 
 // `unended` is for a citation that another follows in its footnote.
-type Rule { text: Text, pattern: Pattern, unended: Pattern }
+type Rule { text: Text, pattern: Pattern, unended: Pattern, ends_in_period: Bool }
 
 spec fn Rule.keeps_pages(self, slot: Slot) -> Bool {
   keeps_pages(slot, @pattern)
@@ -94,6 +94,7 @@ fn Rule.new(slot: Slot, text: Str) -> Rule {
     text,
     pattern: read_pattern(slot, text, is_followed: false),
     unended: read_pattern(slot, text, is_followed: true),
+    ends_in_period: pattern.ends_in_period(text),
   }
 }
 
@@ -153,6 +154,8 @@ pub fn Style.pattern_of(self, slot: Slot, is_followed: Bool = false) -> read Pat
 
   if is_followed { @rule(slot).unended } else { @rule(slot).pattern }
 }
+
+pub fn Style.ends_in_period(self, slot: Slot) -> Bool { @rule(slot).ends_in_period }
 
 fn Style.rule(self, slot: Slot) -> read Rule {
   @rules.get(slot) else panic("every slot has a rule")

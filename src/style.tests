@@ -34,3 +34,9 @@ test "a wording that would print nothing is refused" {
   expect refusal(:signal(each(Signal.all)), each("", " ", "**", "* *", "\u{a0}\u{200b}\n"))
     .contains("blank")
 }
+
+test "each pattern says for itself whether it ends in a period" {
+  var style = Style.standard()
+  style.set(:repeated, `Ibid., {pages}`)
+  expect not style.ends_in_period(:repeated) and style.ends_in_period(:named(:bill, :short))
+}
