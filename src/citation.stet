@@ -5,8 +5,8 @@ import ./pattern { Group, Item, Pattern, Placeholder, is_in_items, is_unquoted_i
 import ./proofreading { is_clean }
 import ./signal { Signal }
 import ./source { Field, Source, no_date }
-import ./style { Form, Style }
-import ./typeset { Line }
+import ./style { Form, Slot, Style }
+import ./typeset { Line, Span }
 import ./wording
 
 // What a source's citations have to show, to be told from a similar source's. Every form shows it,
@@ -33,8 +33,8 @@ pub fn Distinction.add(edit self, detail: Field) {
 
 spec fn is_reworded(field: Field) -> Bool { field is :authors | :short_title | :year }
 
-// `pages` is empty for a citation of the whole source. One that `is_followed` by another in its
-// footnote lacks the period that ends its pattern.
+// `pages` is empty for a citation of the whole source. One that `is_followed`, by its remark or by
+// another citation, lacks the period that ends its pattern.
 pub fn write(
   style: Style,
   source: Source,
@@ -148,6 +148,21 @@ pub fn write_signal(style: Style, signal: Signal, opens_footnote: Bool) -> Line 
   var pattern = copy style.pattern_of(:signal(signal))
   if opens_footnote { pattern.set_first_letter(:capital) }
   typeset.render(pattern, Map())
+}
+
+// `line` is from the slot's pattern, and lacks its ending if there's a remark. `is_followed` says
+// whether another citation comes after the remark.
+pub fn with_remark(
+  style: Style,
+  slot: Slot,
+  take line: Line,
+  remark: Str,
+  is_followed: Bool,
+) -> Line {
+  if remark.is_empty() { return line }
+  stop = if not is_followed and style.ends_in_period(slot) { "." } else { "" }
+  line.spans.push(Span { text: " ({remark}){stop}", is_italic: false })
+  line
 }
 
 fn values_of(source: Source, distinction: Distinction) -> Values {

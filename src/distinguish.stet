@@ -10,9 +10,15 @@ import ./style { Form, Style }
 import ./typeset { Line }
 
 // One way in which a memo may cite a source. It `is_followed` if it isn't the last in its footnote.
-pub data Use { form: Form, pages: Text = "", is_followed: Bool = false }
+pub data Use { form: Form, pages: Text = "", remark: Text = "", is_followed: Bool = false }
 
-// Every citation of one source that the memo can need, in any order of its footnotes.
+// What comes before a remark ends as it would before a semicolon.
+fn Use.before_remark(self) -> Use {
+  Use { form: @form, pages: @pages, is_followed: @is_followed or @remark != "" }
+}
+
+// Every citation of one source that the memo can need, in any order of its footnotes. One that has
+// a remark is here both with it and without.
 pub data Citations { distinction: Distinction, lines: Map<Use, Line> }
 
 fn Citations.new(
@@ -22,7 +28,7 @@ fn Citations.new(
   take distinction: Distinction,
 ) -> Citations {
   claim every use, line in result.lines {
-    line == citation.write(style, source, use.form, use.pages, result.distinction, use.is_followed)
+    line == write_use(style, source, use, result.distinction)
   }
 
   claim print_their_pages(result)
@@ -34,11 +40,14 @@ fn Citations.new(
   }
 
   var lines = Map<Use, Line>()
-  for use in needed {
-    lines[use] = citation.write(style, source, use.form, use.pages, distinction, use.is_followed)
-  }
-
+  for use in needed { lines[use] = write_use(style, source, use, distinction) }
   Citations { distinction, lines }
+}
+
+fn write_use(style: Style, source: Source, use: Use, distinction: Distinction) -> Line {
+  is_unended = use.before_remark().is_followed
+  line = citation.write(style, source, use.form, use.pages, distinction, is_unended)
+  citation.with_remark(style, :named(source.kind, use.form), line, use.remark, use.is_followed)
 }
 
 pub spec fn print_their_pages(citations: Citations) -> Bool {
@@ -74,7 +83,8 @@ spec fn are_from_two_sessions(one: Source, other: Source) -> Bool {
 }
 
 // Returns the citations of each source, in the order of the memo's sources. They're compared with
-// their pages, since "Budget" at page 2024 would read like the whole of "Budget, 2024".
+// their pages, since "Budget" at page 2024 would read like the whole of "Budget, 2024", and for the
+// same reason with their remarks.
 pub fn write_all(memo: Memo) -> List<Citations> {
   claim result.size == memo.sources.size
 
@@ -100,14 +110,7 @@ pub fn write_all(memo: Memo) -> List<Citations> {
   // Each one is what the house style makes of its source.
   claim every index, citations in result {
     every use, line in citations.lines {
-      line == citation.write(
-        memo.style,
-        memo.sources[index],
-        use.form,
-        use.pages,
-        citations.distinction,
-        use.is_followed,
-      )
+      line == write_use(memo.style, memo.sources[index], use, citations.distinction)
     }
   }
 
@@ -193,8 +196,11 @@ fn uses_by_source(memo: Memo) -> List<List<Use>> {
   for footnote in memo.footnotes {
     for nth, cite in footnote.cites {
       is_followed = nth + 1 < footnote.cites.size
-      needed[cite.source].add(Use { form: :full, pages: cite.pages, is_followed })
-      needed[cite.source].add(Use { form: :short, pages: cite.pages, is_followed })
+      for form in [Form.full, :short] {
+        use = Use { form, pages: cite.pages, remark: cite.remark, is_followed }
+        if cite.remark != "" { needed[cite.source].add(use.before_remark()) }
+        needed[cite.source].add(use)
+      }
     }
   }
 

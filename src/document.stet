@@ -4,11 +4,12 @@ import ./alphabet
 import ./citation
 import ./distinguish { Citations, Use }
 import ./memo { Cite, Footnote, Memo }
+import ./style { Style }
 import ./typeset { Line, Span }
 
 pub type Mention = full | short | repeated
 
-// One citation in a note. `line` is what follows its signal.
+// One citation in a note. `line` is what follows its signal, and includes its remark.
 pub data Part { mention: Mention, signal: Line?, line: Line }
 
 pub fn Part.with_signal(self) -> Line {
@@ -62,13 +63,14 @@ spec fn ibid_is_true(footnotes: [Footnote], at: Int, nth: Int) -> Bool {
   previous.source == cite.source and (cite.pages != "" or previous.pages == "")
 }
 
-// A full or a short part holds that form of its own source, with its own pages. Only the last has
-// its pattern's ending.
+// A full or a short part holds that form of its own source, with its own pages and its own remark.
+// Only the last has its pattern's ending.
 spec fn has_its_citation(part: Part, cites: [Cite], nth: Int, citations: [Citations]) -> Bool {
   if part.mention is :repeated { return true }
   wanted = Use {
     form: if part.mention is :full { :full } else { :short },
     pages: cites[nth].pages,
+    remark: cites[nth].remark,
     is_followed: nth != cites.size - 1,
   }
 
@@ -123,12 +125,8 @@ pub fn write(memo: Memo) -> Document {
 
   claim every at, note in result.notes {
     every nth, part in note.parts {
-      bare_ibid = citation.write_repeated(
-        memo.style,
-        "",
-        is_followed: nth + 1 < memo.footnotes[at].cites.size,
-        has_signal: part.signal is not none,
-      )
+      cites = memo.footnotes[at].cites
+      bare_ibid = write_ibid(memo.style, cites[nth], "", is_followed: nth + 1 < cites.size)
       gives_its_pages(part, memo.footnotes, at, nth, bare_ibid)
     }
   }
@@ -197,30 +195,38 @@ fn write_part(memo: Memo, citations: [Citations], at: Size, nth: Size, mention: 
   claim if (every own in citations { distinguish.print_their_pages(own) })
       and (mention is not :repeated
         or (citation.can_repeat(memo.style) and ibid_is_true(memo.footnotes, at, nth))) {
-    bare_ibid = citation.write_repeated(
-      memo.style,
-      "",
-      is_followed: nth + 1 < memo.footnotes[at].cites.size,
-      has_signal: result.signal is not none,
-    )
+    cites = memo.footnotes[at].cites
+    bare_ibid = write_ibid(memo.style, cites[nth], "", is_followed: nth + 1 < cites.size)
     gives_its_pages(result, memo.footnotes, at, nth, bare_ibid)
   }
 
   cite = memo.footnotes[at].cites[nth]
   is_followed = nth + 1 < memo.footnotes[at].cites.size
   line = match mention {
-    :full => citations[cite.source].lines[Use { form: :full, pages: cite.pages, is_followed }]
-    :short => citations[cite.source].lines[Use { form: :short, pages: cite.pages, is_followed }]
+    :full | :short => citations[cite.source].lines[
+      Use {
+        form: if mention is :full { :full } else { :short },
+        pages: cite.pages,
+        remark: cite.remark,
+        is_followed,
+      }
+    ]
     :repeated => {
       has_same_pages = memo.footnotes[at - 1].cites[0].pages == cite.pages
       pages = if has_same_pages { "" } else { cite.pages[..] }
-      citation.write_repeated(memo.style, pages, is_followed, has_signal: cite.signal is not none)
+      write_ibid(memo.style, cite, pages, is_followed)
     }
   }
 
   signal =
     cite.signal.map(which => citation.write_signal(memo.style, which, opens_footnote: nth == 0))
   Part { mention, signal, line }
+}
+
+fn write_ibid(style: Style, cite: Cite, pages: Str, is_followed: Bool) -> Line {
+  is_unended = is_followed or cite.remark != ""
+  line = citation.write_repeated(style, pages, is_unended, has_signal: cite.signal is not none)
+  citation.with_remark(style, :repeated, line, cite.remark, is_followed)
 }
 
 spec fn are_right(mentions: [Mention], footnotes: [Footnote], at: Int, uses_ibid: Bool) -> Bool {

@@ -1,10 +1,12 @@
-import ./helpers { memo_citing, memo_of, sample_with, string_cite_notes, string_cites }
+import ./helpers {
+  memo_citing, memo_of, remarked_cites, remarked_notes, sample_with, string_cite_notes,
+  string_cites,
+}
 import ./memo { Position }
 import ./samples
 import ./proofreading
 import ./signal { Signal }
 import ./source { Kind, Source }
-import ./style { Style }
 
 fn bill_and_report(footnotes: [(Size, Str)]) -> Memo {
   memo_of([samples.minimal(:bill), sample_with(:report, [(:title, "Outlook")])], footnotes)
@@ -89,6 +91,47 @@ test "after a signal the house's word for Ibid. is lower case, and the pages nev
   expect note_texts(memo)[1] == expected
 }
 
+test "a remark follows its own citation, and the bibliography has none" {
+  expect note_texts(remarked_cites()) == remarked_notes
+  expect write(remarked_cites()).bibliography.map(entry => entry.line.plain()) == [
+    "CBO. Outlook. 2023.",
+    "GAO. Water in the U.S. 2023.",
+    "Smith, Jane. “Lead Pipes.” Governing (2023).",
+  ]
+}
+
+test "a remark follows the house's word for Ibid., and its pages" {
+  var memo = remarked_cites()
+  memo.style.set(:repeated, `*Id.* at {pages}.`)
+  expect note_texts(memo)[2] == "Id. (noting gaps)."
+  memo.replace_cite(Position { footnote: 2 }, helpers.cite(helpers.gao, "7", :see, "noting gaps"))
+  expect note_texts(memo)[2..4] == ["See id. at 7 (noting gaps).", "GAO, Water in the U.S."]
+}
+
+test "a period follows a footnote's last remark only if its own pattern ends in one" {
+  (short, expected) = each(
+    (`*{short_title}*, {pages}`, "Water in the U.S. (same); Outlook, 4ff. (costs in the U.S.)"),
+    (`{body}, {pages};`, "GAO (same); CBO, 4ff. (costs in the U.S.)"),
+    (`{body}, {pages} et seq.`, "GAO (same); CBO, 4ff. et seq. (costs in the U.S.)."),
+    (`{body}, {pages}, *supra.*`, "GAO, supra (same); CBO, 4ff., supra (costs in the U.S.)."),
+    (`{pages}, "{body}."`, "“GAO” (same); 4ff., “CBO” (costs in the U.S.)."),
+  )
+  var memo = remarked_cites()
+  memo.style.set(:named(:report, :short), short)
+  expect note_texts(memo)[..5] == remarked_notes[..5] and note_texts(memo)[5] == expected
+}
+
+test "a remark can't make one source read like another, or hide that two do" {
+  (title, pages, remark, expected) = each(
+    ("Budget (Update)", "", "update", "CBO, Budget (2023a) (update)."),
+    ("Budget (Update)", "", "outdated", "CBO, Budget (outdated)."),
+    ("Budget, 2024", "2024", "outdated", "CBO, Budget (2023a), 2024 (outdated)."),
+  )
+  cite = Cite { source: 0, pages, remark }
+  memo = memo_citing([report("CBO", "Budget"), report("CBO", title)], [[cite, cite]])
+  expect write(memo).notes[0].parts[1].line.plain() == expected
+}
+
 test "another version of a bill gets its own full citation and its own entry" {
   bills = [samples.minimal(:bill), sample_with(:bill, [(:version, "enrolled")])]
   memo = memo_of(bills, [(0, ""), (1, ""), (0, "")])
@@ -133,14 +176,24 @@ test "a reader can work out each note's version and section from the text alone"
   }
 }
 
-data DrawnCite { bill: Choice, section: Choice, signal: Signal?, joins_footnote: Bool }
+const remarks = ["", "noting gaps", "asking who pays?"]
+
+data DrawnCite {
+  bill: Choice,
+  section: Choice,
+  signal: Signal?,
+  remark: Choice,
+  joins_footnote: Bool,
+}
+
 type DrawnCites = List<DrawnCite> where it.size <= 12
 
 test "so can a reader of footnotes that have several citations, and signals" (drawn: DrawnCites) {
   var footnotes = List<List<Cite>>()
   for next in drawn {
     if footnotes.is_empty() or not next.joins_footnote { footnotes.push([]) }
-    footnotes[footnotes.size - 1].push(helpers.cite(next.bill, sections[next.section], next.signal))
+    cite = helpers.cite(next.bill, sections[next.section], next.signal, remarks[next.remark])
+    footnotes[footnotes.size - 1].push(cite)
   }
 
   bills = versions.map(version => sample_with(:bill, [(:version, version)]))
@@ -173,8 +226,10 @@ fn understand(text: Str, previous: [Cite], opens_note: Bool) -> Cite {
   signal =
     wordings.find_last_where(wording => text.starts_with(wording)).map(index => Signal.all[index])
   pages = sections.last_where(section => text.contains(section)) else ""
+  remark = remarks.first_where(words => text.trim_suffix(".").ends_with(" ({words})")) else ""
+  expect remarks[1..].sum(words => text.count(words)) == Int(remark != "")
   if versions.find_where(version => text.contains(version)) is some(source) {
-    return Cite { source, pages, signal }
+    return Cite { source, pages, signal, remark }
   }
 
   expect text.contains(if signal is none { "Ibid." } else { " ibid." })
@@ -183,6 +238,7 @@ fn understand(text: Str, previous: [Cite], opens_note: Bool) -> Cite {
     source: previous[0].source,
     pages: if pages == "" { previous[0].pages } else { pages },
     signal,
+    remark,
   }
 }
 

@@ -1,4 +1,5 @@
-import ./helpers { memo_of, sample_with, string_cites }
+import ./helpers { cite, memo_of, remarked_cites, sample_with, smith, string_cites }
+import ./memo { Position }
 import ./samples
 
 fn exported(format: Format) -> Text {
@@ -63,4 +64,16 @@ test "a footnote's citations are one item, in which the house's signals keep the
   expect encode(written, :text).contains("\n3. See id. {rest}\n")
   expect encode(written, :text).contains("\n7. Id.; Smith, “Lead Pipes.”\n")
   expect encode(written, :html).contains("<li><i>See</i> <i>id.</i> {rest}</li>")
+}
+
+test "a remark is upright and as it's typed, even after a citation that ends in italics" {
+  var memo = remarked_cites()
+  memo.replace_cite(Position { footnote: 4 }, cite(smith, remark: `*costs* <b> {pages} & fees`))
+  memo.style.set(:repeated, `*Ibid.*, *{pages}.*`)
+  written = document.write(memo)
+  expect encode(written, :text).lines().has(`5. Smith, “Lead Pipes” (*costs* <b> {pages} & fees).`)
+
+  html = encode(written, :html)
+  expect html.contains(`<li>Smith, “Lead Pipes” (*costs* &lt;b&gt; {pages} &amp; fees).</li>`)
+  expect html.contains("<li><i>Ibid.</i> (noting gaps).</li>")
 }

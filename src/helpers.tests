@@ -73,6 +73,30 @@ pub const string_cite_notes: List<Text> = [
   "Ibid.; Smith, “Lead Pipes.”",
 ]
 
-pub fn cite(cited: Size, pages: Str = "", signal: Signal? = none) -> Cite {
-  Cite { source: cited, pages, signal }
+// A memo of six footnotes, most of which have remarks.
+pub fn remarked_cites() -> Memo {
+  memo_citing(string_cites().sources[..3], [
+    [
+      cite(cbo, "4", :see, "estimating $4 billion"),
+      cite(smith, "12", :but_see, "doubting that figure"),
+    ],
+    [cite(gao, remark: "surveying 50 states")],
+    [cite(gao, remark: "noting gaps")],
+    [cite(gao)],
+    [cite(smith, remark: "urging grants")],
+    [cite(gao, remark: "same"), cite(cbo, "4ff.", remark: "costs in the U.S.")],
+  ])
+}
+
+pub const remarked_notes: List<Text> = [
+  "See CBO, Outlook (2023), 4 (estimating $4 billion); but see Jane Smith, “Lead Pipes,” Governing (2023): 12 (doubting that figure).",
+  "GAO, Water in the U.S. (2023) (surveying 50 states).",
+  "Ibid. (noting gaps).",
+  "Ibid.",
+  "Smith, “Lead Pipes” (urging grants).",
+  "GAO, Water in the U.S. (same); CBO, Outlook, 4ff. (costs in the U.S.).",
+]
+
+pub fn cite(cited: Size, pages: Str = "", signal: Signal? = none, remark: Str = "") -> Cite {
+  Cite { source: cited, pages, signal, remark }
 }

@@ -4,8 +4,8 @@ import ./source { Source, are_different, is_complete }
 import ./style { Style }
 
 // One citation, as it was entered. `source` is a position in the memo's sources. `pages` is empty
-// if the whole source is cited.
-pub data Cite { source: Size, pages: Text = "", signal: Signal? = none }
+// if the whole source is cited. `remark` is what prints between the parentheses, or empty for none.
+pub data Cite { source: Size, pages: Text = "", signal: Signal? = none, remark: Text = "" }
 
 pub data Footnote { cites: List<Cite> }
 
