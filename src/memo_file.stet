@@ -2,6 +2,7 @@
 import file_changes { Snapshot }
 import json { Json }
 import ./memo { Cite, Footnote, Memo }
+import ./remark
 import ./signal { Signal }
 import ./source { Field, Kind, Source, tidy }
 import ./style { slots }
@@ -19,7 +20,7 @@ data SavedSource { kind: Kind, fields: Map<Text, Text> }
 data SavedFootnote { citations: List<SavedCite> }
 
 // `source` counts from 1, as on the screen.
-data SavedCite { source: Int, pages: Text, signal: Signal? = none }
+data SavedCite { source: Int, pages: Text, signal: Signal? = none, remark: Text = "" }
 
 // A footnote as it was saved when it could hold only one citation.
 data SavedFootnoteV1 { source: Int, pages: Text }
@@ -48,6 +49,7 @@ pub fn encode(memo: Memo) -> Text {
       source: cite.source + 1,
       pages: cite.pages,
       signal: cite.signal,
+      remark: remark.as_typed(cite.remark),
     }),
   })
 
@@ -83,6 +85,7 @@ fn decode(bytes: [u8]) -> Memo {
       source: cite.source - 1,
       pages: tidy(cite.pages),
       signal: cite.signal,
+      remark: remark.parse(cite.remark),
     })
 
     loaded.insert_footnote(at, Footnote { cites })

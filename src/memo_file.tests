@@ -5,12 +5,15 @@ import ./document
 import ./helpers { memo_of, sample_with }
 import ./samples
 
-test "a memo reads back as it was saved" (title: Text, pages: Text, signal: Signal?) {
+test "a memo reads back as it was saved" (title: Text, pages: Text, signal: Signal?, typed: Text) {
   titled = sample_with(:bill, [(:title, title)])
   var memo =
     memo_of(Kind.all.map(kind => samples.complete(kind)) + [titled], [(4, tidy(pages)), (0, "")])
   memo.insert_footnote(1, Footnote {
-    cites: [Cite { source: 2, pages: "4" }, Cite { source: 1, signal }],
+    cites: [
+      Cite { source: 2, pages: "4", remark: "(a)" },
+      Cite { source: 1, signal, remark: remark.parse(typed) },
+    ],
   })
 
   memo.style.set(:repeated, `*Id.* at {pages}.`)
@@ -35,6 +38,28 @@ test "a memo that was saved when a footnote held one citation prints as it did" 
   expect Signal.all.map(signal => memo.style.text_of(:signal(signal)))
     == ["see", "see also", "see, e.g.,", "cf.", "but see"]
   expect decode(encode(memo)) == memo
+}
+
+const saved_before_remarks = `
+  {
+    "sources": [
+      {"kind": "report", "fields": {"body": "CBO", "title": "Outlook", "year": "2023"}},
+      {"kind": "article", "fields": {
+        "authors": "Smith, Jane", "title": "Lead Pipes", "journal": "Governing", "year": "2023"
+      }}
+    ],
+    "footnotes": [{"stet_version": 2, "citations": [
+      {"source": 1, "pages": "4", "signal": "see"}, {"source": 2, "pages": "12"}
+    ]}],
+    "style": {}
+  }
+  `
+
+test "a memo that was saved before there were remarks opens with none, and prints as it did" {
+  memo = decode(saved_before_remarks)
+  expect memo.footnotes[0].cites.map(cite => cite.remark) == ["", ""]
+  expect document.write(memo).notes.map(note => note.line.plain())
+    == ["See CBO, Outlook (2023), 4; Jane Smith, “Lead Pipes,” Governing (2023): 12."]
 }
 
 test "a file with an empty footnote is refused" {
@@ -68,6 +93,12 @@ test "a file that has one document twice is refused" {
 test "pages from a file are tidied like those that are typed" {
   saved = encode(memo_of([samples.minimal(:bill)], [(0, "4")]))
   expect decode(saved.replace(`"4"`, `" 4, "`)).footnotes[0].cites[0].pages == "4"
+}
+
+test "a remark from a file is tidied like one that's typed" {
+  (written, expected) = each(("(urging   grants);", "urging grants"), ("( )", ""))
+  saved = saved_before_remarks.replace(`"see"`, "\"see\", \"remark\": \"{written}\"")
+  expect decode(saved).footnotes[0].cites[0].remark == expected
 }
 
 test "a crash or a power cut during a save leaves the old memo or the new one"
