@@ -1,6 +1,10 @@
 # Notes
 
 ## Open questions
+- Is case 2 of the ticket on remarks meant to change when "Ibid." is used? Its note 2 opens with
+  `But see Smith, “Lead Pipes,” 12`, straight after a note that cites only Smith. The program prints
+  `But see ibid., 12`, as it does without remarks, since that ticket also says that remarks play no
+  part in the choice, and that saved memos print as before.
 - Should a remark count when sources are told apart? "Outlook" with the remark "update" would read
   like another report, "Outlook (Update)". To keep rule 1, such sources are told apart, as they are
   when pages make them read alike. So there, and only there, a remark can add a detail or a letter to

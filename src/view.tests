@@ -1,6 +1,6 @@
 import ./helpers { memo_of }
 import ./samples
-import ./screens/driver { Driver, down, save }
+import ./screens/driver { Driver, down, save, to_remark }
 import ./source { Kind }
 
 fn busy_user() -> Driver {
@@ -34,7 +34,7 @@ test "q and the digits are only text while a form is open" {
 
 test "no form or question can be left for another screen, which could move what it refers to" {
   var user = busy_user()
-  user.press(each("1\r", "1d", "2\r", "2\r\t", "2m", "2d", "3\r"))
+  user.press(each("1\r", "1d", "2\r", "2\r\t", "2\r{to_remark}", "2m", "2d", "3\r"))
   tab = user.app.tab
   for key in ["1", "2", "3", "4", "q"] {
     user.press(key)
@@ -48,8 +48,19 @@ test "a memo can be emptied from its end" {
 }
 
 test "what's being typed is shown in every form, down to a terminal that holds just one input" {
-  opening =
-    each("ab", "ah", "ar", "aa", "c", "2a", "2m", "3\r", "3{down.repeat(11)}\r", "3\x1b[F\r")
+  opening = each(
+    "ab",
+    "ah",
+    "ar",
+    "aa",
+    "c",
+    "2a",
+    "2a{to_remark}",
+    "2m",
+    "3\r",
+    "3{down.repeat(11)}\r",
+    "3\x1b[F\r",
+  )
   size = (each(40, 80), each(4..=16))
   var user = busy_user()
   user.session.resize(size)

@@ -1,4 +1,4 @@
-// The form for one citation in a footnote: its source, its pages and its signal.
+// The form for one citation in a footnote: its source, its pages, its signal and its remark.
 import text_search
 import extra/term_ui as ui
 import extra/tui
@@ -6,6 +6,7 @@ import /src/citation
 import /src/distinguish { Use }
 import /src/document { Note }
 import /src/memo { Cite, Footnote, Memo, Position }
+import /src/remark
 import /src/signal { Signal }
 import /src/source { tidy }
 import /src/style { Style }
@@ -21,6 +22,9 @@ pub type FootnoteForm {
   selected: Size,
   pages: Text,
   signal: Signal?,
+  // A citation that has no remark has no field for one until it's asked for, so Tab doesn't go
+  // there.
+  remark: Text?,
   // The note is kept with the citation that it's for, since it takes the whole memo to write it.
   preview: (Cite, Note)? = none,
 }
@@ -38,6 +42,7 @@ pub fn FootnoteForm.new(
     selected: start.source,
     pages: start.pages,
     signal: start.signal,
+    remark: if start.remark.is_empty() { none } else { remark.as_typed(start.remark) },
   }
 }
 
@@ -55,7 +60,12 @@ fn search(work: Workspace, query: Str) -> List<Size> {
 }
 
 fn FootnoteForm.draft(self) -> Cite? {
-  Cite { source: try @matches.get(@selected), pages: tidy(@pages), signal: @signal }
+  Cite {
+    source: try @matches.get(@selected),
+    pages: tidy(@pages),
+    signal: @signal,
+    remark: remark.parse(@remark else ""),
+  }
 }
 
 fn FootnoteForm.enter(self, edit memo: Memo, cite: Cite) {
@@ -69,22 +79,35 @@ fn FootnoteForm.enter(self, edit memo: Memo, cite: Cite) {
   }
 }
 
-// The panels of the query and the pages, with a rule and a list of three rows.
-const rows_above_preview = 2 * smallest_panel + 1 + 3
+// A rule and a list of three rows.
+const rows_below_query = 1 + 3
 
 pub fn FootnoteForm.show(edit self, edit work: Workspace) -> Outcome {
+  if ui.is_pressed(:char('r'), mods: :ctrl, help: "remark") {
+    if @remark is none { @remark = "" }
+    ui.focus("remark")
+  }
+
   var wants_to_save = false
   ui.with_size((columns, rows) => {
-    // If only one panel fits, it's the one that has the cursor.
-    (both_fit, is_in_pages) = (rows >= 2 * smallest_panel, ui.has_focus("pages"))
-    @show_sources(work, if both_fit or not is_in_pages { :fill } else { out_of_sight })
-    ui.row(height: if both_fit or is_in_pages { :auto } else { out_of_sight }, () => {
+    // Unless all the inputs fit, only the one that has the cursor is shown.
+    input_rows = smallest_panel * if @remark is none { 2 } else { 3 }
+    all_fit = rows >= input_rows
+    (is_in_pages, is_in_remark) = (ui.has_focus("pages"), ui.has_focus("remark"))
+    is_in_query = not (is_in_pages or is_in_remark)
+    @show_sources(work, if all_fit or is_in_query { :fill } else { out_of_sight })
+    ui.row(height: if all_fit or is_in_pages { :auto } else { out_of_sight }, () => {
       wants_to_save = @show_pages()
       @show_signal(work.memo.style)
     })
 
-    if rows >= 3 * smallest_panel {
-      @show_preview(work.memo, columns, max_rows: max(rows - rows_above_preview, smallest_panel))
+    if @show_remark(if all_fit or is_in_remark { :auto } else { out_of_sight }) {
+      wants_to_save = true
+    }
+
+    if rows >= input_rows + smallest_panel {
+      max_rows = max(rows - input_rows - rows_below_query, smallest_panel)
+      @show_preview(work.memo, columns, max_rows)
     }
   })
 
@@ -121,12 +144,30 @@ fn FootnoteForm.show_sources(edit self, work: Workspace, height: ui.Length) {
 // Returns true when Enter is pressed.
 fn FootnoteForm.show_pages(edit self) -> Bool {
   var is_entered = false
-  ui.panel("Pages cited (Enter saves, Tab goes back)", width: :weighted(3), padding: (1, 0), () => {
-    is_entered = ui.text_input(
-      "pages",
-      edit @pages,
-      placeholder: "14–16 or § 2, or blank for the whole source",
-    )
+  way = if @remark is none { "back" } else { "on" }
+  ui.panel(
+    "Pages cited (Enter saves, Tab goes {way})",
+    width: :weighted(3),
+    padding: (1, 0),
+    () => {
+      is_entered = ui.text_input(
+        "pages",
+        edit @pages,
+        placeholder: "14–16 or § 2, or blank for the whole source",
+      )
+    },
+  )
+
+  is_entered
+}
+
+// Returns true when Enter is pressed.
+fn FootnoteForm.show_remark(edit self, height: ui.Length) -> Bool {
+  edit typed = @remark else return false
+  var is_entered = false
+  ui.panel("Remark (Enter saves, Tab goes back)", height: height, padding: (1, 0), () => {
+    is_entered =
+      ui.text_input("remark", edit typed, placeholder: "why it's cited, or blank for no remark")
   })
 
   is_entered

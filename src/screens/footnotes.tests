@@ -1,6 +1,9 @@
-import /src/helpers { memo_of, sample_with, string_cite_notes, string_cites }
+import /src/helpers {
+  memo_of, remarked_cites, remarked_notes, sample_with, string_cite_notes, string_cites,
+}
+import /src/memo { Memo }
 import /src/samples
-import ./driver { Driver, clear_line, down, escape, next_signal, save }
+import ./driver { Driver, clear_line, down, escape, next_signal, save, to_remark }
 
 const full_bill = "H.R. 1234, 118th Cong. (as introduced, 2023)."
 
@@ -63,8 +66,8 @@ test "punctuation that's typed around the pages is dropped, even if there are no
 }
 
 // A user who has selected this citation of this footnote, both counted from 1.
-fn user_at(footnote: Size, cite: Size) -> Driver {
-  var user = Driver(string_cites())
+fn user_at(footnote: Size, cite: Size, take memo: Memo = string_cites()) -> Driver {
+  var user = Driver(memo)
   above = user.app.work.memo.footnotes[..footnote - 1].sum(earlier => earlier.cites.size)
   user.press("2{down.repeat(above + cite - 1)}")
   user
@@ -219,7 +222,10 @@ test "the preview gives up the whole footnote only once it has filled its room" 
 ) {
   room = 2 + choice % 4
   var user = user_with([(1, "")]), rows_used = 0
-  user.session.resize((columns, room + 14))
+
+  // The form's keys take 61 columns.
+  key_rows = if columns < 61 { 2 } else { 1 }
+  user.session.resize((columns, room + 13 + key_rows))
   loop {
     screen = user.screen_after("c")
     note = notes_after(edit user, save)[0]
@@ -253,4 +259,62 @@ test "a long footnote doesn't hide the keys of its form, or of the question that
   var user = user_with_long_footnote()
   expect user.screen_after("d").contains("y yes  n no  escape cancel")
   expect user.screen_after("n\r").contains("ctrl+t next signal  ctrl+s save  escape cancel")
+}
+
+test "a remark is entered from either field, by a key that's on the screen" {
+  var user = user_at(4, 1, remarked_cites())
+  expect user.screen_after(each("\r", "\r\t")).contains("ctrl+r remark")
+  expect preview_in(user.screen_after("{to_remark}sa{to_remark}me")) == "repeated Ibid. (same)."
+  expect notes_after(edit user, each("\r", save))[2..4] == ["Ibid. (noting gaps).", "Ibid. (same)."]
+}
+
+test "Tab stops at the remark only if the citation has one" {
+  (footnote, fields) = each((4, ["pages", "query", "pages"]), (5, ["pages", "remark", "query"]))
+  var user = user_at(footnote, 1, remarked_cites())
+  user.press("\r")
+  for field in fields {
+    user.press("\t")
+    expect user.session.focused_name() == field
+  }
+}
+
+test "a remark is retyped or cleared" {
+  (typed, note) = each(
+    ("(urging   grants);", "Smith, “Lead Pipes” (urging grants)."),
+    ("(a) and (b)", "Smith, “Lead Pipes” ((a) and (b))."),
+    ("((a))", "Smith, “Lead Pipes” ((a))."),
+    ("asking who pays?", "Smith, “Lead Pipes” (asking who pays?)."),
+    ("( )", "Smith, “Lead Pipes.”"),
+    ("   ", "Smith, “Lead Pipes.”"),
+  )
+  var user = user_at(5, 1, remarked_cites())
+  expect notes_after(edit user, "\r{to_remark}{clear_line}{typed}\r")[4] == note
+
+  // Saving the form again changes nothing.
+  expect notes_after(edit user, "\r\r\r")[4] == note and not user.app.has_open_form()
+}
+
+test "a change to a remark is previewed, and Esc abandons it" {
+  var user = user_at(5, 1, remarked_cites())
+  expect preview_in(user.screen_after("\r{to_remark} now"))
+    == "short Smith, “Lead Pipes” (urging grants now)."
+  expect notes_after(edit user, escape) == remarked_notes
+}
+
+test "a remark moves with its citation" {
+  // Smith then follows a note that cites only Smith, so it's short only in a house without "Ibid.".
+  (repeated, smith) = each((`Ibid., {pages}.`, "ibid.,"), ("", "Smith, “Lead Pipes,”"))
+  var memo = remarked_cites()
+  memo.style.set(:repeated, repeated)
+  var user = user_at(1, 2, memo)
+  expect notes_after(edit user, "[{down.repeat(5)}m1\r")[..2] == [
+    "Jane Smith, “Lead Pipes,” Governing (2023) (urging grants).",
+    "But see {smith} 12 (doubting that figure); see CBO, Outlook (2023), 4 (estimating $4 billion).",
+  ]
+}
+
+test "the list and the output show the remarks" {
+  var user = Driver(remarked_cites())
+  screen = user.screen_after(each("2", "4"))
+  expect screen.contains("4 (estimating $4 billion);") and screen.contains("Ibid. (noting gaps).")
 }
