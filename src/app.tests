@@ -1,6 +1,6 @@
 // Edits a memo through its screens, and compares it after each step with a plain model.
 import ./helpers { memo_of, sample_with }
-import ./screens/driver { Driver, clear_line, down, escape, next_signal, save }
+import ./screens/driver { Driver, clear_line, down, escape, next_signal, save, to_remark }
 
 // A row of a list, counted round and round, so that any Row will do for any list.
 type Row = Int where 0 <= it < 6
@@ -21,6 +21,7 @@ type Step =
   | delete_note(Row)
   | add_cite(at: Row, bill: Row, Pages)
   | change_signal(at: Row, presses: Row)
+  | change_remark(at: Row, choice: Row)
   | move_earlier(Row)
   | move_later(Row)
   | remove_cite(Row)
@@ -30,8 +31,18 @@ type Steps = List<Step> where it.size <= 12
 const sections = ["", "§ 7", "§ 9"]
 const signals = ["", "see", "see also", "see, e.g.,", "cf.", "but see"]
 
+// What's typed, and the remark that it makes.
+const remarks = [
+  ("", ""),
+  ("( )", ""),
+  ("same", "same"),
+  ("(noting  gaps);", "noting gaps"),
+  ("((a))", "(a)"),
+  ("in the U.S.", "in the U.S."),
+]
+
 // Every source is a version of one bill. A citation holds the version's name, and not its position.
-data ModelCite { version: Text, pages: Text, signal: Text = "" }
+data ModelCite { version: Text, pages: Text, signal: Text = "", remark: Text = "" }
 data Model { versions: List<Text>, notes: List<List<ModelCite>>, last_version: Int }
 
 fn Model.new_version(edit self) -> Text {
@@ -84,6 +95,7 @@ fn Model.apply(edit self, step: Step) -> Text {
           | :delete_note(row)
           | :add_cite(row, _, _)
           | :change_signal(row, _)
+          | :change_remark(row, _)
           | :move_earlier(row)
           | :move_later(row)
           | :remove_cite(row) if not @notes.is_empty() => {
@@ -112,7 +124,7 @@ fn Model.apply_at(edit self, at: Int, nth: Int, step: Step) -> Text {
       @notes[at][nth].pages = sections[pages]
       "\r\r{clear_line}{sections[pages]}\r"
     }
-    :abandon_edit(_) => "\rdraft\r99{next_signal}{escape}"
+    :abandon_edit(_) => "\rdraft\r99{next_signal}{to_remark}x{escape}"
     :move_note(_, to) => {
       moved = @notes.remove(at)
       @notes.insert(to % notes, moved)
@@ -140,6 +152,10 @@ fn Model.apply_at(edit self, at: Int, nth: Int, step: Step) -> Text {
       @notes[at][nth].signal = signals[(current + presses) % signals.size]
       "\r{next_signal.repeat(presses)}{save}"
     }
+    :change_remark(_, choice) => {
+      @notes[at][nth].remark = remarks[choice].1
+      "\r{to_remark}{clear_line}{remarks[choice].0}\r"
+    }
     :move_earlier(_) => {
       if nth > 0 { @notes[at].swap(nth, nth - 1) }
       "["
@@ -160,7 +176,9 @@ fn Model.apply_at(edit self, at: Int, nth: Int, step: Step) -> Text {
 fn Model.note_text(self, at: Int) -> Text {
   joined = List
     .filled_by(@notes[at].size, nth => {
-      "{"{@notes[at][nth].signal} {@cite_text(at, nth)}".trim()}"
+      cite = @notes[at][nth]
+      remark = if cite.remark == "" { "" } else { "({cite.remark})" }
+      "{"{cite.signal} {@cite_text(at, nth)} {remark}".trim()}"
     })
     .join("; ")
   "{joined[..1].upper_ascii()}{joined[1..].trim_suffix(".")}."
@@ -197,6 +215,7 @@ fn check_steps(steps: [Step]) {
       version: work.memo.sources[cite.source].get(:version),
       pages: cite.pages,
       signal: cite.signal?.standard_wording else "",
+      remark: cite.remark,
     }))
 
     expect work.written.notes.map(note => note.line.plain())
@@ -229,6 +248,8 @@ test "each kind of step works on a citation that isn't the first in its footnote
   check_steps([
     :add_cite(1, 0, 1),
     :add_cite(2, 1, 2),
+    :change_remark(2, 4),
+    :change_remark(3, 3),
     :change_signal(2, 3),
     :change_pages(2, 0),
     :change_bill(3, 2),

@@ -4,7 +4,7 @@ import extra/tui
 import server/scenarios {
   HostProcess, becomes_true, main_host, read_file, run_command, start_command, write_file,
 }
-import ./helpers { string_cite_notes }
+import ./helpers { remarked_notes, string_cite_notes }
 
 fn start() -> HostProcess {
   program = start_command("memo.json", has_terminal: true)
@@ -129,12 +129,7 @@ test "footnotes with several citations are entered, written, and the same when r
     with scenarios {
   scenarios.run(main, autostart: false, () => {
     first = start()
-    press(
-      first,
-      "arCBO\t\tOutlook\t\t\t2023\x13arGAO\t\tWater in the U.S.\t\t\t2023\x13",
-      "2 sources",
-    )
-    press(first, "aaSmith, Jane\tLead Pipes\t\tGoverning\t\t\t\t\t2023\x13", "3 sources")
+    add_cbo_gao_and_smith(first)
     press(
       first,
       "abH.R. 1\t\t\t118th Cong.\t\tas introduced\t2023\x13cenrolled\t2023\x132",
@@ -152,15 +147,42 @@ test "footnotes with several citations are entered, written, and the same when r
       "acbo\r5\rcsmith\r\r",
     ]
     press(first, footnotes.join("").replace("^", "\x14"), "7 notes")
-    check_export_and_quit(first)
+    check_export_and_quit(first, string_cite_notes)
     write_file("memo-notes.txt", "")
-    check_export_and_quit(start())
+    check_export_and_quit(start(), string_cite_notes)
   })
 }
 
-fn check_export_and_quit(program: HostProcess) {
+test "remarks are entered, written, and the same when reopened" with scenarios {
+  scenarios.run(main, autostart: false, () => {
+    first = start()
+    add_cbo_gao_and_smith(first)
+
+    // Each ^ is a Ctrl-T, and each ~ is a Ctrl-R, which goes to the remark.
+    footnotes = [
+      "2acbo^\r4~estimating $4 billion\rcsmith^^^^^\r12~doubting that figure\r",
+      "agao~surveying 50 states\r",
+      "a~noting gaps\r",
+      "a\r\r",
+      "asmith~urging grants\r",
+      "agao~same\rccbo\r4ff.~costs in the U.S.\r",
+    ]
+    press(first, footnotes.join("").replace("^", "\x14").replace("~", "\x12"), "6 notes")
+    check_export_and_quit(first, remarked_notes)
+    write_file("memo-notes.txt", "")
+    check_export_and_quit(start(), remarked_notes)
+  })
+}
+
+fn add_cbo_gao_and_smith(program: HostProcess) {
+  press(program, "arCBO\t\tOutlook\t\t\t2023\x13", "1 source")
+  press(program, "arGAO\t\tWater in the U.S.\t\t\t2023\x13", "2 sources")
+  press(program, "aaSmith, Jane\tLead Pipes\t\tGoverning\t\t\t\t\t2023\x13", "3 sources")
+}
+
+fn check_export_and_quit(program: HostProcess, notes: [Text]) {
   press(program, "4ty", "Wrote memo-notes.txt.")
-  numbered = List.filled_by(7, at => "{at + 1}. {string_cite_notes[at]}\n").join("")
+  numbered = List.filled_by(notes.size, at => "{at + 1}. {notes[at]}\n").join("")
   expect read_file("memo-notes.txt") is some(text) and text.starts_with("Notes\n\n{numbered}\n")
   program.type_text("q")
   expect program.wait_for_exit(10s) == 0

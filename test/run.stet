@@ -1,6 +1,6 @@
 // Opens a very large memo in the built program, PROGRAM, on a terminal of its own. It then cites a
-// new source, moves that footnote to the front, gives it a second citation, and checks the notes
-// that are written.
+// new source, moves that footnote to the front, gives it a second citation with a remark, and
+// checks the notes that are written.
 import exec
 import io
 import net
@@ -52,7 +52,7 @@ fn main() {
   wait_for(terminal, edit screen, "Sources")
   terminal.add("arCBO\t\tOutlook\t\t\t2024\x13".bytes)
   wait_for(terminal, edit screen, "1001 Report")
-  terminal.add("2aoutlook\r4\rm1\rc500 enrolled\x14\r§ 2\r4t".bytes)
+  terminal.add("2aoutlook\r4\rm1\rc500 enrolled\x14\r§ 2\x12(same)\r4t".bytes)
   wait_for(terminal, edit screen, "Wrote memo-notes.txt")
   terminal.add("q".bytes)
 
@@ -62,7 +62,7 @@ fn main() {
 
   check_file("memo.json", ["Outlook"])
   check_file("memo-notes.txt", [
-    "\n1. CBO, Outlook (2024), 4; see H.R. 500, 118th Cong. (enrolled, 2023), § 2.\n",
+    "\n1. CBO, Outlook (2024), 4; see H.R. 500, 118th Cong. (enrolled, 2023), § 2 (same).\n",
     "\n1001. H.R. 500 (enrolled), § 1000.\n",
     "\n2. H.R. 1, 118th Cong. (introduced, 2023), § 1.\n",
     "\n5001. H.R. 500 (enrolled), § 5000.\n",
