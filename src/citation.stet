@@ -6,7 +6,7 @@ import ./proofreading { is_clean }
 import ./signal { Signal }
 import ./source { Field, Source, no_date }
 import ./style { Form, Slot, Style }
-import ./typeset { Line, Span }
+import ./typeset { Line }
 import ./wording
 
 // What a source's citations have to show, to be told from a similar source's. Every form shows it,
@@ -159,9 +159,24 @@ pub fn with_remark(
   remark: Str,
   is_followed: Bool,
 ) -> Line {
+  // A blank remark leaves nothing. Any other is printed once, after all the rest, and upright.
+  claim if remark == "" { result == line }
+  claim if remark != "" {
+    period = if style.ends_in_period(slot) and not is_followed { "." } else { "" }
+    result.plain().bytes
+      == line.plain().bytes + " (".bytes + remark.bytes + ")".bytes + period.bytes
+  }
+
+  claim result.starts_with(line)
+  claim every at in line.spans.size..result.spans.size { not result.spans[at].is_italic }
+
+  // A remark adds no stray punctuation, unless some was typed into it.
+  claim if line.has_clean_text() and (remark == "" or is_clean(remark)) { result.has_clean_text() }
+
   if remark.is_empty() { return line }
   stop = if not is_followed and style.ends_in_period(slot) { "." } else { "" }
-  line.spans.push(Span { text: " ({remark}){stop}", is_italic: false })
+  proof proofreading.encloses_cleanly(typeset.text_of(line.spans), remark, stop)
+  line.add_upright(" ({remark}){stop}")
   line
 }
 

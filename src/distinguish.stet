@@ -31,6 +31,7 @@ fn Citations.new(
     line == write_use(style, source, use, result.distinction)
   }
 
+  claim every use, _ in result.lines { result.lines.has(use.before_remark()) }
   claim print_their_pages(result)
   claim result.distinction == distinction
   claim every field in distinction.details {
@@ -40,11 +41,40 @@ fn Citations.new(
   }
 
   var lines = Map<Use, Line>()
-  for use in needed { lines[use] = write_use(style, source, use, distinction) }
+  for use in needed {
+    lines[use] = write_use(style, source, use, distinction)
+    if use.remark != "" {
+      lines[use.before_remark()] = write_use(style, source, use.before_remark(), distinction)
+    }
+  }
+
   Citations { distinction, lines }
 }
 
 fn write_use(style: Style, source: Source, use: Use, distinction: Distinction) -> Line {
+  claim {
+    rest = citation.write(
+      style,
+      source,
+      use.form,
+      use.pages,
+      distinction,
+      use.is_followed or use.remark != "",
+    )
+    result == citation.with_remark(
+      style,
+      :named(source.kind, use.form),
+      rest,
+      use.remark,
+      use.is_followed,
+    )
+  }
+
+  claim use.form is :bibliography or result.prints(use.pages)
+  claim every field in distinction.details {
+    if source.kind is :bill and field is :session | :version { result.prints(source.get(field)) }
+  }
+
   is_unended = use.before_remark().is_followed
   line = citation.write(style, source, use.form, use.pages, distinction, is_unended)
   citation.with_remark(style, :named(source.kind, use.form), line, use.remark, use.is_followed)
@@ -91,6 +121,11 @@ pub fn write_all(memo: Memo) -> List<Citations> {
   // Two different sources never share a citation.
   claim every later in 0..result.size {
     every earlier in 0..later { share_nothing(result[earlier], result[later]) }
+  }
+
+  // That covers what's before a remark too, so a remark is never all that tells two apart.
+  claim every citations in result {
+    every use, _ in citations.lines { citations.lines.has(use.before_remark()) }
   }
 
   // Every citation of a bill names its version, if the memo has another.
@@ -197,9 +232,7 @@ fn uses_by_source(memo: Memo) -> List<List<Use>> {
     for nth, cite in footnote.cites {
       is_followed = nth + 1 < footnote.cites.size
       for form in [Form.full, :short] {
-        use = Use { form, pages: cite.pages, remark: cite.remark, is_followed }
-        if cite.remark != "" { needed[cite.source].add(use.before_remark()) }
-        needed[cite.source].add(use)
+        needed[cite.source].add(Use { form, pages: cite.pages, remark: cite.remark, is_followed })
       }
     }
   }

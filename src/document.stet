@@ -5,7 +5,7 @@ import ./citation
 import ./distinguish { Citations, Use }
 import ./memo { Cite, Footnote, Memo }
 import ./style { Style }
-import ./typeset { Line, Span }
+import ./typeset { Line }
 
 pub type Mention = full | short | repeated
 
@@ -39,7 +39,7 @@ fn Note.new(take parts: List<Part>) -> Note {
 // One citation as it stands in the note, from its signal to its semicolon or its period.
 pub fn Note.excerpt(self, nth: Size) -> Line {
   var line = @parts[nth].with_signal()
-  if nth + 1 < @parts.size { line.spans.push(Span { text: ";", is_italic: false }) }
+  if nth + 1 < @parts.size { line.add_upright(";") }
   line
 }
 
@@ -128,6 +128,16 @@ pub fn write(memo: Memo) -> Document {
       cites = memo.footnotes[at].cites
       bare_ibid = write_ibid(memo.style, cites[nth], "", is_followed: nth + 1 < cites.size)
       gives_its_pages(part, memo.footnotes, at, nth, bare_ibid)
+    }
+  }
+
+  // "Ibid." has its own citation's remark, and never the one before.
+  claim every at, note in result.notes {
+    every nth, part in note.parts {
+      cites = memo.footnotes[at].cites
+      part.mention is not :repeated
+        or part.line == write_ibid(memo.style, cites[nth], "", nth + 1 < cites.size)
+        or part.line == write_ibid(memo.style, cites[nth], cites[nth].pages, nth + 1 < cites.size)
     }
   }
 
@@ -224,6 +234,17 @@ fn write_part(memo: Memo, citations: [Citations], at: Size, nth: Size, mention: 
 }
 
 fn write_ibid(style: Style, cite: Cite, pages: Str, is_followed: Bool) -> Line {
+  claim if citation.can_repeat(style) { result.prints(pages) }
+  claim {
+    rest = citation.write_repeated(
+      style,
+      pages,
+      is_followed or cite.remark != "",
+      cite.signal is not none,
+    )
+    result == citation.with_remark(style, :repeated, rest, cite.remark, is_followed)
+  }
+
   is_unended = is_followed or cite.remark != ""
   line = citation.write_repeated(style, pages, is_unended, has_signal: cite.signal is not none)
   citation.with_remark(style, :repeated, line, cite.remark, is_followed)

@@ -105,6 +105,16 @@ pub proof fn joins_cleanly(first: [u8], separator: [u8], second: [u8]) {
   can_stand_anywhere(after(:gap, utf8_chars(first + separator)), second)
 }
 
+pub proof fn encloses_cleanly(first: [u8], inner: [u8], stop: [u8]) {
+  require is_utf8(first), is_utf8(inner), stop == "".bytes or stop == ".".bytes
+  claim if is_clean(first) and is_clean(inner) {
+    is_clean(first + " (".bytes + inner + ")".bytes + stop)
+  }
+
+  joins_cleanly(first, " (", inner)
+  reads_on(:gap, utf8_chars(first + " (".bytes + inner), utf8_chars(")".bytes + stop))
+}
+
 // The definitions accept what a citation needs, and refuse what an omitted field could leave.
 pub proof fn examples() {
   claim is_clean("“Who Pays?,” 118th Cong. (n.d.), § 2.")

@@ -8,7 +8,7 @@ import ./quotes
 
 pub data Span { text: Text, is_italic: Bool }
 
-spec fn text_of(spans: [Span]) -> [u8] {
+pub spec fn text_of(spans: [Span]) -> [u8] {
   claim is_utf8(result)
 
   spans.map(span => span.text[..]).join("")
@@ -35,8 +35,19 @@ pub spec fn Line.prints(self, text: Str) -> Bool {
   @prints_exactly(text) or @prints_exactly(quotes.nest(text).text)
 }
 
+pub spec fn Line.starts_with(self, start: Line) -> Bool {
+  text_of(start.spans).is_prefix_of(text_of(@spans))
+}
+
 pub spec fn Line.has_clean_text(self) -> Bool { is_clean(text_of(@spans)) }
 pub spec fn Line.is_clean(self) -> Bool { @spans.is_empty() or is_clean(text_of(@spans)) }
+
+pub fn Line.add_upright(edit self, text: Str) {
+  claim @spans == old @spans + [Span { text, is_italic: false }]
+  claim text_of(@spans) == text_of(old @spans) + text.bytes
+
+  @spans.push(Span { text, is_italic: false })
+}
 
 pub fn join(lines: [Line], separator: Str) -> Line {
   claim text_of(result.spans) == lines.map(line => text_of(line.spans)).join(separator)
