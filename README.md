@@ -15,6 +15,13 @@ A footnote can hold several citations, and each can have a signal: "see", "see a
 
     5. See ibid., § 3; but see H.R. 1234 (enrolled), § 3.
 
+A citation can also have a remark, which is one line of free text. It prints in parentheses, upright
+and as it's typed, and you needn't type the parentheses. "Ibid." doesn't carry it over, and the
+bibliography has none.
+
+    6. H.R. 1234 (enrolled), § 4 (authorizing $4 billion).
+    7. Ibid.
+
 Bills with one number are told apart by legislature, session and version. Two spellings of a
 legislature are matched only by a number in figures. So "88th Leg." matches "88th Legislature", but
 not "Eighty-eighth Legislature". Two spellings of a session aren't matched, so "1st Sess." and "1st
@@ -38,7 +45,9 @@ that leads out of the working folder, as to a shared drive, name it by its real 
 | 4 Output | t writes water-notes.txt in the working folder, and h writes water-notes.html, which keeps the italics |
 
 In a form, Enter or Tab goes to the next field, Ctrl-S saves and Esc cancels. In a citation's form,
-Ctrl-T goes to the next signal, and clears it after the last.
+Ctrl-T goes to the next signal, and clears it after the last. Ctrl-R goes to the remark, and opens its
+field if the citation has none. To clear a remark, leave that field blank. Enter saves from the pages
+or the remark.
 
 ## The house style
 
@@ -58,9 +67,10 @@ the citation that it makes:
   field, a comma or a period that's inside the pattern's quotes goes inside both, as in
   “Defining ‘Waters,’”. An unpaired quote prints as it's typed.
 - Leave the repeated pattern blank to get a short citation in place of "Ibid.".
-- A citation that another follows loses the period that ends its pattern. If the pattern ends in a
-  common abbreviation, as in `{pages}ff.`, that period stays. To keep a rarer one's, give the pattern
-  its own, as in `<{pages} Anm.>.`.
+- Before a semicolon or a remark, a citation loses the period that ends its pattern. If the pattern
+  ends in a common abbreviation, as in `{pages}ff.`, that period stays. To keep a rarer one's, give the
+  pattern its own, as in `<{pages} Anm.>.`.
+- A remark that ends its footnote is followed by a period if its citation's pattern ends in one.
 - Each signal's wording has a row below the patterns. A pair of stars makes italics there, and all
   else prints as it's typed.
 
@@ -81,12 +91,13 @@ the program never crashes or hangs, which is tested with random keys and random 
 
 | Proved | Only tested |
 |-|-|
-| Two different sources never have the same text for a short citation, or for any other form. Apart from "Ibid.", citations with the same text, less their signals, cite the same source. | That they differ in more than case, accents or punctuation, and which detail is added. |
+| Two different sources never have the same text for a short citation, or for any other form. Apart from "Ibid.", citations with the same text, less their signals, cite the same source, whether or not their remarks are counted. | That they differ in more than case, accents or punctuation, and which detail is added. |
 | A source is accepted, whether it's new or edited, exactly when it's complete and differs from every other in its type or in a detail, such as its version or its session. Case and the short title don't count. | Which fields each type requires, and how typed text is tidied. |
 | If the memo has two versions of a bill, every full, short and bibliography citation of each prints its version. If it has bills with one number from two sessions of a legislature, each prints its session in the same way. | Which numbers, legislatures, sessions and versions count as the same when they're typed differently, and the order of the added details. |
 | Adding, editing or deleting a source changes no other, and one that's refused changes nothing. A cited source can't be deleted. | That the screens act on the source that's selected. |
-| Adding, editing, moving or deleting a footnote or a citation leaves every other citation with its source, its pages and its signal, and so does deleting a source. | That the screens act on the footnote or the citation that's selected. |
+| Adding, editing, moving or deleting a footnote or a citation leaves every other citation with its source, its pages, its signal and its remark, and so does deleting a source. | That the screens act on the footnote or the citation that's selected. |
 | A note is its footnote's citations, once each and in order, with a semicolon and a space between. Each is behind its own signal, if it has one, and a space. If none of them, with its signal, has stray punctuation, the note has none. | How a signal's wording is printed, its capital, and the lower case of "ibid.". Which period is lost before a semicolon. That a signal adds no stray punctuation. |
+| Each citation, even "Ibid.", has its own remark and no other. That's printed once, upright, in parentheses, after a space and the citation as it would be before a semicolon. A period can follow it only at the footnote's end. It adds no stray punctuation unless it has some of its own. An empty remark adds nothing, and the bibliography has none. | How a typed remark is tidied, and which ones count as blank. Which patterns end in a period. |
 | The first mention of a source uses the full pattern, in any order of the footnotes and their citations, and no later one does. The notes are rewritten after every change. | The wording of the standard patterns. |
 | A citation prints each field that its pattern asks for, just as it's stored, apart from the three on the right. The one exception is that inside a pattern's double quotes, a double quote may become single, and if it ends the field, a comma or a period may come before it. | The authors, the short title and the year, which are reworded or given a letter. Which quotes make a pair, that each pair becomes single, and that the quote which ends a field is printed. |
 | Whichever fields are omitted, every separator that's kept has text on both sides, and each kind of quote or bracket in the pattern is closed as often as it's opened, and is never empty. The finished text has just those parts, in order, and the pattern's ending, though a comma or a period may differ. | Reading the pattern, which separator is kept, that two fields don't run together, and which words and signs are omitted with a field. |
@@ -103,5 +114,5 @@ covers them all, but only as far as the pattern was read rightly.
 
 The screens are tested against a plain model of a memo. The exported files and saving are tested too,
 including a failing disk, a power cut and two copies of the program on one memo. So is a memo of 1,000
-sources and 5,000 footnotes. At that size an edit takes about a quarter of a second, and at 200
-footnotes about 10 ms.
+sources and 5,000 footnotes. At that size an edit takes about an eighth of a second, or a quarter if
+each has a remark. At 200 footnotes it takes about 10 ms.
