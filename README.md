@@ -91,26 +91,34 @@ the program never crashes or hangs, which is tested with random keys and random 
 
 | Proved | Only tested |
 |-|-|
-| Two different sources never have the same text for a short citation, or for any other form. Apart from "Ibid.", citations with the same text, less their signals, cite the same source, whether or not their remarks are counted. | That they differ in more than case, accents or punctuation, and which detail is added. |
+| Two different sources never have the same text for a short citation, or for any other form. So apart from "Ibid.", citations with the same text cite the same source. That holds with or without their remarks, and leaves out their signals. | That they differ in more than case, accents or punctuation. Which sources count as similar, and which detail is added. |
 | A source is accepted, whether it's new or edited, exactly when it's complete and differs from every other in its type or in a detail, such as its version or its session. Case and the short title don't count. | Which fields each type requires, and how typed text is tidied. |
 | If the memo has two versions of a bill, every full, short and bibliography citation of each prints its version. If it has bills with one number from two sessions of a legislature, each prints its session in the same way. | Which numbers, legislatures, sessions and versions count as the same when they're typed differently, and the order of the added details. |
 | Adding, editing or deleting a source changes no other, and one that's refused changes nothing. A cited source can't be deleted. | That the screens act on the source that's selected. |
 | Adding, editing, moving or deleting a footnote or a citation leaves every other citation with its source, its pages, its signal and its remark, and so does deleting a source. | That the screens act on the footnote or the citation that's selected. |
 | A note is its footnote's citations, once each and in order, with a semicolon and a space between. Each is behind its own signal, if it has one, and a space. If none of them, with its signal, has stray punctuation, the note has none. | How a signal's wording is printed, its capital, and the lower case of "ibid.". Which period is lost before a semicolon. That a signal adds no stray punctuation. |
-| Each citation, even "Ibid.", has its own remark and no other. That's printed once, upright, in parentheses, after a space and the citation as it would be before a semicolon. A period can follow it only at the footnote's end. It adds no stray punctuation unless it has some of its own. An empty remark adds nothing, and the bibliography has none. | How a typed remark is tidied, and which ones count as blank. Which patterns end in a period. |
+| Each citation, even "Ibid.", has its own remark and no other. The citation ends as it would before a semicolon, and then come a space and the remark, once, in parentheses. A period can follow only at the footnote's end. A remark adds no stray punctuation unless it has some of its own. An empty remark adds nothing, and the bibliography has none. | How a typed remark is tidied, and which ones count as blank. Which patterns end in a period. That the remark is upright in the finished note. |
 | The first mention of a source uses the full pattern, in any order of the footnotes and their citations, and no later one does. The notes are rewritten after every change. | The wording of the standard patterns. |
 | A citation prints each field that its pattern asks for, just as it's stored, apart from the three on the right. The one exception is that inside a pattern's double quotes, a double quote may become single, and if it ends the field, a comma or a period may come before it. | The authors, the short title and the year, which are reworded or given a letter. Which quotes make a pair, that each pair becomes single, and that the quote which ends a field is printed. |
 | Whichever fields are omitted, every separator that's kept has text on both sides, and each kind of quote or bracket in the pattern is closed as often as it's opened, and is never empty. The finished text has just those parts, in order, and the pattern's ending, though a comma or a period may differ. | Reading the pattern, which separator is kept, that two fields don't run together, and which words and signs are omitted with a field. |
-| If no value, word or separator has stray punctuation of its own, the finished text has none, as defined below. | That the standard patterns and the tidied and reworded values have none. That a comma or a period is there when it should be, and on the right side of a quote. |
-| "Ibid." is used exactly for a note's first citation, when the note before has one citation and that's of the same source, except for a whole source after a note that gave pages, or if the house style would leave it blank. It's bare if the pages are the same. Every other citation prints the pages that it cites. | Where in the citation the pages go. |
+| A citation has none of the stray punctuation that's listed below, unless a field, or a word or a separator in its pattern, has some of its own. | That the standard patterns and the tidied and reworded values have none. That a comma or a period is there just when it should be, and on the right side of a quote. |
+| "Ibid." is used for a note's first citation when the note before has just one citation, of the same source, and nowhere else. The short form takes its place for a whole source after a note that cited pages, or if the house style would leave "Ibid." blank. "Ibid." has no pages if they're the same as before. Every other citation prints the pages that it cites. | Which house styles would leave "Ibid." blank. Where in the citation the pages go. |
 | The bibliography lists each cited source once, and no other, in the order of the entries' sort keys. | That those keys are alphabetical, and which "The", "A" or "An" they ignore. |
 
-Stray punctuation is defined in src/proofreading.stet. It's a doubled space, empty quotes or brackets,
-a period after a period, a question mark or an exclamation mark, a comma, colon or semicolon that's
-doubled or that comes before a period, a closing bracket or the end, and any of these marks after a
-space, an opening mark or the start. So that row doesn't cover a title with "..." in it, or a style
-that puts a space before its colons, and it takes a dash or a slash for a letter. The row above it
-covers them all, but only as far as the pattern was read rightly.
+Two sources' citations are proved to differ, but not to tell a reader which source is meant. A
+shortened title can still fit another source too (REVIEWS.md, bug 1).
+
+In the proofs, stray punctuation means only these, as src/proofreading.stet defines them:
+
+- a doubled space, or empty quotes or brackets
+- a period after a period, a question mark or an exclamation mark
+- a comma, colon or semicolon that's doubled, or that comes before a period, a closing bracket or the end
+- any of those six marks after a space, after an opening quote or bracket, or at the start
+
+So the proofs don't rule out a lone period or comma that an omitted field leaves after a word, as in
+`Outlook., 2023` (REVIEWS.md, bug 2), or a stray dash or slash. A title with "..." in it, or a style that
+puts a space before its colons, counts as having stray punctuation of its own. For those citations, only
+the row that begins "Whichever fields are omitted" says anything about punctuation.
 
 The screens are tested against a plain model of a memo. The exported files and saving are tested too,
 including a failing disk, a power cut and two copies of the program on one memo. So is a memo of 1,000
