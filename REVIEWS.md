@@ -62,3 +62,76 @@ Each of these is a gap or a rule that README.md or NOTES.md names.
   `Congress.gov.;` and `Congress.gov. (remark).` Should that period go?
 - With two copies on one memo, the second to save shows "Not saved", and prints its memo when it's
   quit. If its terminal is closed instead, that work is gone. Should it go to another file?
+
+## 2027-01-08, second review, at 3ce02bf
+
+I drove the built program on a terminal, looking where the first review didn't. The code hasn't changed,
+so bugs 1 to 3 stand, and the numbers below go on from them.
+
+I tried editing earlier citations, pastes, keys behind a dialog, and long titles and remarks at 80×24.
+I tried how titles are shortened and how names and numbers are filed, and every set of omitted fields in
+the standard full and bibliography patterns and in 14 others, modeled on styles such as Bluebook, APA
+and MLA. I also tried odd file names, hand-edited memos, 1,000 witnesses at one hearing and 2,000
+citations in one footnote. Nothing panicked or was slow. On 500 random memos with no remarks, the text
+and HTML exports agreed, and the text was the same as from the program before remarks (71f22cd).
+
+### Bugs, worst first
+
+4. **Typing a character in a citation's search box and erasing it changes the cited source.**
+   - Input: add the CBO reports "Outlook" and "Dams", both of 2023. Cite "Dams" at page 5, with the
+     remark "noting gaps". To make that page 50, press Enter on the footnote and type 0. The cursor
+     starts in the search box, so press Backspace and Tab, type 0 again, and press Enter.
+   - Right: `CBO, Dams (2023), 50 (noting gaps).` The search is empty again, and no other source was
+     chosen.
+   - Got: `CBO, Outlook (2023), 50 (noting gaps).` The pages and the remark now belong to the memo's
+     first source, and that's saved. A lone space in the search box does it too. The form's preview
+     shows the change, but nothing asks, and there's no undo.
+
+5. **A short citation can be nothing but a year.**
+   - Input: set an article's short pattern to `{surnames} ({year}), {pages}.` Add two articles in
+     Governing, both of 2023: "Lead Pipes", with no author, and "Dams", by "Smith, Jane". Cite "Lead
+     Pipes", then "Dams", and then "Lead Pipes" at page 4.
+   - Right: note 3 names its source, as in `Lead Pipes (2023), 4.` SPEC.md says that short citations
+     are unambiguous. The program does supply the title if the pattern has no `{year}`.
+   - Got: `(2023), 4.`, which fits both articles, with no warning.
+
+6. **A shortened title can end in a doubled comma, in the standard style.**
+   - Input: add an article by "Smith, Jane" in Governing, 2023, with no short title. Its title is
+     `States Ban "Forever Chemicals," but Costs Remain Unclear`. Cite it, then another source, and then
+     it again at page 4.
+   - Right: `Smith, “States Ban ‘Forever Chemicals,’” 4.` README.md counts a doubled comma, or one
+     before a period, as stray, and the title has neither.
+   - Got: `Smith, “States Ban ‘Forever Chemicals,,’” 4.` With no pages, it's
+     `Smith, “States Ban ‘Forever Chemicals,.’”`. A report with that title gives
+     `CBO, States Ban "Forever Chemicals,", 4.`
+   - Likewise, the report "Water Policy in 2023. A Review of States" is cited as
+     `CBO, Water Policy in 2023., 4.`
+
+7. **An added detail can come between the pages and their label.**
+   - Input: set a bill's short pattern to `{number}, *§* {pages}.` Add H.R. 1 of the 118th Cong. in the
+     versions "introduced" and "enrolled". Cite each, and then the first again with the pages "2".
+   - Right: `H.R. 1 (introduced), § 2.`, as with an upright §. README.md warns that this § outlasts
+     omitted pages, but here no field in the pattern is omitted.
+   - Got: `H.R. 1, § (introduced) 2.` With `*p.* {pages}`, one of two similar reports is
+     `CBO, Outlook, p. (2023) 4.` The pattern's preview looks right when there are pages.
+
+8. **A number with a thousands comma is filed by its first digits.**
+   - Input: cite the CBO reports "500 Dams", "2000 Farms" and "10,000 Wells", all of 2023.
+   - Right: the bibliography has them in that order. NOTES.md says that it ignores punctuation, and
+     that a number sorts by value.
+   - Got: "10,000 Wells" comes first. So too, "The $1,200 Rebate" comes before "The $600 Rebate".
+
+### For the owner to decide
+
+Each of these follows from a rule in NOTES.md, or is a case that its rules leave out.
+
+- Two different bills can read as two versions of one. Enter H.B. 1 of the 88th Leg., enrolled, with no
+  session, and H.B. 1 of its "3d Spec. Sess.", as introduced. They're cited as `H.B. 1 (enrolled)` and
+  `H.B. 1 (as introduced)`. So are bills of 2021 and 2023 whose legislature is just "Tex. Leg.". Should
+  the session or the year be named?
+- Filing runs on from the author into the title, so one author's works can be split by another's:
+  `Lee, Min. “Aid.”`, then `Lee, Min Jung. “Budget.”`, then `Lee, Min. “Zoning.”` It also files "H. R. 5"
+  and "H. Res. 2" ahead of "H.J.Res. 3", and "H.R. 9" and "H.Res. 1" after it. Should authors be compared
+  first, and a bill's spaces be ignored?
+- Esc asks before it drops a changed source, but Ctrl-C quits at once and drops it. Somebody who selects
+  a citation in the preview may well press Ctrl-C to copy it. Should that ask too?
