@@ -1,14 +1,7 @@
 # Notes
 
 ## Open questions
-- Is case 2 of the ticket on remarks meant to change when "Ibid." is used? Its note 2 opens with
-  `But see Smith, “Lead Pipes,” 12`, straight after a note that cites only Smith. The program prints
-  `But see ibid., 12`, as it does without remarks, since that ticket also says that remarks play no
-  part in the choice, and that saved memos print as before.
-- Should a remark count when sources are told apart? "Outlook" with the remark "update" would read
-  like another report, "Outlook (Update)". To keep rule 1, such sources are told apart, as they are
-  when pages make them read alike. So there, and only there, a remark can add a detail or a letter to
-  other notes and to the bibliography.
+None.
 
 ## Rules that must always hold
 1. Two different sources never share a short citation, with or without its remark.
@@ -44,6 +37,8 @@
 - A remark is tidied as pages are, and again inside a pair of parentheses that encloses all of it. Only
   that one pair is taken for the remark's own, so `((a))` prints as it's typed.
 - Signals and remarks play no part in choosing a full, short or repeated citation.
+- Pages and remarks count when sources are told apart. "Outlook" with the remark "update" would read
+  like "Outlook (Update)", so both get a detail or a letter, in every note and in the bibliography.
 - A signal's first letter is made a capital where it opens a footnote, and elsewhere is as it's typed.
   After a signal, the first letter of the house's word for "Ibid." is lower case. Pages never change.
 - A signal's wording keeps its punctuation, and a star that has no partner. It loses the spaces at its
