@@ -11,6 +11,11 @@ pub fn sample_with(kind: Kind, details: [(Field, Str)]) -> Source {
   sample
 }
 
+// A report of 2023 from CBO, unless its details say otherwise.
+pub fn cbo_report(title: Str, details: [(Field, Str)] = []) -> Source {
+  Source(:report, [(Field.body, "CBO"), (:title, title), (:year, "2023")] + details)
+}
+
 // Each footnote is the position of its source, and the pages cited.
 pub fn memo_of(sources: [Source], footnotes: [(Size, Str)] = []) -> Memo {
   var made = Memo.new()

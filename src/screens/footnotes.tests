@@ -1,9 +1,10 @@
 import /src/helpers {
-  memo_of, remarked_cites, remarked_notes, sample_with, string_cite_notes, string_cites,
+  cbo_report, memo_citing, memo_of, remarked_cites, remarked_notes, sample_with, string_cite_notes,
+  string_cites,
 }
 import /src/memo { Memo }
 import /src/samples
-import ./driver { Driver, clear_line, down, escape, next_signal, save, to_remark }
+import ./driver { Driver, backspace, clear_line, down, escape, next_signal, save, to_remark }
 
 const full_bill = "H.R. 1234, 118th Cong. (as introduced, 2023)."
 
@@ -44,6 +45,21 @@ test "a footnote can't be saved without a source" {
 test "editing a footnote starts from its source and its pages" {
   var user = user_with([(1, "4")])
   expect notes_after(edit user, "\r\r2\r") == ["Budget Office, Outlook (2022), 42."]
+}
+
+test "a search changes the cited source only while it rules that one out" {
+  (keys, title) = each(
+    ("0{backspace}", "Dams"),
+    (" ", "Dams"),
+    ("cbo", "Dams"),
+    ("z{backspace}", "Dams"),
+    ("out{backspace.repeat(3)}", "Dams"),
+    ("out", "Outlook"),
+    ("{down}z{backspace}", "Farms"),
+  )
+  reports = ["Outlook", "Dams", "Farms"].map(name => cbo_report(name))
+  var user = Driver(memo_citing(reports, [[helpers.cite(1, "5", remark: "noting gaps")]]))
+  expect notes_after(edit user, "2\r{keys}{save}") == ["CBO, {title} (2023), 5 (noting gaps)."]
 }
 
 test "moving a footnote rewrites the notes" {
