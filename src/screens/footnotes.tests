@@ -4,7 +4,7 @@ import /src/helpers {
 }
 import /src/memo { Memo }
 import /src/samples
-import ./driver { Driver, backspace, clear_line, down, escape, next_signal, save, to_remark }
+import ./driver { Driver, backspace, clear_line, down, escape, next_signal, save, to_remark, up }
 
 const full_bill = "H.R. 1234, 118th Cong. (as introduced, 2023)."
 
@@ -60,6 +60,60 @@ test "a search changes the cited source only while it rules that one out" {
   reports = ["Outlook", "Dams", "Farms"].map(name => cbo_report(name))
   var user = Driver(memo_citing(reports, [[helpers.cite(1, "5", remark: "noting gaps")]]))
   expect notes_after(edit user, "2\r{keys}{save}") == ["CBO, {title} (2023), 5 (noting gaps)."]
+}
+
+type Searched = Int where 0 <= it < 4
+type SearchKey = letter(Searched) | space | erase | clear | up | down
+type SearchKeys = List<SearchKey> where it.size <= 8
+
+// These letters are in no other field. A search for one leaves some of the titles, or none.
+const searched_titles = ["x", "x y", "y z", "x z"]
+const searched_letters = ["x", "y", "z", "q"]
+
+test "the form keeps to the source that was picked or opened, whenever the search matches it" (
+  opened: Searched,
+  is_new: Bool,
+  keys: SearchKeys,
+) {
+  reports = searched_titles.map(title => cbo_report(title))
+  var user = Driver(memo_of(reports, [(opened, "")]))
+  user.press(if is_new { "2i" } else { "2\r" })
+  first = if is_new { 0 } else { opened }
+
+  var query = "", picked: Int = first, matches: List<Int> = [0, 1, 2, 3], selected: Int? = first
+  for key in keys {
+    match key {
+      :letter(choice) => query += searched_letters[choice]
+      :space => query += " "
+      :erase => _ = query.pop()
+      :clear => query = ""
+      :up | :down => if selected is some(current) and matches.find(current) is some(row) {
+        picked = matches.get(if key is :up { row - 1 } else { row + 1 }) else picked
+      }
+    }
+
+    matches =
+      [0, 1, 2, 3].filter(at => query.words().all(word => searched_titles[at].contains(word)))
+    selected = [picked, first].first_where(wanted => matches.has(wanted)) else matches.first()
+    screen = user.screen_after(match key {
+      :letter(choice) => searched_letters[choice]
+      :space => " "
+      :erase => backspace
+      :clear => clear_line
+      :up => up
+      :down => down
+    })
+
+    expect preview_in(screen)
+      == if selected is some(at) {
+        "full CBO, {searched_titles[at]} (2023)."
+      } else {
+        "No source matches."
+      }
+  }
+
+  user.press(save)
+  expect user.app.work.memo.footnotes[0].cites[0].source == (selected else opened)
 }
 
 test "moving a footnote rewrites the notes" {
