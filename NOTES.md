@@ -22,6 +22,7 @@ None.
 11. A remark prints once, with its own citation. "Ibid." doesn't carry it over, and the bibliography
     prints none.
 12. A blank remark leaves no parentheses or other stray punctuation.
+13. A citation's source changes only when the user picks another, or a search rules it out.
 
 ## Other rules
 - A footnote holds one or more citations, and may cite a source twice. A new citation goes at its end,
@@ -86,6 +87,8 @@ None.
   "An" that opens the entry or a title, wherever that stands. A bill's number never loses its "A". A
   number is a word of its own and sorts by value, so H.R.9 comes before H.R. 10.
 - Entries that differ only in the article of a title after an author are sorted by that article.
+- A citation's form selects the source that was last picked with the arrows, if the search matches it.
+  Otherwise it selects the one that it opened with, if that matches, and otherwise the first match.
 - The footnote form previews the whole footnote, if that fits under a list of three rows, and otherwise
   the citation that's being edited.
 - A form always shows the field that has the cursor. That takes a terminal of four rows.

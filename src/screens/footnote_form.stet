@@ -17,9 +17,12 @@ pub type FootnoteForm {
   pub readonly position: Position,
   is_new: Bool,
   query: Text = "",
-  // The sources that the query finds, and the row that's selected among them.
+  // The sources that the query finds.
   matches: List<Size>,
-  selected: Size,
+  // The source that the form opened with, and the one that was last picked from the list. A search
+  // changes neither.
+  opened_with: Size,
+  picked: Size,
   pages: Text,
   signal: Signal?,
   // A citation that has no remark has no field for one until it's asked for, so Tab doesn't go
@@ -39,7 +42,8 @@ pub fn FootnoteForm.new(
     position,
     is_new,
     matches: search(work, ""),
-    selected: start.source,
+    opened_with: start.source,
+    picked: start.source,
     pages: start.pages,
     signal: start.signal,
     remark: if start.remark.is_empty() { none } else { remark.as_typed(start.remark) },
@@ -59,9 +63,16 @@ fn search(work: Workspace, query: Str) -> List<Size> {
   found
 }
 
+fn FootnoteForm.selected_row(self) -> Size {
+  @matches.find(@picked) else @matches.find(@opened_with) else 0
+}
+
 fn FootnoteForm.draft(self) -> Cite? {
+  // The source is the one that was picked, unless the search rules it out.
+  claim if @matches.has(@picked) { result is some(cite) and cite.source == @picked }
+
   Cite {
-    source: try @matches.get(@selected),
+    source: try @matches.get(@selected_row()),
     pages: tidy(@pages),
     signal: @signal,
     remark: remark.parse(@remark else ""),
@@ -127,10 +138,11 @@ fn FootnoteForm.show_sources(edit self, work: Workspace, height: ui.Length) {
       ui.focus("pages")
     }
 
-    if ui.has_changed("query", @query) { (@matches, @selected) = (search(work, @query), 0) }
+    if ui.has_changed("query", @query) { @matches = search(work, @query) }
 
     ui.separator()
-    @selected = ui.list("matches", @matches.size, @selected, takes_focus: false, row => {
+    current = @selected_row()
+    chosen = ui.list("matches", @matches.size, current, takes_focus: false, row => {
       index = @matches[row]
       widgets.captioned(
         work.memo.sources[index].kind.label,
@@ -138,6 +150,8 @@ fn FootnoteForm.show_sources(edit self, work: Workspace, height: ui.Length) {
         work.written.citations[index].lines[Use { form: :short }],
       )
     })
+
+    if chosen != current { @picked = @matches[chosen] }
   })
 }
 
