@@ -1,4 +1,4 @@
-import ./helpers { memo_of, sample_with }
+import ./helpers { cbo_report, memo_of, sample_with }
 import ./samples
 import ./source { Kind }
 
@@ -299,4 +299,32 @@ test "the sessions of two legislatures aren't named" {
     senate_bill("Spec. Sess.", "enrolled", other),
   ]
   expect texts(memo_of(bills), :short) == ["S.B. 4 ({one}).", "S.B. 4 ({other})."]
+}
+
+// The short citation of this source at page 4, in a memo that cites no other.
+fn short_of(index: Size, sources: [Source]) -> Text {
+  write_all(memo_of(sources, [(index, "4")]))[index].lines[Use { form: :short, pages: "4" }].plain()
+}
+
+test "a made-up short title gives way if another title begins with it, and nothing else differs" {
+  start = "Federal Support for Water Infrastructure"
+  rural = "{start} in Rural Areas"
+  (other, expected) = each(
+    (cbo_report(start), "CBO, {rural}, 4."),
+    (cbo_report(start, [(:body, "GAO")]), "CBO, Federal Support for Water, 4."),
+    (cbo_report("Federal Support for Watersheds"), "CBO, Federal Support for Water, 4."),
+    (cbo_report(rural, [(:year, "2024")]), "CBO, Federal Support for Water (2023), 4."),
+  )
+  expect short_of(0, [cbo_report(rural), other]) == expected
+  expect short_of(1, [cbo_report(rural), cbo_report(start)]) == "CBO, {start}, 4."
+}
+
+test "a typed short title gives way too, for as long as the other source is there" {
+  reports = [
+    cbo_report("Water Policy", [(:short_title, "Water")]),
+    cbo_report("The Water Quality Gap"),
+  ]
+  expect short_of(0, reports) == "CBO, Water Policy, 4."
+  expect short_of(1, reports) == "CBO, Water Quality Gap, 4."
+  expect short_of(0, reports[..1]) == "CBO, Water, 4."
 }

@@ -1,5 +1,5 @@
 import ./helpers {
-  memo_citing, memo_of, remarked_cites, remarked_notes, sample_with, string_cite_notes,
+  cbo_report, memo_citing, memo_of, remarked_cites, remarked_notes, sample_with, string_cite_notes,
   string_cites,
 }
 import ./memo { Position }
@@ -130,6 +130,19 @@ test "a remark can't make one source read like another, or hide that two do" {
   cite = Cite { source: 0, pages, remark }
   memo = memo_citing([report("CBO", "Budget"), report("CBO", title)], [[cite, cite]])
   expect write(memo).notes[0].parts[1].line.plain() == expected
+}
+
+test "a short citation isn't the title of another source" {
+  reports = [
+    cbo_report("Budget and Economic Outlook", [(:short_title, "February Outlook")]),
+    cbo_report("Budget and Economic Outlook: An Update", [(:year, "2024")]),
+  ]
+  expect note_texts(memo_of(reports, [(1, ""), (0, ""), (1, "4"), (0, "4")])) == [
+    "CBO, Budget and Economic Outlook: An Update (2024).",
+    "CBO, Budget and Economic Outlook (2023).",
+    "CBO, Budget and Economic Outlook: An Update, 4.",
+    "CBO, February Outlook, 4.",
+  ]
 }
 
 test "another version of a bill gets its own full citation and its own entry" {
