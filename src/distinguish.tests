@@ -328,3 +328,77 @@ test "a typed short title gives way too, for as long as the other source is ther
   expect short_of(1, reports) == "CBO, Water Quality Gap, 4."
   expect short_of(0, reports[..1]) == "CBO, Water, 4."
 }
+
+type Bit = Int where 0 <= it < 2
+
+// A report whose title is some words, which stay the same words however they're `spelled`. Its
+// short title is the first few.
+data Titled {
+  words: [Bit; 3],
+  size: Choice,
+  kept: Bit,
+  is_typed: Bool,
+  spelled: Choice,
+  body: Choice,
+  year: Bit,
+}
+
+fn Titled.whole(self) -> List<Text> {
+  @words[..max(@size, 1)].map(word => if word == 0 { "us" } else { "use" })
+}
+
+fn Titled.short(self) -> List<Text> { @whole().first_items(@kept + 1) }
+
+fn Titled.issuer(self) -> Str {
+  if @body == 0 { "GAO" } else { "CBO" }
+}
+
+fn Titled.spell(self, words: [Text]) -> Text {
+  match @spelled {
+    0 => words.join(" ")
+    1 => "The {words.join("-").replace("u", "Ú")}"
+    2 => words.join(", ").replace("us", "U.S")
+    else => "An {words.join(" & ").upper_ascii()}"
+  }
+}
+
+fn Titled.source(self) -> Source {
+  (short, rest) = (@spell(@short()), @whole()[@short().size..].join(" "))
+  details = [(Field.body, @issuer()), (Field.year, ["2023", "2024"][@year])]
+  if not @is_typed { return cbo_report("{short}: {rest}", details) }
+  cbo_report(@spell(@whole()), details + [(:short_title, @short().join(" ")[..])])
+}
+
+test "a shortened title fits no other source, and one that couldn't is left short" (
+  drawn: [Titled; 5],
+  always_has_year: Bool,
+) {
+  var reports = copy drawn[..0]
+  for next in drawn {
+    identity = (next.whole(), next.issuer(), next.year)
+    if reports.all(seen => (seen.whole(), seen.issuer(), seen.year) != identity) {
+      reports.push(next)
+    }
+  }
+
+  var memo = memo_of(reports.map(report => report.source()))
+  if always_has_year {
+    memo.style.set(:named(:report, :short), `{body}, *{short_title}* ({year}), {pages}.`)
+  }
+
+  for index, text in texts(memo, :short) {
+    own = reports[index]
+    if own.short() == own.whole() { continue }
+    rivals = reports.filter(other => {
+      other != own
+        and other.issuer() == own.issuer()
+        and other.whole().first_items(own.short().size) == own.short()
+    })
+
+    if text.contains(memo.sources[index].get(:title)) {
+      expect not rivals.is_empty()
+    } else {
+      expect rivals.all(other => text.contains("(202") and other.year != own.year)
+    }
+  }
+}
