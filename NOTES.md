@@ -23,6 +23,8 @@ None.
     prints none.
 12. A blank remark leaves no parentheses or other stray punctuation.
 13. A citation's source changes only when the user picks another, or a search rules it out.
+14. A shortened title is never how another source's title begins, unless the rest of the citation
+    tells the two apart.
 
 ## Other rules
 - A footnote holds one or more citations, and may cite a source twice. A new citation goes at its end,
@@ -55,6 +57,13 @@ None.
 - Authors are typed as "Last, First; Last, First". Three or more are shortened with "et al.".
 - A blank short title is made from about the first four words of the main title. It's never cut inside
   quotes or brackets, or after a dash or a sign.
+- A short title, whether made up or typed, gives way to the full title under rule 14. Whole words are
+  compared, ignoring case, accents, punctuation and an opening article. Any short title that then
+  differs from its own title counts as shortened, in whichever form it's printed without that title.
+- The rest of a citation tells two sources apart if the other, cited with the same added details, would
+  read differently. So `CBO, Water (2023)` isn't told from CBO's "Water Quality" of 2023, and `CBO,
+  Water` is told from one that has an author. Of two sources with one title, the one that lacks the
+  other's added detail is told apart by that, and keeps its short title.
 - Sources are similar if a citation of each reads the same, ignoring case, accents and punctuation.
   So are bills with one number, and other sources with the same type, authors, issuer and title.
 - Similar bills are told apart by legislature, session and version, which are added in that order.

@@ -21,7 +21,7 @@ pub fn without_opening_article(text: Str) -> Text {
 }
 
 // "H.R." and "O'Neil" are one word each.
-fn breaks_word(char: Char) -> Bool { not (is_alphanumeric(char) or char is '.' | '\'' | '’') }
+pub fn breaks_word(char: Char) -> Bool { not (is_alphanumeric(char) or char is '.' | '\'' | '’') }
 
 // A number starts a new word, so "H.R.9" is filed as "H.R. 9".
 fn word_key(word: Str) -> Text {

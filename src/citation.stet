@@ -93,6 +93,22 @@ pub fn filing_key(style: Style, source: Source, distinction: Distinction) -> Tex
   alphabet.key(typeset.render(pattern, values).plain(), keeps_article: opens_with_bill_number)
 }
 
+// Whether this form gives the source's short title, and doesn't give its title too.
+pub fn relies_on_short_title(style: Style, source: Source, form: Form) -> Bool {
+  house = style.pattern_of(:named(source.kind, form))
+  pattern = fitted_pattern(house, source, values_of(source, Distinction {}), Distinction {})
+  pattern.mentions(:field(:short_title)) and not pattern.mentions(:field(:title))
+}
+
+// The one that was typed, or else one that's made from the title.
+pub fn short_title(source: Source) -> Text {
+  if source.has(:short_title) {
+    source.get(:short_title)
+  } else {
+    wording.shorten_title(source.get(:title))
+  }
+}
+
 // The house's pattern, with whatever it lacks to name this source and to tell it apart.
 fn fitted_pattern(
   take pattern: Pattern,
@@ -203,10 +219,10 @@ fn values_of(source: Source, distinction: Distinction) -> Values {
   values[:field(:authors)] = full_names
   values[:authors_inverted] = wording.inverted_names(authors)
   values[:field(:year)] = lettered(source.get(:year), distinction.letter)
-  if distinction.details.has(:title) {
-    values[:field(:short_title)] = source.get(:title)
-  } else if not source.has(:short_title) {
-    values[:field(:short_title)] = wording.shorten_title(source.get(:title))
+  values[:field(:short_title)] = if distinction.details.has(:title) {
+    source.get(:title)
+  } else {
+    short_title(source)
   }
 
   values

@@ -3,11 +3,13 @@
 // citation is shared.
 import text_search
 import unicode
+import ./alphabet
 import ./citation { Distinction }
 import ./memo { Memo }
 import ./source { Field, Source }
 import ./style { Form, Style }
 import ./typeset { Line }
+import ./wording
 
 // One way in which a memo may cite a source. It `is_followed` if it isn't the last in its footnote.
 pub data Use { form: Form, pages: Text = "", remark: Text = "", is_followed: Bool = false }
@@ -241,6 +243,7 @@ fn uses_by_source(memo: Memo) -> List<List<Use>> {
 }
 
 // Each round gives every group of similar sources one more detail, or letters if none would help.
+// Short titles are looked at only once that's done, since a detail may be all that one needs.
 fn propose(memo: Memo, needed: [List<Use>]) -> List<Distinction> {
   claim result.size == memo.sources.size
 
@@ -249,7 +252,8 @@ fn propose(memo: Memo, needed: [List<Use>]) -> List<Distinction> {
   })
 
   loop {
-    changes = next_distinctions(memo.sources, drafts)
+    var changes = next_distinctions(memo.sources, drafts)
+    if changes.is_empty() { changes = titles_written_out(memo, drafts) }
     if changes.is_empty() { return drafts.map(draft => draft.distinction) }
     for index, distinction in changes {
       drafts[index] = Draft(memo.style, memo.sources[index], needed[index], distinction)
@@ -389,4 +393,77 @@ fn telling_detail(similar: [Source], shown: [Distinction]) -> Field? {
   }
 
   partial
+}
+
+// Gives its full title to each source whose short title could be taken for another's title.
+fn titles_written_out(memo: Memo, drafts: [Draft]) -> Map<Size, Distinction> {
+  titles = memo.sources.map(source => title_words(source.get(:title)))
+  indexes = List.filled_by(titles.size, index => Size(index))
+  shorts = memo.sources.map(source => title_words(citation.short_title(source)).join(""))
+  shortened = indexes.filter(index => {
+    memo.sources[index].has(:title)
+      and not drafts[index].distinction.details.has(:title)
+      and shorts[index] != titles[index].join("")
+  })
+
+  // Many sources may have one short title, as the statements at a hearing do. Their rivals are
+  // written out just once for them all.
+  var changes = Map<Size, Distinction>()
+  for (short, details), members in shortened.group_by(
+    index => (shorts[index], drafts[index].distinction.details)
+  ) {
+    rivals = indexes.filter(index => begins_with(titles[index], short))
+    if rivals.all(rival => members == [rival]) { continue }
+
+    for form in Form.all {
+      at_risk = members.filter(
+        index => citation.relies_on_short_title(memo.style, memo.sources[index], form)
+      )
+      if at_risk.is_empty() { continue }
+      by_rest = rivals.group_by(rival => rest_of(memo, drafts, rival, form, details))
+      for index in at_risk {
+        alike = by_rest.get(rest_of(memo, drafts, index, form, details)) else continue
+        is_unclear = alike.any(rival => {
+          // The full title is no help against one that has it too, and a detail that this lacks.
+          is_twin = titles[rival] == titles[index]
+            and drafts[rival].distinction.details.any(field => not memo.sources[index].has(field))
+          rival != index and not is_twin
+        })
+
+        if is_unclear {
+          changes.get_or_insert(index, drafts[index].distinction).add(:title)
+        }
+      }
+    }
+  }
+
+  changes
+}
+
+// How a source's citation would read apart from its title, if it showed just these details.
+fn rest_of(memo: Memo, drafts: [Draft], index: Size, form: Form, details: [Field]) -> Text {
+  var untitled = copy memo.sources[index]
+  for field in [Field.title, :short_title] { untitled.set(field, "title") }
+  distinction = Distinction { details, letter: drafts[index].distinction.letter }
+  reading(citation.write(memo.style, untitled, form, "", distinction).plain())
+}
+
+// How each word reads, from the first that isn't an article.
+fn title_words(title: Str) -> List<Text> {
+  words = unicode
+    .split_where(title.replace("...", " "), char => alphabet.breaks_word(char))
+    .map(word => reading(word))
+    .filter(word => word != "")
+  words[words.find_where(word => not wording.is_article(word)) else 0..]
+}
+
+// `start` is some words run together, so that "Nonprofit" matches "Non-Profit".
+fn begins_with(words: [Text], start: Str) -> Bool {
+  var rest = start
+  for word in words {
+    rest = rest.strip_prefix(word) else return false
+    if rest.is_empty() { return true }
+  }
+
+  false
 }

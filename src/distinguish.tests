@@ -329,6 +329,64 @@ test "a typed short title gives way too, for as long as the other source is ther
   expect short_of(0, reports[..1]) == "CBO, Water, 4."
 }
 
+const water_policy = cbo_report("Water Policy", [(:short_title, "Water")])
+
+test "a detail tells a short title from another's title only if it's printed, and differs" {
+  later = [(Field.year, "2024")]
+  quality = [cbo_report("Water Quality"), cbo_report("Water Quality", later)]
+  expect short_of(0, [water_policy] + quality) == "CBO, Water Policy, 4."
+
+  reports = [
+    water_policy,
+    cbo_report("Water Policy", later + [(:short_title, "Water")]),
+    quality[0],
+  ]
+  expect short_of(0, reports) == "CBO, Water Policy (2023), 4."
+  expect short_of(1, reports) == "CBO, Water (2024), 4."
+
+  signed = cbo_report("Water Quality", [(:authors, "Lee, Min")])
+  expect short_of(0, [water_policy, signed]) == "CBO, Water, 4."
+}
+
+test "a short title can be taken for the title of any type of source, however that's cited" {
+  article = sample_with(:article, [(:authors, "CBO"), (:title, "Water...and More")])
+  var memo = memo_of([water_policy, article])
+  memo.style.set(:named(:article, :short), `{surnames}, "{title}," {pages}.`)
+  expect texts(memo, :short)[0] == "CBO, Water Policy."
+}
+
+test "a title isn't added to a citation that doesn't rely on a short one" {
+  (short, expected) = each(
+    (`{body} ({year}), {pages}.`, "CBO (2023)."),
+    (`{title} [{short_title}], {pages}.`, "Water Policy [Water]."),
+  )
+  var memo = memo_of([water_policy, cbo_report("Water Quality", [(:year, "2024")])])
+  memo.style.set(:named(:report, :short), short)
+  expect texts(memo, :short)[0] == expected
+}
+
+test "sources that read alike once a title is written out get a detail too" {
+  var memo = memo_of([
+    cbo_report("Water Policy", [(:authors, "Lee, Min"), (:short_title, "Water")]),
+    cbo_report("Water Policy", [(:authors, "Roy, Dev")]),
+  ])
+  memo.style.set(:named(:report, :short), `{short_title}, {pages}.`)
+  expect texts(memo, :short) == ["Water Policy (Min Lee).", "Water Policy (Dev Roy)."]
+}
+
+test "a title that has only lost its article is whole, and a bill with no title keeps its name" {
+  reports = ["The A Team", "The A Team Returns: Again", "The A Team Returns Home"]
+  expect texts(memo_of(reports.map(title => cbo_report(title))), :short)
+    == ["CBO, A Team.", "CBO, The A Team Returns: Again.", "CBO, A Team Returns Home."]
+
+  var memo = memo_of([
+    sample_with(:bill, [(:short_title, "Water")]),
+    sample_with(:bill, [(:number, "S. 1"), (:title, "Water Act")]),
+  ])
+  memo.style.set(:named(:bill, :short), `{short_title}, {pages}.`)
+  expect texts(memo, :short) == ["Water.", "Water Act."]
+}
+
 type Bit = Int where 0 <= it < 2
 
 // A report whose title is some words, which stay the same words however they're `spelled`. Its

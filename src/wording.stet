@@ -59,11 +59,13 @@ fn is_link(char: Char) -> Bool {
   char is ',' | ';' | ':' | '&' | '/' | '|' or unicode.category(char).label == "Pd"
 }
 
+pub fn is_article(word: Str) -> Bool { word.lower_ascii() is "a" | "an" | "the" }
+
 // The first word isn't an article in "A & M", or in "A : A Novel", as a catalog writes it.
 pub fn without_article(title: Str) -> Str {
   (first, some(rest)) = title.cut(' ') else return title
   is_linked = rest.chars.first() is some(char) and is_link(char)
-  if first.lower_ascii() is "a" | "an" | "the" and not is_linked { rest } else { title }
+  if is_article(first) and not is_linked { rest } else { title }
 }
 
 // Drops the subtitle and an opening article, and keeps the first few words of what's left. It never
