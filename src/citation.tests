@@ -1,4 +1,4 @@
-import ./helpers { sample_with }
+import ./helpers { cbo_report, sample_with }
 import ./samples
 import ./source { Kind, is_required, tidy }
 
@@ -129,6 +129,46 @@ test "a title's double quotes become single inside the pattern's, if they're a p
 
   unsigned = sample_with(:article, issue + [(:title, `The 12" Main`)])
   expect forms_of(unsigned, "")[0] == `“The 12" Main,” Governing (2023).`
+}
+
+test "a shortened title loses the mark where it was cut, unless that's an abbreviation's period" {
+  states = `States Ban "Forever Chemicals," but Costs Remain Unclear`
+  meaning = `The Meaning of "Waters," "Wetlands," and "Ditches" in Federal Law`
+  (cited, at_page, whole) = each(
+    (
+      sample_with(:article, [(:title, states), (:authors, "Smith, Jane")]),
+      "Smith, “States Ban ‘Forever Chemicals,’” 4.",
+      "Smith, “States Ban ‘Forever Chemicals.’”",
+    ),
+    (
+      cbo_report(states),
+      `CBO, States Ban "Forever Chemicals", 4.`,
+      `CBO, States Ban "Forever Chemicals".`,
+    ),
+    (
+      sample_with(:article, [(:title, meaning)]),
+      "“Meaning of ‘Waters,’ ‘Wetlands,’” 4.",
+      "“Meaning of ‘Waters,’ ‘Wetlands.’”",
+    ),
+    (
+      cbo_report("Water Policy in 2023. A Review of States"),
+      "CBO, Water Policy in 2023, 4.",
+      "CBO, Water Policy in 2023.",
+    ),
+    (
+      cbo_report("Water in the U.S. Since the Drought"),
+      "CBO, Water in the U.S., 4.",
+      "CBO, Water in the U.S.",
+    ),
+  )
+  expect forms_of(cited, "4")[1] == at_page and forms_of(cited, "")[1] == whole
+
+  title = cited.get(:title)
+  nested = title.replace(` "`, " ‘").replace(`"`, "’")
+  for form in [Form.full, :bibliography] {
+    text = write(Style.standard(), cited, form, "").plain()
+    expect text.contains(if cited.kind is :article { nested } else { title })
+  }
 }
 
 test "a sign in angle brackets is omitted with their field" {
