@@ -100,3 +100,29 @@ test "a short title never starts with what joined it to an article" {
   joiner = each(joiners.filter(between => between != " § "))
   expect shorten_title("A{joiner}Z Guide")[0].is_letter()
 }
+
+// Each of these ends in its own mark, if it has one.
+const last_words = ["Water", "2023", "States'", "U.S.", "al.", "Sess.", "Pays?", "Waiting..."]
+const stops = ["", "", "", ",", ":", ";", "."]
+
+test "a short title is the same whatever stops stood at the cut, inside its marks or outside" (
+  choices: [u8; 3],
+  inner: Word?,
+  outer: Word?,
+) {
+  for word in last_words {
+    var bare = "Law of Clean {word}", stopped = copy bare
+    for at, marks in [none, inner, outer] {
+      pair = if at == 0 { "_" } else { paired_marks[marks else continue] }
+      stop = stops[choices[at] % stops.size]
+      (bare, stopped) = (pair.replace("_", bare), pair.replace("_", stopped))
+      if not (stop == "." and stopped.ends_with(".")) { stopped += stop }
+    }
+
+    // The title is cut for its subtitle, and then for its length, if it can be there.
+    expect shorten_title("{stopped}: A Review") == bare
+    if shorten_title("{bare} Then and Now") == bare {
+      expect shorten_title("{stopped} Then and Now") == bare
+    }
+  }
+}
