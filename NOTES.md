@@ -8,7 +8,8 @@ None.
 2. Different versions of a bill remain different sources.
 3. The first mention of a source is in full, and no other is, however footnotes or their citations
    are reordered. It's the first in reading order, footnote by footnote and left to right.
-4. An omitted optional field leaves no stray punctuation, whatever the house style.
+4. Neither an omitted field nor the shortening of a title leaves stray punctuation, whatever the
+   house style.
 5. "Ibid." never sends the reader to the wrong source or the wrong page. It's only ever a footnote's
    first citation, and never follows a footnote that has several.
 6. The bibliography is sorted, and lists each cited source once.
@@ -33,7 +34,7 @@ None.
 - A citation that a remark or another citation follows loses the period that ends its pattern, and so
   too a comma, a colon or a semicolon there. An ellipsis stays.
 - That period stays after a word that has another, as "U.S." does, and after the usual abbreviations
-  that src/pattern.stet lists, such as "ff.", "ed." or "Sess.". It goes after any other word.
+  that src/wording.stet lists, such as "ff.", "ed." or "Sess.". It goes after any other word.
 - A remark that ends its footnote takes a period if its pattern ends in one, even an abbreviation's or
   one inside closing marks. An ellipsis doesn't count, and nor does an abbreviation's period inside
   parentheses or square brackets, as in `({year} ed.)`.
@@ -56,7 +57,8 @@ None.
 - Pages are free text, and are printed as they're typed.
 - Authors are typed as "Last, First; Last, First". Three or more are shortened with "et al.".
 - A blank short title is made from about the first four words of the main title. It's never cut inside
-  quotes or brackets, or after a dash or a sign.
+  quotes or brackets, or after a dash or a sign. It drops a comma, a colon or a semicolon at the cut,
+  even inside closing marks, and a period too unless that would stay at the end of a pattern.
 - A short title, whether made up or typed, gives way to the full title under rule 14. Whole words are
   compared, ignoring case, accents, punctuation and an opening article. Any short title that then
   differs from its own title counts as shortened, in whichever form it's printed without that title.

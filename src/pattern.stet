@@ -6,7 +6,7 @@
 // text, and none has to be written when the field beside it is omitted.
 import unicode
 import ./source { Field }
-import ./wording { is_alphanumeric }
+import ./wording { is_abbreviation, is_alphanumeric }
 
 pub type Placeholder =
   | field(Field)
@@ -82,17 +82,6 @@ pub fn parse_unended(text: Str, allowed: [Placeholder]) -> Pattern {
     unicode.split_suffix_where(parsed.ending, char => char is ' ' | ',' | '.' | ';' | ':')
   if stops.ends_with("...") { parsed } else { Pattern { ..parsed, ending } }
 }
-
-// Only the word itself says whether the last period is its own, as in "{pages}ff.", or just the
-// pattern's, as in "{pages}, supra.".
-const abbreviations = [
-  "al", "ann", "app", "cit", "cong", "doc", "ed", "eds", "etc", "f", "ff", "hrg", "ib", "ibid",
-  "id", "leg", "no", "p", "pp", "reg", "rep", "rept", "rev", "seq", "sess", "stat", "supp", "trans",
-  "vol",
-]
-
-// `word` is without its last period.
-fn is_abbreviation(word: Str) -> Bool { word.has('.') or abbreviations.has(word.lower_ascii()) }
 
 fn last_word(text: Str) -> Str {
   unicode.split_suffix_where(text, char => is_word_char(char) or char == '.').1

@@ -81,11 +81,45 @@ pub fn shorten_title(title: Str) -> Text {
     // Dropping one last word saves little, and it's often the one that matters, such as "Act".
     if (ends_main_title or (is_long_enough and index + 2 < words.size))
         and not is_inside_marks[index] {
-      return tidy(words[..index + 1].join(" "))
+      return tidy(without_last_stops(words[..index + 1].join(" ")))
     }
   }
 
   whole
+}
+
+// Only the word itself says whether a period is its own, as in "{pages}ff.", or just ends a pattern
+// or a sentence, as in "{pages}, supra.".
+const abbreviations = [
+  "al", "ann", "app", "cit", "cong", "doc", "ed", "eds", "etc", "f", "ff", "hrg", "ib", "ibid",
+  "id", "leg", "no", "p", "pp", "reg", "rep", "rept", "rev", "seq", "sess", "stat", "supp", "trans",
+  "vol",
+]
+
+// `word` is without its last period.
+pub fn is_abbreviation(word: Str) -> Bool { word.has('.') or abbreviations.has(word.lower_ascii()) }
+
+// Drops the commas, colons, semicolons and periods after the last word, even those inside closing
+// marks. An abbreviation keeps its period, and an ellipsis stays.
+fn without_last_stops(text: Str) -> Text {
+  var rest = text, closed = ""
+  loop {
+    (body, closers) = unicode.split_suffix_where(rest, char => char == ' ' or is_closer(char))
+    if not ends_in_stop(body) { return rest + closed }
+    before = body[..body.size - 1].trim_end()
+
+    // A stop that's all there is in its marks, as in “,”, would leave them empty.
+    (_, word) = unicode.split_suffix_where(before, char => char != ' ')
+    if word.chars.all(char => closer_of.has(char)) { return rest + closed }
+    rest = before
+    closed.insert(0, closers)
+  }
+}
+
+fn ends_in_stop(text: Str) -> Bool {
+  unended = text.strip_suffix(".") else return text.bytes.last() is some(',' | ':' | ';')
+  (_, word) = unicode.split_suffix_where(unended, char => is_alphanumeric(char) or char == '.')
+  not is_abbreviation(word)
 }
 
 // A word such as "of", "§" or "Pre-" leads on to the next.
@@ -100,6 +134,8 @@ const closer_of: Map<Char, Char> = Map.of(
   `() [] {} “” ‘’ "" '' «» ‹› „“ ‚‘ （） 「」 『』 《》`.words().map(pair => pair.char_list()),
   pair => (pair[0], pair[1]),
 )
+
+fn is_closer(char: Char) -> Bool { closer_of.any((_, closer) => closer == char) }
 
 // Says of each word whether a quotation or a bracket is still open after it.
 fn words_inside_marks(title: Str) -> List<Bool> {

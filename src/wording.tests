@@ -66,7 +66,19 @@ test "a short title is never blank, and has no loose punctuation at either end" 
   title = tidy(choices.map(choice => odd_words[choice]).join(" "))
   short = shorten_title(title)
   expect short.is_empty() == title.is_empty()
-  expect short == tidy(short) and title.contains(short)
+  expect short == tidy(short)
+
+  // It's a part of the title, but for any stops among its last marks.
+  expect title.contains(unicode.split_suffix_where(short, char => char is ' ' | ')' | '“').0)
+  expect without_pauses(title).contains(without_pauses(short))
+}
+
+fn without_pauses(text: Str) -> Text { text.split_in(ascii_set(" ,:;")).join("") }
+
+test "a stop at the cut is dropped from spaced marks, but never leaves its marks empty" {
+  expect shorten_title("( Law: ) : The") == "( Law )"
+  expect shorten_title("The “,”: A History") == "“,”"
+  expect shorten_title(".: A History") == "."
 }
 
 // A part of a title that mustn't be cut, and what joins it to the part before.
@@ -119,10 +131,10 @@ test "a short title is the same whatever stops stood at the cut, inside its mark
       if not (stop == "." and stopped.ends_with(".")) { stopped += stop }
     }
 
-    // The title is cut for its subtitle, and then for its length, if it can be there.
-    expect shorten_title("{stopped}: A Review") == bare
-    if shorten_title("{bare} Then and Now") == bare {
-      expect shorten_title("{stopped} Then and Now") == bare
+    // A title isn't cut after a spaced guillemet for its length, or at all if “ both opens and
+    // closes in it.
+    for rest in [": A Review", " Then and Now"] {
+      if shorten_title(bare + rest) == bare { expect shorten_title(stopped + rest) == bare }
     }
   }
 }
