@@ -179,6 +179,19 @@ test "a sign in angle brackets is omitted with their field" {
   expect write(house, bill, :full, "4").plain() == "H.R. 1, 4 †."
 }
 
+test "a word's period is omitted with it, though it stands after the closing star" {
+  var house = Style.standard()
+  house.set(:named(:report, :full), `{body}, *{title}*, <{pages} *et seq*.>, {year}.`)
+  expect write(house, cbo_report("Outlook"), :full, "").plain() == "CBO, Outlook, 2023."
+  expect write(house, cbo_report("Outlook"), :full, "4").plain() == "CBO, Outlook, 4 et seq., 2023."
+
+  house.set(:named(:bill, :full), `{number} ({session} *Sess*.), {year}, {pages}.`)
+  var bill = sample_with(:bill, [(:number, "H.R. 1"), (:version, "enrolled")])
+  expect write(house, bill, :full, "").plain() == "H.R. 1, 2023."
+  bill.set(:session, "1st")
+  expect write(house, bill, :full, "").plain() == "H.R. 1 (1st Sess.), 2023."
+}
+
 test "a repeated citation" {
   expect write_repeated(Style.standard(), "").plain() == "Ibid."
   expect write_repeated(Style.standard(), "14").plain() == "Ibid., 14."
