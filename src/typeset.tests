@@ -516,3 +516,68 @@ test "a quote that has no partner is printed as it's typed" {
 test "straight quotes pair up even with no spaces around them" {
   expect filled(`"{title}."`, [`关于"水"的`, "", "", ""]) == "“关于‘水’的.”"
 }
+
+// A field with an italic word that has a period. The _ stands for the field, and the ~ for the word
+// with its closing star and its period.
+data Abbreviated { separator: Choice, word: Choice, setting: Setting }
+
+type Setting = Int where 0 <= it < 10
+
+const abbreviated_words = ["et seq", "Sess", "ff", "U.S.C", "Anm", "supra"]
+
+const settings = [
+  "_",
+  "_ *~",
+  "*~ _",
+  "<_ *~>",
+  "<*~ _>",
+  "(_ *~)",
+  `"_ *~"`,
+  "*_ ~",
+  "*_~",
+  "*x, _ ~",
+]
+
+test "a word's period prints the same on either side of its closing star" (
+  parts: [Abbreviated; 3],
+) {
+  var inside = "", outside = ""
+  for at, part in parts {
+    typed = separators[part.separator]
+      + settings[part.setting].replace("_", "\{{placeholders[at].word()}}")
+    inside += typed.replace("~", "{abbreviated_words[part.word]}.*")
+    outside += typed.replace("~", "{abbreviated_words[part.word]}*.")
+  }
+
+  for values in omissions {
+    expect filled(outside + `, {pages}.`, values) == filled(inside + `, {pages}.`, values)
+  }
+
+  // So it does where it ends the pattern, and a remark or another citation follows.
+  unended = [inside, outside].map(text => pattern.parse_unended(text, placeholders))
+  values = by_placeholder(digits)
+  expect render(unended[0], values).plain() == render(unended[1], values).plain()
+  expect pattern.ends_in_period(inside) == pattern.ends_in_period(outside)
+}
+
+// The period in each of these belongs to the field, or to what's printed with it.
+const with_periods = [
+  "_", "_.", "<_.>", "(_.)", "*_*.", "*_.*", "<_+.>", "<_ *ff*.>", "(_ *ff*.)", "<_ [sic].>",
+]
+
+test "a pattern prints as if an omitted field and its period had never been in it" (
+  choices: [Setting; 3],
+) {
+  for stop in [", ", "; ", ": "] {
+    for values in omissions {
+      var whole = "<x>", without = "<x>"
+      for at, choice in choices {
+        part = stop + with_periods[choice].replace("_", "\{{placeholders[at].word()}}")
+        whole += part
+        if values[at] != "" { without += part }
+      }
+
+      expect filled("{whole}{stop}<y>.", values) == filled("{without}{stop}<y>.", values)
+    }
+  }
+}
