@@ -80,6 +80,10 @@ None.
 - If a source has none of the fields in a pattern, its number or its short title is put in front.
 - A dash or a slash in a pattern is a separator, unless it follows a field and comes before a stop, a
   closing bracket or the end, as in `({year}–)`. A separator that opens a pattern isn't printed.
+- A word's period comes and goes with it, on whichever side of a closing star it stands. After the
+  star it's upright. An ellipsis there isn't the word's.
+- A period that a comma, a colon or a semicolon follows, as in `{issue}., {year}`, is omitted with the
+  field before it.
 - If an omitted field was all that stood between two others, a space takes its place.
 - A comma is never moved inside parentheses or brackets, even if the pattern has one there.
 - A word that has marks of its own, as in `*vol.* {volume}`, stays when the field is omitted, unless

@@ -102,7 +102,7 @@ test "a remark follows its own citation, and the bibliography has none" {
 
 test "a remark follows the house's word for Ibid., and its pages" {
   var memo = remarked_cites()
-  memo.style.set(:repeated, `*Id.* at {pages}.`)
+  memo.style.set(:repeated, each(`*Id.* at {pages}.`, `*Id*. at {pages}.`))
   expect note_texts(memo)[2] == "Id. (noting gaps)."
   memo.replace_cite(Position { footnote: 2 }, helpers.cite(helpers.gao, "7", :see, "noting gaps"))
   expect note_texts(memo)[2..4] == ["See id. at 7 (noting gaps).", "GAO, Water in the U.S."]

@@ -10,16 +10,21 @@ import ./wording { is_alphanumeric }
 // A placeholder is omitted if it has no entry, or an empty one.
 pub type Values = Map<Placeholder, Text>
 
-// An `inner_quote` is the ’ that ends a field, which a comma or a period may go inside.
+// An `inner_quote` is the ’ that ends a field, which a comma or a period may go inside. An
+// `outer_period` ends the last word of some italics, and is set as if it came after them.
 pub type Token =
   | text(Text)
   | inner_quote
+  | outer_period
   | separator(Text)
   | open(Marks)
   | close(marks: Marks, tucks: Bool)
 
 spec fn starts_content(token: Token) -> Bool { token is :text(_) | :open(_) }
-pub spec fn ends_content(token: Token) -> Bool { token is :text(_) | :inner_quote | :close(_, _) }
+
+pub spec fn ends_content(token: Token) -> Bool {
+  token is :text(_) | :inner_quote | :outer_period | :close(_, _)
+}
 
 // Every separator has something on both sides, every pair of marks has something inside, and any
 // two things have one separator between them.
@@ -70,7 +75,7 @@ pub spec fn has_clean_tokens(tokens: [Token]) -> Bool {
     match token {
       :text(text) => is_clean(text)
       :separator(separator) => can_follow_word(separator)
-      :inner_quote | :open(_) | :close(_, _) => true
+      :inner_quote | :outer_period | :open(_) | :close(_, _) => true
     }
   }
 }
@@ -103,19 +108,21 @@ pub fn fill(items: [Item], values: Values, is_quoted: Bool = false) -> List<Toke
     }
 
     filled = fill_piece(item.piece, values, is_quoted)
-    own = own_separator(item, values)
+    has_lost_previous = at > 0 and is_omitted_at(:end, items[at - 1].piece, values)
+    var own = own_separator(item, values)
+    if has_lost_previous { own = without_period_of_previous(own) }
     if filled.is_empty() {
       if strength(own) >= strength(unused) { unused = own }
       continue
     }
 
     if not tokens.is_empty() {
-      follows_omission = is_omitted_at(:end, items[at - 1].piece, values)
-        or is_omitted_at(:start, item.piece, values)
+      follows_omission = has_lost_previous or is_omitted_at(:start, item.piece, values)
       tokens.push(:separator(separator_before(item.piece, own, unused, follows_omission)))
     }
 
     tokens.append(filled)
+    if item.has_outer_period { tokens.push(:outer_period) }
     unused = ""
   }
 
@@ -220,6 +227,13 @@ fn own_separator(item: Item, values: Values) -> Str {
   proof utf8_chars_cut(item.separator, kept.size)
   proof proofreading.never_recovers(:word, utf8_chars(kept), utf8_chars(item.separator))
   kept
+}
+
+// In "{issue}., {year}" only the comma separates, and the period belongs to what's before it.
+fn without_period_of_previous(separator: Str) -> Str {
+  claim if can_follow_word(separator) { can_follow_word(result) }
+
+  if separator.bytes is ['.', ',' | ';' | ':', ..] { separator[1..] } else { separator }
 }
 
 // An item inherits a stronger separator from the omitted items before it. So without a volume,

@@ -42,7 +42,13 @@ pub type Piece = words(Text) | placeholder(Placeholder) | group(Group)
 
 // `separator` is the punctuation and the space before the piece. If its signs were typed inside
 // angle brackets, they're `tied_to` the fields in those, and go when all of them are omitted.
-pub data Item { separator: Text, piece: Piece, tied_to: List<Placeholder> = [] }
+// A word `has_outer_period` if that was typed after its closing star, as in "*Sess*.".
+pub data Item {
+  separator: Text,
+  piece: Piece,
+  tied_to: List<Placeholder> = [],
+  has_outer_period: Bool = false,
+}
 
 // A group `tucks` if it was written like “{title},” with punctuation before its closing mark. The
 // period that comes next then goes inside that mark, and so does a comma unless it's a bracket.
@@ -65,12 +71,13 @@ pub fn Mistake.message(self) -> Text {
 const max_depth = 100
 
 pub fn parse(text: Str, allowed: [Placeholder]) -> Pattern {
-  var reader = Reader { chars: unicode.words(text).join(" ").char_list(), allowed }
+  line = unicode.words(text).join(" ")
+  var reader = Reader { chars: line.char_list(), allowed }
   (items, trailing) = reader.read_items(none, 0, follows_sign: false)
   ending = trailing.text.trim_end()
 
   // The period of a final abbreviation also ends the citation, even when that word is left out.
-  ends_in_abbreviation = ending.is_empty() and reader.chars.last() == '.'
+  ends_in_abbreviation = ending.is_empty() and line.ends_with(".")
   Pattern { items, ending: if ends_in_abbreviation { "." } else { ending } }
 }
 
@@ -83,8 +90,10 @@ pub fn parse_unended(text: Str, allowed: [Placeholder]) -> Pattern {
   if stops.ends_with("...") { parsed } else { Pattern { ..parsed, ending } }
 }
 
+// A closing star may stand between the word and its period.
 fn last_word(text: Str) -> Str {
-  unicode.split_suffix_where(text, char => is_word_char(char) or char == '.').1
+  spelled = if text.ends_with(".*") { text } else { text.trim_suffix("*") }
+  unicode.split_suffix_where(spelled, char => is_word_char(char) or char == '.').1
 }
 
 // Cuts off the closing marks and the spaces that end a pattern.
@@ -237,7 +246,8 @@ fn Reader.read_items(edit self, open: Marks?, depth: Size, follows_sign: Bool) -
     } else if char == '{' {
       items.push(gap.end_with(@read_placeholder()))
     } else if is_word_char(char) {
-      items.push(gap.end_with(@read_word(char)))
+      word = gap.end_with(@read_word(char))
+      items.push(Item { ..word, has_outer_period: open == :italics and @read_outer_period() })
     } else if is_symbol(char) {
       (symbols, is_attached) = @read_symbols()
       if is_attached { items.push(gap.end_with(:words(symbols))) } else { gap.text += symbols }
@@ -346,6 +356,20 @@ fn Reader.read_word(edit self, first: Char) -> Piece {
   }
 
   :words(word)
+}
+
+// If the word that was just read has its period after a closing star, reads that period, and leaves
+// the star to be read next. An ellipsis isn't a word's period.
+fn Reader.read_outer_period(edit self) -> Bool {
+  rest = @chars[@at - 1..]
+  is_its_own =
+    rest is [last, '*', '.', ..] and last != '.' and rest is not [_, _, '.', '.', '.', ..]
+  if is_its_own {
+    @chars.swap(@at, @at + 1)
+    @at += 1
+  }
+
+  is_its_own
 }
 
 // Reads the rest of a run of symbols, and says whether it belongs to one field, as in "{pages}+".

@@ -80,6 +80,7 @@ spec fn spelling(token: Token) -> List<Int> {
   match token {
     :text(text) | :separator(text) => utf8_chars(text)
     :inner_quote => [Int('’')]
+    :outer_period => [Int('.')]
     :open(marks) => printed(marks, marks.opener)
     :close(marks, _) => printed(marks, marks.closer)
   }
@@ -139,6 +140,11 @@ pub fn render(pattern: Pattern, values: Values) -> Line {
     match token {
       :text(text) => writer.write(text)
       :inner_quote => writer.close(:single_quotes, tucks: true)
+      :outer_period => {
+        writer.is_italic = not writer.is_italic
+        writer.punctuate(".")
+        writer.is_italic = not writer.is_italic
+      }
       :separator(separator) => writer.punctuate(separator)
       :open(marks) => writer.open(marks)
       :close(marks, tucks) => writer.close(marks, tucks)

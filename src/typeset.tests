@@ -560,6 +560,22 @@ test "a word's period prints the same on either side of its closing star" (
   expect pattern.ends_in_period(inside) == pattern.ends_in_period(outside)
 }
 
+test "a period after the closing star is upright, and an ellipsis there is a separator" {
+  expect line(`{title}, *{pages} et seq*., {issue}`, digits).spans == [
+    Span { text: "1, ", is_italic: false },
+    Span { text: "4 et seq", is_italic: true },
+    Span { text: "., 3", is_italic: false },
+  ]
+  expect filled(`*see*... {pages}.`, digits) == "see... 4."
+  expect filled(`*see*... {pages}.`, ["", "", "", ""]) == "see."
+}
+
+test "a period after the closing star still ends the pattern, once" {
+  text = each(`{title}, *{pages} et seq*.`, `{title}, <{pages} *et seq*.>.`)
+  expect filled(text, digits) == "1, 4 et seq."
+  expect filled(text, ["1", "", "", ""]) == "1."
+}
+
 // The period in each of these belongs to the field, or to what's printed with it.
 const with_periods = [
   "_", "_.", "<_.>", "(_.)", "*_*.", "*_.*", "<_+.>", "<_ *ff*.>", "(_ *ff*.)", "<_ [sic].>",
@@ -572,9 +588,14 @@ test "a pattern prints as if an omitted field and its period had never been in i
     for values in omissions {
       var whole = "<x>", without = "<x>"
       for at, choice in choices {
-        part = stop + with_periods[choice].replace("_", "\{{placeholders[at].word()}}")
-        whole += part
-        if values[at] != "" { without += part }
+        // The separator before an omitted field gives way to the one after it, and so does a period
+        // there that isn't a word's.
+        gives_way = values[at] != "" and at < 2 and values[at + 1] == ""
+        var setting = "{with_periods[choice]}"
+        if gives_way and not setting.contains("ff") { setting = setting.replace(".", "") }
+        field = "\{{placeholders[at].word()}}"
+        whole += stop + with_periods[choice].replace("_", field)
+        if values[at] != "" { without += stop + setting.replace("_", field) }
       }
 
       expect filled("{whole}{stop}<y>.", values) == filled("{without}{stop}<y>.", values)
