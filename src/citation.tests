@@ -230,6 +230,26 @@ test "a source is named even if it omits every field that the pattern asks for" 
     == "Cost of Small Water Systems, 4."
 }
 
+test "a source is named if it has none of the names that the pattern asks for" {
+  unsigned = sample_with(:article, [
+    (:title, "Lead Pipes"),
+    (:year, "2023"),
+    (:volume, "61"),
+    (:journal, "Governing"),
+  ])
+  signed = sample_with(:article, [(:title, "Dams"), (:year, "2023"), (:authors, "Smith, Jane")])
+  bill = sample_with(:bill, [(:number, "H.R. 1"), (:version, "enrolled")])
+  (cited, short, expected) = each(
+    (unsigned, `{surnames} ({year}), {pages}.`, "Lead Pipes (2023), 4."),
+    (signed, `{surnames} ({year}), {pages}.`, "Smith (2023), 4."),
+    (bill, `{short_title} ({year}), {pages}.`, "H.R. 1 (2023), 4."),
+    (unsigned, `{volume} {journal} at {pages}.`, "61 Governing at 4."),
+  )
+  var house = Style.standard()
+  house.set(:named(cited.kind, :short), short)
+  expect write(house, cited, :short, "4").plain() == expected
+}
+
 expect [0, 1, 26, 27].map(letter => lettered("2020", letter))
   == ["2020", "2020a", "2020z", "2020aa"]
 
