@@ -31,6 +31,19 @@ pub fn Distinction.add(edit self, detail: Field) {
   @details.insert(@details.find_where(shown => narrower.has(shown)) else @details.size, detail)
 }
 
+// The fields that name a source, in each way that a pattern can ask for them.
+const names: List<Placeholder> = [
+  :field(:authors),
+  :surnames,
+  :authors_inverted,
+  :field(:body),
+  :field(:committee),
+  :field(:witness),
+  :field(:title),
+  :field(:short_title),
+  :field(:number),
+]
+
 spec fn is_reworded(field: Field) -> Bool { field is :authors | :short_title | :year }
 
 // `pages` is empty for a citation of the whole source. One that `is_followed`, by its remark or by
@@ -58,6 +71,16 @@ pub fn write(
   claim every field in source.kind.fields() {
     if not is_reworded(field) and is_unquoted_in_items(chosen.items, :field(field)) {
       result.prints_exactly(source.get(field))
+    }
+  }
+
+  // If the pattern asks for a name, the source is named: by one that's asked for, or else by a
+  // bill's number or another source's short title.
+  claim if names.any(name => is_in_items(chosen.items, name)) {
+    any name, value in values_of(source, distinction) {
+      result.prints(value)
+        and (name == :field(if source.kind is :bill { :number } else { :short_title })
+          or (value != "" and names.has(name) and is_in_items(chosen.items, name)))
     }
   }
 

@@ -250,6 +250,43 @@ test "a source is named if it has none of the names that the pattern asks for" {
   expect write(house, cited, :short, "4").plain() == expected
 }
 
+const naming_words = [
+  "authors", "authors_inverted", "surnames", "body", "committee", "witness", "title", "short_title",
+  "number",
+]
+
+test "a name is put in front just when the pattern would leave the source without one" (
+  kind: Kind,
+  form: Form,
+  choices: [u8; 3],
+  is_given: [Bool; 10],
+) {
+  var entered = samples.complete(kind), house = Style.standard()
+  for at, field in kind.fields() {
+    if not (is_given[at] or is_required(kind, field)) { entered.set(field, "") }
+  }
+
+  allowed = Slot.named(kind, :bibliography).placeholders()
+  asked = choices.map(choice => allowed[choice % allowed.size])
+  fields = asked.map(placeholder => "\{{placeholder.word()}}").join("; ")
+  house.set(:named(kind, form), if form is :bibliography { fields } else { fields + `; {pages}` })
+
+  values = values_of(entered, Distinction {})
+  given = asked.filter(placeholder => values[placeholder] != "")
+  lacks_name = asked.any(placeholder => naming_words.has(placeholder.word()))
+    and not given.any(placeholder => naming_words.has(placeholder.word()))
+  name = values[:field(if kind is :bill { :number } else { :short_title })]
+  rest = given.map(placeholder => values[placeholder]).join("; ")
+  text = write(house, entered, form, "").plain()
+  if given.is_empty() {
+    expect text == name
+  } else if lacks_name {
+    expect text == name + (if given[0] == asked[0] { ", " } else { "; " }) + rest
+  } else {
+    expect text == rest
+  }
+}
+
 expect [0, 1, 26, 27].map(letter => lettered("2020", letter))
   == ["2020", "2020a", "2020z", "2020aa"]
 
