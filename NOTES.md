@@ -77,7 +77,9 @@ None.
 - If two or more different sessions are given among bills with one number and one legislature, every
   citation of each names its session, if it has one. A blank session isn't a different session.
 - Sources are told apart whether or not they're cited, and even if the house style omits the detail.
-- If a source has none of the fields in a pattern, its number or its short title is put in front.
+- Authors, issuing body, committee, witness, title, short title and number name a source. If a pattern
+  asks for some of those and the source has none of them, a bill's number or another source's short
+  title is put in front. So it is if the source has none of the pattern's fields at all.
 - A dash or a slash in a pattern is a separator, unless it follows a field and comes before a stop, a
   closing bracket or the end, as in `({year}–)`. A separator that opens a pattern isn't printed.
 - A word's period comes and goes with it, on whichever side of a closing star it stands. After the

@@ -139,12 +139,18 @@ fn fitted_pattern(
   values: Values,
   distinction: Distinction,
 ) -> Pattern {
-  if not values.any((placeholder, value) => value != "" and pattern.mentions(placeholder)) {
-    add_name(edit pattern, source)
-  }
-
+  if lacks_name(pattern, values) { add_name(edit pattern, source) }
   add_details(edit pattern, distinction.details)
   pattern
+}
+
+// Whether the source omits every name that the pattern asks for. If it asks for none, any of its
+// fields will do.
+fn lacks_name(pattern: Pattern, values: Values) -> Bool {
+  asks_for_name = names.any(name => pattern.mentions(name))
+  not values.any((placeholder, value) => {
+    value != "" and pattern.mentions(placeholder) and (names.has(placeholder) or not asks_for_name)
+  })
 }
 
 // Whether the house style has a word such as "Ibid.", which stands even when no pages follow it.
@@ -268,7 +274,7 @@ spec fn keeps_pieces(before: Pattern, after: Pattern) -> Bool {
   }
 }
 
-// A pattern may ask only for fields that this source omits, and the citation still has to name it.
+// Puts the source's number or its short title in front.
 fn add_name(edit pattern: Pattern, source: Source) {
   claim keeps_pieces(old pattern, pattern)
   claim if is_clean_pattern(old pattern) { is_clean_pattern(pattern) }
