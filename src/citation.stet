@@ -230,6 +230,7 @@ fn values_of(source: Source, distinction: Distinction) -> Values {
     is_reworded(field) or result.get(:field(field)) == source.get(field)
   }
 
+  claim result.has(:field(:short_title)) and not result.has(:pages)
   claim if distinction.details.has(:title) {
     result.get(:field(:short_title)) == source.get(:title)
   }
@@ -278,6 +279,10 @@ spec fn keeps_pieces(before: Pattern, after: Pattern) -> Bool {
 fn add_name(edit pattern: Pattern, source: Source) {
   claim keeps_pieces(old pattern, pattern)
   claim if is_clean_pattern(old pattern) { is_clean_pattern(pattern) }
+  claim is_in_items(
+    pattern.items,
+    :field(if source.kind is :bill { :number } else { :short_title }),
+  )
 
   name: Field = if source.kind is :bill { :number } else { :short_title }
   if edit pattern.items.first() is some(first) { first.separator = ", " }

@@ -233,7 +233,18 @@ fn own_separator(item: Item, values: Values) -> Str {
 fn without_period_of_previous(separator: Str) -> Str {
   claim if can_follow_word(separator) { can_follow_word(result) }
 
-  if separator.bytes is ['.', ',' | ';' | ':', ..] { separator[1..] } else { separator }
+  if separator.bytes is not ['.', ',' | ';' | ':', ..] { return separator }
+
+  // With the period or without, the rest is read after a pause.
+  spec (pause, rest) = (utf8_chars(separator[1..2]), utf8_chars(separator[2..]))
+  proof utf8_chars_cut(separator, 1)
+  proof utf8_chars_cut(separator, 2)
+  proof utf8_chars_cut(separator[1..], 1)
+  proof proofreading.reads_on(:word, utf8_chars(separator[..2]), rest)
+  proof proofreading.reads_on(:word, pause, rest)
+  prove proofreading.after(:word, pause) is :pause
+  prove proofreading.after(:word, utf8_chars(separator[..2])) is :pause
+  separator[1..]
 }
 
 // An item inherits a stronger separator from the omitted items before it. So without a volume,
