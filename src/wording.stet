@@ -109,8 +109,8 @@ fn without_last_stops(text: Str) -> Text {
     before = body[..body.size - 1].trim_end()
 
     // A stop that's all there is in its marks, as in “,”, would leave them empty.
-    (_, word) = unicode.split_suffix_where(before, char => char != ' ')
-    if word.chars.all(char => closer_of.has(char)) { return rest + closed }
+    (unopened, _) = unicode.split_suffix_where(before, char => closer_of.has(char))
+    if unopened.is_empty() or unopened.ends_with(" ") { return rest + closed }
     rest = before
     closed.insert(0, closers)
   }
