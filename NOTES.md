@@ -1,7 +1,11 @@
 # Notes
 
 ## Open questions
-None.
+- Should a title that's cut after "2.0." or "Congress.gov." keep that period? It would stay at the end
+  of a pattern, so by the owner's rule it stays at a cut, and gives `CBO, Web Policy in 2.0., 4.` That's
+  arguably stray under rule 4.
+- If a search rules out the source that was picked with the arrows, but matches the one that the form
+  opened with, which is selected? The program takes the one that it opened with, and not the first match.
 
 ## Rules that must always hold
 1. Two different sources never share a short citation, with or without its remark.
@@ -63,9 +67,9 @@ None.
   compared, ignoring case, accents, punctuation and an opening article. Any short title that then
   differs from its own title counts as shortened, in whichever form it's printed without that title.
 - The rest of a citation tells two sources apart if the other, cited with the same added details, would
-  read differently. So `CBO, Water (2023)` isn't told from CBO's "Water Quality" of 2023, and `CBO,
-  Water` is told from one that has an author. Of two sources with one title, the one that lacks the
-  other's added detail is told apart by that, and keeps its short title.
+  read differently. So `CBO, Water (2023)` isn't told from CBO's "Water Quality" of 2023, and
+  `CBO, Water` is told from one that has an author. Of two sources with one title, the one that lacks
+  the other's added detail is told apart by that, and keeps its short title.
 - Sources are similar if a citation of each reads the same, ignoring case, accents and punctuation.
   So are bills with one number, and other sources with the same type, authors, issuer and title.
 - Similar bills are told apart by legislature, session and version, which are added in that order.

@@ -22,6 +22,10 @@ bibliography has none.
     6. H.R. 1234 (enrolled), § 4 (authorizing $4 billion).
     7. Ibid.
 
+A short title, whether you typed it or it was made up, gives way to the full title if another source's
+title begins with the same words and nothing else in the citation tells the two apart. So "Water Policy"
+isn't cited as `CBO, Water` while the memo has CBO's "The Water Quality Gap", even uncited.
+
 Bills with one number are told apart by legislature, session and version. Two spellings of a
 legislature are matched only by a number in figures. So "88th Leg." matches "88th Legislature", but
 not "Eighty-eighth Legislature". Two spellings of a session aren't matched, so "1st Sess." and "1st
@@ -47,7 +51,8 @@ that leads out of the working folder, as to a shared drive, name it by its real 
 In a form, Enter or Tab goes to the next field, Ctrl-S saves and Esc cancels. In a citation's form,
 Ctrl-T goes to the next signal, and clears it after the last. Ctrl-R goes to the remark, and opens its
 field if the citation has none. To clear a remark, leave that field blank. Enter saves from the pages
-or the remark.
+or the remark. A search keeps the source that the form opened with, or that you picked with the arrows,
+whenever it matches.
 
 ## The house style
 
@@ -59,6 +64,9 @@ the citation that it makes:
 - An omitted field takes its punctuation with it, and any quotes or brackets that it leaves empty.
 - Words go with the next field in their clause, as in `no. {issue}`, or else with the one before.
 - A word or a sign that touches just one field goes with that one, as in `{pages}ff.` or `{pages}+`.
+- A word's period goes with it, whether you type `*Sess.*` or `*Sess*.`.
+- If a pattern asks for fields that name a source, and the source has none of them, its number or its
+  short title is put in front. So `{surnames} ({year})` gives an unsigned article as `Lead Pipes (2023)`.
 - `*Stars*` make italics. `<Angle brackets>` group without printing. A word or a sign inside them goes
   when every field in them is omitted. Brackets that hold no field stay, so `<Id.> at {pages}.` keeps
   its "Id." when there are no pages.
@@ -83,6 +91,24 @@ an omitted field. Put it in angle brackets with the field that you mean:
 | `*§* {pages}` | The §, which has marks of its own, when there are no pages | `<*§* {pages}>` |
 | `{session} Sess. ({year})` | "Sess.", which goes with the year, when there's no session | `<{session} Sess.> ({year})` |
 
+## Limits
+
+| Limit | Way around it |
+|-|-|
+| Authors need semicolons between them. `Jane Smith, Min Lee` is read as one name. | Type `Smith, Jane; Lee, Min`. |
+| Every author is read as "Last, First". `Mathematica, Inc.` prints as `Inc. Mathematica`, and `Smith, Jane; et al.` as `Jane Smith and et al.` | A name with no comma prints as it's typed. For "et al.", enter three or more authors. |
+| A source that only lacks a similar one's detail is cited without any, as `CBO, Outlook` is beside `CBO, Outlook (R1)`. | Enter that detail for both. |
+| A bill that's spelled two ways, as `HB 0012` and `HB 12` or with "88th" and "Eighty-eighth", counts as two bills, so its short citations don't name their versions. | Spell it one way. The key c copies it. |
+| Two different bills with one number read as versions of one, if only one gives its session, or if their legislature is just "Tex. Leg.". | Give both sessions, and the legislature's number. |
+| An added detail comes between the pages and a label that has marks of its own. `*§* {pages}` gives `H.R. 1, § (introduced) 2.` | Write `<*§* {pages}>`. |
+| A period after a word doesn't end its clause, so `{version} version. {url}.` loses "version" when there's no URL. | Write `<{version} version>. {url}.` |
+| A word with a period inside it, such as `Congress.gov` or `2.0`, counts as an abbreviation. So it keeps the period after it before a semicolon or a remark, and where a title is cut. | End the pattern `<Congress.gov>.`, or type a short title. |
+| A number with a thousands comma is filed by its first digits, so "10,000 Wells" comes before "500 Dams". | Type `10000`, or move the entry after exporting. |
+| Filing runs on from the author into the title, so a work by "Lee, Min Jung" can come between two by "Lee, Min". | Move the entry after exporting. |
+| Spaces in a bill's number count in filing, so "H. Res. 2" is filed apart from "H.Res. 1". | Space the numbers alike. |
+| Ctrl-C quits at once, and drops a changed form without asking. | Save with Ctrl-S first. |
+| With two copies of the program on one memo, the second to save shows "Not saved". Its work is lost if its terminal is closed. | Quit it with q, which prints its memo. |
+
 ## What's proved, and what's only tested
 
 The proofs hold for every memo and every house style, except where a row says otherwise. They start
@@ -91,22 +117,23 @@ the program never crashes or hangs, which is tested with random keys and random 
 
 | Proved | Only tested |
 |-|-|
-| Two different sources never have the same text for a short citation, or for any other form. So apart from "Ibid.", citations with the same text cite the same source. That holds with or without their remarks, and leaves out their signals. | That they differ in more than case, accents or punctuation. Which sources count as similar, and which detail is added. |
+| Two different sources never have the same text for a short citation, or for any other form. So apart from "Ibid.", citations with the same text cite the same source. That holds with or without their remarks, and leaves out their signals. | That they differ in more than case, accents or punctuation. Which sources count as similar, and which detail is added. That a shortened title gives way when it could be taken for another source's. |
+| If a pattern asks for a field that names a source, its citation prints one that it asks for and the source has, or else a bill's number or another source's short title. | Which fields name a source. That a made-up short title isn't blank, and that the name is added only where it's needed, in front. |
 | A source is accepted, whether it's new or edited, exactly when it's complete and differs from every other in its type or in a detail, such as its version or its session. Case and the short title don't count. | Which fields each type requires, and how typed text is tidied. |
 | If the memo has two versions of a bill, every full, short and bibliography citation of each prints its version. If it has bills with one number from two sessions of a legislature, each prints its session in the same way. | Which numbers, legislatures, sessions and versions count as the same when they're typed differently, and the order of the added details. |
 | Adding, editing or deleting a source changes no other, and one that's refused changes nothing. A cited source can't be deleted. | That the screens act on the source that's selected. |
-| Adding, editing, moving or deleting a footnote or a citation leaves every other citation with its source, its pages, its signal and its remark, and so does deleting a source. | That the screens act on the footnote or the citation that's selected. |
+| Adding, editing, moving or deleting a footnote or a citation leaves every other citation with its source, its pages, its signal and its remark, and so does deleting a source. | That the screens act on the footnote or the citation that's selected, and that a search changes its source only by ruling it out. |
 | A note is its footnote's citations, once each and in order, with a semicolon and a space between. Each is behind its own signal, if it has one, and a space. If none of them, with its signal, has stray punctuation, the note has none. | How a signal's wording is printed, its capital, and the lower case of "ibid.". Which period is lost before a semicolon. That a signal adds no stray punctuation. |
 | Each citation, even "Ibid.", has its own remark and no other. The citation ends as it would before a semicolon, and then come a space and the remark, once, in parentheses. A period can follow only at the footnote's end. A remark adds no stray punctuation unless it has some of its own. An empty remark adds nothing, and the bibliography has none. | How a typed remark is tidied, and which ones count as blank. Which patterns end in a period. That the remark is upright in the finished note. |
 | The first mention of a source uses the full pattern, in any order of the footnotes and their citations, and no later one does. The notes are rewritten after every change. | The wording of the standard patterns. |
 | A citation prints each field that its pattern asks for, just as it's stored, apart from the three on the right. The one exception is that inside a pattern's double quotes, a double quote may become single, and if it ends the field, a comma or a period may come before it. | The authors, the short title and the year, which are reworded or given a letter. Which quotes make a pair, that each pair becomes single, and that the quote which ends a field is printed. |
-| Whichever fields are omitted, every separator that's kept has text on both sides, and each kind of quote or bracket in the pattern is closed as often as it's opened, and is never empty. The finished text has just those parts, in order, and the pattern's ending, though a comma or a period may differ. | Reading the pattern, which separator is kept, that two fields don't run together, and which words and signs are omitted with a field. |
-| A citation has none of the stray punctuation that's listed below, unless a field, or a word or a separator in its pattern, has some of its own. | That the standard patterns and the tidied and reworded values have none. That a comma or a period is there just when it should be, and on the right side of a quote. |
+| Whichever fields are omitted, every separator that's kept has text on both sides, and each kind of quote or bracket in the pattern is closed as often as it's opened, and is never empty. The finished text has just those parts, in order, and the pattern's ending, though a comma or a period may differ. | Reading the pattern, which separator is kept, that two fields don't run together, and which words, signs and periods are omitted with a field. |
+| A citation has none of the stray punctuation that's listed below, unless a field, or a word or a separator in its pattern, has some of its own. | That the standard patterns and the tidied and reworded values, such as a shortened title, have none. That a comma or a period is there just when it should be, and on the right side of a quote. |
 | "Ibid." is used for a note's first citation when the note before has just one citation, of the same source, and nowhere else. The short form takes its place for a whole source after a note that cited pages, or if the house style would leave "Ibid." blank. "Ibid." has no pages if they're the same as before. Every other citation prints the pages that it cites. | Which house styles would leave "Ibid." blank. Where in the citation the pages go. |
 | The bibliography lists each cited source once, and no other, in the order of the entries' sort keys. | That those keys are alphabetical, and which "The", "A" or "An" they ignore. |
 
-Two sources' citations are proved to differ, but not to tell a reader which source is meant. A
-shortened title can still fit another source too (REVIEWS.md, bug 1).
+Two sources' citations are proved to differ. That they tell a reader which source is meant is only
+tested.
 
 In the proofs, stray punctuation means only these, as src/proofreading.stet defines them:
 
@@ -115,10 +142,10 @@ In the proofs, stray punctuation means only these, as src/proofreading.stet defi
 - a comma, colon or semicolon that's doubled, or that comes before a period, a closing bracket or the end
 - any of those six marks after a space, after an opening quote or bracket, or at the start
 
-So the proofs don't rule out a lone period or comma that an omitted field leaves after a word, as in
-`Outlook., 2023` (REVIEWS.md, bug 2), or a stray dash or slash. A title with "..." in it, or a style that
-puts a space before its colons, counts as having stray punctuation of its own. For those citations, only
-the row that begins "Whichever fields are omitted" says anything about punctuation.
+So it's only tested that an omitted field leaves no lone period or comma after a word, as in
+`Outlook., 2023`, and no stray dash or slash. A title with "..." in it, or a style that puts a space
+before its colons, counts as having stray punctuation of its own. For those citations, only the row that
+begins "Whichever fields are omitted" says anything about punctuation.
 
 The screens are tested against a plain model of a memo. The exported files and saving are tested too,
 including a failing disk, a power cut and two copies of the program on one memo. So is a memo of 1,000
