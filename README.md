@@ -51,8 +51,8 @@ that leads out of the working folder, as to a shared drive, name it by its real 
 In a form, Enter or Tab goes to the next field, Ctrl-S saves and Esc cancels. In a citation's form,
 Ctrl-T goes to the next signal, and clears it after the last. Ctrl-R goes to the remark, and opens its
 field if the citation has none. To clear a remark, leave that field blank. Enter saves from the pages
-or the remark. A search keeps the source that the form opened with, or that you picked with the arrows,
-whenever it matches.
+or the remark. A search keeps the source that you last picked with the arrows. If it rules that one
+out, it goes back to the one that the form opened with, if that matches, and otherwise to the first match.
 
 ## The house style
 
