@@ -1,4 +1,4 @@
-import ./helpers { cbo_report, memo_of, sample_with }
+import ./helpers { cbo_report, cite, memo_of, sample_with }
 import ./samples
 import ./source { Kind }
 
@@ -74,7 +74,7 @@ test "if nothing else differs, letters follow the year in every form" {
 
 test "a page can't make one source read like another" {
   reports = ["Budget", "Budget, 2024"].map(title => sample_with(:report, [(:title, title)]))
-  written = write_all(memo_of(reports, [(0, "2024")]))
+  written = write_all(memo_of(reports, [[cite(0, "2024")]]))
   expect written[0].lines[Use { form: :short, pages: "2024" }].plain()
     == "Budget Office, Budget (2022a), 2024."
   expect written[1].lines[Use { form: :short }].plain() == "Budget Office, Budget, 2024 (2022b)."
@@ -232,7 +232,7 @@ test "bills from different sessions name them, ahead of their versions" {
     senate_bill("Reg. Sess.", "enrolled"),
     senate_bill("4th Spec. Sess.", "enrolled"),
   ]
-  written = write_all(memo_of(bills, [(0, "§ 2"), (1, "§ 2"), (2, "§ 2")]))
+  written = write_all(memo_of(bills, [[cite(0, "§ 2")], [cite(1, "§ 2")], [cite(2, "§ 2")]]))
   expect written.map(citations => citations.lines[Use { form: :short, pages: "§ 2" }].plain()) == [
     "S.B. 4 (Reg. Sess., as introduced), § 2.",
     "S.B. 4 (Reg. Sess., enrolled), § 2.",
@@ -303,7 +303,8 @@ test "the sessions of two legislatures aren't named" {
 
 // The short citation of this source at page 4, in a memo that cites no other.
 fn short_of(index: Size, sources: [Source]) -> Text {
-  write_all(memo_of(sources, [(index, "4")]))[index].lines[Use { form: :short, pages: "4" }].plain()
+  write_all(memo_of(sources, [[cite(index, "4")]]))[index].lines[Use { form: :short, pages: "4" }]
+    .plain()
 }
 
 test "a made-up short title gives way if another title begins with it, and nothing else differs" {

@@ -1,5 +1,5 @@
 import ./helpers {
-  cbo_report, memo_citing, memo_of, remarked_cites, remarked_notes, sample_with, string_cite_notes,
+  cbo_report, cite, memo_of, remarked_cites, remarked_notes, sample_with, string_cite_notes,
   string_cites,
 }
 import ./memo { Position }
@@ -8,35 +8,42 @@ import ./proofreading
 import ./signal { Signal }
 import ./source { Kind, Source }
 
-fn bill_and_report(footnotes: [(Size, Str)]) -> Memo {
+fn bill_and_report(footnotes: [List<Cite>]) -> Memo {
   memo_of([samples.minimal(:bill), sample_with(:report, [(:title, "Outlook")])], footnotes)
 }
 
 fn note_texts(memo: Memo) -> List<Text> { write(memo).notes.map(note => note.line.plain()) }
 
 test "notes are full, then repeated or short" {
-  expect note_texts(bill_and_report([(1, "4"), (1, "4"), (1, "9"), (0, "§ 2"), (1, "9")])) == [
-    "Budget Office, Outlook (2022), 4.",
-    "Ibid.",
-    "Ibid., 9.",
-    "H.R. 1234, 118th Cong. (as introduced, 2023), § 2.",
-    "Budget Office, Outlook, 9.",
-  ]
+  expect note_texts(bill_and_report([
+    [cite(1, "4")],
+    [cite(1, "4")],
+    [cite(1, "9")],
+    [cite(0, "§ 2")],
+    [cite(1, "9")],
+  ]))
+    == [
+      "Budget Office, Outlook (2022), 4.",
+      "Ibid.",
+      "Ibid., 9.",
+      "H.R. 1234, 118th Cong. (as introduced, 2023), § 2.",
+      "Budget Office, Outlook, 9.",
+    ]
 }
 
 test "Ibid. isn't used for a whole source, where it would mean the page before" {
-  expect note_texts(bill_and_report([(1, "4"), (1, ""), (1, "")]))[1..]
+  expect note_texts(bill_and_report([[cite(1, "4")], [cite(1)], [cite(1)]]))[1..]
     == ["Budget Office, Outlook.", "Ibid."]
 }
 
 test "a house style can do without Ibid., and a note is never blank" {
-  var memo = bill_and_report([(1, "4"), (1, "4")])
+  var memo = bill_and_report([[cite(1, "4")], [cite(1, "4")]])
   memo.style.set(:repeated, each("", `at {pages}.`))
   expect note_texts(memo)[1] == "Budget Office, Outlook, 4."
 }
 
 test "the full citation goes to whichever mention is moved to the front" {
-  var memo = bill_and_report([(1, "4"), (0, ""), (1, "9")])
+  var memo = bill_and_report([[cite(1, "4")], [cite(0)], [cite(1, "9")]])
   memo.move_footnote(2, 0)
   expect note_texts(memo)[..2] == ["Budget Office, Outlook (2022), 9.", "Ibid., 4."]
   memo.remove_footnote(0)
@@ -45,7 +52,7 @@ test "the full citation goes to whichever mention is moved to the front" {
 
 test "Ibid. only opens a footnote, and only after one that has a single citation" {
   (bill, report) = (Cite { source: 0 }, Cite { source: 1, pages: "4" })
-  memo = memo_citing(bill_and_report([]).sources, [
+  memo = memo_of(bill_and_report([]).sources, [
     [report, report],
     [report],
     [bill, report],
@@ -85,7 +92,7 @@ test "after a signal the house's word for Ibid. is lower case, and the pages nev
     (`{pages}, Idem.`, "Cf. Annex B, idem."),
     (`†, § {pages}, Ibid.`, "Cf. § Annex B, ibid."),
   )
-  var memo = bill_and_report([(1, "4"), (1, "")])
+  var memo = bill_and_report([[cite(1, "4")], [cite(1)]])
   memo.replace_cite(Position { footnote: 1 }, Cite { source: 1, pages: "Annex B", signal: :cf })
   memo.style.set(:repeated, repeated)
   expect note_texts(memo)[1] == expected
@@ -104,7 +111,7 @@ test "a remark follows the house's word for Ibid., and its pages" {
   var memo = remarked_cites()
   memo.style.set(:repeated, each(`*Id.* at {pages}.`, `*Id*. at {pages}.`))
   expect note_texts(memo)[2] == "Id. (noting gaps)."
-  memo.replace_cite(Position { footnote: 2 }, helpers.cite(helpers.gao, "7", :see, "noting gaps"))
+  memo.replace_cite(Position { footnote: 2 }, cite(helpers.gao, "7", :see, "noting gaps"))
   expect note_texts(memo)[2..4] == ["See id. at 7 (noting gaps).", "GAO, Water in the U.S."]
 }
 
@@ -127,8 +134,8 @@ test "a remark can't make one source read like another, or hide that two do" {
     ("Budget (Update)", "", "outdated", "CBO, Budget (outdated)."),
     ("Budget, 2024", "2024", "outdated", "CBO, Budget (2023a), 2024 (outdated)."),
   )
-  cite = Cite { source: 0, pages, remark }
-  memo = memo_citing([report("CBO", "Budget"), report("CBO", title)], [[cite, cite]])
+  remarked = cite(0, pages, remark: remark)
+  memo = memo_of([report("CBO", "Budget"), report("CBO", title)], [[remarked, remarked]])
   expect write(memo).notes[0].parts[1].line.plain() == expected
 }
 
@@ -137,7 +144,7 @@ test "a short citation isn't the title of another source" {
     cbo_report("Budget and Economic Outlook", [(:short_title, "February Outlook")]),
     cbo_report("Budget and Economic Outlook: An Update", [(:year, "2024")]),
   ]
-  expect note_texts(memo_of(reports, [(1, ""), (0, ""), (1, "4"), (0, "4")])) == [
+  expect note_texts(memo_of(reports, [[cite(1)], [cite(0)], [cite(1, "4")], [cite(0, "4")]])) == [
     "CBO, Budget and Economic Outlook: An Update (2024).",
     "CBO, Budget and Economic Outlook (2023).",
     "CBO, Budget and Economic Outlook: An Update, 4.",
@@ -147,7 +154,7 @@ test "a short citation isn't the title of another source" {
 
 test "another version of a bill gets its own full citation and its own entry" {
   bills = [samples.minimal(:bill), sample_with(:bill, [(:version, "enrolled")])]
-  memo = memo_of(bills, [(0, ""), (1, ""), (0, "")])
+  memo = memo_of(bills, [[cite(0)], [cite(1)], [cite(0)]])
   expect note_texts(memo) == [
     "H.R. 1234, 118th Cong. (as introduced, 2023).",
     "H.R. 1234, 118th Cong. (enrolled, 2023).",
@@ -157,10 +164,10 @@ test "another version of a bill gets its own full citation and its own entry" {
 }
 
 test "the bibliography is sorted, and has each cited source once" {
-  expect write(bill_and_report([(0, ""), (1, "4"), (0, "2")])).bibliography
+  expect write(bill_and_report([[cite(0)], [cite(1, "4")], [cite(0, "2")]])).bibliography
       .map(entry => entry.line.plain())
     == ["Budget Office. Outlook. 2022.", "H.R. 1234, 118th Cong. (as introduced, 2023)."]
-  expect write(bill_and_report([(1, "")])).bibliography.map(entry => entry.source) == [1]
+  expect write(bill_and_report([[cite(1)]])).bibliography.map(entry => entry.source) == [1]
   expect write(Memo.new()).bibliography.is_empty()
 }
 
@@ -172,7 +179,7 @@ test "a reader can work out each note's version and section from the text alone"
   choices: List<(Choice, Choice)>,
 ) {
   bills = versions.map(version => sample_with(:bill, [(:version, version)]))
-  memo = memo_of(bills, choices.map(((bill, section)) => (Size(bill), sections[section])))
+  memo = memo_of(bills, choices.map(((bill, section)) => [cite(bill, sections[section])]))
   var bill: Int? = none, section = 0, met = Set<Int?>()
   for at, text in note_texts(memo) {
     if not text.starts_with("Ibid.") {
@@ -205,13 +212,13 @@ test "so can a reader of footnotes that have several citations, and signals" (dr
   var footnotes = List<List<Cite>>()
   for next in drawn {
     if footnotes.is_empty() or not next.joins_footnote { footnotes.push([]) }
-    cite = helpers.cite(next.bill, sections[next.section], next.signal, remarks[next.remark])
-    footnotes[footnotes.size - 1].push(cite)
+    entered = cite(next.bill, sections[next.section], next.signal, remarks[next.remark])
+    footnotes[footnotes.size - 1].push(entered)
   }
 
   bills = versions.map(version => sample_with(:bill, [(:version, version)]))
   var previous = List<Cite>(), met = Set<Size>()
-  for at, note in note_texts(memo_citing(bills, footnotes)) {
+  for at, note in note_texts(memo_of(bills, footnotes)) {
     expect note.ends_with(".") and not note.replace("bid.;", "").contains(".;")
     claim proofreading.is_clean(note)
 
@@ -266,8 +273,8 @@ test "the bibliography is in the same order however the sources were entered and
 ) {
   entry_order = List.filled_by(6, at => (first_entered + at * 5) % 6)
   articles = entry_order.map(title => sample_with(:article, [(:title, filed_titles[title])]))
-  footnotes =
-    cited.map(title => (Size(entry_order.find(title) else panic("each title is entered")), ""))
+  footnotes: List<List<Cite>> =
+    cited.map(title => [cite(entry_order.find(title) else panic("each title is entered"))])
   expect write(memo_of(articles, footnotes)).bibliography.map(entry => entry.line.plain())
     == Set.of(cited)
       .keys()
@@ -281,7 +288,7 @@ fn filed(sources: [Source], house: Style = Style.standard()) -> List<Text> {
   for first in 0..sources.size {
     rotated = sources[first..] + sources[..first]
     for entered in [rotated.reversed(), rotated] {
-      var memo = memo_of(entered, List.filled_by(sources.size, index => (Size(index), "")))
+      var memo = memo_of(entered, List.filled_by(sources.size, index => [cite(index)]))
       memo.style = house
       found.add(write(memo).bibliography.map(entry => entry.line.plain()))
     }

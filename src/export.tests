@@ -4,7 +4,7 @@ import ./samples
 
 fn exported(format: Format) -> Text {
   report = sample_with(:report, [(:title, "R&D <Today>")])
-  encode(document.write(memo_of([report], [(0, "4"), (0, "9")])), format)
+  encode(document.write(memo_of([report], [[cite(0, "4")], [cite(0, "9")]])), format)
 }
 
 test "plain text has the numbered notes, and then the bibliography" {
@@ -29,7 +29,8 @@ test "HTML keeps the italics, and escapes what was typed" {
 
 test "both formats have every note in order, and then every entry in order" {
   sources = [samples.minimal(:bill), sample_with(:report, [(:title, "Outlook")])]
-  written = document.write(memo_of(sources, [(0, ""), (1, "4"), (1, "4"), (0, "§ 2")]))
+  written =
+    document.write(memo_of(sources, [[cite(0)], [cite(1, "4")], [cite(1, "4")], [cite(0, "§ 2")]]))
   bill = "H.R. 1234, 118th Cong. (as introduced, 2023)."
   expect encode(written, :text).lines()[2..] == [
     "1. {bill}",

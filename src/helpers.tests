@@ -16,20 +16,14 @@ pub fn cbo_report(title: Str, details: [(Field, Str)] = []) -> Source {
   Source(:report, [(Field.body, "CBO"), (:title, title), (:year, "2023")] + details)
 }
 
-// Each footnote is the position of its source, and the pages cited.
-pub fn memo_of(sources: [Source], footnotes: [(Size, Str)] = []) -> Memo {
-  var made = Memo.new()
-  for entered in sources { made.add_source(entered) }
-  for at, (cited, pages) in footnotes {
-    made.insert_footnote(at, Footnote { cites: [cite(cited, pages)] })
-  }
-
-  made
+pub fn cite(cited: Size, pages: Str = "", signal: Signal? = none, remark: Str = "") -> Cite {
+  Cite { source: cited, pages, signal, remark }
 }
 
 // Each footnote is a list of its citations.
-pub fn memo_citing(sources: [Source], footnotes: [List<Cite>]) -> Memo {
-  var made = memo_of(sources)
+pub fn memo_of(sources: [Source], footnotes: [List<Cite>] = []) -> Memo {
+  var made = Memo.new()
+  for entered in sources { made.add_source(entered) }
   for at, cites in footnotes { made.insert_footnote(at, Footnote { cites }) }
   made
 }
@@ -57,7 +51,7 @@ pub fn string_cites() -> Memo {
     sample_with(:bill, [(:number, "H.R. 1"), (:version, "enrolled")]),
   ]
 
-  memo_citing(sources, [
+  memo_of(sources, [
     [cite(cbo, "4", :see), cite(smith, "12"), cite(enrolled, "§ 2", :see_also)],
     [cite(enrolled, "§ 2")],
     [cite(enrolled, "§ 3", :see), cite(introduced, "§ 3", :but_see)],
@@ -80,7 +74,7 @@ pub const string_cite_notes: List<Text> = [
 
 // A memo of six footnotes, most of which have remarks.
 pub fn remarked_cites() -> Memo {
-  memo_citing(string_cites().sources[..3], [
+  memo_of(string_cites().sources[..3], [
     [
       cite(cbo, "4", :see, "estimating $4 billion"),
       cite(smith, "12", :but_see, "doubting that figure"),
@@ -101,7 +95,3 @@ pub const remarked_notes: List<Text> = [
   "Smith, “Lead Pipes” (urging grants).",
   "GAO, Water in the U.S. (same); CBO, Outlook, 4ff. (costs in the U.S.).",
 ]
-
-pub fn cite(cited: Size, pages: Str = "", signal: Signal? = none, remark: Str = "") -> Cite {
-  Cite { source: cited, pages, signal, remark }
-}

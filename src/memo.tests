@@ -1,4 +1,4 @@
-import ./helpers { memo_of, sample_with }
+import ./helpers { cite, memo_of, sample_with }
 import ./samples
 import ./source { Kind }
 
@@ -40,28 +40,28 @@ test "a source that's being edited isn't a duplicate of itself" {
 
 test "editing a source leaves the others alone" {
   (bill, article) = (samples.minimal(:bill), samples.minimal(:article))
-  var memo = memo_of([bill, samples.minimal(:report), article], [(1, "4")])
+  var memo = memo_of([bill, samples.minimal(:report), article], [[cite(1, "4")]])
   memo.replace_source(1, samples.complete(:report))
-  expect memo == memo_of([bill, samples.complete(:report), article], [(1, "4")])
+  expect memo == memo_of([bill, samples.complete(:report), article], [[cite(1, "4")]])
 }
 
 test "editing or inserting a footnote leaves the others alone" {
   sources = [samples.minimal(:bill), samples.minimal(:report)]
-  var memo = memo_of(sources, [(0, "a"), (0, "b"), (0, "c")])
+  var memo = memo_of(sources, [[cite(0, "a")], [cite(0, "b")], [cite(0, "c")]])
   memo.replace_cite(Position { footnote: 1 }, Cite { source: 1, pages: "x" })
   memo.insert_footnote(2, Footnote { cites: [Cite { source: 1, pages: "y" }] })
-  expect memo == memo_of(sources, [(0, "a"), (1, "x"), (1, "y"), (0, "c")])
+  expect memo == memo_of(sources, [[cite(0, "a")], [cite(1, "x")], [cite(1, "y")], [cite(0, "c")]])
 }
 
 test "only an uncited source can be removed, and the footnotes keep theirs" {
-  var memo = memo_of([samples.minimal(:bill), samples.minimal(:report)], [(1, "4")])
+  var memo = memo_of([samples.minimal(:bill), samples.minimal(:report)], [[cite(1, "4")]])
   expect memo.remove_source(1) fails StillCited { footnote: 0 }
   memo.remove_source(0)
   expect memo.sources[memo.footnotes[0].cites[0].source].kind == :report
 }
 
 test "a footnote can be moved either way" {
-  var memo = memo_of([samples.minimal(:bill)], [(0, "a"), (0, "b"), (0, "c")])
+  var memo = memo_of([samples.minimal(:bill)], [[cite(0, "a")], [cite(0, "b")], [cite(0, "c")]])
   memo.move_footnote(0, 2)
   expect memo.footnotes.map(footnote => footnote.cites[0].pages) == ["b", "c", "a"]
   memo.move_footnote(1, 0)

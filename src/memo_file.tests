@@ -2,13 +2,15 @@ import io
 import sim
 import system { FakeDisk }
 import ./document
-import ./helpers { memo_of, sample_with }
+import ./helpers { cite, memo_of, sample_with }
 import ./samples
 
 test "a memo reads back as it was saved" (title: Text, pages: Text, signal: Signal?, typed: Text) {
   titled = sample_with(:bill, [(:title, title)])
-  var memo =
-    memo_of(Kind.all.map(kind => samples.complete(kind)) + [titled], [(4, tidy(pages)), (0, "")])
+  var memo = memo_of(Kind.all.map(kind => samples.complete(kind)) + [titled], [
+    [cite(4, tidy(pages))],
+    [cite(0)],
+  ])
   memo.insert_footnote(1, Footnote {
     cites: [
       Cite { source: 2, pages: "4", remark: "(a)" },
@@ -68,7 +70,7 @@ test "a file with an empty footnote is refused" {
 }
 
 fn damage(from: Str, to: Str) -> Text {
-  saved = encode(memo_of([samples.minimal(:bill)], [(0, "4")]))
+  saved = encode(memo_of([samples.minimal(:bill)], [[cite(0, "4")]]))
   _ = decode(saved.replace(from, to)) catch damaged { return damaged.reason }
   ""
 }
@@ -91,7 +93,7 @@ test "a file that has one document twice is refused" {
 }
 
 test "pages from a file are tidied like those that are typed" {
-  saved = encode(memo_of([samples.minimal(:bill)], [(0, "4")]))
+  saved = encode(memo_of([samples.minimal(:bill)], [[cite(0, "4")]]))
   expect decode(saved.replace(`"4"`, `" 4, "`)).footnotes[0].cites[0].pages == "4"
 }
 

@@ -1,10 +1,14 @@
-import ./helpers { memo_of }
+import ./helpers { cite, memo_of }
 import ./samples
 import ./screens/driver { Driver, down, save, to_remark }
 import ./source { Kind }
 
 fn busy_user() -> Driver {
-  Driver(memo_of(Kind.all.map(kind => samples.minimal(kind)), [(2, "4"), (0, ""), (2, "")]))
+  Driver(memo_of(Kind.all.map(kind => samples.minimal(kind)), [
+    [cite(2, "4")],
+    [cite(0)],
+    [cite(2)],
+  ]))
 }
 
 test "no keys can crash the program or leave a source incomplete" (choices: [u8; 40], tab: Tab) {

@@ -1,5 +1,5 @@
 import /src/helpers {
-  cbo_report, memo_citing, memo_of, remarked_cites, remarked_notes, sample_with, string_cite_notes,
+  cbo_report, cite, memo_of, remarked_cites, remarked_notes, sample_with, string_cite_notes,
   string_cites,
 }
 import /src/memo { Memo }
@@ -8,7 +8,7 @@ import ./driver { Driver, backspace, clear_line, down, escape, next_signal, save
 
 const full_bill = "H.R. 1234, 118th Cong. (as introduced, 2023)."
 
-fn user_with(footnotes: [(Size, Str)]) -> Driver {
+fn user_with(footnotes: [List<Cite>]) -> Driver {
   var user = Driver(
     memo_of([samples.minimal(:bill), sample_with(:report, [(:title, "Outlook")])], footnotes)
   )
@@ -43,7 +43,7 @@ test "a footnote can't be saved without a source" {
 }
 
 test "editing a footnote starts from its source and its pages" {
-  var user = user_with([(1, "4")])
+  var user = user_with([[cite(1, "4")]])
   expect notes_after(edit user, "\r\r2\r") == ["Budget Office, Outlook (2022), 42."]
 }
 
@@ -58,7 +58,7 @@ test "a search changes the cited source only while it rules that one out" {
     ("{down}z{backspace}", "Farms"),
   )
   reports = ["Outlook", "Dams", "Farms"].map(name => cbo_report(name))
-  var user = Driver(memo_citing(reports, [[helpers.cite(1, "5", remark: "noting gaps")]]))
+  var user = Driver(memo_of(reports, [[cite(1, "5", remark: "noting gaps")]]))
   expect notes_after(edit user, "2\r{keys}{save}") == ["CBO, {title} (2023), 5 (noting gaps)."]
 }
 
@@ -76,7 +76,7 @@ test "the form keeps to the source that was picked or opened, whenever the searc
   keys: SearchKeys,
 ) {
   reports = searched_titles.map(title => cbo_report(title))
-  var user = Driver(memo_of(reports, [(opened, "")]))
+  var user = Driver(memo_of(reports, [[cite(opened)]]))
   user.press(if is_new { "2i" } else { "2\r" })
   first = if is_new { 0 } else { opened }
 
@@ -117,7 +117,7 @@ test "the form keeps to the source that was picked or opened, whenever the searc
 }
 
 test "moving a footnote rewrites the notes" {
-  var user = user_with([(1, "4"), (0, ""), (1, "9")])
+  var user = user_with([[cite(1, "4")], [cite(0)], [cite(1, "9")]])
   expect notes_after(edit user, "KJJJ")
     == [full_bill, "Budget Office, Outlook (2022), 9.", "Ibid., 4."]
   expect user.screen_after("m4\r").contains("no such footnote")
@@ -126,12 +126,12 @@ test "moving a footnote rewrites the notes" {
 }
 
 test "deleting the first mention puts the next one in full" {
-  var user = user_with([(1, "4"), (1, "9")])
+  var user = user_with([[cite(1, "4")], [cite(1, "9")]])
   expect notes_after(edit user, "dndy") == ["Budget Office, Outlook (2022), 9."]
 }
 
 test "punctuation that's typed around the pages is dropped, even if there are no pages" {
-  var user = user_with([(1, "4")])
+  var user = user_with([[cite(1, "4")]])
   expect notes_after(edit user, "a\r 4, \ra\r, \r")[1..] == ["Ibid.", "Budget Office, Outlook."]
 }
 
@@ -291,7 +291,7 @@ test "the preview gives up the whole footnote only once it has filled its room" 
   choice: u8,
 ) {
   room = 2 + choice % 4
-  var user = user_with([(1, "")]), rows_used = 0
+  var user = user_with([[cite(1)]]), rows_used = 0
 
   // The form's keys take 61 columns.
   key_rows = if columns < 61 { 2 } else { 1 }

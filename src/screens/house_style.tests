@@ -1,8 +1,8 @@
-import /src/helpers { memo_of }
+import /src/helpers { cite, memo_of }
 import ./driver { Driver, clear_line, down, escape, save }
 
 fn user_editing_full_bill() -> Driver {
-  var user = Driver(memo_of([samples.minimal(:bill)], [(0, "4")]))
+  var user = Driver(memo_of([samples.minimal(:bill)], [[cite(0, "4")]]))
   user.press("3\r{clear_line}")
   user
 }

@@ -1,9 +1,9 @@
-import /src/helpers { memo_of }
+import /src/helpers { cite, memo_of }
 import /src/samples
 import ./driver { Driver }
 
 test "b and n jump between the bibliography and the notes" {
-  var user = Driver(memo_of([samples.minimal(:report)], List.filled(40, (Size(0), "4"))))
+  var user = Driver(memo_of([samples.minimal(:report)], List.filled(40, [cite(0, "4")])))
   expect not user.screen_after("4").contains("Systems. 2022.")
   expect user.screen_after("b").contains("Systems. 2022.")
   expect user.screen_after("n").contains("1. Budget Office, The Cost")
@@ -11,7 +11,10 @@ test "b and n jump between the bibliography and the notes" {
 
 test "the screen shows every note in order, and then every entry in order" {
   var user = Driver(
-    memo_of([samples.minimal(:bill), samples.minimal(:report)], [(0, "4"), (1, ""), (0, "9")])
+    memo_of(
+      [samples.minimal(:bill), samples.minimal(:report)],
+      [[cite(0, "4")], [cite(1)], [cite(0, "9")]],
+    )
   )
   rows = user.screen_after("4").lines().map(row => "{row.replace("│", "").trim()}")
   expect rows[2..10] == [

@@ -1,5 +1,5 @@
 import /src/distinguish { Use }
-import /src/helpers { memo_of, sample_with }
+import /src/helpers { cite, memo_of, sample_with }
 import /src/samples
 import /src/source { Field, Kind }
 import ./driver { Driver, clear_line, down, escape, save, up }
@@ -47,7 +47,7 @@ test "an edit counts only once it's saved" {
 }
 
 test "deleting asks first, and is refused for a source that's cited" {
-  var user = Driver(memo_of([samples.minimal(:bill), samples.minimal(:report)], [(0, "")]))
+  var user = Driver(memo_of([samples.minimal(:bill), samples.minimal(:report)], [[cite(0)]]))
   expect user.screen_after("dy").contains("Footnote 1 cites it.")
   user.press("\r{down}dn")
   expect user.app.work.memo.sources.size == 2
