@@ -1,6 +1,6 @@
 // Edits a memo through its screens, and compares it after each step with a plain model.
 import ./helpers { memo_of, sample_with }
-import ./screens/driver { Driver, clear_line, down, escape, next_signal, save, to_remark }
+import ./screens/driver { Driver, clear_line, down, escape, home, next_signal, save, to_remark }
 
 // A row of a list, counted round and round, so that any Row will do for any list.
 type Row = Int where 0 <= it < 6
@@ -54,7 +54,7 @@ fn Model.new_cite(self, bill: Row, pages: Pages) -> ModelCite {
   ModelCite { version: @versions[bill % @versions.size], pages: sections[pages] }
 }
 
-fn go_to(tab: Tab, row: Int) -> Text { "{tab.key}\x1b[H{down.repeat(row)}" }
+fn go_to(tab: Tab, row: Int) -> Text { "{tab.key}{home}{down.repeat(row)}" }
 
 // Takes the step in the model, and returns the keys that take it in the program.
 fn Model.apply(edit self, step: Step) -> Text {

@@ -1,16 +1,12 @@
 import ./helpers {
-  cbo_report, cite, memo_of, remarked_cites, remarked_notes, sample_with, string_cite_notes,
-  string_cites,
+  bill_and_report, cbo_report, cite, memo_of, remarked_cites, remarked_notes, sample_with,
+  string_cite_notes, string_cites,
 }
 import ./memo { Position }
 import ./samples
 import ./proofreading
 import ./signal { Signal }
 import ./source { Kind, Source }
-
-fn bill_and_report(footnotes: [List<Cite>]) -> Memo {
-  memo_of([samples.minimal(:bill), sample_with(:report, [(:title, "Outlook")])], footnotes)
-}
 
 fn note_texts(memo: Memo) -> List<Text> { write(memo).notes.map(note => note.line.plain()) }
 
@@ -135,7 +131,7 @@ test "a remark can't make one source read like another, or hide that two do" {
     ("Budget, 2024", "2024", "outdated", "CBO, Budget (2023a), 2024 (outdated)."),
   )
   remarked = cite(0, pages, remark: remark)
-  memo = memo_of([report("CBO", "Budget"), report("CBO", title)], [[remarked, remarked]])
+  memo = memo_of([cbo_report("Budget"), cbo_report(title)], [[remarked, remarked]])
   expect write(memo).notes[0].parts[1].line.plain() == expected
 }
 
@@ -298,18 +294,14 @@ fn filed(sources: [Source], house: Style = Style.standard()) -> List<Text> {
   found.keys()[0]
 }
 
-fn report(body: Str, title: Str) -> Source {
-  sample_with(:report, [(:body, body), (:title, title), (:year, "2023")])
-}
-
 test "a title's article is ignored after an author, and a bill's number keeps its A" {
   expect filed([
-    report("CBO", "An Update"),
+    cbo_report("An Update"),
     sample_with(:bill, [(:number, "A 12"), (:legislature, "220th Leg.")]),
-    report("CBO", "The Budget Outlook"),
-    report("The Brookings Institution", "Water"),
+    cbo_report("The Budget Outlook"),
+    cbo_report("Water", [(:body, "The Brookings Institution")]),
     sample_with(:article, [(:title, "50 States"), (:journal, "Governing"), (:year, "2023")]),
-    report("CBO", "Monthly Review"),
+    cbo_report("Monthly Review"),
   ])
     == [
       "“50 States.” Governing (2023).",
@@ -366,7 +358,7 @@ test "a bill is filed under the whole of its number, wherever it stands" {
 }
 
 test "an article still counts in a name that isn't first, and where nothing else differs" {
-  expect filed(["The Budget", "Budget", "A Budget"].map(title => report("CBO", title)))
+  expect filed(["The Budget", "Budget", "A Budget"].map(title => cbo_report(title)))
     == ["CBO. A Budget. 2023.", "CBO. Budget. 2023.", "CBO. The Budget. 2023."]
   expect filed(["The Atlantic", "Governing"].map(journal => sample_with(:article, [
     (:title, "Water"),

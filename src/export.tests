@@ -1,6 +1,7 @@
-import ./helpers { cite, memo_of, remarked_cites, sample_with, smith, string_cites }
+import ./helpers {
+  bill_and_report, cite, memo_of, remarked_cites, sample_with, smith, string_cites,
+}
 import ./memo { Position }
-import ./samples
 
 fn exported(format: Format) -> Text {
   report = sample_with(:report, [(:title, "R&D <Today>")])
@@ -28,9 +29,8 @@ test "HTML keeps the italics, and escapes what was typed" {
 }
 
 test "both formats have every note in order, and then every entry in order" {
-  sources = [samples.minimal(:bill), sample_with(:report, [(:title, "Outlook")])]
   written =
-    document.write(memo_of(sources, [[cite(0)], [cite(1, "4")], [cite(1, "4")], [cite(0, "§ 2")]]))
+    document.write(bill_and_report([[cite(0)], [cite(1, "4")], [cite(1, "4")], [cite(0, "§ 2")]]))
   bill = "H.R. 1234, 118th Cong. (as introduced, 2023)."
   expect encode(written, :text).lines()[2..] == [
     "1. {bill}",

@@ -28,6 +28,11 @@ pub fn memo_of(sources: [Source], footnotes: [List<Cite>] = []) -> Memo {
   made
 }
 
+// A memo whose sources are H.R. 1234 and then the Budget Office's "Outlook".
+pub fn bill_and_report(footnotes: [List<Cite>]) -> Memo {
+  memo_of([samples.minimal(:bill), sample_with(:report, [(:title, "Outlook")])], footnotes)
+}
+
 // Positions in the sources of `string_cites`.
 pub const cbo = 0
 pub const gao = 1

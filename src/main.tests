@@ -5,6 +5,7 @@ import server/scenarios {
   HostProcess, becomes_true, main_host, read_file, run_command, start_command, write_file,
 }
 import ./helpers { remarked_notes, string_cite_notes }
+import ./screens/driver { interrupt, next_signal, save, to_remark }
 
 fn start() -> HostProcess {
   program = start_command("memo.json", has_terminal: true)
@@ -25,7 +26,7 @@ fn press(program: HostProcess, keys: Str, expected: Str) {
 }
 
 fn add_report(program: HostProcess, title: Str) {
-  press(program, "arCBO\t\t{title}\t\t\t2024\x13", "Report  CBO, {title}.")
+  press(program, "arCBO\t\t{title}\t\t\t2024{save}", "Report  CBO, {title}.")
 }
 
 fn is_saved(text: Str) -> Bool {
@@ -33,14 +34,14 @@ fn is_saved(text: Str) -> Bool {
 }
 
 test "the work is saved however the program is ended, and is there the next time" with scenarios {
-  way_out = each("q", "\x03", "SIGTERM")
+  way_out = each("q", interrupt, "SIGTERM")
   scenarios.run(main, autostart: false, () => {
     program = start()
     add_report(program, "Outlook")
     if way_out == "SIGTERM" { program.signal(:term) } else { program.type_text(way_out) }
     expect program.wait_for_exit(10s) == match way_out {
       "q" => 0
-      "\x03" => 130
+      driver.interrupt => 130
       else => 143
     }
 
@@ -132,21 +133,20 @@ test "footnotes with several citations are entered, written, and the same when r
     add_cbo_gao_and_smith(first)
     press(
       first,
-      "abH.R. 1\t\t\t118th Cong.\t\tas introduced\t2023\x13cenrolled\t2023\x132",
+      "abH.R. 1\t\t\t118th Cong.\t\tas introduced\t2023{save}cenrolled\t2023{save}2",
       "5 sources",
     )
 
-    // Each ^ is a Ctrl-T, which goes on to the next signal.
     footnotes = [
-      "acbo^\r4\rcsmith\r12\rcenrolled^^\r§ 2\r",
+      "acbo{next_signal}\r4\rcsmith\r12\rcenrolled{next_signal.repeat(2)}\r§ 2\r",
       "aenrolled\r§ 2\r",
-      "aenrolled^\r§ 3\rcintroduced^^^^^\r§ 3\r",
-      "agao\r7\rcgao^^^^\r9\r",
-      "asmith^^^\r\rcgao\r\rccbo\r4ff.\r",
+      "aenrolled{next_signal}\r§ 3\rcintroduced{next_signal.repeat(5)}\r§ 3\r",
+      "agao\r7\rcgao{next_signal.repeat(4)}\r9\r",
+      "asmith{next_signal.repeat(3)}\r\rcgao\r\rccbo\r4ff.\r",
       "acbo\r5\r",
       "acbo\r5\rcsmith\r\r",
     ]
-    press(first, footnotes.join("").replace("^", "\x14"), "7 notes")
+    press(first, footnotes.join(""), "7 notes")
     check_export_and_quit(first, string_cite_notes)
     write_file("memo-notes.txt", "")
     check_export_and_quit(start(), string_cite_notes)
@@ -158,16 +158,15 @@ test "remarks are entered, written, and the same when reopened" with scenarios {
     first = start()
     add_cbo_gao_and_smith(first)
 
-    // Each ^ is a Ctrl-T, and each ~ is a Ctrl-R, which goes to the remark.
     footnotes = [
-      "2acbo^\r4~estimating $4 billion\rcsmith^^^^^\r12~doubting that figure\r",
-      "agao~surveying 50 states\r",
-      "a~noting gaps\r",
+      "2acbo{next_signal}\r4{to_remark}estimating $4 billion\rcsmith{next_signal.repeat(5)}\r12{to_remark}doubting that figure\r",
+      "agao{to_remark}surveying 50 states\r",
+      "a{to_remark}noting gaps\r",
       "a\r\r",
-      "asmith~urging grants\r",
-      "agao~same\rccbo\r4ff.~costs in the U.S.\r",
+      "asmith{to_remark}urging grants\r",
+      "agao{to_remark}same\rccbo\r4ff.{to_remark}costs in the U.S.\r",
     ]
-    press(first, footnotes.join("").replace("^", "\x14").replace("~", "\x12"), "6 notes")
+    press(first, footnotes.join(""), "6 notes")
     check_export_and_quit(first, remarked_notes)
     write_file("memo-notes.txt", "")
     check_export_and_quit(start(), remarked_notes)
@@ -175,9 +174,9 @@ test "remarks are entered, written, and the same when reopened" with scenarios {
 }
 
 fn add_cbo_gao_and_smith(program: HostProcess) {
-  press(program, "arCBO\t\tOutlook\t\t\t2023\x13", "1 source")
-  press(program, "arGAO\t\tWater in the U.S.\t\t\t2023\x13", "2 sources")
-  press(program, "aaSmith, Jane\tLead Pipes\t\tGoverning\t\t\t\t\t2023\x13", "3 sources")
+  press(program, "arCBO\t\tOutlook\t\t\t2023{save}", "1 source")
+  press(program, "arGAO\t\tWater in the U.S.\t\t\t2023{save}", "2 sources")
+  press(program, "aaSmith, Jane\tLead Pipes\t\tGoverning\t\t\t\t\t2023{save}", "3 sources")
 }
 
 fn check_export_and_quit(program: HostProcess, notes: [Text]) {

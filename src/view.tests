@@ -1,6 +1,6 @@
 import ./helpers { cite, memo_of }
 import ./samples
-import ./screens/driver { Driver, down, save, to_remark }
+import ./screens/driver { Driver, down, end, save, to_remark }
 import ./source { Kind }
 
 fn busy_user() -> Driver {
@@ -48,7 +48,7 @@ test "no form or question can be left for another screen, which could move what 
 
 test "a memo can be emptied from its end" {
   var user = busy_user()
-  expect user.screen_after("2\x1b[Fdydydy1\x1b[Fdydydydy").contains("0 sources, 0 notes")
+  expect user.screen_after("2{end}dydydy1{end}dydydydy").contains("0 sources, 0 notes")
 }
 
 test "what's being typed is shown in every form, down to a terminal that holds just one input" {
@@ -63,7 +63,7 @@ test "what's being typed is shown in every form, down to a terminal that holds j
     "2m",
     "3\r",
     "3{down.repeat(11)}\r",
-    "3\x1b[F\r",
+    "3{end}\r",
   )
   size = (each(40, 80), each(4..=16))
   var user = busy_user()

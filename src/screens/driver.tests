@@ -6,8 +6,11 @@ import /src/view
 
 pub const up = "\x1b[A"
 pub const down = "\x1b[B"
+pub const home = "\x1b[H"
+pub const end = "\x1b[F"
 pub const escape = "\x1b"
 pub const backspace = "\x7f"
+pub const interrupt = "\x03"
 pub const to_remark = "\x12"
 pub const save = "\x13"
 pub const next_signal = "\x14"

@@ -1,17 +1,14 @@
 import /src/helpers {
-  cbo_report, cite, memo_of, remarked_cites, remarked_notes, sample_with, string_cite_notes,
-  string_cites,
+  bill_and_report, cbo_report, cite, memo_of, remarked_cites, remarked_notes, sample_with,
+  string_cite_notes, string_cites,
 }
 import /src/memo { Memo }
-import /src/samples
 import ./driver { Driver, backspace, clear_line, down, escape, next_signal, save, to_remark, up }
 
 const full_bill = "H.R. 1234, 118th Cong. (as introduced, 2023)."
 
 fn user_with(footnotes: [List<Cite>]) -> Driver {
-  var user = Driver(
-    memo_of([samples.minimal(:bill), sample_with(:report, [(:title, "Outlook")])], footnotes)
-  )
+  var user = Driver(bill_and_report(footnotes))
   user.press("2")
   user
 }
