@@ -27,6 +27,12 @@ test "a hearing" {
   ]
 }
 
+test "a hearing's title keeps its question mark before the pattern's colon" {
+  hearing = sample_with(:hearing, [(:title, "Who Pays?"), (:committee, "Committee on Finance")])
+  expect forms_of(hearing, "4")[0]
+    == "Who Pays?: Hearing before the Committee on Finance (2023), 4."
+}
+
 test "a report" {
   expect forms_of(samples.minimal(:report), "14") == [
     "Budget Office, The Cost of Small Water Systems (2022), 14.",
@@ -171,12 +177,24 @@ test "a shortened title loses the mark where it was cut, unless that's an abbrev
   }
 }
 
+test "a title that's cut after a word with a period inside it keeps that word's last period" {
+  expect forms_of(cbo_report("Policy after Web 2.0. A Review"), "4")[1]
+    == "CBO, Policy after Web 2.0., 4."
+}
+
 test "a sign in angle brackets is omitted with their field" {
   var house = Style.standard()
   house.set(:named(:bill, :full), `{number}, <{pages} †>.`)
   bill = sample_with(:bill, [(:number, "H.R. 1")])
   expect write(house, bill, :full, "").plain() == "H.R. 1."
   expect write(house, bill, :full, "4").plain() == "H.R. 1, 4 †."
+}
+
+test "a word in angle brackets stays with their field, though the next field is omitted" {
+  var house = Style.standard()
+  house.set(:named(:bill, :bibliography), `{number}. <{version} version>. {url}.`)
+  bill = sample_with(:bill, [(:number, "H.R. 1"), (:version, "enrolled")])
+  expect write(house, bill, :bibliography, "").plain() == "H.R. 1. enrolled version."
 }
 
 test "a word's period is omitted with it, though it stands after the closing star" {

@@ -2,8 +2,8 @@ import ./helpers { cbo_report, cite, memo_of, sample_with }
 import ./samples
 import ./source { Kind }
 
-fn texts(memo: Memo, form: Form) -> List<Text> {
-  write_all(memo).map(citations => citations.lines[Use { form }].plain())
+fn texts(memo: Memo, form: Form, pages: Str = "") -> List<Text> {
+  write_all(memo).map(citations => citations.lines[Use { form, pages }].plain())
 }
 
 fn shorts(kind: Kind, changes: [List<(Field, Str)>]) -> List<Text> {
@@ -217,6 +217,17 @@ test "sources that differ only in punctuation still get citations that a reader 
     == ["H.R. 1234 (2023a).", "H.R. 1234 (2023b)."]
 }
 
+fn house_bill(version: Str, session: Str = "") -> Source {
+  sample_with(:bill, [(:number, "H.R. 1"), (:session, session), (:version, version)])
+}
+
+test "angle brackets keep an added version from coming between the pages and their label" {
+  var memo =
+    memo_of([house_bill("introduced"), house_bill("enrolled")], [[cite(0, "2")], [cite(1, "2")]])
+  memo.style.set(:named(:bill, :short), `{number}, <*§* {pages}>.`)
+  expect texts(memo, :short, "2")[0] == "H.R. 1 (introduced), § 2."
+}
+
 fn senate_bill(session: Str, version: Str, legislature: Str = "88th Leg.") -> Source {
   sample_with(:bill, [
     (:number, "S.B. 4"),
@@ -245,6 +256,15 @@ test "a blank session isn't a different session" {
     [(:number, "H.R. 1"), (:session, "1st Sess.")],
     [(:number, "H.R. 1"), (:version, "enrolled")],
   ]) == ["H.R. 1 (as introduced).", "H.R. 1 (enrolled)."]
+}
+
+test "two spellings of a session count as two sessions" {
+  memo = memo_of(
+    [house_bill("introduced", "1st Sess."), house_bill("enrolled", "1st Session")],
+    [[cite(0, "4")], [cite(1, "4")]],
+  )
+  expect texts(memo, :short, "4")
+    == ["H.R. 1 (1st Sess., introduced), 4.", "H.R. 1 (1st Session, enrolled), 4."]
 }
 
 const sessions = ["", "Reg. Sess.", "reg sess", "1st Spec. Sess."]

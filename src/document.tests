@@ -124,6 +124,16 @@ test "a period follows a footnote's last remark only if its own pattern ends in 
   expect note_texts(memo)[..5] == remarked_notes[..5] and note_texts(memo)[5] == expected
 }
 
+test "a word with a period inside it keeps the pattern's before a remark, unless it's set apart" {
+  (full, expected) = each(
+    (`{title}, {pages}, Congress.gov.`, "Outlook, 4, Congress.gov. (noting gaps)."),
+    (`{title}, {pages}, <Congress.gov>.`, "Outlook, 4, Congress.gov (noting gaps)."),
+  )
+  var memo = memo_of([cbo_report("Outlook")], [[cite(0, "4", remark: "noting gaps")]])
+  memo.style.set(:named(:report, :full), full)
+  expect note_texts(memo) == [expected]
+}
+
 test "a remark can't make one source read like another, or hide that two do" {
   (title, pages, remark, expected) = each(
     ("Budget (Update)", "", "update", "CBO, Budget (2023a) (update)."),

@@ -4,11 +4,11 @@ import extra/tui
 import server/scenarios {
   HostProcess, becomes_true, main_host, read_file, run_command, start_command, write_file,
 }
-import ./helpers { remarked_notes, string_cite_notes }
-import ./screens/driver { interrupt, next_signal, save, to_remark }
+import ./helpers { cbo_report, cite, memo_of, remarked_notes, string_cite_notes }
+import ./screens/driver { escape, interrupt, next_signal, save, to_remark }
 
-fn start() -> HostProcess {
-  program = start_command("memo.json", has_terminal: true)
+fn start(path: Str = "memo.json") -> HostProcess {
+  program = start_command(path, has_terminal: true)
   press(program, "", "Sources")
   program
 }
@@ -46,6 +46,23 @@ test "the work is saved however the program is ended, and is there the next time
     }
 
     press(start(), "", "CBO, Outlook (2024).")
+  })
+}
+
+test "a move that's canceled and a form that's interrupted leave the file as it was"
+    with scenarios {
+  scenarios.run(main, autostart: false, () => {
+    reports = [cbo_report("Outlook"), cbo_report("Dams")]
+    saved = memo_file.encode(memo_of(reports, [[cite(0)], [cite(1)]]))
+    write_file("memo.json", saved)
+    program = start()
+    press(program, "2m2", "Move this footnote")
+    program.type_text(escape)
+    expect becomes_true(2s, () => not screen(program).contains("Move this footnote"))
+
+    press(program, "1\rx", "CBOx")
+    program.type_text(interrupt)
+    expect program.wait_for_exit(10s) == 130 and read_file("memo.json") == saved
   })
 }
 
@@ -104,6 +121,16 @@ test "the notes are written to a file, which is replaced only after asking" with
     expect read_file("memo-notes.txt") == "my own edits"
     press(program, "y", "Wrote memo-notes.txt.")
     expect read_file("memo-notes.txt") is some(text) and text.contains("1. CBO, Outlook (2024), 4.")
+  })
+}
+
+test "the notes are written in the working folder, and not beside the memo" with scenarios {
+  scenarios.run(main, autostart: false, () => {
+    write_file("drafts/water.json", memo_file.encode(memo_of([cbo_report("Dams")], [[cite(0)]])))
+    press(start("drafts/water.json"), "4t", "Wrote water-notes.txt.")
+    expect read_file("water-notes.txt") is some(text) and text.contains("1. CBO, Dams (2023).")
+    paths = main_host().edit_disk(disk => disk.files.keys())
+    expect paths.filter(path => path.contains("drafts/")) == ["drafts/water.json"]
   })
 }
 

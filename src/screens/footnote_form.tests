@@ -61,6 +61,13 @@ test "a search changes the cited source only while it rules that one out" {
   expect user.notes_after("2\r{keys}{save}") == ["CBO, {title} (2023), 5 (noting gaps)."]
 }
 
+test "a search that rules out the picked source goes back to the one that the form opened with" {
+  farms = cbo_report("Farms", [(:authors, "Álvarez, Ana")])
+  var user = Driver(memo_of([cbo_report("Dam Outlays"), cbo_report("Dams"), farms], [[cite(1)]]))
+  expect user.notes_after("2\r{down}dam{save}") == ["CBO, Dams (2023)."]
+  expect user.notes_after("\ralvarez{save}") == ["Ana Álvarez, CBO, Farms (2023)."]
+}
+
 type Searched = Int where 0 <= it < 4
 type SearchKey = letter(Searched) | space | erase | clear | up | down
 type SearchKeys = List<SearchKey> where it.size <= 8
