@@ -92,7 +92,7 @@ These are the ones that neither SPEC.md nor README.md gives.
   field before it.
 - Before a remark or another citation, a citation loses a comma, a colon or a semicolon that ends its
   pattern, as it does a period. An ellipsis stays, and so does the period of an abbreviation that
-  src/wording.stet lists, such as "ff.", "ed." or "Sess.".
+  src/periods.stet lists, such as "ff.", "ed." or "Sess.".
 - For the period after a remark, a pattern ends in one even if that's an abbreviation's, or is inside
   closing marks. An ellipsis doesn't count, and nor does an abbreviation's period inside parentheses
   or square brackets, as in `({year} ed.)`.

@@ -1,7 +1,8 @@
 // The order of a bibliography.
 import text_search
 import unicode
-import ./wording { is_alphanumeric }
+import ./characters { is_alphanumeric }
+import ./titles
 
 // Returns a text that sorts entries word by word, ignoring case, accents, punctuation and an
 // opening "The", "A" or "An", unless it `keeps_article`. Numbers sort by their value, so H.R. 9
@@ -17,7 +18,7 @@ pub fn key(entry: Str, keeps_article: Bool = false) -> Text {
 // The article may be behind a quote or a bracket.
 pub fn without_opening_article(text: Str) -> Text {
   (marks, unquoted) = unicode.split_prefix_where(text, char => not is_alphanumeric(char))
-  marks + wording.without_article(unquoted)
+  marks + titles.without_article(unquoted)
 }
 
 // "H.R." and "O'Neil" are one word each.

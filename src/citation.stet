@@ -1,13 +1,14 @@
 // Writes one source in the house style.
 import ./alphabet
+import ./author_names
 import ./layout { Values, has_clean_values, is_clean_pattern }
 import ./pattern { Group, Item, Pattern, Placeholder, is_in_items, is_unquoted_in_items }
 import ./proofreading { is_clean }
 import ./signal { Signal }
 import ./source { Field, Source, no_date }
 import ./style { Form, Slot, Style }
+import ./titles
 import ./typeset { Line }
-import ./wording
 
 // What a source's citations have to show, to be told from a similar source's. Every form shows it,
 // so a reader can match a short citation to the full one.
@@ -128,7 +129,7 @@ pub fn short_title(source: Source) -> Text {
   if source.has(:short_title) {
     source.get(:short_title)
   } else {
-    wording.shorten_title(source.get(:title))
+    titles.shorten(source.get(:title))
   }
 }
 
@@ -239,15 +240,15 @@ fn values_of(source: Source, distinction: Distinction) -> Values {
   for field in source.kind.fields() { values[:field(field)] = source.get(field) }
 
   authors = source.get(:authors)
-  full_names = wording.full_names(authors)
+  full_names = author_names.full_names(authors)
   values[:surnames] = if distinction.details.has(:authors) {
     full_names
   } else {
-    wording.surnames(authors)
+    author_names.surnames(authors)
   }
 
   values[:field(:authors)] = full_names
-  values[:authors_inverted] = wording.inverted_names(authors)
+  values[:authors_inverted] = author_names.inverted_names(authors)
   values[:field(:year)] = lettered(source.get(:year), distinction.letter)
   values[:field(:short_title)] = if distinction.details.has(:title) {
     source.get(:title)

@@ -8,8 +8,8 @@ import ./citation { Distinction }
 import ./memo { Memo }
 import ./source { Field, Source }
 import ./style { Form, Style }
+import ./titles { is_article }
 import ./typeset { Line }
-import ./wording
 
 // One way in which a memo may cite a source. It `is_followed` if it isn't the last in its footnote.
 pub data Use { form: Form, pages: Text = "", remark: Text = "", is_followed: Bool = false }
@@ -454,7 +454,7 @@ fn title_words(title: Str) -> List<Text> {
     .split_where(title.replace("...", " "), char => alphabet.breaks_word(char))
     .map(word => reading(word))
     .filter(word => word != "")
-  words[words.find_where(word => not wording.is_article(word)) else 0..]
+  words[words.find_where(word => not is_article(word)) else 0..]
 }
 
 // `start` is some words run together, so that "Nonprofit" matches "Non-Profit".

@@ -126,7 +126,7 @@ test reading {
 const numbers = ["H.R. 1", "HR1", "H.R. 2", "S. 1"]
 const legislatures = ["117th Cong.", "117th", "118th Cong.", "The 118th Congress (2023-2024)"]
 const versions = ["introduced", "reported", "engrossed", "enrolled"]
-const titles = ["", "Water Act", "Water Act: Repeal", "Rivers Act"]
+const bill_titles = ["", "Water Act", "Water Act: Repeal", "Rivers Act"]
 
 data Bill { number: Choice, legislature: Choice, version: Choice, title: Choice }
 
@@ -135,7 +135,7 @@ fn Bill.source(self) -> Source {
     (:number, numbers[@number]),
     (:legislature, legislatures[@legislature]),
     (:version, versions[@version]),
-    (:title, titles[@title]),
+    (:title, bill_titles[@title]),
   ])
 }
 

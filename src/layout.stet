@@ -1,11 +1,11 @@
 // Fills a pattern in, and decides which of its punctuation is still needed.
+import ./characters { is_alphanumeric }
 import ./pattern {
   Group, Item, Marks, Pattern, Piece, Placeholder, is_in_items, is_in_piece, is_unquoted_in_items,
   is_unquoted_in_piece,
 }
 import ./proofreading { can_end_text, can_follow_word, is_clean }
 import ./quotes
-import ./wording { is_alphanumeric }
 
 // A placeholder is omitted if it has no entry, or an empty one.
 pub type Values = Map<Placeholder, Text>

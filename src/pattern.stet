@@ -5,8 +5,9 @@
 // Reading one sorts its punctuation into separators and paired marks. So no punctuation is fixed
 // text, and none has to be written when the field beside it is omitted.
 import unicode
+import ./characters { is_alphanumeric }
+import ./periods { is_abbreviation }
 import ./source { Field }
-import ./wording { is_abbreviation, is_alphanumeric }
 
 pub type Placeholder =
   | field(Field)

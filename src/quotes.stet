@@ -1,6 +1,6 @@
 // The quotation marks of a field that's printed inside a pattern's double quotes.
+import ./characters { is_alphanumeric }
 import ./proofreading { Place, after, after_char, is_clean, is_straight_quote }
-import ./wording { is_alphanumeric }
 
 // If the field ends in a pair of quotes, `text` stops before the last ’ and `is_left_open`, so that
 // a comma or a period can go inside.

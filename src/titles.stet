@@ -1,49 +1,8 @@
-// The forms of names and titles that a citation derives from what was typed.
+// Shortens a title, and drops its opening article.
 import unicode
+import ./characters { is_alphanumeric }
+import ./periods { is_abbreviation }
 import ./source { tidy }
-
-// A name that has no comma, such as an organization's, is all surname.
-type Name { surname: Text, given: Text, suffix: Text }
-
-// Reads "Last, First; Last, First, Jr.".
-fn parse_names(authors: Str) -> List<Name> {
-  authors.split(';').map(name => tidy(name)).filter(name => not name.is_empty()).map(name => {
-    (surname, rest) = name.cut(',')
-    (given, suffix) = (rest else "").cut(',')
-    Name { surname: tidy(surname), given: tidy(given), suffix: tidy(suffix else "") }
-  })
-}
-
-fn Name.natural(self) -> Text { join_present([@given, @surname, @suffix], " ") }
-
-fn Name.inverted(self) -> Text { join_present([@surname, @given, @suffix], ", ") }
-
-fn join_present(parts: [Str], separator: Str) -> Text {
-  parts.filter(part => not part.is_empty()).join(separator)
-}
-
-fn as_series(names: [Text]) -> Text {
-  if names.size <= 2 { return names.join(" and ") }
-  "{names[..names.size - 1].join(", ")}, and {names[names.size - 1]}"
-}
-
-pub fn full_names(authors: Str) -> Text {
-  as_series(parse_names(authors).map(name => name.natural()))
-}
-
-// Only the first name is inverted, since it's the one that a bibliography is sorted by.
-pub fn inverted_names(authors: Str) -> Text {
-  names = parse_names(authors)
-  first = names.first() else return ""
-  others = names[1..].map(name => name.natural())
-  if others is [second] and not first.given.is_empty() { return "{first.inverted()}, and {second}" }
-  as_series([first.inverted()] + others)
-}
-
-pub fn surnames(authors: Str) -> Text {
-  all = parse_names(authors).map(name => name.surname)
-  if all.size > 2 { "{all[0]} et al." } else { as_series(all) }
-}
 
 const short_title_words = 4
 
@@ -51,8 +10,6 @@ const minor_words = [
   "a", "an", "the", "and", "or", "of", "in", "on", "for", "to", "at", "by", "with", "from", "after",
   "under", "v.",
 ]
-
-pub fn is_alphanumeric(char: Char) -> Bool { unicode.is_letter(char) or unicode.is_digit(char) }
 
 // Whether this needs a word on each side.
 fn is_link(char: Char) -> Bool {
@@ -70,7 +27,7 @@ pub fn without_article(title: Str) -> Str {
 
 // Drops the subtitle and an opening article, and keeps the first few words of what's left. It never
 // cuts inside a quotation or a parenthesis.
-pub fn shorten_title(title: Str) -> Text {
+pub fn shorten(title: Str) -> Text {
   whole = without_article(title)
   words = whole.split(' ').list()
   is_inside_marks = words_inside_marks(whole)
@@ -87,17 +44,6 @@ pub fn shorten_title(title: Str) -> Text {
 
   whole
 }
-
-// Only the word itself says whether a period is its own, as in "{pages}ff.", or just ends a pattern
-// or a sentence, as in "{pages}, supra.".
-const abbreviations = [
-  "al", "ann", "app", "cit", "cong", "doc", "ed", "eds", "etc", "f", "ff", "hrg", "ib", "ibid",
-  "id", "leg", "no", "p", "pp", "reg", "rep", "rept", "rev", "seq", "sess", "stat", "supp", "trans",
-  "vol",
-]
-
-// `word` is without its last period.
-pub fn is_abbreviation(word: Str) -> Bool { word.has('.') or abbreviations.has(word.lower_ascii()) }
 
 // Drops the commas, colons, semicolons and periods after the last word, even those inside closing
 // marks. An abbreviation keeps its period, and an ellipsis stays.

@@ -1,60 +1,35 @@
-test "one author" {
-  expect full_names("King, Martin Luther, Jr.") == "Martin Luther King Jr."
-  expect inverted_names("King, Martin Luther, Jr.") == "King, Martin Luther, Jr."
-  expect surnames("de la Cruz, Ana") == "de la Cruz"
-  expect surnames("Editorial Board") == "Editorial Board"
-}
-
-test "several authors" {
-  two = "Smith, Jane; Lee, Min"
-  expect full_names(two) == "Jane Smith and Min Lee"
-  expect inverted_names(two) == "Smith, Jane, and Min Lee"
-  expect surnames(two) == "Smith and Lee"
-
-  three = "{two}; Roy, Dev"
-  expect full_names(three) == "Jane Smith, Min Lee, and Dev Roy"
-  expect inverted_names(three) == "Smith, Jane, Min Lee, and Dev Roy"
-  expect surnames(three) == "Smith et al."
-}
-
-test "a missing name leaves nothing behind" {
-  expect full_names("") == "" and inverted_names("") == "" and surnames("") == ""
-  expect inverted_names("Smith,; ; Lee") == "Smith and Lee"
-}
-
 test "a title is shortened to its first few words" {
-  expect shorten_title("The Water Wars: A History") == "Water Wars"
-  expect shorten_title("Rural Water Security Funding Act") == "Rural Water Security Funding Act"
-  expect shorten_title("Water Rights in the West, Then and Now") == "Water Rights in the West"
-  expect shorten_title("Who Pays? Water Rights after the Compact") == "Who Pays?"
-  expect shorten_title("The") == "The" and shorten_title("") == ""
+  expect shorten("The Water Wars: A History") == "Water Wars"
+  expect shorten("Rural Water Security Funding Act") == "Rural Water Security Funding Act"
+  expect shorten("Water Rights in the West, Then and Now") == "Water Rights in the West"
+  expect shorten("Who Pays? Water Rights after the Compact") == "Who Pays?"
+  expect shorten("The") == "The" and shorten("") == ""
 }
 
 test "a title isn't cut inside a quotation or a parenthesis" {
-  expect shorten_title("Defining “Waters of the United States” after Sackett")
+  expect shorten("Defining “Waters of the United States” after Sackett")
     == "Defining “Waters of the United States”"
-  expect shorten_title("Water (Part One: Rivers) Rules Explained Again")
-    == "Water (Part One: Rivers)"
+  expect shorten("Water (Part One: Rivers) Rules Explained Again") == "Water (Part One: Rivers)"
 }
 
 test "shortening a title leaves no mark unclosed or dangling" {
-  expect shorten_title("Defining 'Waters of the United States' after Sackett")
+  expect shorten("Defining 'Waters of the United States' after Sackett")
     == "Defining 'Waters of the United States'"
-  expect shorten_title("Das „Wasser ist ein Recht“ Gesetz von 2020") == "Das „Wasser ist ein Recht“"
-  expect shorten_title("Water and Law -- A Review of Cases") == "Water and Law -- A Review"
-  expect shorten_title("Amendments to Water § 404 of the Act") == "Amendments to Water § 404"
-  expect shorten_title("Water Rights in Pre- and Post-War Spain and Italy")
+  expect shorten("Das „Wasser ist ein Recht“ Gesetz von 2020") == "Das „Wasser ist ein Recht“"
+  expect shorten("Water and Law -- A Review of Cases") == "Water and Law -- A Review"
+  expect shorten("Amendments to Water § 404 of the Act") == "Amendments to Water § 404"
+  expect shorten("Water Rights in Pre- and Post-War Spain and Italy")
     == "Water Rights in Pre- and Post-War"
-  expect shorten_title("A & M University Funding") == "A & M University Funding"
+  expect shorten("A & M University Funding") == "A & M University Funding"
 }
 
 test "an apostrophe isn't taken for a quotation mark" {
-  expect shorten_title("States' Rights in the '90s: A Review") == "States' Rights in the '90s"
+  expect shorten("States' Rights in the '90s: A Review") == "States' Rights in the '90s"
 }
 
 test "an opening article stays if only punctuation follows it" {
-  expect shorten_title("A : A Novel") == "A"
-  expect shorten_title("The , and Other Marks") == "The , and Other Marks"
+  expect shorten("A : A Novel") == "A"
+  expect shorten("The , and Other Marks") == "The , and Other Marks"
 }
 
 type Word = Int where 0 <= it < 12
@@ -64,7 +39,7 @@ test "a short title is never blank, and has no loose punctuation at either end" 
   choices: List<Word>,
 ) {
   title = tidy(choices.map(choice => odd_words[choice]).join(" "))
-  short = shorten_title(title)
+  short = shorten(title)
   expect short.is_empty() == title.is_empty()
   expect short == tidy(short)
 
@@ -76,9 +51,9 @@ test "a short title is never blank, and has no loose punctuation at either end" 
 fn without_pauses(text: Str) -> Text { text.split_in(ascii_set(" ,:;")).join("") }
 
 test "a stop at the cut is dropped from spaced marks, but never leaves its marks empty" {
-  expect shorten_title("( Law: ) : The") == "( Law )"
-  expect shorten_title("The “,”: A History") == "“,”"
-  expect shorten_title(".: A History") == "."
+  expect shorten("( Law: ) : The") == "( Law )"
+  expect shorten("The “,”: A History") == "“,”"
+  expect shorten(".: A History") == "."
 }
 
 // A part of a title that mustn't be cut, and what joins it to the part before.
@@ -105,12 +80,12 @@ test "a title is cut only after a whole phrase, and a long one is cut" (phrases:
     whole_phrases.push(title)
   }
 
-  expect whole_phrases.has(shorten_title("{title} Act of 2023 as Amended").trim_suffix(" Act"))
+  expect whole_phrases.has(shorten("{title} Act of 2023 as Amended").trim_suffix(" Act"))
 }
 
 test "a short title never starts with what joined it to an article" {
   joiner = each(joiners.filter(between => between != " § "))
-  expect shorten_title("A{joiner}Z Guide")[0].is_letter()
+  expect shorten("A{joiner}Z Guide")[0].is_letter()
 }
 
 // Each of these ends in its own mark, if it has one.
@@ -134,7 +109,7 @@ test "a short title is the same whatever stops stood at the cut, inside its mark
     // A title isn't cut after a spaced guillemet for its length, or at all if “ both opens and
     // closes in it.
     for rest in [": A Review", " Then and Now"] {
-      if shorten_title(bare + rest) == bare { expect shorten_title(stopped + rest) == bare }
+      if shorten(bare + rest) == bare { expect shorten(stopped + rest) == bare }
     }
   }
 }
