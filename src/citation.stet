@@ -2,6 +2,7 @@
 import ./alphabet
 import ./author_names
 import ./layout { Values, has_clean_values, is_clean_pattern }
+import ./letter_case
 import ./pattern { Group, Item, Pattern, Placeholder, is_in_items, is_unquoted_in_items }
 import ./proofreading { is_clean }
 import ./signal { Signal }
@@ -186,13 +187,13 @@ pub fn write_repeated(
 
 fn repeated_pattern(style: Style, is_followed: Bool, has_signal: Bool) -> Pattern {
   var pattern = copy style.pattern_of(:repeated, is_followed)
-  if has_signal { pattern.set_first_letter(:lower) }
+  if has_signal { letter_case.set_first_letter(edit pattern, :lower) }
   pattern
 }
 
 pub fn write_signal(style: Style, signal: Signal, opens_footnote: Bool) -> Line {
   var pattern = copy style.pattern_of(:signal(signal))
-  if opens_footnote { pattern.set_first_letter(:capital) }
+  if opens_footnote { letter_case.set_first_letter(edit pattern, :capital) }
   typeset.render(pattern, Map())
 }
 

@@ -5,7 +5,6 @@
 // Reading one sorts its punctuation into separators and paired marks. So no punctuation is fixed
 // text, and none has to be written when the field beside it is omitted.
 import unicode
-import ./characters { is_alphanumeric }
 import ./periods { is_abbreviation }
 import ./source { Field }
 
@@ -164,37 +163,6 @@ pub fn Item.mentions(self, wanted: Placeholder) -> Bool {
     :placeholder(placeholder) => placeholder == wanted
     :group(group) => group.items.any(item => item.mentions(wanted))
   }
-}
-
-pub type LetterCase = capital | lower
-
-// Changes the case of the first word that's printed even without pages.
-pub fn Pattern.set_first_letter(edit self, case: LetterCase) {
-  claim @items.size == old @items.size
-  claim if is_in_items(old @items, :pages) { is_in_items(@items, :pages) }
-
-  for edit item in @items {
-    if not item.mentions(:pages) and item.set_first_letter(case) { return }
-  }
-}
-
-// Returns false if the item has no word.
-fn Item.set_first_letter(edit self, case: LetterCase) -> Bool {
-  match edit @piece {
-    :words(words) => {
-      (signs, word) = unicode.split_prefix_where(words, char => not is_alphanumeric(char))
-      first = word.chars.first() else return false
-      changed = if case is :capital { unicode.title_char(first) } else { unicode.lower_char(first) }
-      words = "{signs}{changed}{word[first.utf8_size()..]}"
-      return true
-    }
-    :placeholder(_) => {}
-    :group(group) => for edit item in group.items {
-      if item.set_first_letter(case) { return true }
-    }
-  }
-
-  false
 }
 
 type Reader { chars: List<Char>, allowed: [Placeholder], at: Size = 0 }
