@@ -1,6 +1,7 @@
 // The house style: a pattern for each way of citing each type of source, and a wording for each
 // signal.
 import ./pattern { Pattern, Placeholder, is_in_items }
+import ./pattern_reader
 import ./signal { Signal }
 import ./source { Kind }
 
@@ -94,7 +95,7 @@ fn Rule.new(slot: Slot, text: Str) -> Rule {
     text,
     pattern: read_pattern(slot, text, is_followed: false),
     unended: read_pattern(slot, text, is_followed: true),
-    ends_in_period: pattern.ends_in_period(text),
+    ends_in_period: pattern_reader.ends_in_period(text),
   }
 }
 
@@ -116,7 +117,11 @@ fn read_pattern(slot: Slot, text: Str, is_followed: Bool) -> Pattern {
 
   allowed = slot.placeholders()
   parsed = {
-    if is_followed { pattern.parse_unended(text, allowed) } else { pattern.parse(text, allowed) }
+    if is_followed {
+      pattern_reader.parse_unended(text, allowed)
+    } else {
+      pattern_reader.parse(text, allowed)
+    }
   } catch mistake {
     fail BadPattern { message: mistake.message() }
   }

@@ -1,4 +1,5 @@
 import ./pattern { Placeholder }
+import ./pattern_reader
 
 const placeholders: List<Placeholder> = [:field(:title), :field(:volume), :field(:issue), :pages]
 
@@ -8,7 +9,7 @@ fn by_placeholder(values: [Str; 4]) -> Values {
 }
 
 fn line(text: Str, values: [Str; 4]) -> Line {
-  render(pattern.parse(text, placeholders), by_placeholder(values))
+  render(pattern_reader.parse(text, placeholders), by_placeholder(values))
 }
 
 fn filled(text: Str, values: [Str; 4]) -> Text { line(text, values).plain() }
@@ -292,7 +293,7 @@ fn check_drawn(parts: [Drawn]) {
   expect filled(typed_pattern(parts, "."), values) == expected_text(parts, ".", ".")
 
   // If another citation follows, it prints as if it had no ending.
-  followed = pattern.parse_unended(typed_pattern(parts, "."), placeholders)
+  followed = pattern_reader.parse_unended(typed_pattern(parts, "."), placeholders)
   expect render(followed, by_placeholder(values)).plain() == expected_text(parts, ".", "")
 
   // Marks that aren't printed make no difference, and parentheses hold all but the final period.
@@ -554,10 +555,10 @@ test "a word's period prints the same on either side of its closing star" (
   }
 
   // So it does where it ends the pattern, and a remark or another citation follows.
-  unended = [inside, outside].map(text => pattern.parse_unended(text, placeholders))
+  unended = [inside, outside].map(text => pattern_reader.parse_unended(text, placeholders))
   values = by_placeholder(digits)
   expect render(unended[0], values).plain() == render(unended[1], values).plain()
-  expect pattern.ends_in_period(inside) == pattern.ends_in_period(outside)
+  expect pattern_reader.ends_in_period(inside) == pattern_reader.ends_in_period(outside)
 }
 
 test "a period after the closing star is upright, and an ellipsis there is a separator" {
