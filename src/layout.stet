@@ -1,10 +1,9 @@
 // Fills a pattern in, and decides which of its punctuation is still needed.
-import ./characters { is_alphanumeric }
+import ./characters { before_signs, is_alphanumeric }
 import ./pattern {
   Group, Item, Marks, Pattern, Piece, Placeholder, is_in_items, is_in_piece, is_unquoted_in_items,
   is_unquoted_in_piece,
 }
-import ./pattern_reader
 import ./proofreading { can_end_text, can_follow_word, is_clean }
 import ./quotes
 
@@ -224,7 +223,7 @@ fn own_separator(item: Item, values: Values) -> Str {
     return item.separator
   }
 
-  kept = pattern_reader.before_signs(item.separator)
+  kept = before_signs(item.separator)
   proof utf8_chars_cut(item.separator, kept.size)
   proof proofreading.never_recovers(:word, utf8_chars(kept), utf8_chars(item.separator))
   kept

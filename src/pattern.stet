@@ -30,8 +30,12 @@ pub table Marks | opener: Char | closer: Char | is_printed: Bool {
   invisible     | '<'          | '>'          | false
 }
 
+pub fn Marks.is_opened_by(self, char: Char) -> Bool { char == @opener or @is_typed_as(char) }
+
+pub fn Marks.is_closed_by(self, char: Char) -> Bool { char == @closer or @is_typed_as(char) }
+
 // Straight quotes are easier to type, so they stand for curly ones.
-pub fn Marks.is_typed_as(self, char: Char) -> Bool {
+fn Marks.is_typed_as(self, char: Char) -> Bool {
   (self, char) is (:double_quotes, '"') | (:single_quotes, '\'')
 }
 

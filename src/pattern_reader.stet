@@ -1,6 +1,10 @@
 // Reads a pattern's text, and sorts its punctuation into separators and paired marks. So no
 // punctuation is fixed text, and none has to be written when the field beside it is omitted.
 import unicode
+import ./characters {
+  cut_signs, is_attachable_sign, is_dash_or_slash, is_joining_sign, is_paired_mark, is_stop,
+  is_stop_or_space, is_word_char,
+}
 import ./pattern { Group, Item, Marks, Pattern, Piece, Placeholder }
 import ./periods { is_abbreviation }
 
@@ -33,8 +37,7 @@ pub fn parse(text: Str, allowed: [Placeholder]) -> Pattern {
 // stop that ends it, but an ellipsis stays.
 pub fn parse_unended(text: Str, allowed: [Placeholder]) -> Pattern {
   parsed = parse(without_period_of_last_word(unicode.words(text).join(" ")), allowed)
-  (ending, stops) =
-    unicode.split_suffix_where(parsed.ending, char => char is ' ' | ',' | '.' | ';' | ':')
+  (ending, stops) = unicode.split_suffix_where(parsed.ending, char => is_stop_or_space(char))
   if stops.ends_with("...") { parsed } else { Pattern { ..parsed, ending } }
 }
 
@@ -47,7 +50,7 @@ fn last_word(text: Str) -> Str {
 // Cuts off the closing marks and the spaces that end a pattern.
 fn cut_closers(text: Str) -> (Str, Str) {
   unicode.split_suffix_where(text, char => {
-    char == ' ' or Marks.all.any(marks => char == marks.closer or marks.is_typed_as(char))
+    char == ' ' or Marks.all.any(marks => marks.is_closed_by(char))
   })
 }
 
@@ -89,7 +92,7 @@ fn Reader.read_items(edit self, open: Marks?, depth: Size, follows_sign: Bool) -
   start = @at
   while @chars.get(@at) is some(char) {
     @at += 1
-    if open is some(marks) and (char == marks.closer or marks.is_typed_as(char)) {
+    if open is some(marks) and marks.is_closed_by(char) {
       var bound = bind_words(items)
       if marks.is_printed { gap.text = gap.text.trim_start() }
       if marks is :invisible {
@@ -100,8 +103,7 @@ fn Reader.read_items(edit self, open: Marks?, depth: Size, follows_sign: Bool) -
       return (bound, gap)
     }
 
-    if Marks.all.first_where(marks => char == marks.opener or marks.is_typed_as(char))
-        is some(marks) {
+    if Marks.all.first_where(marks => marks.is_opened_by(char)) is some(marks) {
       has_sign = cut_signs(gap.text) is not none or (follows_sign and items.is_empty())
       (inner, trailing) = @read_items(marks, depth + 1, has_sign)
       if not marks.is_printed and inner.first() is some(first) {
@@ -121,9 +123,9 @@ fn Reader.read_items(edit self, open: Marks?, depth: Size, follows_sign: Bool) -
     } else if is_word_char(char) {
       word = gap.end_with(@read_word(char))
       items.push(Item { ..word, has_outer_period: open == :italics and @read_outer_period() })
-    } else if is_symbol(char) {
-      (symbols, is_attached) = @read_symbols()
-      if is_attached { items.push(gap.end_with(:words(symbols))) } else { gap.text += symbols }
+    } else if is_attachable_sign(char) {
+      (signs, is_attached) = @read_attachable_signs()
+      if is_attached { items.push(gap.end_with(:words(signs))) } else { gap.text += signs }
     } else if is_paired_mark(char) {
       fail Mistake.unexpected(char)
     } else {
@@ -166,29 +168,10 @@ fn Reader.tie_closing_signs(self, edit items: List<Item>, edit gap: Gap) {
 fn Reader.has_more_to_join(self) -> Bool {
   rest = @chars[@at..]
   next = rest.find_where(char => char != ' ' and not is_looked_through(char)) else return false
-  starts_piece(rest[next]) or (is_symbol(rest[next]) and rest[..next].has('<'))
+  starts_piece(rest[next]) or (is_attachable_sign(rest[next]) and rest[..next].has('<'))
 }
 
-// Any other punctuation is a sign.
-const stops_and_spaces = ascii_set(" ,.;:")
-
-pub fn before_signs(punctuation: Str) -> Str {
-  punctuation[..punctuation.bytes.skip(0, stops_and_spaces)]
-}
-
-// Returns what's before the first sign, all from there to the last sign, and what's after that.
-fn cut_signs(punctuation: Str) -> (Text, Text, Text)? {
-  (before, signs) = (before_signs(punctuation), punctuation.trim_chars(stops_and_spaces))
-  if signs.is_empty() { none } else { (before, signs, punctuation[before.size + signs.size..]) }
-}
-
-fn is_conjunction(signs: Str) -> Bool {
-  signs.chars.any(
-    char => is_dash_or_slash(char)
-      or char is '&' | '•' | '·'
-      or unicode.category(char).label == "Sm"
-  )
-}
+fn is_conjunction(signs: Str) -> Bool { signs.chars.any(char => is_joining_sign(char)) }
 
 fn fields_in(items: [Item]) -> List<Placeholder> {
   items.flat_map(item => match item.piece {
@@ -201,7 +184,7 @@ fn fields_in(items: [Item]) -> List<Placeholder> {
 // The punctuation on the two sides of a mark makes one separator. A space before the mark gives way
 // to a space or a stop after it.
 fn before_mark(punctuation: Str, next: Char?) -> Text {
-  if next is some(' ' | ',' | '.' | ';' | ':') { punctuation.trim_end() } else { punctuation }
+  if next is some(char) and is_stop_or_space(char) { punctuation.trim_end() } else { punctuation }
 }
 
 fn Reader.read_placeholder(edit self) -> Piece {
@@ -245,21 +228,21 @@ fn Reader.read_outer_period(edit self) -> Bool {
   is_its_own
 }
 
-// Reads the rest of a run of symbols, and says whether it belongs to one field, as in "{pages}+".
+// Reads the rest of a run of signs, and says whether it belongs to one field, as in "{pages}+".
 // If it touches a field on each side, or none, it's a separator. So is a dash or a slash, unless
 // nothing follows for it to separate, as in "({year}–)".
-fn Reader.read_symbols(edit self) -> (Text, Bool) {
+fn Reader.read_attachable_signs(edit self) -> (Text, Bool) {
   start = @at - 1
-  while @chars.get(@at) is some(char) and is_symbol(char) { @at += 1 }
-  symbols = @chars[start..@at]
+  while @chars.get(@at) is some(char) and is_attachable_sign(char) { @at += 1 }
+  signs = @chars[start..@at]
 
-  is_attached = if symbols.any(char => is_dash_or_slash(char)) {
-    @touches_before(start) and @next_visible() is none | some(',' | '.' | ';' | ':' | ')' | ']')
+  is_attached = if signs.any(char => is_dash_or_slash(char)) {
+    @touches_before(start) and @is_at_end_of_phrase()
   } else {
     @touches_before(start) != @touches_after()
   }
 
-  (symbols.map(char => "{char}").join(""), is_attached)
+  (signs.map(char => "{char}").join(""), is_attached)
 }
 
 fn Reader.touches_before(self, start: Size) -> Bool {
@@ -268,6 +251,11 @@ fn Reader.touches_before(self, start: Size) -> Bool {
 }
 
 fn Reader.touches_after(self) -> Bool { @next_visible() is some(char) and starts_piece(char) }
+
+fn Reader.is_at_end_of_phrase(self) -> Bool {
+  next = @next_visible() else return true
+  is_stop(next) or next is ')' | ']'
+}
 
 fn Reader.next_visible(self) -> Char? {
   @chars[@at..].first_where(char => not is_looked_through(char))
@@ -279,24 +267,6 @@ fn starts_piece(char: Char) -> Bool {
 
 // These marks either aren't printed, or don't show whether they open or close.
 fn is_looked_through(char: Char) -> Bool { char is '<' | '>' | '*' | '"' | '\'' }
-
-// A symbol may belong to one field or stand between two. Stops, bars and bullets only separate.
-fn is_symbol(char: Char) -> Bool {
-  if is_word_char(char) or char is '<' | '>' | '|' { return false }
-  is_dash_or_slash(char)
-    or char is '%' | '&' | '@' | '†' | '‡'
-    or unicode.category(char).label is "Sm" | "Sc" | "Sk" | "So"
-}
-
-fn is_dash_or_slash(char: Char) -> Bool { char == '/' or unicode.category(char).label == "Pd" }
-
-// These signs only ever label a field, even with a space between.
-fn is_word_char(char: Char) -> Bool {
-  char is '§' | '¶' | '#' | '№' | '©' or not (char == ' ' or unicode.is_punctuation_or_symbol(char))
-}
-
-// Whether Unicode counts this as a bracket or a quotation mark.
-fn is_paired_mark(char: Char) -> Bool { unicode.category(char).label is "Ps" | "Pe" | "Pi" | "Pf" }
 
 // Groups fixed words with the field that they label, so that they're omitted with it. That's the
 // next one in their clause, as in "no. {issue}", or else the one before, as in "{session} Sess.".

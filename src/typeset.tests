@@ -24,12 +24,12 @@ test "an omitted field takes its punctuation, its marks and its label with it" {
   expect filled(text, ["", "", "", ""]) == ""
 }
 
-test "a sign that labels a field is omitted with it" {
-  sign = each("§", "¶", "#", "№", "©")
-  text = "\{title}, {sign}\{issue} \{pages}."
-  expect filled(text, ["Water", "", "2", "14"]) == "Water, {sign}2 14."
+test "a label such as § is omitted with its field" {
+  label = each("§", "¶", "#", "№", "©")
+  text = "\{title}, {label}\{issue} \{pages}."
+  expect filled(text, ["Water", "", "2", "14"]) == "Water, {label}2 14."
   expect filled(text, ["Water", "", "", "14"]) == "Water, 14."
-  expect filled(text, ["", "", "2", ""]) == "{sign}2."
+  expect filled(text, ["", "", "2", ""]) == "{label}2."
 }
 
 test "a sign or a word that touches just one field comes and goes with it" {
