@@ -4,6 +4,7 @@ import ./pattern {
   Group, Item, Marks, Pattern, Piece, Placeholder, is_in_items, is_in_piece, is_unquoted_in_items,
   is_unquoted_in_piece,
 }
+import ./periods
 import ./proofreading { can_end_text, can_follow_word, is_clean }
 import ./quotes
 
@@ -110,7 +111,7 @@ pub fn fill(items: [Item], values: Values, is_quoted: Bool = false) -> List<Toke
     filled = fill_piece(item.piece, values, is_quoted)
     has_lost_previous = at > 0 and is_omitted_at(:end, items[at - 1].piece, values)
     var own = own_separator(item, values)
-    if has_lost_previous { own = without_period_of_previous(own) }
+    if has_lost_previous { own = periods.without_period_of_previous(own) }
     if filled.is_empty() {
       if strength(own) >= strength(unused) { unused = own }
       continue
@@ -227,24 +228,6 @@ fn own_separator(item: Item, values: Values) -> Str {
   proof utf8_chars_cut(item.separator, kept.size)
   proof proofreading.never_recovers(:word, utf8_chars(kept), utf8_chars(item.separator))
   kept
-}
-
-// In "{issue}., {year}" only the comma separates, and the period belongs to what's before it.
-fn without_period_of_previous(separator: Str) -> Str {
-  claim if can_follow_word(separator) { can_follow_word(result) }
-
-  if separator.bytes is not ['.', ',' | ';' | ':', ..] { return separator }
-
-  // With the period or without, the rest is read after a pause.
-  spec (pause, rest) = (utf8_chars(separator[1..2]), utf8_chars(separator[2..]))
-  proof utf8_chars_cut(separator, 1)
-  proof utf8_chars_cut(separator, 2)
-  proof utf8_chars_cut(separator[1..], 1)
-  proof proofreading.reads_on(:word, utf8_chars(separator[..2]), rest)
-  proof proofreading.reads_on(:word, pause, rest)
-  prove proofreading.after(:word, pause) is :pause
-  prove proofreading.after(:word, utf8_chars(separator[..2])) is :pause
-  separator[1..]
 }
 
 // An item inherits a stronger separator from the omitted items before it. So without a volume,

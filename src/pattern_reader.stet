@@ -6,7 +6,7 @@ import ./characters {
   is_stop_or_space, is_word_char,
 }
 import ./pattern { Group, Item, Marks, Pattern, Piece, Placeholder }
-import ./periods { is_abbreviation }
+import ./periods
 
 pub type Mistake = unknown_field(Text) | unclosed(Char) | unexpected(Char) | too_deep
 
@@ -23,53 +23,29 @@ pub fn Mistake.message(self) -> Text {
 const max_depth = 100
 
 pub fn parse(text: Str, allowed: [Placeholder]) -> Pattern {
-  line = unicode.words(text).join(" ")
+  line = on_one_line(text)
+  (items, trailing) = read_line(line, allowed)
+  Pattern { items, ending: periods.whole_ending(line, trailing) }
+}
+
+// Reads the pattern for an unended citation, which is one that a remark or another citation
+// follows.
+pub fn parse_unended(text: Str, allowed: [Placeholder]) -> Pattern {
+  line = periods.without_period_of_plain_word(on_one_line(text))
+  (items, trailing) = read_line(line, allowed)
+  Pattern { items, ending: periods.without_last_stops(trailing) }
+}
+
+// Whether a remark that ends its footnote takes a period after this pattern.
+pub fn ends_in_period(text: Str) -> Bool { periods.last_period(on_one_line(text)).ends_citation }
+
+fn on_one_line(text: Str) -> Text { unicode.words(text).join(" ") }
+
+// Returns the items, and the punctuation after the last of them.
+fn read_line(line: Str, allowed: [Placeholder]) -> (List<Item>, Text) {
   var reader = Reader { chars: line.char_list(), allowed }
   (items, trailing) = reader.read_items(none, 0, follows_sign: false)
-  ending = trailing.text.trim_end()
-
-  // The period of a final abbreviation also ends the citation, even when that word is left out.
-  ends_in_abbreviation = ending.is_empty() and line.ends_with(".")
-  Pattern { items, ending: if ends_in_abbreviation { "." } else { ending } }
-}
-
-// Reads the pattern for a citation that another follows. A semicolon will take the place of the
-// stop that ends it, but an ellipsis stays.
-pub fn parse_unended(text: Str, allowed: [Placeholder]) -> Pattern {
-  parsed = parse(without_period_of_last_word(unicode.words(text).join(" ")), allowed)
-  (ending, stops) = unicode.split_suffix_where(parsed.ending, char => is_stop_or_space(char))
-  if stops.ends_with("...") { parsed } else { Pattern { ..parsed, ending } }
-}
-
-// A closing star may stand between the word and its period.
-fn last_word(text: Str) -> Str {
-  spelled = if text.ends_with(".*") { text } else { text.trim_suffix("*") }
-  unicode.split_suffix_where(spelled, char => is_word_char(char) or char == '.').1
-}
-
-// Cuts off the closing marks and the spaces that end a pattern.
-fn cut_closers(text: Str) -> (Str, Str) {
-  unicode.split_suffix_where(text, char => {
-    char == ' ' or Marks.all.any(marks => marks.is_closed_by(char))
-  })
-}
-
-// The period may be inside closing marks. It stays if the word is an abbreviation.
-fn without_period_of_last_word(text: Str) -> Text {
-  (body, closers) = cut_closers(text)
-  unended = body.strip_suffix(".") else return text
-  word = last_word(unended)
-  if word.is_empty() or is_abbreviation(word) { text } else { unended + closers }
-}
-
-// The period may be inside closing marks, but in "({year} ed.)" it only ends the abbreviation. An
-// ellipsis isn't a period.
-pub fn ends_in_period(text: Str) -> Bool {
-  line = unicode.words(text).join(" ")
-  (body, closers) = cut_closers(line)
-  unended = body.strip_suffix(".") else return false
-  is_bracketed = closers.has(')') or closers.has(']')
-  not (body.ends_with("...") or (is_bracketed and is_abbreviation(last_word(unended))))
+  (items, trailing.text.trim_end())
 }
 
 type Reader { chars: List<Char>, allowed: [Placeholder], at: Size = 0 }
@@ -93,6 +69,7 @@ fn Reader.read_items(edit self, open: Marks?, depth: Size, follows_sign: Bool) -
   while @chars.get(@at) is some(char) {
     @at += 1
     if open is some(marks) and marks.is_closed_by(char) {
+      if marks is :italics { @read_outer_period(edit items) }
       var bound = bind_words(items)
       if marks.is_printed { gap.text = gap.text.trim_start() }
       if marks is :invisible {
@@ -121,8 +98,7 @@ fn Reader.read_items(edit self, open: Marks?, depth: Size, follows_sign: Bool) -
     } else if char == '{' {
       items.push(gap.end_with(@read_placeholder()))
     } else if is_word_char(char) {
-      word = gap.end_with(@read_word(char))
-      items.push(Item { ..word, has_outer_period: open == :italics and @read_outer_period() })
+      items.push(gap.end_with(@read_word(char)))
     } else if is_attachable_sign(char) {
       (signs, is_attached) = @read_attachable_signs()
       if is_attached { items.push(gap.end_with(:words(signs))) } else { gap.text += signs }
@@ -214,18 +190,12 @@ fn Reader.read_word(edit self, first: Char) -> Piece {
   :words(word)
 }
 
-// If the word that was just read has its period after a closing star, reads that period, and leaves
-// the star to be read next. An ellipsis isn't a word's period.
-fn Reader.read_outer_period(edit self) -> Bool {
-  rest = @chars[@at - 1..]
-  is_its_own =
-    rest is [last, '*', '.', ..] and last != '.' and rest is not [_, _, '.', '.', '.', ..]
-  if is_its_own {
-    @chars.swap(@at, @at + 1)
+// After a closing star, reads the period of the word before that star, if it has one there.
+fn Reader.read_outer_period(edit self, edit items: List<Item>) {
+  if periods.is_outer_period(@chars, @at) {
+    items[items.size - 1].has_outer_period = true
     @at += 1
   }
-
-  is_its_own
 }
 
 // Reads the rest of a run of signs, and says whether it belongs to one field, as in "{pages}+".
