@@ -48,17 +48,17 @@ const names: List<Placeholder> = [
 
 spec fn is_reworded(field: Field) -> Bool { field is :authors | :short_title | :year }
 
-// `pages` is empty for a citation of the whole source. One that `is_followed`, by its remark or by
-// another citation, lacks the period that ends its pattern.
+// `pages` is empty for a citation of the whole source. A citation `is_unended` if its remark or
+// another citation comes next, and then it lacks the period that ends its pattern.
 pub fn write(
   style: Style,
   source: Source,
   form: Form,
   pages: Str,
   distinction: Distinction = Distinction {},
-  is_followed: Bool = false,
+  is_unended: Bool = false,
 ) -> Line {
-  spec chosen = style.pattern_of(:named(source.kind, form), is_followed)
+  spec chosen = style.pattern_of(:named(source.kind, form), is_unended)
   claim form is :bibliography or result.prints(pages)
 
   // A field is printed if the pattern asks for it, or if it tells sources apart.
@@ -94,7 +94,7 @@ pub fn write(
   }
 
   var values = values_of(source, distinction)
-  house = style.pattern_of(:named(source.kind, form), is_followed)
+  house = style.pattern_of(:named(source.kind, form), is_unended)
   pattern = fitted_pattern(house, source, values, distinction)
   values[:pages] = pages
   typeset.render(pattern, values)
@@ -159,7 +159,7 @@ fn lacks_name(pattern: Pattern, values: Values) -> Bool {
 pub fn can_repeat(style: Style) -> Bool {
   claim if result { not style.pattern_of(:repeated).items.is_empty() }
   claim if result {
-    not style.pattern_of(:repeated, is_followed: true).items.is_empty()
+    not style.pattern_of(:repeated, is_unended: true).items.is_empty()
   }
 
   not write_repeated(style, "").spans.is_empty()
@@ -168,25 +168,25 @@ pub fn can_repeat(style: Style) -> Bool {
 pub fn write_repeated(
   style: Style,
   pages: Str,
-  is_followed: Bool = false,
+  is_unended: Bool = false,
   has_signal: Bool = false,
 ) -> Line {
-  claim if style.pattern_of(:repeated, is_followed).items.is_empty() {
+  claim if style.pattern_of(:repeated, is_unended).items.is_empty() {
     result.spans.is_empty()
   } else {
     result.prints(pages)
   }
 
-  claim if is_clean_pattern(repeated_pattern(style, is_followed, has_signal))
+  claim if is_clean_pattern(repeated_pattern(style, is_unended, has_signal))
       and (pages == "" or is_clean(pages)) {
     result.is_clean()
   }
 
-  typeset.render(repeated_pattern(style, is_followed, has_signal), Map.of_pairs([(:pages, pages)]))
+  typeset.render(repeated_pattern(style, is_unended, has_signal), Map.of_pairs([(:pages, pages)]))
 }
 
-fn repeated_pattern(style: Style, is_followed: Bool, has_signal: Bool) -> Pattern {
-  var pattern = copy style.pattern_of(:repeated, is_followed)
+fn repeated_pattern(style: Style, is_unended: Bool, has_signal: Bool) -> Pattern {
+  var pattern = copy style.pattern_of(:repeated, is_unended)
   if has_signal { letter_case.set_first_letter(edit pattern, :lower) }
   pattern
 }
@@ -197,7 +197,7 @@ pub fn write_signal(style: Style, signal: Signal, opens_footnote: Bool) -> Line 
   typeset.render(pattern, Map())
 }
 
-// `line` is from the slot's pattern, and lacks its ending if there's a remark. `is_followed` says
+// `line` is from the slot's pattern, and is unended if there's a remark. `is_followed` says
 // whether another citation comes after the remark.
 pub fn with_remark(
   style: Style,

@@ -310,40 +310,40 @@ expect [0, 1, 26, 27].map(letter => lettered("2020", letter))
 
 expect lettered("n.d.", 1) == "n.d.-a"
 
-// The short citation of an article, when another citation follows it.
-fn followed(text: Str, title: Str, pages: Str = "") -> Text {
+// The short citation of an article, when a remark or another citation follows it.
+fn unended(text: Str, title: Str, pages: Str = "") -> Text {
   var house = Style.standard()
   house.set(:named(:article, :short), text)
-  write(house, sample_with(:article, [(:title, title)]), :short, pages, is_followed: true).plain()
+  write(house, sample_with(:article, [(:title, title)]), :short, pages, is_unended: true).plain()
 }
 
-test "a citation that another follows loses the period that ends its pattern, even inside marks" {
-  expect followed(`{title}, {pages}.`, "Water", "4") == "Water, 4"
-  expect followed(`{title} ({pages}.)`, "Water", "4") == "Water (4)"
-  expect followed(`{pages}, "{title} revisited." `, "Water") == "“Water revisited”"
+test "an unended citation loses the period that ends its pattern, even inside marks" {
+  expect unended(`{title}, {pages}.`, "Water", "4") == "Water, 4"
+  expect unended(`{title} ({pages}.)`, "Water", "4") == "Water (4)"
+  expect unended(`{pages}, "{title} revisited." `, "Water") == "“Water revisited”"
   for text in [`{title}, {pages}, supra.`, `{title}, {pages}, *supra.*`] {
-    expect followed(text, "Water", "4") == "Water, 4, supra"
+    expect unended(text, "Water", "4") == "Water, 4, supra"
   }
 
   for text in [`"{title}," {pages}.`, `{pages}, "{title}."`, `{pages}, *"{title}".*`] {
-    expect followed(text, `Defining "Waters"`) == "“Defining ‘Waters’”"
+    expect unended(text, `Defining "Waters"`) == "“Defining ‘Waters’”"
   }
 }
 
 test "it keeps any other period, and a question mark" {
-  expect followed(`{title}, {pages}.`, "The U.S.") == "The U.S."
-  expect followed(`"{title}," {pages}.`, "The U.S.") == "“The U.S.”"
-  expect followed(`"{title}," {pages}.`, "Who Pays?") == "“Who Pays?”"
-  expect followed(`{title}, {pages}.`, "Water", "4ff.") == "Water, 4ff."
-  expect followed(`{title}, {pages}ff.`, "Water") == "Water"
-  expect followed(`{title}, <{pages} Anm.>.`, "Water", "4") == "Water, 4 Anm."
+  expect unended(`{title}, {pages}.`, "The U.S.") == "The U.S."
+  expect unended(`"{title}," {pages}.`, "The U.S.") == "“The U.S.”"
+  expect unended(`"{title}," {pages}.`, "Who Pays?") == "“Who Pays?”"
+  expect unended(`{title}, {pages}.`, "Water", "4ff.") == "Water, 4ff."
+  expect unended(`{title}, {pages}ff.`, "Water") == "Water"
+  expect unended(`{title}, <{pages} Anm.>.`, "Water", "4") == "Water, 4 Anm."
   for ending in ["ff.", " et seq.", " Supp.", " U.S.C.", "?", "...", ""] {
-    expect followed(`{title}, {pages}` + ending, "Water", "4") == "Water, 4{ending}"
+    expect unended(`{title}, {pages}` + ending, "Water", "4") == "Water, 4{ending}"
   }
 }
 
 test "it loses a final stop that the semicolon would double" {
-  expect followed(`{title}, {pages}` + each(";", ",", " :", ".,"), "Water", "4") == "Water, 4"
+  expect unended(`{title}, {pages}` + each(";", ",", " :", ".,"), "Water", "4") == "Water, 4"
 }
 
 // The signal where it opens a footnote, and then elsewhere, with its italics between slashes.

@@ -14,9 +14,11 @@ import ./typeset { Line }
 // One way in which a memo may cite a source. It `is_followed` if it isn't the last in its footnote.
 pub data Use { form: Form, pages: Text = "", remark: Text = "", is_followed: Bool = false }
 
+fn Use.is_unended(self) -> Bool { @is_followed or @remark != "" }
+
 // What comes before a remark ends as it would before a semicolon.
 fn Use.before_remark(self) -> Use {
-  Use { form: @form, pages: @pages, is_followed: @is_followed or @remark != "" }
+  Use { form: @form, pages: @pages, is_followed: @is_unended() }
 }
 
 // Every citation of one source that the memo can need, in any order of its footnotes. One that has
@@ -77,8 +79,7 @@ fn write_use(style: Style, source: Source, use: Use, distinction: Distinction) -
     if source.kind is :bill and field is :session | :version { result.prints(source.get(field)) }
   }
 
-  is_unended = use.before_remark().is_followed
-  line = citation.write(style, source, use.form, use.pages, distinction, is_unended)
+  line = citation.write(style, source, use.form, use.pages, distinction, use.is_unended())
   citation.with_remark(style, :named(source.kind, use.form), line, use.remark, use.is_followed)
 }
 

@@ -33,7 +33,7 @@ pub fn parse(text: Str, allowed: [Placeholder]) -> Pattern {
 pub fn parse_unended(text: Str, allowed: [Placeholder]) -> Pattern {
   line = periods.without_period_of_plain_word(on_one_line(text))
   (items, trailing) = read_line(line, allowed)
-  Pattern { items, ending: periods.without_last_stops(trailing) }
+  Pattern { items, ending: periods.ending_without_stops(trailing) }
 }
 
 // Whether a remark that ends its footnote takes a period after this pattern.

@@ -93,7 +93,7 @@ pub fn without_period_of_plain_word(line: Str) -> Text {
 }
 
 // What an unended citation keeps of its ending. An ellipsis stays.
-pub fn without_last_stops(ending: Str) -> Str {
+pub fn ending_without_stops(ending: Str) -> Str {
   (kept, stops) = unicode.split_suffix_where(ending, char => is_stop_or_space(char))
   if stops.ends_with("...") { ending } else { kept }
 }

@@ -79,7 +79,8 @@ pub spec fn keeps_pages(slot: Slot, parsed: Pattern) -> Bool {
     or (slot is :repeated and parsed.items.is_empty())
 }
 
-// `unended` is for a citation that another follows in its footnote.
+// `unended` is the pattern for a citation that a remark or another citation follows. If the pattern
+// `ends_in_period`, one is put after a remark that ends its footnote.
 type Rule { text: Text, pattern: Pattern, unended: Pattern, ends_in_period: Bool }
 
 spec fn Rule.keeps_pages(self, slot: Slot) -> Bool {
@@ -93,13 +94,13 @@ fn Rule.new(slot: Slot, text: Str) -> Rule {
 
   Rule {
     text,
-    pattern: read_pattern(slot, text, is_followed: false),
-    unended: read_pattern(slot, text, is_followed: true),
+    pattern: read_pattern(slot, text, is_unended: false),
+    unended: read_pattern(slot, text, is_unended: true),
     ends_in_period: pattern_reader.ends_in_period(text),
   }
 }
 
-fn read_pattern(slot: Slot, text: Str, is_followed: Bool) -> Pattern {
+fn read_pattern(slot: Slot, text: Str, is_unended: Bool) -> Pattern {
   claim if succeeds { keeps_pages(slot, result) }
   claim if succeeds and slot is :repeated { result.items.is_empty() == text.is_blank() }
 
@@ -117,7 +118,7 @@ fn read_pattern(slot: Slot, text: Str, is_followed: Bool) -> Pattern {
 
   allowed = slot.placeholders()
   parsed = {
-    if is_followed {
+    if is_unended {
       pattern_reader.parse_unended(text, allowed)
     } else {
       pattern_reader.parse(text, allowed)
@@ -154,10 +155,10 @@ pub fn Style.set(edit self, slot: Slot, text: Str) { @rules[slot] = Rule(slot, t
 
 pub fn Style.text_of(self, slot: Slot) -> Str { @rule(slot).text }
 
-pub fn Style.pattern_of(self, slot: Slot, is_followed: Bool = false) -> read Pattern {
+pub fn Style.pattern_of(self, slot: Slot, is_unended: Bool = false) -> read Pattern {
   claim keeps_pages(slot, result)
 
-  if is_followed { @rule(slot).unended } else { @rule(slot).pattern }
+  if is_unended { @rule(slot).unended } else { @rule(slot).pattern }
 }
 
 pub fn Style.ends_in_period(self, slot: Slot) -> Bool { @rule(slot).ends_in_period }

@@ -26,7 +26,7 @@ test "a note's pattern has to name its source and give its pages" {
 
 test "the standard patterns are ones that the proof about stray punctuation covers" {
   parsed = Style.standard()
-    .pattern_of(each(slots.filter(slot => slot is not :signal(_))), is_followed: each(false, true))
+    .pattern_of(each(slots.filter(slot => slot is not :signal(_))), is_unended: each(false, true))
   claim layout.is_clean_pattern(parsed)
 }
 

@@ -292,15 +292,15 @@ fn check_drawn(parts: [Drawn]) {
 
   expect filled(typed_pattern(parts, "."), values) == expected_text(parts, ".", ".")
 
-  // If another citation follows, it prints as if it had no ending.
-  followed = pattern_reader.parse_unended(typed_pattern(parts, "."), placeholders)
-  expect render(followed, by_placeholder(values)).plain() == expected_text(parts, ".", "")
+  // Unended, it prints as if it had no ending.
+  unended = pattern_reader.parse_unended(typed_pattern(parts, "."), placeholders)
+  expect render(unended, by_placeholder(values)).plain() == expected_text(parts, ".", "")
 
   // Marks that aren't printed make no difference, and parentheses hold all but the final period.
-  unended = typed_pattern(parts, "")
-  expect filled("<{unended}>.", values) == expected_text(parts, "", ".")
+  bare = typed_pattern(parts, "")
+  expect filled("<{bare}>.", values) == expected_text(parts, "", ".")
   inner = expected_text(parts, "", "")
-  expect filled("({unended}).", values) == if inner == "" { "" } else { "({inner})." }
+  expect filled("({bare}).", values) == if inner == "" { "" } else { "({inner})." }
 }
 
 test "a drawn pattern prints just as it should, whatever its values end in" (parts: [Drawn; 4]) {
