@@ -90,7 +90,7 @@ pub fn write(
   claim if is_clean_pattern(chosen)
       and has_clean_values(values_of(source, distinction))
       and (pages == "" or is_clean(pages)) {
-    result.is_clean()
+    result.is_clean_or_empty()
   }
 
   var values = values_of(source, distinction)
@@ -179,7 +179,7 @@ pub fn write_repeated(
 
   claim if is_clean_pattern(repeated_pattern(style, is_unended, has_signal))
       and (pages == "" or is_clean(pages)) {
-    result.is_clean()
+    result.is_clean_or_empty()
   }
 
   typeset.render(repeated_pattern(style, is_unended, has_signal), Map.of_pairs([(:pages, pages)]))
@@ -218,7 +218,7 @@ pub fn with_remark(
   claim every at in line.spans.size..result.spans.size { not result.spans[at].is_italic }
 
   // A remark adds no stray punctuation, unless some was typed into it.
-  claim if line.has_clean_text() and (remark == "" or is_clean(remark)) { result.has_clean_text() }
+  claim if line.is_clean() and (remark == "" or is_clean(remark)) { result.is_clean() }
 
   if remark.is_empty() { return line }
   stop = if not is_followed and style.ends_in_period(slot) { "." } else { "" }

@@ -29,8 +29,8 @@ pub type Note { pub readonly parts: List<Part>, pub readonly line: Line }
 
 fn Note.new(take parts: List<Part>) -> Note {
   // Joining adds no stray punctuation.
-  claim if parts.size > 0 and every part in parts { part.with_signal().has_clean_text() } {
-    result.line.has_clean_text()
+  claim if parts.size > 0 and every part in parts { part.with_signal().is_clean() } {
+    result.line.is_clean()
   }
 
   Note { line: typeset.join(parts.map(part => part.with_signal()), "; "), parts }

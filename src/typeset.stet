@@ -39,8 +39,11 @@ pub spec fn Line.starts_with(self, start: Line) -> Bool {
   text_of(start.spans).is_prefix_of(text_of(@spans))
 }
 
-pub spec fn Line.has_clean_text(self) -> Bool { is_clean(text_of(@spans)) }
-pub spec fn Line.is_clean(self) -> Bool { @spans.is_empty() or is_clean(text_of(@spans)) }
+// The line has some text, and no stray punctuation.
+pub spec fn Line.is_clean(self) -> Bool { is_clean(text_of(@spans)) }
+
+// A pattern prints nothing if it has only fields, and all of them are omitted.
+pub spec fn Line.is_clean_or_empty(self) -> Bool { @spans.is_empty() or @is_clean() }
 
 pub fn Line.add_upright(edit self, text: Str) {
   claim @spans == old @spans + [Span { text, is_italic: false }]
@@ -53,9 +56,8 @@ pub fn join(lines: [Line], separator: Str) -> Line {
   claim text_of(result.spans) == lines.map(line => text_of(line.spans)).join(separator)
 
   // Joining adds no stray punctuation.
-  spec starts_clean = proofreading.can_join(separator)
-    and every line in lines { line.has_clean_text() }
-  claim if starts_clean and lines.size > 0 { result.has_clean_text() }
+  spec starts_clean = proofreading.can_join(separator) and every line in lines { line.is_clean() }
+  claim if starts_clean and lines.size > 0 { result.is_clean() }
 
   var spans = List<Span>()
   for at, line in lines {
@@ -96,7 +98,7 @@ pub fn render(pattern: Pattern, values: Values) -> Line {
   // Whichever fields are omitted, the text has no stray punctuation unless some was typed into a
   // value or into the pattern.
   spec starts_clean = layout.is_clean_pattern(pattern) and layout.has_clean_values(values)
-  claim if starts_clean { result.is_clean() }
+  claim if starts_clean { result.is_clean_or_empty() }
 
   // Each field that's given is printed, and outside double quotes it's just as it's stored.
   claim every wanted, value in values {
