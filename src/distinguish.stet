@@ -1,11 +1,12 @@
 // Tells similar sources apart. `propose` looks for the details that a reader needs. Whatever was
 // proposed, `write_all` then makes sure that sessions and versions are named, and that no
 // citation is shared.
-import text_search
 import unicode
 import ./alphabet
+import ./bills
 import ./citation { Distinction }
 import ./memo { Memo }
+import ./reading { reading }
 import ./source { Field, Source }
 import ./style { Form, Style }
 import ./titles { is_article }
@@ -97,24 +98,6 @@ pub spec fn share_nothing(one: Citations, other: Citations) -> Bool {
   }
 }
 
-// Two bills with one number, from one legislature, whose versions don't read alike.
-spec fn are_versions(one: Source, other: Source) -> Bool {
-  one.kind is :bill
-    and other.kind is :bill
-    and bill_key(one) == bill_key(other)
-    and reading(one.get(:version)) != reading(other.get(:version))
-}
-
-// Two bills with one number, from one legislature, whose sessions are given and don't read alike.
-spec fn are_from_two_sessions(one: Source, other: Source) -> Bool {
-  one.kind is :bill
-    and other.kind is :bill
-    and number_in_legislature(one) == number_in_legislature(other)
-    and one.has(:session)
-    and other.has(:session)
-    and reading(one.get(:session)) != reading(other.get(:session))
-}
-
 // Returns the citations of each source, in the order of the memo's sources. They're compared with
 // their pages, since "Budget" at page 2024 would read like the whole of "Budget, 2024", and for the
 // same reason with their remarks.
@@ -133,14 +116,14 @@ pub fn write_all(memo: Memo) -> List<Citations> {
 
   // Every citation of a bill names its version, if the memo has another.
   claim every index, citations in result {
-    if memo.sources.any(other => are_versions(memo.sources[index], other)) {
+    if memo.sources.any(other => bills.are_versions(memo.sources[index], other)) {
       all_print(citations, memo.sources[index].get(:version))
     }
   }
 
   // Every citation of a bill names its session, if another session has a bill with its number.
   claim every index, citations in result {
-    if memo.sources.any(other => are_from_two_sessions(memo.sources[index], other)) {
+    if memo.sources.any(other => bills.are_from_two_sessions(memo.sources[index], other)) {
       all_print(citations, memo.sources[index].get(:session))
     }
   }
@@ -155,8 +138,8 @@ pub fn write_all(memo: Memo) -> List<Citations> {
   claim every citations in result { print_their_pages(citations) }
 
   needed = uses_by_source(memo)
-  has_other_version = find_versions(memo.sources)
-  has_other_session = find_sessions(memo.sources)
+  has_other_version = bills.find_versions(memo.sources)
+  has_other_session = bills.find_sessions(memo.sources)
   var settled = List<Citations>(), taken = Set<Text>()
   for index, proposal in propose(memo, needed) {
     invariant every earlier in settled {
@@ -188,40 +171,6 @@ pub fn write_all(memo: Memo) -> List<Citations> {
   }
 
   settled
-}
-
-// Says of each source whether it's a bill that's here in another version too.
-fn find_versions(sources: [Source]) -> List<Bool> {
-  claim result.size == sources.size
-  claim every index, source in sources {
-    result[index] == sources.any(other => are_versions(source, other))
-  }
-
-  by_key = sources.group_by(source => bill_key(source))
-  sources.map(source => {
-    source.kind is :bill and by_key[bill_key(source)].any(other => {
-      other.kind is :bill and reading(other.get(:version)) != reading(source.get(:version))
-    })
-  })
-}
-
-// Says of each source whether it's a bill whose number is here from another session too.
-fn find_sessions(sources: [Source]) -> List<Bool> {
-  claim result.size == sources.size
-  claim every index, source in sources {
-    result[index] == sources.any(other => are_from_two_sessions(source, other))
-  }
-
-  by_key = sources.group_by(source => number_in_legislature(source))
-  sources.map(source => {
-    source.kind is :bill
-      and source.has(:session)
-      and by_key[number_in_legislature(source)].any(other => {
-        other.kind is :bill
-          and other.has(:session)
-          and reading(other.get(:session)) != reading(source.get(:session))
-      })
-  })
 }
 
 fn with_letter(take distinction: Distinction, letter: Size) -> Distinction {
@@ -273,44 +222,12 @@ fn Draft.new(style: Style, source: Source, needed: [Use], distinction: Distincti
   Draft { distinction, likeness: own_likeness, readings }
 }
 
-// What a reader takes from a text, who can't be expected to notice case, accents or punctuation.
-fn reading(text: Str) -> Text {
-  var kept = "", follows_digit = false, follows_gap = false
-  for char in text_search.fold(text).chars {
-    is_digit = unicode.is_digit(char)
-    if not is_digit and not unicode.is_letter(char) {
-      follows_gap = true
-      continue
-    }
+const other_likeness_fields: List<Field> = [:authors, :body, :title]
 
-    // "H.R. 1, 2" isn't "H.R. 12".
-    if is_digit and follows_digit and follows_gap { kept.push(' ') }
-    kept.push_char(char)
-    (follows_digit, follows_gap) = (is_digit, false)
-  }
-
-  kept
-}
-
-// What a bill's versions have in common. A legislature is known by its first number, since "118th
-// Cong." may also be typed as "118th Congress (2023-2024)".
-fn bill_key(bill: Source) -> (Text, Text) {
-  (_, from_number) = unicode.split_prefix_where(bill.get(:legislature), char => not char.is_digit())
-  (number, _) = unicode.split_prefix_where(from_number, char => char.is_digit())
-  (reading(bill.get(:number)), number)
-}
-
-// Like `bill_key`, except that a legislature with no number in figures is known by its name.
-fn number_in_legislature(bill: Source) -> (Text, Text) {
-  (number, legislature) = bill_key(bill)
-  (number, if legislature.is_empty() { reading(bill.get(:legislature)) } else { legislature })
-}
-
-// Some sources can be confused even when their citations differ. "H.R. 1" and "Water Act, H.R. 1"
-// don't say which version each is.
+// Sources that have one likeness can be confused even when their citations differ.
 fn likeness(source: Source, distinction: Distinction) -> Text {
-  names: List<Field> = if source.kind is :bill { [:number] } else { [:authors, :body, :title] }
-  parts = (names + distinction.details).map(field => reading(source.get(field)))
+  fields = if source.kind is :bill { bills.likeness_fields } else { other_likeness_fields }
+  parts = (fields + distinction.details).map(field => reading(source.get(field)))
   "{source.kind.name}/{parts.join("/")}/{distinction.letter}"
 }
 
@@ -357,10 +274,7 @@ fn next_distinctions(sources: [Source], drafts: [Draft]) -> Map<Size, Distinctio
   changes
 }
 
-// These are in the order that they're tried. A bill's number is reused by each legislature, and
-// sometimes by each session, so the version alone would make two different bills look like one.
-const bill_details: List<Field> = [:number, :legislature, :session, :version, :year, :title]
-
+// The fields that can tell sources apart unless they're all bills, in the order that they're tried.
 const other_details: List<Field> = [
   :title,
   :year,
@@ -379,7 +293,7 @@ const other_details: List<Field> = [
 
 // Returns a field that these sources differ in and don't yet show, if possible one that all have.
 fn telling_detail(similar: [Source], shown: [Distinction]) -> Field? {
-  fields = if similar.all(source => source.kind is :bill) { bill_details } else { other_details }
+  fields = if similar.all(source => source.kind is :bill) { bills.details } else { other_details }
   var partial: Field? = none
   for field in fields {
     var readings = Set<Text>(), is_new = false
