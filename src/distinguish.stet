@@ -1,16 +1,14 @@
 // Tells similar sources apart. `propose` looks for the details that a reader needs. Whatever was
 // proposed, `write_all` then makes sure that sessions and versions are named, and that no
 // citation is shared.
-import unicode
-import ./alphabet
 import ./bills
 import ./citation { Distinction }
 import ./memo { Memo }
 import ./reading { reading }
 import ./source { Field, Source }
 import ./style { Form, Style }
-import ./titles { is_article }
 import ./typeset { Line }
+import ./unclear_titles
 
 // One way in which a memo may cite a source. It `is_followed` if it isn't the last in its footnote.
 pub data Use { form: Form, pages: Text = "", remark: Text = "", is_followed: Bool = false }
@@ -312,73 +310,10 @@ fn telling_detail(similar: [Source], shown: [Distinction]) -> Field? {
 
 // Gives its full title to each source whose short title could be taken for another's title.
 fn titles_written_out(memo: Memo, drafts: [Draft]) -> Map<Size, Distinction> {
-  titles = memo.sources.map(source => title_words(source.get(:title)))
-  indexes = List.filled_by(titles.size, index => Size(index))
-  shorts = memo.sources.map(source => title_words(citation.short_title(source)).join(""))
-  shortened = indexes.filter(index => {
-    memo.sources[index].has(:title)
-      and not drafts[index].distinction.details.has(:title)
-      and shorts[index] != titles[index].join("")
-  })
-
-  // Many sources may have one short title, as the statements at a hearing do. Their rivals are
-  // written out just once for them all.
   var changes = Map<Size, Distinction>()
-  for (short, details), members in shortened.group_by(
-    index => (shorts[index], drafts[index].distinction.details)
-  ) {
-    rivals = indexes.filter(index => begins_with(titles[index], short))
-    if rivals.all(rival => members == [rival]) { continue }
-
-    for form in Form.all {
-      at_risk = members.filter(
-        index => citation.relies_on_short_title(memo.style, memo.sources[index], form)
-      )
-      if at_risk.is_empty() { continue }
-      by_rest = rivals.group_by(rival => rest_of(memo, drafts, rival, form, details))
-      for index in at_risk {
-        alike = by_rest.get(rest_of(memo, drafts, index, form, details)) else continue
-        is_unclear = alike.any(rival => {
-          // The full title is no help against one that has it too, and a detail that this lacks.
-          is_twin = titles[rival] == titles[index]
-            and drafts[rival].distinction.details.any(field => not memo.sources[index].has(field))
-          rival != index and not is_twin
-        })
-
-        if is_unclear {
-          changes.get_or_insert(index, drafts[index].distinction).add(:title)
-        }
-      }
-    }
+  for index in unclear_titles.find(memo, drafts.map(draft => draft.distinction)) {
+    changes.get_or_insert(index, drafts[index].distinction).add(:title)
   }
 
   changes
-}
-
-// How a source's citation would read apart from its title, if it showed just these details.
-fn rest_of(memo: Memo, drafts: [Draft], index: Size, form: Form, details: [Field]) -> Text {
-  var untitled = copy memo.sources[index]
-  for field in [Field.title, :short_title] { untitled.set(field, "title") }
-  distinction = Distinction { details, letter: drafts[index].distinction.letter }
-  reading(citation.write(memo.style, untitled, form, "", distinction).plain())
-}
-
-// How each word reads, from the first that isn't an article.
-fn title_words(title: Str) -> List<Text> {
-  words = unicode
-    .split_where(title.replace("...", " "), char => alphabet.breaks_word(char))
-    .map(word => reading(word))
-    .filter(word => word != "")
-  words[words.find_where(word => not is_article(word)) else 0..]
-}
-
-// `start` is some words run together, so that "Nonprofit" matches "Non-Profit".
-fn begins_with(words: [Text], start: Str) -> Bool {
-  var rest = start
-  for word in words {
-    rest = rest.strip_prefix(word) else return false
-    if rest.is_empty() { return true }
-  }
-
-  false
 }
