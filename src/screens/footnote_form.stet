@@ -13,9 +13,42 @@ import /src/style { Style }
 import /src/workspace { Workspace }
 import ./widgets { Outcome, border_rows, out_of_sight, smallest_panel }
 
+// What the form is open for.
+pub type Job = edit_cite(Position) | start_footnote(at: Size) | add_cite(footnote: Size)
+
+// Where the citation stands once it's saved. `memo` is as it was before that.
+fn Job.position(self, memo: Memo) -> Position {
+  match self {
+    :edit_cite(position) => position
+    :start_footnote(at) => Position { footnote: at }
+    :add_cite(footnote) => Position { footnote, cite: memo.footnotes[footnote].cites.size }
+  }
+}
+
+// A new citation starts with the source of the one before it, which is often cited again.
+fn Job.starting_cite(self, memo: Memo) -> Cite {
+  match self {
+    :edit_cite(position) => memo.footnotes[position.footnote].cites[position.cite]
+    :start_footnote(at) => Cite { source: last_source(memo.footnotes[..at]) }
+    :add_cite(footnote) => Cite { source: last_source(memo.footnotes[..footnote + 1]) }
+  }
+}
+
+// The source that these footnotes cite last, or the memo's first if there are none.
+fn last_source(footnotes: [Footnote]) -> Size { footnotes.last()?.cites.last()?.source else 0 }
+
+fn Job.enter(self, edit memo: Memo, cite: Cite) {
+  match self {
+    :edit_cite(position) => memo.replace_cite(position, cite)
+    // allow(slow-guard): the loop is over one citation
+    :start_footnote(at) => memo.insert_footnote(at, Footnote { cites: [cite] })
+    :add_cite(footnote) => memo.add_cite(footnote, cite)
+  }
+}
+
 pub type FootnoteForm {
-  pub readonly position: Position,
-  is_new: Bool,
+  job: Job,
+  position: Position,
   query: Text = "",
   // The sources that the query finds.
   matches: List<Size>,
@@ -32,15 +65,11 @@ pub type FootnoteForm {
   preview: (Cite, Note)? = none,
 }
 
-pub fn FootnoteForm.new(
-  work: Workspace,
-  position: Position,
-  is_new: Bool,
-  start: Cite,
-) -> FootnoteForm {
+pub fn FootnoteForm.new(work: Workspace, job: Job) -> FootnoteForm {
+  start = job.starting_cite(work.memo)
   FootnoteForm {
-    position,
-    is_new,
+    job,
+    position: job.position(work.memo),
     matches: search(work, ""),
     opened_with: start.source,
     picked: start.source,
@@ -79,21 +108,10 @@ fn FootnoteForm.draft(self) -> Cite? {
   }
 }
 
-fn FootnoteForm.enter(self, edit memo: Memo, cite: Cite) {
-  if not @is_new {
-    memo.replace_cite(@position, cite)
-  } else if @position.cite == 0 {
-    // allow(slow-guard): the loop is over one citation
-    memo.insert_footnote(@position.footnote, Footnote { cites: [cite] })
-  } else {
-    memo.add_cite(@position.footnote, cite)
-  }
-}
-
 // A rule and a list of three rows.
 const rows_below_query = 1 + 3
 
-pub fn FootnoteForm.show(edit self, edit work: Workspace) -> Outcome {
+pub fn FootnoteForm.show(edit self, edit work: Workspace) -> Outcome<Position> {
   if ui.is_pressed(:char('r'), mods: :ctrl, help: "remark") {
     if @remark is none { @remark = "" }
     ui.focus("remark")
@@ -124,8 +142,8 @@ pub fn FootnoteForm.show(edit self, edit work: Workspace) -> Outcome {
 
   if (ui.is_pressed(:char('s'), mods: :ctrl, help: "save") or wants_to_save)
       and @draft() is some(cite) {
-    work.change((edit memo) => @enter(edit memo, cite))
-    return :saved(@position.footnote)
+    work.change((edit memo) => @job.enter(edit memo, cite))
+    return :saved(@position)
   }
 
   if ui.is_pressed(:escape, help: "cancel") { :canceled } else { :editing }
@@ -212,7 +230,7 @@ fn FootnoteForm.show_preview(edit self, memo: Memo, columns: Size, max_rows: Siz
   if draft != @preview.map(((shown, _)) => shown) {
     @preview = draft.map(cite => {
       var trial = copy memo
-      @enter(edit trial, cite)
+      @job.enter(edit trial, cite)
       (cite, document.write(trial).notes[@position.footnote])
     })
   }

@@ -1,8 +1,8 @@
 // The footnotes in order, each shown as the note that it becomes, with a row for each citation.
 import extra/term_ui as ui
-import /src/memo { Cite, Position }
+import /src/memo { Position }
 import /src/workspace { Workspace }
-import ./footnote_form { FootnoteForm }
+import ./footnote_form { FootnoteForm, Job }
 import ./widgets { Outcome }
 
 // `moving` holds the new number, as far as it has been typed.
@@ -27,12 +27,12 @@ pub fn Screen.show(edit self, edit work: Workspace) {
     :moving(typed) => match ask_for_position(edit typed, work.memo.footnotes.size) {
       :editing => {}
       :canceled => @mode = :browsing
-      :saved(position) => @move_to(edit work, position)
+      :saved(footnote) => @move_to(edit work, footnote)
     }
     :editing(form) => match form.show(edit work) {
       :editing => {}
       :canceled => @mode = :browsing
-      :saved(_) => self = Screen { selected: form.position }
+      :saved(position) => self = Screen { selected: position }
     }
   }
 }
@@ -68,15 +68,11 @@ fn Screen.show_list(edit self, work: Workspace) {
 fn Screen.handle_keys(edit self, edit work: Workspace) {
   if work.memo.sources.is_empty() { return }
   (at, count) = (@selected.footnote, work.memo.footnotes.size)
-  if ui.is_pressed(:char('a'), help: "add") { @add_at(work, Position { footnote: count }) }
+  if ui.is_pressed(:char('a'), help: "add") { @open_form(work, :start_footnote(count)) }
 
   if count == 0 { return }
-  if ui.is_pressed(:char('i'), help: "insert") { @add_at(work, Position { footnote: at }) }
-  if ui.is_pressed(:enter, help: "edit") {
-    chosen = work.memo.footnotes[at].cites[@selected.cite]
-    @mode = :editing(FootnoteForm(work, @selected, is_new: false, chosen))
-  }
-
+  if ui.is_pressed(:char('i'), help: "insert") { @open_form(work, :start_footnote(at)) }
+  if ui.is_pressed(:enter, help: "edit") { @open_form(work, :edit_cite(@selected)) }
   if ui.is_pressed(:char('K'), help: "up") and at > 0 { @move_to(edit work, at - 1) }
   if ui.is_pressed(:char('J'), help: "down") and at + 1 < count { @move_to(edit work, at + 1) }
   if ui.is_pressed(:char('m'), help: "move") { @mode = :moving("") }
@@ -87,7 +83,7 @@ fn Screen.handle_keys(edit self, edit work: Workspace) {
 fn Screen.handle_cite_keys(edit self, edit work: Workspace) {
   (nth, count) = (@selected.cite, work.memo.footnotes[@selected.footnote].cites.size)
   if ui.is_pressed(:char('c'), help: "add citation") {
-    @add_at(work, Position { ..@selected, cite: count })
+    @open_form(work, :add_cite(@selected.footnote))
   }
 
   if ui.is_pressed(:char('x'), help: "remove citation") {
@@ -100,11 +96,8 @@ fn Screen.handle_cite_keys(edit self, edit work: Workspace) {
   }
 }
 
-// A new citation starts with the source of the one before it, which is often cited again.
-fn Screen.add_at(edit self, work: Workspace, position: Position) {
-  earlier = work.memo.footnotes[..position.footnote + Int(position.cite > 0)]
-  source = earlier.last()?.cites.last()?.source else 0
-  @mode = :editing(FootnoteForm(work, position, is_new: true, Cite { source }))
+fn Screen.open_form(edit self, work: Workspace, job: Job) {
+  @mode = :editing(FootnoteForm(work, job))
 }
 
 fn Screen.move_to(edit self, edit work: Workspace, footnote: Size) {
@@ -117,8 +110,8 @@ fn Screen.move_cite_to(edit self, edit work: Workspace, nth: Size) {
   @selected.cite = nth
 }
 
-fn ask_for_position(edit typed: Text, count: Size) -> Outcome {
-  var outcome = Outcome.editing
+fn ask_for_position(edit typed: Text, count: Size) -> Outcome<Size> {
+  var outcome: Outcome<Size> = :editing
   ui.dialog("move", "Move this footnote", () => {
     ui.label("Its new number, from 1 to {count}, then Enter:")
     is_entered = ui.text_input("number", edit typed)

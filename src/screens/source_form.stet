@@ -61,7 +61,7 @@ fn with_gaps_marked(take draft: Source) -> Source {
   draft
 }
 
-pub fn SourceForm.show(edit self, edit work: Workspace) -> Outcome {
+pub fn SourceForm.show(edit self, edit work: Workspace) -> Outcome<Size> {
   var wants_to_save = false
   verb = if @replacing is none { "New" } else { "Edit" }
   ui.with_size((_, rows) => {
@@ -90,7 +90,7 @@ pub fn SourceForm.show(edit self, edit work: Workspace) -> Outcome {
   if @is_leaving { @leave() } else { :editing }
 }
 
-fn SourceForm.leave(edit self) -> Outcome {
+fn SourceForm.leave(edit self) -> Outcome<Size> {
   if not @is_changed { return :canceled }
   @is_leaving =
     widgets.confirm("Leave this form?", "What you typed will be lost.") else return :editing
@@ -139,7 +139,7 @@ fn SourceForm.follow_inputs(edit self, memo: Memo) {
   @error.clear()
 }
 
-fn SourceForm.save(edit self, edit work: Workspace) -> Outcome {
+fn SourceForm.save(edit self, edit work: Workspace) -> Outcome<Size> {
   position = @replacing else work.memo.sources.size
   work.change((edit memo) => enter(edit memo, @draft, @replacing)) catch refusal {
     @error = refusal.message()

@@ -18,7 +18,7 @@ pub const smallest_panel = border_rows + 1
 pub const out_of_sight = ui.Length.fixed(0)
 
 // Where a form stands after a key. `saved` has the position of what was saved.
-pub type Outcome = editing | canceled | saved(Size)
+pub type Outcome<T> = editing | canceled | saved(T)
 
 pub fn runs(line: Line) -> List<Run> {
   line.spans.map(span => Run { text: span.text, style: Style { italic: span.is_italic } })
