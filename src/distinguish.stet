@@ -54,6 +54,9 @@ fn Citations.new(
   Citations { distinction, lines }
 }
 
+// The citation of the whole source, as it would stand alone, with no pages and no remark.
+pub fn Citations.whole(self, form: Form) -> read Line { @lines[Use { form }] }
+
 fn write_use(style: Style, source: Source, use: Use, distinction: Distinction) -> Line {
   claim {
     rest = citation.write(

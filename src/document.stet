@@ -335,7 +335,7 @@ fn list_cited(memo: Memo, citations: [Citations]) -> List<Entry> {
 
   cited = Set.of(memo.footnotes.flat_map(footnote => footnote.cites.map(cite => cite.source)))
   entries = cited.keys().map(source => {
-    line = citations[source].lines[Use { form: :bibliography }]
+    line = citations[source].whole(:bibliography)
     filed = citation.filing_key(memo.style, memo.sources[source], citations[source].distinction)
     Entry { source, line, key: (filed, alphabet.key(line.plain())) }
   })

@@ -3,7 +3,6 @@ import text_search
 import extra/term_ui as ui
 import extra/tui
 import /src/citation
-import /src/distinguish { Use }
 import /src/document { Note }
 import /src/memo { Cite, Footnote, Memo, Position }
 import /src/remark
@@ -165,7 +164,7 @@ fn FootnoteForm.show_sources(edit self, work: Workspace, height: ui.Length) {
       widgets.captioned(
         work.memo.sources[index].kind.label,
         7,
-        work.written.citations[index].lines[Use { form: :short }],
+        work.written.citations[index].whole(:short),
       )
     })
 

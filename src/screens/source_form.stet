@@ -1,7 +1,7 @@
 // The form for one source, with its citations taking shape below.
 import extra/term_ui as ui
 import /src/citation
-import /src/distinguish { Use }
+import /src/distinguish
 import /src/memo { Memo }
 import /src/source { Field, Source, is_required }
 import /src/style { Form }
@@ -48,7 +48,7 @@ fn preview_of(memo: Memo, draft: Source, replacing: Size?) -> List<Line> {
   }
 
   all = distinguish.write_all(trial)
-  Form.all.map(form => all[replacing else memo.sources.size].lines[Use { form }])
+  Form.all.map(form => all[replacing else memo.sources.size].whole(form))
 }
 
 fn with_gaps_marked(take draft: Source) -> Source {

@@ -1,6 +1,5 @@
 // The list of sources, from which they're added, edited and deleted.
 import extra/term_ui as ui
-import /src/distinguish { Use }
 import /src/source { Kind, Source }
 import /src/style { Form }
 import /src/workspace { Workspace }
@@ -40,12 +39,7 @@ fn Screen.show_list(edit self, work: Workspace) {
     digits = "{sources.size}".size
     @selected = ui.list("sources", sources.size, @selected, row => {
       caption = "{"{row + 1}".pad_start(digits)} {sources[row].kind.label}"
-      widgets.captioned(
-        caption,
-        digits + 8,
-        citations[row].lines[Use { form: :short }],
-        wraps: false,
-      )
+      widgets.captioned(caption, digits + 8, citations[row].whole(:short), wraps: false)
     })
   })
 
@@ -53,7 +47,7 @@ fn Screen.show_list(edit self, work: Workspace) {
   chosen = sources.get(@selected) else return
   ui.panel("Citations", height: :percent(45), padding: (1, 0), () => {
     for form in Form.all {
-      widgets.captioned(form.label, 12, citations[@selected].lines[Use { form }])
+      widgets.captioned(form.label, 12, citations[@selected].whole(form))
     }
   })
 
@@ -89,7 +83,7 @@ fn Screen.confirm_deletion(edit self, edit work: Workspace) {
     })
   }
 
-  full = work.written.citations[@selected].lines[Use { form: :full }].plain()
+  full = work.written.citations[@selected].whole(:full).plain()
   is_confirmed = widgets.confirm("Delete this source?", full) else return
   @mode = :browsing
   if is_confirmed {

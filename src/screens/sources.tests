@@ -1,4 +1,3 @@
-import /src/distinguish { Use }
 import /src/helpers { cite, memo_of, sample_with }
 import /src/samples
 import /src/source { Field, Kind }
@@ -66,7 +65,7 @@ test "a new version of a bill doesn't take the old one's year or URL" {
   var user = Driver(memo_of([introduced]))
   expect user.screen_after("cenrolled{save}").contains("“Year” is required.")
   user.press("2024{save}")
-  expect user.app.work.written.citations[1].lines[Use { form: :full }].plain()
+  expect user.app.work.written.citations[1].whole(:full).plain()
     == "H.R. 1, 118th Cong. (enrolled, 2024)."
   expect user.app.work.memo.sources[0] == introduced
 }
