@@ -286,7 +286,7 @@ test "a name is put in front just when the pattern would leave the source withou
 
   allowed = Slot.named(kind, :bibliography).placeholders()
   asked = choices.map(choice => allowed[choice % allowed.size])
-  fields = asked.map(placeholder => "\{{placeholder.word()}}").join("; ")
+  fields = asked.map(placeholder => placeholder.as_typed()).join("; ")
   house.set(:named(kind, form), if form is :bibliography { fields } else { fields + `; {pages}` })
 
   values = values_of(entered, Distinction {})

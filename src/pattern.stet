@@ -20,6 +20,8 @@ pub fn Placeholder.word(self) -> Str {
   }
 }
 
+pub fn Placeholder.as_typed(self) -> Text { "\{{@word()}}" }
+
 pub table Marks | opener: Char | closer: Char | is_printed: Bool {
   parentheses   | '('          | ')'          | true
   brackets      | '['          | ']'          | true

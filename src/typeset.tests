@@ -3,6 +3,8 @@ import ./pattern_reader
 
 const placeholders: List<Placeholder> = [:field(:title), :field(:volume), :field(:issue), :pages]
 
+fn typed_field(at: Size) -> Text { placeholders[at].as_typed() }
+
 // `values` are the title, the volume, the issue and the pages.
 fn by_placeholder(values: [Str; 4]) -> Values {
   Map.of([0, 1, 2, 3], at => (placeholders[at], "{values[at]}"))
@@ -176,17 +178,23 @@ test "a value is never read as a pattern" {
   expect filled(`{title}.`, [`*{pages}* (<a>`, "", "", "14"]) == `*{pages}* (<a>.`
 }
 
-type Choice = Int where 0 <= it < 6
-data Part { separator: Choice, wrapping: Choice, is_given: Bool }
-
 const separators = [", ", ". ", "; ", ": ", " ", " — "]
+type Separator = Int where 0 <= it < separators.size
+
+// A field in marks or with a label, which mustn't be left behind if it's omitted.
+data OmissibleField { separator: Separator, wrapping: Wrapping, is_given: Bool }
+
+type Wrapping = Int where 0 <= it < wrappings.size
 const wrappings = ["_", "(_)", "\"_\"", "*_*", "[no _]", "no _"]
 
-test "no pattern leaves stray punctuation, or loses a value" (parts: [Part; 4], outer: Choice) {
+test "no pattern leaves stray punctuation, or loses a value" (
+  parts: [OmissibleField; 4],
+  outer: Wrapping,
+) {
   var text = "", values = ["", "", "", ""]
   for at, part in parts {
     if at > 0 { text += separators[part.separator] }
-    text += wrappings[part.wrapping].replace("_", "\{{placeholders[at].word()}}")
+    text += wrappings[part.wrapping].replace("_", typed_field(at))
     if part.is_given { values[at] = "x" }
   }
 
@@ -201,11 +209,18 @@ test "no pattern leaves stray punctuation, or loses a value" (parts: [Part; 4], 
   expect rest == if parts.any(part => part.is_given) { "x." } else { "" }
 }
 
-// A field in its marks. The marks `tuck` if the punctuation that follows is typed inside them.
-data Drawn { separator: Choice, marks: Choice, tucks: Bool, has_label: Bool, value: Choice? }
+// A field whose comma or period has to be printed once, and on the right side of its marks. The
+// marks `tuck` if the punctuation that follows is typed inside them.
+data PunctuatedField {
+  separator: Separator,
+  marks: TypedMarks,
+  tucks: Bool,
+  has_label: Bool,
+  value: PunctuatedValue?,
+}
 
 // How each pair of marks is typed, and how it's printed.
-table DrawnMarks | opener: Str | closer: Str | printed_opener: Str | printed_closer: Str {
+table TypedMarks | opener: Str | closer: Str | printed_opener: Str | printed_closer: Str {
   bare           | ""          | ""          | ""                  | ""
   invisible      | "<"         | ">"         | ""                  | ""
   italics        | "*"         | "*"         | ""                  | ""
@@ -214,25 +229,26 @@ table DrawnMarks | opener: Str | closer: Str | printed_opener: Str | printed_clo
   parentheses    | "("         | ")"         | "("                 | ")"
 }
 
-const drawn_values = ["x", "x.", "x?", "x!", "“x?”", "x (x.)"]
+type PunctuatedValue = Int where 0 <= it < punctuated_values.size
+const punctuated_values = ["x", "x.", "x?", "x!", "“x?”", "x (x.)"]
 const sentences = ["x.", "x?", "x!", "“x?”"]
 
 // The separator after a field, which is the pattern's ending for the last.
-fn following(parts: [Drawn], at: Int, ending: Str) -> Str {
+fn following(parts: [PunctuatedField], at: Int, ending: Str) -> Str {
   if at + 1 < parts.size { separators[parts[at + 1].separator] } else { ending }
 }
 
 // Returns the part of that separator that's typed inside the field's marks, and then the rest.
-fn split_following(parts: [Drawn], at: Int, ending: Str) -> (Str, Str) {
+fn split_following(parts: [PunctuatedField], at: Int, ending: Str) -> (Str, Str) {
   separator = following(parts, at, ending)
   size = if parts[at].tucks { separator.cut(' ').0.size } else { 0 }
   (separator[..size], separator[size..])
 }
 
-fn typed_pattern(parts: [Drawn], ending: Str) -> Text {
+fn typed_pattern(parts: [PunctuatedField], ending: Str) -> Text {
   var text = ""
   for at, part in parts {
-    marks = DrawnMarks.all[part.marks]
+    marks = part.marks
     (inside, outside) = split_following(parts, at, ending)
     if part.has_label { text += "in " }
     text += "{marks.opener}\{{placeholders[at].word()}}{inside}{marks.closer}{outside}"
@@ -243,19 +259,19 @@ fn typed_pattern(parts: [Drawn], ending: Str) -> Text {
 
 // Of the separators between two fields that are given, the last with punctuation is kept, but
 // there's only a space before a parenthesis.
-fn kept_separator(parts: [Drawn], at: Int, next: Int) -> Str {
+fn kept_separator(parts: [PunctuatedField], at: Int, next: Int) -> Str {
   own = separators[parts[next].separator]
-  if DrawnMarks.all[parts[next].marks] is :parentheses and not parts[next].has_label { return own }
+  if parts[next].marks is :parentheses and not parts[next].has_label { return own }
   last = parts[at + 1..next + 1].last_where(part => separators[part.separator] != " ")
   if last is some(part) { separators[part.separator] } else { own }
 }
 
 // What README.md says that the pattern prints, worked out a field at a time.
-fn expected_text(parts: [Drawn], typed_ending: Str, ending: Str) -> Text {
+fn expected_text(parts: [PunctuatedField], typed_ending: Str, ending: Str) -> Text {
   var text = ""
   for at, part in parts {
-    value = drawn_values[part.value else continue]
-    marks = DrawnMarks.all[part.marks]
+    value = punctuated_values[part.value else continue]
+    marks = part.marks
     next = parts[at + 1..].find_where(later => later.value is not none)
     separator = if next is some(skipped) {
       kept_separator(parts, at, at + 1 + skipped)
@@ -284,10 +300,10 @@ fn expected_text(parts: [Drawn], typed_ending: Str, ending: Str) -> Text {
   text
 }
 
-fn check_drawn(parts: [Drawn]) {
+fn check_punctuation(parts: [PunctuatedField]) {
   var values = ["", "", "", ""]
   for at, part in parts {
-    if part.value is some(choice) { values[at] = drawn_values[choice] }
+    if part.value is some(choice) { values[at] = punctuated_values[choice] }
   }
 
   expect filled(typed_pattern(parts, "."), values) == expected_text(parts, ".", ".")
@@ -303,37 +319,53 @@ fn check_drawn(parts: [Drawn]) {
   expect filled("({bare}).", values) == if inner == "" { "" } else { "({inner})." }
 }
 
-test "a drawn pattern prints just as it should, whatever its values end in" (parts: [Drawn; 4]) {
-  check_drawn(parts)
+test "each stop prints once, on the right side of its marks, whatever the values end in" (
+  parts: [PunctuatedField; 4],
+) {
+  check_punctuation(parts)
 }
 
-test "so does any one field, whichever separator an omitted field leaves after it" {
-  (marks, tucks, has_label) = (each(0..6), each(false, true), each(false, true))
-  for value in 0..6 {
-    for own in 0..6 {
-      first = Drawn { separator: 0, marks, tucks, has_label, value }
-      omitted = Drawn { separator: own, marks: 0, tucks: false, has_label: false, value: none }
-      check_drawn([first, omitted])
-      for inherited in 0..6 {
-        check_drawn([first, omitted, Drawn { ..omitted, separator: inherited, value: 0 }])
+test "so does the stop after any one field, whichever separator an omitted field leaves there" {
+  (marks, tucks, has_label) = (each(TypedMarks.all), each(false, true), each(false, true))
+  for value in 0..punctuated_values.size {
+    for own in 0..separators.size {
+      first = PunctuatedField { separator: 0, marks, tucks, has_label, value }
+      omitted = PunctuatedField {
+        separator: own,
+        marks: :bare,
+        tucks: false,
+        has_label: false,
+        value: none,
+      }
+
+      check_punctuation([first, omitted])
+      for inherited in 0..separators.size {
+        check_punctuation([
+          first,
+          omitted,
+          PunctuatedField { ..omitted, separator: inherited, value: 0 },
+        ])
       }
     }
   }
 }
 
 // A field in a pattern that's short of spaces, so that often only its marks set it apart.
-data Tight { separator: Choice, wrapping: Choice }
+data TouchingField { separator: TightSeparator, wrapping: TightWrapping }
 
+type TightSeparator = Int where 0 <= it < tight_separators.size
 const tight_separators = ["", "", "", ":", " ", ", "]
+
+type TightWrapping = Int where 0 <= it < tight_wrappings.size
 const tight_wrappings = ["_", "(_)", "[_]", "\"_\"", "*_*", "no _"]
 
 // The fields from `first` to `last` are put in angle brackets.
-fn tight_pattern(parts: [Tight], first: Int, last: Int) -> Text {
+fn tight_pattern(parts: [TouchingField], first: Int, last: Int) -> Text {
   var text = ""
   for at, part in parts {
     if at > 0 { text += tight_separators[part.separator] }
     if at == first { text += "<" }
-    text += tight_wrappings[part.wrapping].replace("_", "\{{placeholders[at].word()}}")
+    text += tight_wrappings[part.wrapping].replace("_", typed_field(at))
     if at == last { text += ">" }
   }
 
@@ -352,7 +384,7 @@ const omissions: List<[Str; 4]> = List.filled_by(16, given => {
   values
 })
 
-test "two fields touch only if they do when none is omitted" (parts: [Tight; 4]) {
+test "two fields touch only if they do when none is omitted" (parts: [TouchingField; 4]) {
   for (first, last) in [(0, 3), (0, 1), (0, 2), (1, 2), (1, 3), (2, 3)] {
     text = tight_pattern(parts, first, last)
     whole = filled(text, digits)
@@ -370,7 +402,7 @@ test "two fields touch only if they do when none is omitted" (parts: [Tight; 4])
 type Offset = Int where 0 <= it < 32
 
 test "a pattern prints as it's typed, wherever its unprinted marks are put" (
-  between: [Choice; 3],
+  between: [Separator; 3],
   offsets: [Offset; 4],
   has_italics_inside: Bool,
 ) {
@@ -387,22 +419,30 @@ test "a pattern prints as it's typed, wherever its unprinted marks are put" (
   var pieces = chars.map(char => "{char}")
   for at in reverse 0..4 { pieces.insert(places[at], marks[at]) }
   var typed = pieces.join("")
-  for at, digit in digits { typed = typed.replace(digit, "\{{placeholders[at].word()}}") }
+  for at, digit in digits { typed = typed.replace(digit, typed_field(at)) }
   expect filled(typed, digits) == text
 }
 
 // A field with whatever is typed right up against it.
-data Adorned { prefix: Choice, suffix: Choice, marks: Choice, separator: Choice }
+data FieldWithAttachments {
+  prefix: Prefix,
+  suffix: Suffix,
+  marks: TypedMarks,
+  separator: Separator,
+}
 
+type Prefix = Int where 0 <= it < prefixes.size
 const prefixes = ["", "§", "@", "$", "†~", "p."]
+
+type Suffix = Int where 0 <= it < suffixes.size
 const suffixes = ["", "+", "%", "°†", "ff", "th+"]
 
 test "all that touches just one field is printed with it, and omitted with it" (
-  parts: [Adorned; 4],
+  parts: [FieldWithAttachments; 4],
 ) {
   var text = ""
   for at, part in parts {
-    marks = DrawnMarks.all[part.marks]
+    marks = part.marks
     if at > 0 { text += separators[part.separator] }
     field = "{prefixes[part.prefix]}\{{placeholders[at].word()}}{suffixes[part.suffix]}"
     text += "{marks.opener}{field}{marks.closer}"
@@ -421,14 +461,16 @@ test "all that touches just one field is printed with it, and omitted with it" (
   }
 }
 
-type Sign = Int where 0 <= it < 16
-type Bracketing = Int where 0 <= it < 14
-
 // A field in angle brackets with a word or a sign.
-data Bracketed { separator: Choice, sign: Sign, bracketing: Bracketing }
+data BracketedField { separator: SignlessSeparator, sign: Sign, bracketing: Bracketing }
 
+type Sign = Int where 0 <= it < signs.size
 const signs = ["†", "‡‡", "+", "$", "%", "→", "&", "—", "/", "|", "•", "…", "?", "† —", "§", "ff"]
-const stops = [", ", ". ", "; ", ": ", " ", " "]
+
+type SignlessSeparator = Int where 0 <= it < signless_separators.size
+const signless_separators = [", ", ". ", "; ", ": ", " ", " "]
+
+type Bracketing = Int where 0 <= it < bracketings.size
 
 // The _ stands for the field, and the ~ for the sign.
 const bracketings = [
@@ -437,13 +479,13 @@ const bracketings = [
 ]
 
 test "all that's in angle brackets is printed with their field, and omitted with it" (
-  parts: [Bracketed; 4],
+  parts: [BracketedField; 4],
 ) {
   var text = "", whole = ""
   for at, part in parts {
     typed = bracketings[part.bracketing].replace("~", signs[part.sign])
-    separator = if at == 0 { "x, " } else { stops[part.separator] }
-    text += separator + typed.replace("_", "\{{placeholders[at].word()}}")
+    separator = if at == 0 { "x, " } else { signless_separators[part.separator] }
+    text += separator + typed.replace("_", typed_field(at))
     whole += separator + typed.replace("_", digits[at])
   }
 
@@ -469,14 +511,19 @@ test "all that's in angle brackets is printed with their field, and omitted with
 }
 
 // A part of a title, and what joins it to the part before.
-data Phrase { joiner: Choice, words: Choice, quotes: Choice? }
+data QuotedPhrase { joiner: Joiner, words: Words, quotes: TypedQuotes? }
 
+type Joiner = Int where 0 <= it < joiners.size
 const joiners = [" ", ", ", ": ", "—", "/", " and "]
+
+type Words = Int where 0 <= it < phrases.size
 const phrases = ["Waters", "Nation's Waters", `the 12" Main`, "Route 66", "§ 4 (b)", "the ‘Act’"]
+
+type TypedQuotes = Int where 0 <= it < typed_quotes.size
 const typed_quotes = [`"_"`, "“_”", `“_"`, `"_”`, `("_")`, "“On “_” Now”"]
 
 test "a field's pairs of double quotes are single inside a pattern's, and nowhere else" (
-  parts: [Phrase; 3],
+  parts: [QuotedPhrase; 3],
 ) {
   var typed = "", nested = ""
   for at, part in parts {
@@ -518,15 +565,16 @@ test "straight quotes pair up even with no spaces around them" {
   expect filled(`"{title}."`, [`关于"水"的`, "", "", ""]) == "“关于‘水’的.”"
 }
 
-// A field with an italic word that has a period. The _ stands for the field, and the ~ for the word
-// with its closing star and its period.
-data Abbreviated { separator: Choice, word: Choice, setting: Setting }
+// The word has a period, which is typed on one side of its closing star and then on the other.
+data FieldWithItalicWord { separator: Separator, word: ItalicWord, place: WordPlace }
 
-type Setting = Int where 0 <= it < 10
+type ItalicWord = Int where 0 <= it < italic_words.size
+const italic_words = ["et seq", "Sess", "ff", "U.S.C", "Anm", "supra"]
 
-const abbreviated_words = ["et seq", "Sess", "ff", "U.S.C", "Anm", "supra"]
+type WordPlace = Int where 0 <= it < word_places.size
 
-const settings = [
+// The _ stands for the field, and the ~ for the word with its closing star and its period.
+const word_places = [
   "_",
   "_ *~",
   "*~ _",
@@ -540,14 +588,13 @@ const settings = [
 ]
 
 test "a word's period prints the same on either side of its closing star" (
-  parts: [Abbreviated; 3],
+  parts: [FieldWithItalicWord; 3],
 ) {
   var inside = "", outside = ""
   for at, part in parts {
-    typed = separators[part.separator]
-      + settings[part.setting].replace("_", "\{{placeholders[at].word()}}")
-    inside += typed.replace("~", "{abbreviated_words[part.word]}.*")
-    outside += typed.replace("~", "{abbreviated_words[part.word]}*.")
+    typed = separators[part.separator] + word_places[part.place].replace("_", typed_field(at))
+    inside += typed.replace("~", "{italic_words[part.word]}.*")
+    outside += typed.replace("~", "{italic_words[part.word]}*.")
   }
 
   for values in omissions {
@@ -577,13 +624,15 @@ test "a period after the closing star still ends the pattern, once" {
   expect filled(text, ["1", "", "", ""]) == "1."
 }
 
+type PeriodPlace = Int where 0 <= it < period_places.size
+
 // The period in each of these belongs to the field, or to what's printed with it.
-const with_periods = [
+const period_places = [
   "_", "_.", "<_.>", "(_.)", "*_*.", "*_.*", "<_+.>", "<_ *ff*.>", "(_ *ff*.)", "<_ [sic].>",
 ]
 
 test "a pattern prints as if an omitted field and its period had never been in it" (
-  choices: [Setting; 3],
+  choices: [PeriodPlace; 3],
 ) {
   for stop in [", ", "; ", ": "] {
     for values in omissions {
@@ -592,11 +641,11 @@ test "a pattern prints as if an omitted field and its period had never been in i
         // The separator before an omitted field gives way to the one after it, and so does a period
         // there that isn't a word's.
         gives_way = values[at] != "" and at < 2 and values[at + 1] == ""
-        var setting = "{with_periods[choice]}"
-        if gives_way and not setting.contains("ff") { setting = setting.replace(".", "") }
-        field = "\{{placeholders[at].word()}}"
-        whole += stop + with_periods[choice].replace("_", field)
-        if values[at] != "" { without += stop + setting.replace("_", field) }
+        var kept = "{period_places[choice]}"
+        if gives_way and not kept.contains("ff") { kept = kept.replace(".", "") }
+        field = typed_field(at)
+        whole += stop + period_places[choice].replace("_", field)
+        if values[at] != "" { without += stop + kept.replace("_", field) }
       }
 
       expect filled("{whole}{stop}<y>.", values) == filled("{without}{stop}<y>.", values)

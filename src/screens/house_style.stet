@@ -111,7 +111,7 @@ fn show_help(slot: Slot) {
   }
 
   ui.panel("Fields", padding: (1, 0), () => {
-    ui.text(slot.placeholders().map(placeholder => "\{{placeholder.word()}}").join(" "))
+    ui.text(slot.placeholders().map(placeholder => placeholder.as_typed()).join(" "))
     ui.text(syntax_help, style: widgets.muted)
   })
 }
