@@ -1,30 +1,8 @@
-import ./pattern { Placeholder }
+import ./pattern_helpers {
+  Separator, TypedMarks, by_placeholder, digits, filled, line, omissions, placeholders, separators,
+  typed_field,
+}
 import ./pattern_reader
-
-const placeholders: List<Placeholder> = [:field(:title), :field(:volume), :field(:issue), :pages]
-
-fn typed_field(at: Size) -> Text { placeholders[at].as_typed() }
-
-// `values` are the title, the volume, the issue and the pages.
-fn by_placeholder(values: [Str; 4]) -> Values {
-  Map.of([0, 1, 2, 3], at => (placeholders[at], "{values[at]}"))
-}
-
-fn line(text: Str, values: [Str; 4]) -> Line {
-  render(pattern_reader.parse(text, placeholders), by_placeholder(values))
-}
-
-fn filled(text: Str, values: [Str; 4]) -> Text { line(text, values).plain() }
-
-test "an omitted field takes its punctuation, its marks and its label with it" {
-  text = `"{title}," {volume} (no. {issue}): at {pages}.`
-  expect filled(text, ["Water", "61", "2", "14"]) == "“Water,” 61 (no. 2): at 14."
-  expect filled(text, ["", "61", "2", "14"]) == "61 (no. 2): at 14."
-  expect filled(text, ["Water", "", "2", ""]) == "“Water” (no. 2)."
-  expect filled(text, ["Water", "61", "", ""]) == "“Water,” 61."
-  expect filled(text, ["Water", "", "", ""]) == "“Water.”"
-  expect filled(text, ["", "", "", ""]) == ""
-}
 
 test "a label such as § is omitted with its field" {
   label = each("§", "¶", "#", "№", "©")
@@ -99,27 +77,6 @@ test "angle brackets mend each pattern that README.md gives as a limit" {
   expect filled(mended, ["Water", "61", "", ""]) == right
 }
 
-test "the fields that remain stay apart" {
-  expect filled(`{title}, {volume} {issue}`, ["Water", "", "2", ""]) == "Water, 2"
-  expect filled(`{title} {volume}:{issue}`, ["Water", "", "2", ""]) == "Water 2"
-  expect filled(`{volume}:{issue} {pages}`, ["", "61", "", "14"]) == "61 14"
-  expect filled(`{title} ({volume}, {issue}; {pages})`, ["Water", "", "2", ""]) == "Water (2)"
-}
-
-test "an omitted field doesn't let the fields beside it run together" {
-  text = each(
-    `{volume}({issue}){pages}`,
-    `{volume}:{issue}{pages}`,
-    `{volume}<({issue}) {pages}>`,
-    `*{volume} ({issue})*{pages}`,
-  )
-  expect filled(text, ["", "61", "", "14"]) == "61 14"
-}
-
-test "a parenthesis needs no space in place of an omitted field" {
-  expect filled(`{volume}[{issue}]({pages})`, ["", "61", "", "14"]) == "61(14)"
-}
-
 test "a period is never doubled" {
   expect filled(`{title}. {volume}.`, ["118th Cong.", "n.d.", "", ""]) == "118th Cong. n.d."
   expect filled(`"{title}".`, ["Who Pays?", "", "", ""]) == "“Who Pays?”"
@@ -156,10 +113,6 @@ test "an omitted field never leaves a comma inside parentheses or brackets" {
   expect filled(`["{title}."] {volume}, {pages}.`, ["Water", "", "", "14"]) == "[“Water”], 14."
 }
 
-test "an omitted field's comma isn't left before a bracket" {
-  expect filled(`{title}, {volume} [{issue}]`, ["Water", "", "2", ""]) == "Water [2]"
-}
-
 test "words aren't omitted with a field in another clause" {
   stop = each(",", ".", ";")
   expect filled("\{title}{stop} Hearing, \{pages}", ["", "", "", ""]) == "Hearing"
@@ -174,41 +127,6 @@ test "italics within italics are upright" {
     == [true, false, true]
 }
 
-test "a value is never read as a pattern" {
-  expect filled(`{title}.`, [`*{pages}* (<a>`, "", "", "14"]) == `*{pages}* (<a>.`
-}
-
-const separators = [", ", ". ", "; ", ": ", " ", " — "]
-type Separator = Int where 0 <= it < separators.size
-
-// A field in marks or with a label, which mustn't be left behind if it's omitted.
-data OmissibleField { separator: Separator, wrapping: Wrapping, is_given: Bool }
-
-type Wrapping = Int where 0 <= it < wrappings.size
-const wrappings = ["_", "(_)", "\"_\"", "*_*", "[no _]", "no _"]
-
-test "no pattern leaves stray punctuation, or loses a value" (
-  parts: [OmissibleField; 4],
-  outer: Wrapping,
-) {
-  var text = "", values = ["", "", "", ""]
-  for at, part in parts {
-    if at > 0 { text += separators[part.separator] }
-    text += wrappings[part.wrapping].replace("_", typed_field(at))
-    if part.is_given { values[at] = "x" }
-  }
-
-  // Fold each well-formed part of the result back into an x. Anything that's left is stray.
-  var rest = filled(wrappings[outer].replace("_", "<{text}>") + ".", values)
-  expect rest.count("x") == parts.count(part => part.is_given)
-  for _ in 0..6 {
-    for whole in ["no x", "(x)", "[x]", "“x”"] { rest = rest.replace(whole, "x") }
-    for separator in separators { rest = rest.replace("x{separator}x", "x") }
-  }
-
-  expect rest == if parts.any(part => part.is_given) { "x." } else { "" }
-}
-
 // A field whose comma or period has to be printed once, and on the right side of its marks. The
 // marks `tuck` if the punctuation that follows is typed inside them.
 data PunctuatedField {
@@ -217,16 +135,6 @@ data PunctuatedField {
   tucks: Bool,
   has_label: Bool,
   value: PunctuatedValue?,
-}
-
-// How each pair of marks is typed, and how it's printed.
-table TypedMarks | opener: Str | closer: Str | printed_opener: Str | printed_closer: Str {
-  bare           | ""          | ""          | ""                  | ""
-  invisible      | "<"         | ">"         | ""                  | ""
-  italics        | "*"         | "*"         | ""                  | ""
-  double_quotes  | "\""        | "\""        | "“"                 | "”"
-  single_quotes  | "'"         | "'"         | "‘"                 | "’"
-  parentheses    | "("         | ")"         | "("                 | ")"
 }
 
 type PunctuatedValue = Int where 0 <= it < punctuated_values.size
@@ -350,54 +258,6 @@ test "so does the stop after any one field, whichever separator an omitted field
   }
 }
 
-// A field in a pattern that's short of spaces, so that often only its marks set it apart.
-data TouchingField { separator: TightSeparator, wrapping: TightWrapping }
-
-type TightSeparator = Int where 0 <= it < tight_separators.size
-const tight_separators = ["", "", "", ":", " ", ", "]
-
-type TightWrapping = Int where 0 <= it < tight_wrappings.size
-const tight_wrappings = ["_", "(_)", "[_]", "\"_\"", "*_*", "no _"]
-
-// The fields from `first` to `last` are put in angle brackets.
-fn tight_pattern(parts: [TouchingField], first: Int, last: Int) -> Text {
-  var text = ""
-  for at, part in parts {
-    if at > 0 { text += tight_separators[part.separator] }
-    if at == first { text += "<" }
-    text += tight_wrappings[part.wrapping].replace("_", typed_field(at))
-    if at == last { text += ">" }
-  }
-
-  text
-}
-
-const digits = ["1", "2", "3", "4"]
-
-// Every choice of which fields are omitted. Each one that's given is a digit of its own.
-const omissions: List<[Str; 4]> = List.filled_by(16, given => {
-  var values = digits
-  for at in 0..4 {
-    if ((given >> at) & 1) == 0 { values[at] = "" }
-  }
-
-  values
-})
-
-test "two fields touch only if they do when none is omitted" (parts: [TouchingField; 4]) {
-  for (first, last) in [(0, 3), (0, 1), (0, 2), (1, 2), (1, 3), (2, 3)] {
-    text = tight_pattern(parts, first, last)
-    whole = filled(text, digits)
-    for values in omissions {
-      given = values.filter(value => value != "")
-      for at in 1..given.size {
-        pair = given[at - 1] + given[at]
-        expect filled(text, values).contains(pair) == whole.contains(pair)
-      }
-    }
-  }
-}
-
 // A place in a text, counted round and round.
 type Offset = Int where 0 <= it < 32
 
@@ -508,61 +368,6 @@ test "all that's in angle brackets is printed with their field, and omitted with
 
     expect ["  ", " ,", " .", " ;", " :", ",."].filter(stray => shown.contains(stray)) == []
   }
-}
-
-// A part of a title, and what joins it to the part before.
-data QuotedPhrase { joiner: Joiner, words: Words, quotes: TypedQuotes? }
-
-type Joiner = Int where 0 <= it < joiners.size
-const joiners = [" ", ", ", ": ", "—", "/", " and "]
-
-type Words = Int where 0 <= it < phrases.size
-const phrases = ["Waters", "Nation's Waters", `the 12" Main`, "Route 66", "§ 4 (b)", "the ‘Act’"]
-
-type TypedQuotes = Int where 0 <= it < typed_quotes.size
-const typed_quotes = [`"_"`, "“_”", `“_"`, `"_”`, `("_")`, "“On “_” Now”"]
-
-test "a field's pairs of double quotes are single inside a pattern's, and nowhere else" (
-  parts: [QuotedPhrase; 3],
-) {
-  var typed = "", nested = ""
-  for at, part in parts {
-    joiner = if at == 0 { "" } else { joiners[part.joiner] }
-    double = if part.quotes is some(choice) { typed_quotes[choice] } else { "_" }
-    single = double.replace(`"_`, "‘_").replace("“", "‘").replace(`"`, "’").replace("”", "’")
-    typed += joiner + double.replace("_", phrases[part.words])
-    nested += joiner + single.replace("_", phrases[part.words])
-  }
-
-  ends_in_pair = nested.ends_with("’") and not typed.ends_with("’")
-  (inside, closer) = if ends_in_pair { (nested.trim_suffix("’"), "’") } else { (nested[..], "") }
-  values = [typed[..], "61", "", ""]
-  expect filled(`"{title}," {volume}`, values) == "“{inside},{closer}” 61"
-  expect filled(`"*{title}*," {pages}.`, values) == "“{inside}.{closer}”"
-  expect filled(`"{title}, {volume}"`, values) == "“{inside},{closer} 61”"
-  expect filled(`"{title}: {volume}"`, values) == "“{nested}: 61”"
-  expect filled(`"{title}", {volume}`, values) == "“{nested}”, 61"
-  expect filled(`"({title})," {volume}`, values) == "“({nested}),” 61"
-  expect filled(`"{volume}," {title}.`, values) == "“61,” {typed}."
-  expect filled(`'{title},' {volume}`, values) == "‘{typed},’ 61"
-}
-
-test "a quote that has no partner is printed as it's typed" {
-  title = each(
-    `12" and 16" Mains`,
-    `A 12"x16" Sign`,
-    `Width 12"`,
-    `"Waters`,
-    "Waters”",
-    "”a“",
-    `"`,
-    "States’",
-  )
-  expect filled(`"{title}," {volume}`, [title, "61", "", ""]) == "“{title},” 61"
-}
-
-test "straight quotes pair up even with no spaces around them" {
-  expect filled(`"{title}."`, [`关于"水"的`, "", "", ""]) == "“关于‘水’的.”"
 }
 
 // The word has a period, which is typed on one side of its closing star and then on the other.
