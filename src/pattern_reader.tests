@@ -1,5 +1,5 @@
 import ./pattern_helpers {
-  Separator, TypedMarks, digits, filled, omissions, placeholders, separators, typed_field,
+  Separator, TypedMarks, digits, filled, omissions, separators, typed_field,
 }
 
 const allowed: List<Placeholder> = [:field(:title), :field(:issue), :pages]
@@ -177,10 +177,9 @@ test "all that touches just one field is printed with it, and omitted with it" (
 ) {
   var text = ""
   for at, part in parts {
-    marks = part.marks
     if at > 0 { text += separators[part.separator] }
-    field = "{prefixes[part.prefix]}\{{placeholders[at].word()}}{suffixes[part.suffix]}"
-    text += "{marks.opener}{field}{marks.closer}"
+    field = "{prefixes[part.prefix]}{typed_field(at)}{suffixes[part.suffix]}"
+    text += "{part.marks.opener}{field}{part.marks.closer}"
   }
 
   for values in omissions {

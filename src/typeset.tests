@@ -1,5 +1,5 @@
 import ./pattern_helpers {
-  Separator, TypedMarks, by_placeholder, filled, line, placeholders, separators,
+  Separator, TypedMarks, by_placeholder, filled, line, placeholders, separators, typed_field,
 }
 import ./pattern_reader
 
@@ -65,10 +65,9 @@ fn split_following(parts: [PunctuatedField], at: Int, ending: Str) -> (Str, Str)
 fn typed_pattern(parts: [PunctuatedField], ending: Str) -> Text {
   var text = ""
   for at, part in parts {
-    marks = part.marks
     (inside, outside) = split_following(parts, at, ending)
     if part.has_label { text += "in " }
-    text += "{marks.opener}\{{placeholders[at].word()}}{inside}{marks.closer}{outside}"
+    text += "{part.marks.opener}{typed_field(at)}{inside}{part.marks.closer}{outside}"
   }
 
   text
