@@ -33,6 +33,40 @@ fn is_saved(text: Str) -> Bool {
   read_file("memo.json") is some(saved) and saved.contains(text)
 }
 
+test "the example in README.md runs as it's shown" with scenarios {
+  scenarios.run(main, autostart: false, () => {
+    steps = [
+      "abH.R. 1234\t\t\t118th Cong.\t\tintroduced\t2023{save}",
+      "cenrolled\t2023{save}",
+      "arCBO\t\tWater Costs: A Review\t\t\t2023{save}",
+      "2aintroduced\rsec. 2\r",
+      "a\rsec. 3\r",
+      "aenrolled\r\r",
+      "ccbo{next_signal}\r14\r",
+      "aintroduced\rsec. 2\r",
+      "4tq",
+    ]
+    program = start("water.json")
+    program.type_text(steps.join(""))
+    expect program.wait_for_exit(10s) == 0
+    expect read_file("water-notes.txt") == """
+      Notes
+
+      1. H.R. 1234, 118th Cong. (introduced, 2023), sec. 2.
+      2. Ibid., sec. 3.
+      3. H.R. 1234, 118th Cong. (enrolled, 2023); see CBO, Water Costs: A Review (2023), 14.
+      4. H.R. 1234 (introduced), sec. 2.
+
+      Bibliography
+
+      CBO. Water Costs: A Review. 2023.
+      H.R. 1234, 118th Cong. (enrolled, 2023).
+      H.R. 1234, 118th Cong. (introduced, 2023).
+
+      """
+  })
+}
+
 test "the work is saved however the program is ended, and is there the next time" with scenarios {
   way_out = each("q", interrupt, "SIGTERM")
   scenarios.run(main, autostart: false, () => {
