@@ -120,7 +120,8 @@ fn Reader.tie_opening_signs(self, edit items: List<Item>, start: Size, follows_s
   first = items.first() else return
   if not first.tied_to.is_empty() { return }
   (outer, signs, inner) = cut_signs(first.separator) else return
-  if not follows_sign and (is_conjunction(signs) or (outer.is_blank() and @touches_before(start))) {
+  if not follows_sign
+      and (has_joining_sign(signs) or (outer.is_blank() and @touches_before(start))) {
     items[0].tied_to = fields_in(items)
   } else {
     items[0].separator = inner
@@ -131,7 +132,7 @@ fn Reader.tie_opening_signs(self, edit items: List<Item>, start: Size, follows_s
 fn Reader.tie_closing_signs(self, edit items: List<Item>, edit gap: Gap) {
   if not gap.tied_to.is_empty() { return }
   (inner, signs, outer) = cut_signs(gap.text) else return
-  if outer.is_blank() and (@touches_after() or (is_conjunction(signs) and @has_more_to_join())) {
+  if outer.is_blank() and (@touches_after() or (has_joining_sign(signs) and @has_more_to_join())) {
     gap.tied_to = fields_in(items)
   } else {
     if not items.is_empty() { items = [as_one_item(items)] }
@@ -147,7 +148,7 @@ fn Reader.has_more_to_join(self) -> Bool {
   starts_piece(rest[next]) or (is_attachable_sign(rest[next]) and rest[..next].has('<'))
 }
 
-fn is_conjunction(signs: Str) -> Bool { signs.chars.any(char => is_joining_sign(char)) }
+fn has_joining_sign(signs: Str) -> Bool { signs.chars.any(char => is_joining_sign(char)) }
 
 fn fields_in(items: [Item]) -> List<Placeholder> {
   items.flat_map(item => match item.piece {

@@ -11,7 +11,7 @@ import ./titles { is_article }
 
 // A source, with its position in the memo and how its titles read. `short` is the words of its
 // short title, run together.
-type Entry {
+type Candidate {
   index: Size,
   source: read Source,
   distinction: read Distinction,
@@ -19,33 +19,33 @@ type Entry {
   short: Text,
 }
 
-fn Entry.new(index: Size, source: Source, distinction: Distinction) -> Entry {
+fn Candidate.new(index: Size, source: Source, distinction: Distinction) -> Candidate {
   words = title_words(source.get(:title))
   short = title_words(citation.short_title(source)).join("")
-  Entry { index, source, distinction, words, short }
+  Candidate { index, source, distinction, words, short }
 }
 
-fn Entry.is_shortened(self) -> Bool {
+fn Candidate.is_shortened(self) -> Bool {
   @source.has(:title) and not @distinction.details.has(:title) and @short != @words.join("")
 }
 
 // Returns the positions of the sources whose titles have to be written out. `distinctions` has an
 // item for each of the memo's sources.
 pub fn find(memo: Memo, distinctions: [Distinction]) -> Set<Size> {
-  entries = List.filled_by(memo.sources.size, index => {
-    Entry(index, memo.sources[index], distinctions[index])
+  candidates = List.filled_by(memo.sources.size, index => {
+    Candidate(index, memo.sources[index], distinctions[index])
   })
 
   // Many sources may have one short title, as the statements at a hearing do. Their rivals are
   // found and cited just once for them all.
-  groups = entries
-    .filter(entry => entry.is_shortened())
-    .group_by(entry => (entry.short, entry.distinction.details))
+  groups = candidates
+    .filter(candidate => candidate.is_shortened())
+    .group_by(candidate => (candidate.short, candidate.distinction.details))
 
   var unclear = Set<Size>()
   for (short, _), group in groups {
-    rivals = entries.filter(entry => begins_with(entry.words, short))
-    if not group.any(entry => rivals.any(rival => rival.index != entry.index)) { continue }
+    rivals = candidates.filter(candidate => begins_with(candidate.words, short))
+    if not group.any(candidate => rivals.any(rival => rival.index != candidate.index)) { continue }
     for form in Form.all {
       unclear.extend(find_in_form(memo.style, form, group, rivals))
     }
@@ -55,19 +55,19 @@ pub fn find(memo: Memo, distinctions: [Distinction]) -> Set<Size> {
 }
 
 // The sources in `group` have one short title, and show the same details.
-fn find_in_form(style: Style, form: Form, group: [Entry], rivals: [Entry]) -> List<Size> {
-  at_risk = group.filter(entry => citation.relies_on_short_title(style, entry.source, form))
+fn find_in_form(style: Style, form: Form, group: [Candidate], rivals: [Candidate]) -> List<Size> {
+  at_risk = group.filter(candidate => citation.relies_on_short_title(style, candidate.source, form))
   details = at_risk.first()?.distinction.details else return []
   by_rest = rivals.group_by(rival => rival.rest_of_citation(style, form, details))
-  at_risk.filter_map(entry => {
-    alike = try by_rest.get(entry.rest_of_citation(style, form, details))
-    if alike.any(rival => entry.needs_title_against(rival)) { entry.index } else { none }
+  at_risk.filter_map(candidate => {
+    alike = try by_rest.get(candidate.rest_of_citation(style, form, details))
+    if alike.any(rival => candidate.needs_title_against(rival)) { candidate.index } else { none }
   })
 }
 
 // The full title is no help against a twin, which has that title too, and is already told apart by
 // a detail that this source lacks.
-fn Entry.needs_title_against(self, rival: Entry) -> Bool {
+fn Candidate.needs_title_against(self, rival: Candidate) -> Bool {
   is_twin = rival.words == @words and rival.distinction.details.any(field => not @source.has(field))
   rival.index != @index and not is_twin
 }
@@ -77,7 +77,7 @@ fn Entry.needs_title_against(self, rival: Entry) -> Bool {
 const stand_in_title = "title"
 
 // How the source's citation would read apart from its title, if it showed just these details.
-fn Entry.rest_of_citation(self, style: Style, form: Form, details: [Field]) -> Text {
+fn Candidate.rest_of_citation(self, style: Style, form: Form, details: [Field]) -> Text {
   var retitled = copy @source
   for field in [Field.title, :short_title] { retitled.set(field, stand_in_title) }
   shown = Distinction { details, letter: @distinction.letter }
